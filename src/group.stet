@@ -1,0 +1,151 @@
+// What the group officer supplies: the group's stations, towns, vehicles and volunteers, and the
+// requests from other districts. Records refer to each other by name.
+import json { Json }
+import unicode
+
+// The skill that lets a volunteer lead a crew.
+pub const leader_skill = "leader"
+
+pub type Amount = Int where it >= 0
+pub type Positive = Int where it >= 1
+pub type CrewSize = Int where it >= 2, "must be at least 2, for a leader and a driver"
+pub type Name = Text where is_name(it), "must be one line of text, and not blank"
+
+pub data Group {
+  rules: Rules,
+  stations: List<Station>,
+  towns: List<Town>,
+  vehicles: List<Vehicle>,
+  volunteers: List<Volunteer>,
+  requests: List<Request>,
+}
+
+pub Group is Json
+
+pub data Rules {
+  min_rest_hours: Amount,
+  max_move_minutes: Amount,    // how far a vehicle may be moved to stand at another station
+  max_muster_minutes: Amount,  // how far a volunteer may travel to join a team that's lent
+}
+
+pub data Station { name: Name, minutes_to: Map<Text, Amount> = Map() }
+
+// A town needs `vehicles` crewed vehicles, at stations no more than `within_minutes` away.
+pub data Town {
+  name: Name,
+  vehicles: Amount,
+  within_minutes: Amount,
+  minutes_from: Map<Text, Amount>,
+}
+
+pub data Vehicle {
+  name: Name,
+  station: Name,
+  crew: CrewSize,
+  kind: Name = "tanker",
+  licence: Name = "driver",  // the skill that its drivers need
+  stays_in_group: Bool = false,
+}
+
+pub data Volunteer {
+  name: Name,
+  station: Name,
+  rest_hours: Amount,
+  skills: List<Name> = [],
+  stays_in_group: Bool = false,
+}
+
+// `min_crew`, `drivers` and `specialists` apply to each of the vehicles.
+pub data Request {
+  name: Name,
+  rank: Positive,  // 1 comes first
+  vehicles: Positive,
+  kinds: List<Name> = [],  // empty if any kind will do
+  min_crew: CrewSize = 2,
+  drivers: Positive = 2,
+  specialists: List<Name> = [],  // a skill for each specialist's seat
+}
+
+pub type Mistake =
+  | listed_twice(what: Text, name: Text)
+  | unknown_station(named_by: Text, station: Text)
+  | two_spellings(first: Text, second: Text)
+
+pub Mistake is Shown {
+  fn text(self) -> Text {
+    match self {
+      :listed_twice(what, name) => "the {what} \"{name}\" is listed twice"
+      :unknown_station(named_by, station) => "{named_by} names an unknown station, \"{station}\""
+      :two_spellings(first, second) => "\"{first}\" is also spelled \"{second}\""
+    }
+  }
+}
+
+fn is_name(text: Str) -> Bool {
+  not unicode.trim(text).is_empty() and not text.chars.any(char => char.is_unsafe_to_print())
+}
+
+// An unknown field is refused, since a misspelled "stays_in_group" would send someone away.
+pub fn Group.from_json(source: [u8]) -> Group { json.decode_strict<Group>(source) }
+
+// Fails with the first mistake in how the records name each other.
+pub fn Group.validate(self) {
+  check_unique("station", @stations.map(station => station.name))
+  check_unique("town", @towns.map(town => town.name))
+  check_unique("vehicle", @vehicles.map(vehicle => vehicle.name))
+  check_unique("volunteer", @volunteers.map(volunteer => volunteer.name))
+  check_unique("request", @requests.map(request => request.name))
+
+  for station in @stations {
+    for other, _ in station.minutes_to { @check_station(station.name, other) }
+  }
+
+  for town in @towns {
+    for station, _ in town.minutes_from { @check_station(town.name, station) }
+  }
+
+  for vehicle in @vehicles { @check_station(vehicle.name, vehicle.station) }
+  for volunteer in @volunteers { @check_station(volunteer.name, volunteer.station) }
+
+  var skills: List<Name> = [leader_skill]
+  skills += @vehicles.map(vehicle => vehicle.licence)
+  skills += @volunteers.flat_map(volunteer => volunteer.skills)
+  skills += @requests.flat_map(request => request.specialists)
+  check_spelling(skills)
+  check_spelling(
+    @vehicles.map(vehicle => vehicle.kind) + @requests.flat_map(request => request.kinds)
+  )
+}
+
+// "Ann Lee" and "ann lee" are probably one person, who mustn't be given two seats.
+fn check_unique(what: Str, names: [Name]) {
+  var seen = Set<Text>()
+  for name in names {
+    if not seen.add(unicode.name_key(name)) { fail Mistake.listed_twice(what, name) }
+  }
+}
+
+fn Group.check_station(self, named_by: Str, name: Str) {
+  if not @stations.any(station => station.name == name) {
+    fail Mistake.unknown_station(named_by, name)
+  }
+}
+
+// Skills and kinds are compared exactly, so a "Driver" would silently not count as a "driver".
+fn check_spelling(words: [Name]) {
+  var spellings = Map<Text, Text>()
+  for word in words {
+    first = spellings.get_or_insert(unicode.name_key(word), word)
+    if first != word { fail Mistake.two_spellings(first, word) }
+  }
+}
+
+// A time that's given in only one direction holds for both. Returns none if neither is given.
+pub fn Station.travel_minutes(self, to: Station) -> Amount? {
+  if @name == to.name { return 0 }
+  @minutes_to.get(to.name) else to.minutes_to.get(@name)
+}
+
+pub fn Town.is_reached_from(self, station: Str) -> Bool {
+  @minutes_from.get(station) is some(minutes) and minutes <= @within_minutes
+}

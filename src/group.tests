@@ -1,0 +1,91 @@
+import ./samples { add_brigade, add_request, add_town, empty_group }
+
+const source = """
+  \{"rules": \{"min_rest_hours": 10, "max_move_minutes": 30, "max_muster_minutes": 15},
+   "stations": [\{"name": "A"}],
+   "towns": [\{"name": "Ash", "vehicles": 1, "within_minutes": 20, "minutes_from": \{"A": 20}}],
+   "vehicles": [\{"name": "A 1", "station": "A", "crew": 2}],
+   "volunteers": [\{"name": "a1", "station": "A", "rest_hours": 10, "skills": ["driver"]}],
+   "requests": [\{"name": "North", "rank": 1, "vehicles": 1, "drivers": 1}]}
+  """
+
+fn sample() -> Group {
+  var group = empty_group()
+  add_brigade(edit group, "A", [2], ["driver"])
+  add_town(edit group, "Ash", 1, ["A"])
+  add_request(edit group, "North", 1)
+  group
+}
+
+test "a group is read from JSON" {
+  expect Group.from_json(source) == sample()
+  sample().validate()
+}
+
+test "a bad number, a bad name and an unknown field are refused" {
+  (good, bad) = each(
+    (`"crew": 2`, `"crew": 1`),
+    (`"A": 20`, `"A": -1`),
+    (`"drivers": 1`, `"drivers": 0`),
+    (`"a1"`, `" "`),
+    (`"a1"`, `"a\nb"`),
+    (`"skills"`, `"skils"`),
+    (`"rest_hours": 10, `, ""),
+  )
+  expect Group.from_json(source.replace(good, bad)) fails json.Error { .. }
+}
+
+test "a volunteer can't be listed twice, however the name is typed" {
+  var group = sample()
+  group.volunteers.push(Volunteer { name: "A1 ", station: "A", rest_hours: 10 })
+  expect group.validate() fails :listed_twice("volunteer", "A1 ")
+}
+
+test "nor can anything else" {
+  var group = sample()
+  what = each("station", "town", "vehicle", "request")
+  match what {
+    "station" => group.stations += sample().stations
+    "town" => group.towns += sample().towns
+    "vehicle" => group.vehicles += sample().vehicles
+    else => group.requests += sample().requests
+  }
+
+  expect group.validate() fails :listed_twice(_, _)
+}
+
+test "every station that's named has to exist" {
+  var group = sample()
+  match each(0..4) {
+    0 => group.stations[0].minutes_to["Z"] = 5
+    1 => group.towns[0].minutes_from["Z"] = 5
+    2 => group.vehicles[0].station = "Z"
+    else => group.volunteers[0].station = "Z"
+  }
+
+  expect group.validate() fails :unknown_station(_, "Z")
+}
+
+test "a skill or a kind has one spelling" {
+  var group = sample()
+  group.requests[0].kinds = ["Tanker"]
+  expect group.validate() fails :two_spellings("tanker", "Tanker")
+  group.volunteers[0].skills = ["Leader"]
+  expect group.validate() fails :two_spellings("leader", "Leader")
+}
+
+test "a travel time holds both ways, unless each way has its own" {
+  hill = Station { name: "Hill", minutes_to: Map.of_pairs([("Vale", 10)]) }
+  var vale = Station { name: "Vale" }
+  expect vale.travel_minutes(hill) == 10 and vale.travel_minutes(vale) == 0
+  vale.minutes_to["Hill"] = 25
+  expect vale.travel_minutes(hill) == 25 and hill.travel_minutes(vale) == 10
+  expect hill.travel_minutes(Station { name: "Far" }) is none
+}
+
+test "a town is reached up to its limit, and only from the stations that it lists" {
+  var town = copy sample().towns[0]
+  expect town.is_reached_from("A") and not town.is_reached_from("B")
+  town.minutes_from["A"] = 21
+  expect not town.is_reached_from("A")
+}

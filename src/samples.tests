@@ -1,0 +1,35 @@
+// Short ways to build a group in a test.
+import ./group { Group, Name, Request, Rules, Station, Town, Vehicle, Volunteer }
+
+pub fn empty_group() -> Group {
+  rules = Rules { min_rest_hours: 10, max_move_minutes: 30, max_muster_minutes: 15 }
+  Group { rules, stations: [], towns: [], vehicles: [], volunteers: [], requests: [] }
+}
+
+// Adds a station, with a vehicle for each crew size and a rested volunteer for each list of skills.
+// At station A, the vehicles are "A 1", "A 2" and so on, and the volunteers are "a1", "a2".
+pub fn add_brigade(edit group: Group, station: Str, crews: [Int], people: [Str]) {
+  group.stations.push(Station { name: station })
+  for at, crew in crews {
+    group.vehicles.push(Vehicle { name: "{station} {at + 1}", station, crew })
+  }
+
+  for at, words in people {
+    var skills = List<Name>()
+    for word in words.words() { skills.push(word) }
+    name = "{station.lower_ascii()}{at + 1}"
+    group.volunteers.push(Volunteer { name, station, rest_hours: 10, skills })
+  }
+}
+
+// Adds a town that's only just within reach of each of these stations.
+pub fn add_town(edit group: Group, name: Str, vehicles: Int, stations: [Str]) {
+  var town = Town { name, vehicles, within_minutes: 20, minutes_from: Map() }
+  for station in stations { town.minutes_from[station] = 20 }
+  group.towns.push(town)
+}
+
+// Adds a request for teams with one driver each, ranked below those that are there.
+pub fn add_request(edit group: Group, name: Str, vehicles: Int) {
+  group.requests.push(Request { name, rank: group.requests.size + 1, vehicles, drivers: 1 })
+}
