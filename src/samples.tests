@@ -1,4 +1,5 @@
 // Short ways to build a group in a test.
+import random
 import ./group { Group, Name, Request, Rules, Station, Town, Vehicle, Volunteer }
 
 pub fn empty_group() -> Group {
@@ -32,4 +33,65 @@ pub fn add_town(edit group: Group, name: Str, vehicles: Int, stations: [Str]) {
 // Adds a request for teams with one driver each, ranked below those that are there.
 pub fn add_request(edit group: Group, name: Str, vehicles: Int) {
   group.requests.push(Request { name, rank: group.requests.size + 1, vehicles, drivers: 1 })
+}
+
+// A group that's small enough to try every deployment, and so short of everything that it matters.
+pub fn tiny_group(seed: u64) -> Group {
+  var rng = random.new(seed), group = empty_group()
+  stations = ["A", "B", "C"][..rng.between(1, 3)]
+  for name in stations {
+    var station = Station { name }
+    for other in stations {
+      if rng.chance(0.6) { station.minutes_to[other] = [15, 16, 30, 31][rng.below(4)] }
+    }
+
+    group.stations.push(station)
+  }
+
+  for at in 0..rng.between(0, 4) {
+    add_town(edit group, "Town {at}", [0, 1, 1, 1, 2][rng.below(5)], [])
+    for station in stations {
+      if rng.chance(0.85) { group.towns[at].minutes_from[station] = rng.between(19, 21) }
+    }
+  }
+
+  for at in 0..rng.between(2, 4) {
+    group.vehicles.push(Vehicle {
+      name: "Truck {at}",
+      station: stations[rng.below(stations.size)],
+      crew: rng.between(2, 4),
+      kind: if rng.chance(0.7) { "tanker" } else { "light" },
+      licence: if rng.chance(0.7) { "driver" } else { "heavy" },
+      stays_in_group: rng.chance(0.1),
+    })
+  }
+
+  for at in 0..rng.between(6, 20) {
+    var skills = List<Name>()
+    for (skill, share) in [("leader", 0.5), ("driver", 0.6), ("heavy", 0.4), ("saw", 0.2)] {
+      if rng.chance(share) { skills.push(skill) }
+    }
+
+    group.volunteers.push(Volunteer {
+      name: "Person {at}",
+      station: group.vehicles[at % group.vehicles.size].station,
+      rest_hours: if rng.chance(0.1) { 9 } else { rng.between(10, 12) },
+      skills,
+      stays_in_group: rng.chance(0.1),
+    })
+  }
+
+  for at in 0..rng.between(1, 3) {
+    group.requests.push(Request {
+      name: "Request {at}",
+      rank: rng.between(1, 3),
+      vehicles: if rng.chance(0.75) { 1 } else { 2 },
+      kinds: if rng.chance(0.7) { [] } else { ["tanker"] },
+      min_crew: if rng.chance(0.8) { 2 } else { 3 },
+      drivers: if rng.chance(0.7) { 1 } else { 2 },
+      specialists: if rng.chance(0.75) { [] } else { ["saw"] },
+    })
+  }
+
+  group
 }
