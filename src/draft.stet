@@ -1,5 +1,33 @@
 // The draft deployment that the group officer is asked to approve.
-import ./group { Name }
+import ./group { Amount, Name }
+
+pub data Draft {
+  met: List<Name>,                // the requests that are met, in order of rank
+  unmet: List<Unmet>,             // the others, in order of rank
+  assignments: List<Assignment>,  // one for each vehicle, in the group's order
+  cover: List<Cover>,             // one for each town, in the group's order
+}
+
+pub data Unmet { request: Name }
+pub data Assignment { vehicle: Name, duty: Duty, crew: List<Member> }
+pub type Duty = lent(request: Name) | home | moved(station: Name) | uncrewed
+pub data Member { volunteer: Name, role: Role }
 
 // Each member of a crew has one role. A specialist's is named by the skill that it needs.
 pub type Role = leader | driver | specialist(Name) | firefighter
+
+// The crewed vehicles within reach of a town, before the draft and under it.
+pub data Cover { town: Name, required: Amount, before: Amount, after: Amount, status: Status }
+pub type Status = covered | gap_closed | gap
+
+pub fn Cover.new(town: Name, required: Amount, before: Amount, after: Amount) -> Cover {
+  status: Status = if after < required {
+    :gap
+  } else if before < required {
+    :gap_closed
+  } else {
+    :covered
+  }
+
+  Cover { town, required, before, after, status }
+}

@@ -1,0 +1,127 @@
+// What every draft promises, in the terms of SPEC.md. None of this runs: safety.stet is proved to
+// test exactly these. They call nothing else, so that they can't share a slip with the code.
+import ./draft { Assignment, Draft, Duty, Member }
+import ./group { Group, Request, Station, Town, Vehicle, Volunteer }
+
+pub spec fn all_kept(group: Group, draft: Draft) -> Bool {
+  vehicles_assigned_once(group, draft)
+    and volunteers_assigned_once(draft)
+    and duties_are_sound(group, draft)
+    and requests_are_answered(group, draft)
+    and towns_keep_cover(group, draft)
+}
+
+pub spec fn vehicles_assigned_once(group: Group, draft: Draft) -> Bool {
+  draft.assignments.size == group.vehicles.size and every at, assignment in draft.assignments {
+    assignment.vehicle == group.vehicles[at].name
+      and every other in draft.assignments[..at] { other.vehicle != assignment.vehicle }
+  }
+}
+
+pub spec fn volunteers_assigned_once(draft: Draft) -> Bool {
+  everyone = draft.assignments.flat_map(assignment => assignment.crew)
+  every i in 0..everyone.size {
+    every j in 0..i { everyone[i].volunteer != everyone[j].volunteer }
+  }
+}
+
+pub spec fn duties_are_sound(group: Group, draft: Draft) -> Bool {
+  draft.assignments.size == group.vehicles.size and every at, assignment in draft.assignments {
+    duty_is_sound(group, group.vehicles[at], assignment)
+  }
+}
+
+pub spec fn duty_is_sound(group: Group, vehicle: Vehicle, assignment: Assignment) -> Bool {
+  match assignment.duty {
+    :uncrewed => assignment.crew.size == 0
+    :home | :moved(_) => is_full_crew(group, vehicle, assignment.crew, 1, false)
+    :lent(name) => any request in group.requests {
+      request.name == name and is_team_for(group, request, vehicle, assignment.crew)
+    }
+  }
+}
+
+pub spec fn is_team_for(group: Group, request: Request, vehicle: Vehicle, crew: [Member]) -> Bool {
+  is_full_crew(group, vehicle, crew, request.drivers, true)
+    and not vehicle.stays_in_group
+    and (request.kinds.size == 0 or request.kinds.has(vehicle.kind))
+    and crew.size >= request.min_crew
+    and every skill in request.specialists {
+      crew.count(member => member.role is :specialist(held) and held == skill)
+        == request.specialists.count(wanted => wanted == skill)
+    }
+}
+
+pub spec fn is_full_crew(
+  group: Group,
+  vehicle: Vehicle,
+  crew: [Member],
+  drivers: Int,
+  is_lent: Bool,
+) -> Bool {
+  crew.size == vehicle.crew
+    and crew.count(member => member.role is :leader) == 1
+    and crew.count(member => member.role is :driver) == drivers
+    and every member in crew {
+      any person in group.volunteers {
+        person.name == member.volunteer
+          and person.rest_hours >= group.rules.min_rest_hours
+          and is_qualified(person, member, vehicle)
+          and (if is_lent { not person.stays_in_group } else { person.station == vehicle.station })
+      }
+    }
+}
+
+spec fn is_qualified(person: Volunteer, member: Member, vehicle: Vehicle) -> Bool {
+  match member.role {
+    :leader => any skill in person.skills { skill == "leader" }
+    :driver => person.skills.has(vehicle.licence)
+    :specialist(skill) => person.skills.has(skill)
+    :firefighter => true
+  }
+}
+
+// A request gets all of its vehicles, or gets none and is listed as unmet.
+pub spec fn requests_are_answered(group: Group, draft: Draft) -> Bool {
+  every request in group.requests {
+    sent = draft.assignments.count(each => each.duty is :lent(name) and name == request.name)
+    is_unmet = any unmet in draft.unmet { unmet.request == request.name }
+    if draft.met.has(request.name) {
+      sent == request.vehicles and not is_unmet
+    } else {
+      sent == 0 and is_unmet
+    }
+  }
+}
+
+// Each town has the cover that it requires, or has a gap that's reported and is no worse than
+// before.
+pub spec fn towns_keep_cover(group: Group, draft: Draft) -> Bool {
+  draft.assignments.size == group.vehicles.size
+    and draft.cover.size == group.towns.size
+    and every at, town in group.towns {
+      cover = draft.cover[at]
+      cover.town == town.name
+        and cover.required == town.vehicles
+        and cover.after == vehicles_in_reach(group, draft, town)
+        and (cover.after >= town.vehicles or cover.after >= cover.before)
+        and (cover.status is :gap) == (cover.after < town.vehicles)
+        and (cover.status is :covered) == (cover.before >= town.vehicles)
+    }
+}
+
+pub spec fn vehicles_in_reach(group: Group, draft: Draft, town: Town) -> Int {
+  require draft.assignments.size == group.vehicles.size
+
+  range_list(0, group.vehicles.size).count(at => {
+    match draft.assignments[at].duty {
+      :home => is_in_reach(town, group.vehicles[at].station)
+      :moved(station) => is_in_reach(town, station)
+      :lent(_) | :uncrewed => false
+    }
+  })
+}
+
+spec fn is_in_reach(town: Town, station: Str) -> Bool {
+  town.minutes_from.has(station) and town.minutes_from[station] <= town.within_minutes
+}

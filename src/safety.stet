@@ -1,0 +1,153 @@
+// The last check on a draft. The planner's search is free to change, because nothing that fails
+// this is ever returned.
+import ./draft { Assignment, Cover, Draft, Member, Role }
+import ./group { Group, Name, Request, Town, Vehicle, Volunteer, leader_skill }
+import ./promises
+
+// It takes each town's cover before the draft on trust.
+pub fn is_safe(group: Group, draft: Draft) -> Bool {
+  claim result == promises.all_kept(group, draft)
+
+  lists_each_vehicle_once(group, draft)
+    and seats_nobody_twice(draft)
+    and has_sound_duties(group, draft)
+    and answers_each_request(group, draft)
+    and keeps_cover(group, draft)
+}
+
+fn lists_each_vehicle_once(group: Group, draft: Draft) -> Bool {
+  claim result == promises.vehicles_assigned_once(group, draft)
+
+  if draft.assignments.size != group.vehicles.size { return false }
+  for at, assignment in draft.assignments {
+    if assignment.vehicle != group.vehicles[at].name { return false }
+    if draft.assignments[..at].any(other => other.vehicle == assignment.vehicle) { return false }
+  }
+
+  true
+}
+
+fn seats_nobody_twice(draft: Draft) -> Bool {
+  claim result == promises.volunteers_assigned_once(draft)
+
+  everyone = draft.assignments.flat_map(assignment => assignment.crew)
+  for at, member in everyone {
+    if everyone[..at].any(other => other.volunteer == member.volunteer) { return false }
+  }
+
+  true
+}
+
+fn has_sound_duties(group: Group, draft: Draft) -> Bool {
+  require draft.assignments.size == group.vehicles.size
+  claim result == promises.duties_are_sound(group, draft)
+
+  for at, assignment in draft.assignments {
+    if not is_sound(group, group.vehicles[at], assignment) { return false }
+  }
+
+  true
+}
+
+fn is_sound(group: Group, vehicle: Vehicle, assignment: Assignment) -> Bool {
+  claim result == promises.duty_is_sound(group, vehicle, assignment)
+
+  crew = assignment.crew
+  match assignment.duty {
+    :uncrewed => crew.is_empty()
+    :home | :moved(_) => is_full_crew(group, vehicle, crew, drivers: 1, is_lent: false)
+    :lent(name) => group.requests.any(
+      request => request.name == name and is_team_for(group, request, vehicle, crew)
+    )
+  }
+}
+
+fn is_team_for(group: Group, request: Request, vehicle: Vehicle, crew: [Member]) -> Bool {
+  claim result == promises.is_team_for(group, request, vehicle, crew)
+
+  if vehicle.stays_in_group or crew.size < request.min_crew { return false }
+  if not request.kinds.is_empty() and not request.kinds.has(vehicle.kind) { return false }
+  for skill in request.specialists {
+    seated = crew.count(member => member.role is :specialist(held) and held == skill)
+    if seated != request.specialists.count(wanted => wanted == skill) { return false }
+  }
+
+  is_full_crew(group, vehicle, crew, request.drivers, is_lent: true)
+}
+
+fn is_full_crew(
+  group: Group,
+  vehicle: Vehicle,
+  crew: [Member],
+  drivers: Int,
+  is_lent: Bool,
+) -> Bool {
+  claim result == promises.is_full_crew(group, vehicle, crew, drivers, is_lent)
+
+  crew.size == vehicle.crew
+    and crew.count(member => member.role is :leader) == 1
+    and crew.count(member => member.role is :driver) == drivers
+    and crew.all(member => group.volunteers.any(person => {
+      person.name == member.volunteer
+        and person.rest_hours >= group.rules.min_rest_hours
+        and can_take(person, member.role, vehicle)
+        and (if is_lent { not person.stays_in_group } else { person.station == vehicle.station })
+    }))
+}
+
+fn can_take(person: Volunteer, role: Role, vehicle: Vehicle) -> Bool {
+  needed: Str = match role {
+    :leader => leader_skill
+    :driver => vehicle.licence
+    :specialist(skill) => skill
+    :firefighter => return true
+  }
+
+  person.skills.any(skill => skill == needed)
+}
+
+fn answers_each_request(group: Group, draft: Draft) -> Bool {
+  claim result == promises.requests_are_answered(group, draft)
+
+  for request in group.requests {
+    is_met = draft.met.has(request.name)
+    if is_met == draft.unmet.any(unmet => unmet.request == request.name) { return false }
+    sent = draft.assignments.count(each => each.duty is :lent(name) and name == request.name)
+    if sent != (if is_met { request.vehicles } else { 0 }) { return false }
+  }
+
+  true
+}
+
+fn keeps_cover(group: Group, draft: Draft) -> Bool {
+  require draft.assignments.size == group.vehicles.size
+  claim result == promises.towns_keep_cover(group, draft)
+
+  if draft.cover.size != group.towns.size { return false }
+  for at, town in group.towns {
+    before = draft.cover[at].before
+    after = count_cover(group, draft, town)
+    if after < min(town.vehicles, before) { return false }
+    if draft.cover[at] != Cover(town.name, town.vehicles, before, after) { return false }
+  }
+
+  true
+}
+
+fn count_cover(group: Group, draft: Draft, town: Town) -> Size {
+  require draft.assignments.size == group.vehicles.size
+  claim result == promises.vehicles_in_reach(group, draft, town)
+
+  var count = 0
+  for at, vehicle in group.vehicles {
+    station = match draft.assignments[at].duty {
+      :home => vehicle.station
+      :moved(other) => other
+      :lent(_) | :uncrewed => continue
+    }
+
+    if town.is_reached_from(station) { count += 1 }
+  }
+
+  count
+}

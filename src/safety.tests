@@ -1,0 +1,78 @@
+// The proofs show that the check matches the promises. These show that both refuse a bad draft.
+import ./draft { Unmet }
+import ./samples { add_brigade, add_request, add_town, empty_group }
+
+fn sample_group() -> Group {
+  var group = empty_group()
+  add_brigade(edit group, "A", [3], ["leader", "driver", "saw"])
+  add_brigade(edit group, "B", [2], ["leader", "driver"])
+  add_town(edit group, "Ash", 1, ["A"])
+  add_town(edit group, "Box", 2, ["A", "B"])
+  group.towns[1].minutes_from["B"] = 21
+  add_request(edit group, "North", 1)
+  group.requests[0].specialists = ["saw"]
+  group
+}
+
+fn sample_draft() -> Draft {
+  lent: List<Member> = [
+    Member { volunteer: "a1", role: :leader },
+    Member { volunteer: "a2", role: :driver },
+    Member { volunteer: "a3", role: :specialist("saw") },
+  ]
+  moved: List<Member> = [
+    Member { volunteer: "b1", role: :leader },
+    Member { volunteer: "b2", role: :driver },
+  ]
+  Draft {
+    met: ["North"],
+    unmet: [],
+    assignments: [
+      Assignment { vehicle: "A 1", duty: :lent("North"), crew: lent },
+      Assignment { vehicle: "B 1", duty: :moved("A"), crew: moved },
+    ],
+    cover: [Cover("Ash", 1, 1, 1), Cover("Box", 2, 1, 1)],
+  }
+}
+
+expect is_safe(sample_group(), sample_draft())
+
+test "a draft with one thing wrong is refused" {
+  var draft = sample_draft()
+  match each(0..10) {
+    0 => draft.assignments[1].duty = :home  // The cover that it reports isn't there.
+    1 => {
+      draft.assignments[1].duty = :home
+      draft.cover = [Cover("Ash", 1, 1, 0), Cover("Box", 2, 1, 0)]
+    }
+    2 => draft.cover[1].status = :covered
+    3 => draft.cover.truncate(1)
+    4 => draft.assignments[0].crew[0].volunteer = "b1"
+    5 => draft.assignments[0].crew[0].volunteer = "a stranger"
+    6 => draft.assignments[0].crew[0].role = :firefighter
+    7 => draft.assignments[1].crew = []
+    8 => draft.assignments[1].vehicle = "A 1"
+    else => draft.met = []
+  }
+
+  expect not is_safe(sample_group(), draft)
+}
+
+test "a draft is refused for a group that it doesn't fit" {
+  var group = sample_group()
+  match each(0..11) {
+    0 => group.volunteers[each(0..5)].rest_hours = 9
+    1 => group.volunteers[each(0..5)].skills = []
+    2 => group.volunteers[0].stays_in_group = true
+    3 => group.volunteers[4].station = "A"
+    4 => group.vehicles[each(0, 1)].crew = 4
+    5 => group.vehicles[each(0, 1)].licence = "heavy"
+    6 => group.vehicles[0].stays_in_group = true
+    7 => group.requests[0].drivers = 2
+    8 => group.requests[0].vehicles = 2
+    9 => group.requests[0].specialists = ["saw", "saw"]
+    else => group.requests[0].kinds = ["light"]
+  }
+
+  expect not is_safe(group, sample_draft())
+}
