@@ -2,8 +2,8 @@
 // real code, so that a slip there isn't repeated here.
 import ./group { Group, Town, Vehicle, Volunteer }
 
-// What a vehicle does, with the position of a station.
-pub type Job = idle | stand(Size)
+// What a vehicle does, with the position of a station or a request.
+pub type Job = idle | stand(Size) | lend(Size)
 
 // Every way to pick one job for each vehicle.
 fn combinations(choices: [List<Job>]) -> List<List<Job>> {
@@ -12,8 +12,8 @@ fn combinations(choices: [List<Job>]) -> List<List<Job>> {
   all
 }
 
-fn home_of(group: Group, vehicle: Vehicle) -> Size {
-  group.stations.find_where(station => station.name == vehicle.station) else panic("no station")
+pub fn station_at(group: Group, name: Str) -> Size {
+  group.stations.find_where(station => station.name == name) else panic("no such station")
 }
 
 fn rested_where(group: Group, may_sit: fn(Volunteer) -> Bool) -> List<Int> {
@@ -25,13 +25,36 @@ fn rested_where(group: Group, may_sit: fn(Volunteer) -> Bool) -> List<Int> {
   people
 }
 
+fn is_within(group: Group, from: Size, to: Size, limit: Int) -> Bool {
+  there = group.stations[from].minutes_to.get(group.stations[to].name)
+  back = group.stations[to].minutes_to.get(group.stations[from].name)
+  from == to or ((there else back) is some(minutes) and minutes <= limit)
+}
+
+// The skill for each seat that needs one.
+fn skills_for(group: Group, vehicle: Vehicle, job: Job) -> List<Text> {
+  var skills: List<Text> = ["leader", vehicle.licence]
+  if job is :lend(at) {
+    for _ in 1..group.requests[at].drivers { skills.push(vehicle.licence) }
+    for skill in group.requests[at].specialists { skills.push(skill) }
+  }
+
+  skills
+}
+
+pub fn may_join(group: Group, person: Volunteer, vehicle: Vehicle, job: Job) -> Bool {
+  if job is not :lend(_) { return person.station == vehicle.station }
+  (from, to) = (station_at(group, person.station), station_at(group, vehicle.station))
+  not person.stays_in_group and is_within(group, from, to, group.rules.max_muster_minutes)
+}
+
 // For each seat that a job needs, those who may take it.
 fn seats_for(group: Group, vehicle: Vehicle, job: Job) -> List<List<Int>> {
   if job is :idle { return [] }
-  skills: List<Text> = ["leader", vehicle.licence]
+  skills = skills_for(group, vehicle, job)
   List.filled_by(vehicle.crew, seat => rested_where(group, person => {
     is_skilled = seat >= skills.size or person.skills.any(skill => skill == skills[seat])
-    is_skilled and person.station == vehicle.station
+    is_skilled and may_join(group, person, vehicle, job)
   }))
 }
 
@@ -71,9 +94,61 @@ pub fn cover_of(group: Group, town: Town, jobs: [Job]) -> Int {
 // The most cover that each town can have with no vehicle lent or moved.
 pub fn best_cover_at_home(group: Group) -> List<Int> {
   var choices = List<List<Job>>()
-  for vehicle in group.vehicles { choices.push([:idle, :stand(home_of(group, vehicle))]) }
+  for vehicle in group.vehicles {
+    choices.push([:idle, :stand(station_at(group, vehicle.station))])
+  }
+
   possible = combinations(choices).filter(jobs => can_crew(group, jobs))
   group.towns.map(town => {
     possible.map(jobs => cover_of(group, town, jobs)).max() else panic("all can be idle")
   })
+}
+
+fn jobs_for(group: Group, vehicle: Vehicle) -> List<Job> {
+  var jobs: List<Job> = [:idle, :stand(station_at(group, vehicle.station))]
+  for at, request in group.requests {
+    if vehicle.stays_in_group or vehicle.crew < request.min_crew { continue }
+    if request.kinds.size > 0 and not request.kinds.has(vehicle.kind) { continue }
+    if skills_for(group, vehicle, :lend(at)).size <= vehicle.crew { jobs.push(:lend(at)) }
+  }
+
+  jobs
+}
+
+// Every deployment that can be crewed, whatever it does to the towns.
+pub fn deployments(group: Group) -> List<List<Job>> {
+  combinations(group.vehicles.map(vehicle => jobs_for(group, vehicle)))
+    .filter(jobs => can_crew(group, jobs))
+}
+
+// The towns that end up with less than they require, and less than they had.
+pub fn harmed_towns(group: Group, before: [Int], jobs: [Job]) -> List<Text> {
+  var names = List<Text>()
+  for at, town in group.towns {
+    after = cover_of(group, town, jobs)
+    if after < town.vehicles and after < before[at] { names.push(town.name) }
+  }
+
+  names
+}
+
+// Whether a deployment meets these requests, and lends nothing to the others.
+pub fn meets_just(group: Group, names: [Text], jobs: [Job]) -> Bool {
+  for at, request in group.requests {
+    wanted = if names.has(request.name) { request.vehicles } else { 0 }
+    if jobs.count(job => job == :lend(at)) != wanted { return false }
+  }
+
+  true
+}
+
+// The requests that should be met, in order of rank, given the deployments that harm no town.
+pub fn best_requests(group: Group, harmless: [List<Job>]) -> List<Text> {
+  var names = List<Text>()
+  for request in group.requests.sorted_by(each => each.rank) {
+    names.push(request.name)
+    if not harmless.any(jobs => meets_just(group, names, jobs)) { _ = names.pop() }
+  }
+
+  names
 }

@@ -51,6 +51,16 @@ pub fn Problem.with_request(take self, roster: Roster, request: Request) -> Prob
   self
 }
 
+// The choices that keep these vehicles at their own stations.
+pub fn Problem.staying_home(self, vehicles: [Size]) -> List<Size> {
+  var chosen = List<Size>()
+  for at, choice in @choices {
+    if choice.duty is :home and vehicles.has(choice.vehicle) { chosen.push(at) }
+  }
+
+  chosen
+}
+
 fn Problem.add(edit self, take choice: Choice) {
   for need in choice.serves { @needs[need].choices.push(@choices.size) }
   @choices.push(choice)

@@ -7,6 +7,15 @@ import ./problem { Problem }
 // A solution lists the positions of its choices.
 pub type Outcome = found(List<Size>) | impossible | gave_up
 
+pub data Solved { problem: Problem, chosen: List<Size> }
+
+// Changes to another problem if a solution to it is found, and otherwise stays as it is.
+pub fn Solved.try_instead(edit self, take problem: Problem, effort: Int) -> Outcome {
+  outcome = solve(problem, effort)
+  if outcome is :found(chosen) { self = Solved { problem, chosen } }
+  outcome
+}
+
 type Search {
   problem: read Problem,
   dead_ends_left: Int,
@@ -18,7 +27,7 @@ type Search {
 }
 
 // Gives up after `effort` dead ends.
-pub fn solve(problem: Problem, effort: Int) -> Outcome {
+fn solve(problem: Problem, effort: Int) -> Outcome {
   var search = Search(problem, effort)
   search.explore()
 }

@@ -1,0 +1,52 @@
+// The library's entry point, which turns a Group into a Draft.
+import ./cover { cover_before }
+import ./crews { Roster }
+import ./deployment
+import ./draft { Cover, Draft, Unmet }
+import ./group { Amount, Group, Name }
+import ./problem { Problem }
+import ./promises
+import ./safety
+import ./search { Solved }
+
+pub const default_effort = 2000
+
+// Takes the requests in order of rank, and meets each one that can be met along with those before
+// it. `effort` is how many dead ends each search may try. Fails if the group has a Mistake.
+pub fn plan(group: Group, effort: Amount = default_effort) -> Draft {
+  claim if succeeds { promises.all_kept(group, result) }
+
+  group.validate()
+  draft = propose(Roster(group), effort)
+  if not safety.is_safe(group, draft) { panic("the planner made a draft that breaks a promise") }
+  draft
+}
+
+fn propose(roster: Roster, effort: Int) -> Draft {
+  group = roster.group
+  crewed = cover.crewed_at_home(roster)
+  before = cover_before(group, crewed)
+  floors = List.filled_by(group.towns.size, at => Int(min(group.towns[at].vehicles, before[at])))
+  at_home = Problem(roster, floors)
+  var solved = Solved { problem: at_home, chosen: at_home.staying_home(crewed) }
+
+  // Each request is solved afresh with the earlier ones, which may get other vehicles and crews.
+  var met = List<Name>(), unmet = List<Unmet>()
+  for request in group.requests.sorted_by(each => each.rank) {
+    outcome = solved.try_instead(solved.problem.with_request(roster, request), effort)
+    if outcome is :found(_) {
+      met.push(request.name)
+    } else {
+      unmet.push(Unmet { request: request.name })
+    }
+  }
+
+  assignments = deployment.assign(roster, solved.chosen.map(at => solved.problem.choices[at]))
+  var covers = List<Cover>()
+  for at, town in group.towns {
+    after = deployment.cover_of(town, group, assignments)
+    covers.push(Cover(town.name, town.vehicles, before[at], after))
+  }
+
+  Draft { met, unmet, assignments, cover: covers }
+}

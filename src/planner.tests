@@ -1,0 +1,100 @@
+import ./group { Request }
+import ./model { Job }
+import ./samples { add_brigade, add_request, add_town, empty_group, tiny_group }
+
+const pair: [Str] = ["leader", "driver"]
+
+// Two brigades with one crewed vehicle each, and a town that either can cover.
+fn neighbours() -> Group {
+  var group = empty_group()
+  add_brigade(edit group, "A", [2], pair)
+  add_brigade(edit group, "B", [2], pair)
+  add_town(edit group, "Ash", 1, ["A", "B"])
+  group
+}
+
+expect plan(empty_group()) == Draft { met: [], unmet: [], assignments: [], cover: [] }
+
+test "a group with a mistake gets no draft" {
+  var group = neighbours()
+  group.vehicles[0].station = "Z"
+  expect plan(group) fails :unknown_station("A 1", "Z")
+}
+
+test "the one spare vehicle goes to the best rank, and a tie to the first listed" {
+  var group = neighbours()
+  for name in ["North", "South", "East"] { add_request(edit group, name, 1) }
+  group.requests[0].rank = 9
+  group.requests[2].rank = 2
+  draft = plan(group)
+  expect draft.met == ["South"] and draft.unmet.map(unmet => unmet.request) == ["East", "North"]
+}
+
+test "a request that's too large gets nothing, and doesn't hold up the next" {
+  var group = neighbours()
+  add_request(edit group, "North", each(2, Int.max_value()))
+  add_request(edit group, "South", 1)
+  expect plan(group).met == ["South"]
+}
+
+test "an earlier request gives up the only vehicle that suits a later one" {
+  var group = neighbours()
+  group.towns.clear()
+  group.vehicles[each(0, 1)].kind = "light"
+  add_request(edit group, "North", 1)
+  group.requests.push(Request { name: "South", rank: 2, vehicles: 1, drivers: 1, kinds: ["light"] })
+  expect plan(group).met == ["North", "South"]
+}
+
+test "a second vehicle isn't spare if it would take the only driver" {
+  var group = empty_group()
+  add_brigade(edit group, "A", [2, 2], ["leader", "leader", "driver", ""])
+  add_town(edit group, "Ash", 1, ["A"])
+  add_request(edit group, "North", 1)
+  expect plan(group).met == []
+}
+
+test "an existing gap is reported, gets no worse, and stops no loan from elsewhere" {
+  var group = neighbours()
+  add_town(edit group, "Box", 2, ["B"])
+  add_request(edit group, "North", 1)
+  draft = plan(group)
+  expect draft.assignments.map(assignment => assignment.duty) == [:lent("North"), :home]
+  expect draft.cover[1] == Cover { town: "Box", required: 2, before: 1, after: 1, status: :gap }
+}
+
+fn jobs_in(group: Group, draft: Draft) -> List<Job> {
+  var jobs = List<Job>()
+  for at, assignment in draft.assignments {
+    jobs.push(match assignment.duty {
+      :lent(name) =>
+        :lend(group.requests.find_where(each => each.name == name) else panic("unknown"))
+      :home => :stand(model.station_at(group, group.vehicles[at].station))
+      :moved(station) => :stand(model.station_at(group, station))
+      :uncrewed => :idle
+    })
+  }
+
+  jobs
+}
+
+fn compare_with_model(group: Group) {
+  draft = plan(group)
+  jobs = jobs_in(group, draft)
+  before = model.best_cover_at_home(group)
+  deployments = model.deployments(group)
+  harmless = deployments.filter(each => model.harmed_towns(group, before, each).is_empty())
+  met = model.best_requests(group, harmless)
+  expect harmless.has(jobs) and model.meets_just(group, met, jobs)
+  expect draft.cover.map(each => Int(each.before)) == before
+  for at, assignment in draft.assignments {
+    for person in group.volunteers {
+      if not assignment.crew.any(member => member.volunteer == person.name) { continue }
+      expect model.may_join(group, person, group.vehicles[at], jobs[at])
+    }
+  }
+}
+
+test "a draft is as good as the best of all deployments" {
+  compare_with_model(tiny_group(u64(each(0..1000))))
+}
