@@ -105,7 +105,12 @@ pub fn best_cover_at_home(group: Group) -> List<Int> {
 }
 
 fn jobs_for(group: Group, vehicle: Vehicle) -> List<Job> {
-  var jobs: List<Job> = [:idle, :stand(station_at(group, vehicle.station))]
+  var jobs: List<Job> = [:idle]
+  home = station_at(group, vehicle.station)
+  for at in 0..group.stations.size {
+    if is_within(group, home, at, group.rules.max_move_minutes) { jobs.push(:stand(at)) }
+  }
+
   for at, request in group.requests {
     if vehicle.stays_in_group or vehicle.crew < request.min_crew { continue }
     if request.kinds.size > 0 and not request.kinds.has(vehicle.kind) { continue }
@@ -151,4 +156,19 @@ pub fn best_requests(group: Group, harmless: [List<Job>]) -> List<Text> {
   }
 
   names
+}
+
+fn moves_in(group: Group, jobs: [Job]) -> Int {
+  var moves = 0
+  for at, vehicle in group.vehicles {
+    if jobs[at] is :stand(place) and group.stations[place].name != vehicle.station { moves += 1 }
+  }
+
+  moves
+}
+
+// Less is better: each town's gap in turn, and then the moves.
+pub fn drawbacks(group: Group, jobs: [Job]) -> List<Int> {
+  group.towns.map(town => max(town.vehicles - cover_of(group, town, jobs), 0))
+    + [moves_in(group, jobs)]
 }

@@ -41,6 +41,9 @@ fn propose(roster: Roster, effort: Int) -> Draft {
     }
   }
 
+  narrow_gaps(edit solved, group, effort)
+  reduce_moves(edit solved, effort)
+
   assignments = deployment.assign(roster, solved.chosen.map(at => solved.problem.choices[at]))
   var covers = List<Cover>()
   for at, town in group.towns {
@@ -49,4 +52,24 @@ fn propose(roster: Roster, effort: Int) -> Draft {
   }
 
   Draft { met, unmet, assignments, cover: covers }
+}
+
+// Raises the cover of each town that's short, as far as the loans and the towns before it allow.
+fn narrow_gaps(edit solved: Solved, group: Group, effort: Int) {
+  for at, town in group.towns {
+    while solved.problem.needs[at].count < town.vehicles {
+      var better = solved.problem
+      better.needs[at].count += 1
+      if solved.try_instead(better, effort) is not :found(_) { break }
+    }
+  }
+}
+
+fn reduce_moves(edit solved: Solved, effort: Int) {
+  loop {
+    moves = solved.chosen.count(at => solved.problem.choices[at].is_move())
+    if moves == 0 { return }
+    fewer = Problem { ..solved.problem, max_moves: moves - 1 }
+    if solved.try_instead(fewer, effort) is not :found(_) { return }
+  }
 }

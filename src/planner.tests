@@ -63,6 +63,27 @@ test "an existing gap is reported, gets no worse, and stops no loan from elsewhe
   expect draft.cover[1] == Cover { town: "Box", required: 2, before: 1, after: 1, status: :gap }
 }
 
+test "a vehicle is moved to cover for one that's lent, if it's near enough" {
+  var group = neighbours()
+  group.towns[0].minutes_from["B"] = 21
+  group.vehicles[1].stays_in_group = true
+  add_request(edit group, "North", 1)
+  group.stations[1].minutes_to["A"] = 30
+  expect plan(group).assignments.map(assignment => assignment.duty) == [:lent("North"), :moved("A")]
+  group.stations[1].minutes_to["A"] = 31
+  expect plan(group).met == []
+}
+
+test "a spare vehicle closes a gap, unless a request needs it" {
+  var group = neighbours()
+  add_brigade(edit group, "C", [], [])
+  group.stations[1].minutes_to["C"] = 5
+  add_town(edit group, "Cove", 1, ["C"])
+  expect plan(group).cover[1].status == :gap_closed
+  add_request(edit group, "North", 1)
+  expect plan(group).met == ["North"] and plan(group).cover[1].status == :gap
+}
+
 fn jobs_in(group: Group, draft: Draft) -> List<Job> {
   var jobs = List<Job>()
   for at, assignment in draft.assignments {
@@ -86,6 +107,8 @@ fn compare_with_model(group: Group) {
   harmless = deployments.filter(each => model.harmed_towns(group, before, each).is_empty())
   met = model.best_requests(group, harmless)
   expect harmless.has(jobs) and model.meets_just(group, met, jobs)
+  rivals = harmless.filter(each => model.meets_just(group, met, each))
+  expect rivals.map(each => model.drawbacks(group, each)).min() == model.drawbacks(group, jobs)
   expect draft.cover.map(each => Int(each.before)) == before
   for at, assignment in draft.assignments {
     for person in group.volunteers {

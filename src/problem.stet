@@ -2,10 +2,17 @@
 // vehicles and all of their crews can be seated at once. A need is a town or a request.
 import ./crews { Crew, Roster, suits }
 import ./draft { Duty }
-import ./group { Request }
+import ./group { Amount, Group, Request }
 
 // One thing that a vehicle could do, and the needs that it would count toward.
-pub data Choice { vehicle: Size, duty: Duty, crew: Crew, serves: List<Size> }
+pub data Choice {
+  vehicle: Size,
+  duty: Duty,
+  crew: Crew,
+  serves: List<Size>,
+  move_minutes: Amount = 0,
+}
+
 pub data Need { count: Int, choices: List<Size> = [] }
 
 pub data Problem {
@@ -13,7 +20,10 @@ pub data Problem {
   volunteers: Size,
   needs: List<Need>,  // the towns in the group's order, and then the requests that were added
   choices: List<Choice> = [],
+  max_moves: Size? = none,
 }
+
+pub fn Choice.is_move(self) -> Bool { @duty is :moved(_) }
 
 // The problem of giving each town its number of vehicles in `floors`, with nothing lent.
 pub fn Problem.new(roster: Roster, floors: [Int]) -> Problem {
@@ -24,19 +34,29 @@ pub fn Problem.new(roster: Roster, floors: [Int]) -> Problem {
     needs: floors.map(count => Need { count }),
   }
 
-  for station in group.stations {
-    var serves = List<Size>()
-    for at, town in group.towns {
-      if town.is_reached_from(station.name) { serves.push(at) }
-    }
-
-    for at, vehicle in group.vehicles {
-      if vehicle.station != station.name { continue }
-      problem.add(Choice { vehicle: at, duty: :home, crew: roster.home_crew(vehicle), serves })
+  reached = group.stations.map(station => towns_reached_from(group, station.name))
+  for at, vehicle in group.vehicles {
+    crew = roster.home_crew(vehicle)
+    home = group.stations.first_where(station => station.name == vehicle.station)
+      else panic("the group is valid")
+    for place, station in group.stations {
+      move_minutes = home.travel_minutes(station) else continue
+      if move_minutes > group.rules.max_move_minutes { continue }
+      duty: Duty = if station.name == home.name { :home } else { :moved(station.name) }
+      problem.add(Choice { vehicle: at, duty, crew, serves: reached[place], move_minutes })
     }
   }
 
   problem
+}
+
+fn towns_reached_from(group: Group, station: Str) -> List<Size> {
+  var towns = List<Size>()
+  for at, town in group.towns {
+    if town.is_reached_from(station) { towns.push(at) }
+  }
+
+  towns
 }
 
 pub fn Problem.with_request(take self, roster: Roster, request: Request) -> Problem {

@@ -20,6 +20,7 @@ type Search {
   problem: read Problem,
   dead_ends_left: Int,
   taken: List<Size> = [],
+  moves_left: Int,
   seating: Matching,
   is_busy: List<Bool>,    // by vehicle
   is_banned: List<Bool>,  // by choice
@@ -36,6 +37,7 @@ fn Search.new(problem: Problem, dead_ends: Int) -> Search {
   Search {
     problem,
     dead_ends_left: dead_ends,
+    moves_left: problem.max_moves else problem.vehicles,
     seating: Matching(problem.volunteers),
     is_busy: List.filled(problem.vehicles, false),
     is_banned: List.filled(problem.choices.size, false),
@@ -71,18 +73,21 @@ fn Search.explore(edit self) -> Outcome {
 
 fn Search.choose(edit self, choice: Size) {
   @taken.push(choice)
+  if @problem.choices[choice].is_move() { @moves_left -= 1 }
   @is_busy[@problem.choices[choice].vehicle] = true
   for need in @problem.choices[choice].serves { @shortfall[need] -= 1 }
 }
 
 fn Search.undo(edit self, seats_before: Size) {
   choice = @taken.pop() else panic("a choice is undone only after it's taken")
+  if @problem.choices[choice].is_move() { @moves_left += 1 }
   @is_busy[@problem.choices[choice].vehicle] = false
   for need in @problem.choices[choice].serves { @shortfall[need] += 1 }
   @seating.truncate(seats_before)
 }
 
 fn Search.is_open(self, choice: Size) -> Bool {
+  if @moves_left == 0 and @problem.choices[choice].is_move() { return false }
   not @is_banned[choice] and not @is_busy[@problem.choices[choice].vehicle]
 }
 
@@ -102,10 +107,11 @@ fn Search.unmet_needs(self) -> List<Size> {
 
 fn Search.tightest_need(self) -> Size? { @unmet_needs().min_by(need => @slack(need)) }
 
-// The open choice that helps the most unmet needs.
+// Prefers a vehicle that needn't move, then one that helps more needs, and then a short move.
 fn Search.best_choice(self, need: Size) -> Size {
-  @problem.needs[need].choices
-      .filter(choice => @is_open(choice))
-      .max_by(choice => @problem.choices[choice].serves.count(each => @shortfall[each] > 0))
-    else panic("a need with slack has an open choice")
+  open = @problem.needs[need].choices.filter(at => @is_open(at))
+  open.min_by(at => {
+    choice = @problem.choices[at]
+    (choice.is_move(), -choice.serves.count(each => @shortfall[each] > 0), choice.move_minutes)
+  }) else panic("a need with slack has an open choice")
 }
