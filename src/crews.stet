@@ -4,7 +4,7 @@ import ./group { Group, Name, Request, Vehicle, leader_skill }
 import ./matching { Matching, Pool }
 
 // Seats that are all alike. The pool holds positions in the group's list of volunteers.
-pub data Seats { role: Role, pool: Pool, count: Int }
+pub data Seats { role: Role, skill: Name?, pool: Pool, count: Int }
 pub type Crew = List<Seats>
 
 // The rested volunteers that each station can call on.
@@ -44,17 +44,26 @@ pub fn Roster.new(group: Group) -> Roster {
   Roster { group, brigades, musters }
 }
 
-fn Roster.skilled(self, pool: Pool, skill: Str) -> Pool {
-  Frozen.of(pool.filter(at => @group.volunteers[at].skills.any(held => held == skill)))
+// Seats for those of `available` who have the skill that the role needs on this vehicle.
+fn Roster.seats(self, vehicle: Vehicle, take role: Role, count: Int, available: Pool) -> Seats {
+  skill: Name = match role {
+    :leader => leader_skill
+    :driver => vehicle.licence
+    :specialist(name) => name
+    :firefighter => return Seats { role, skill: none, pool: available, count }
+  }
+
+  pool = Frozen.of(available.filter(at => @group.volunteers[at].skills.has(skill)))
+  Seats { role, skill, pool, count }
 }
 
 // The crew of a vehicle that covers the home towns: a leader, a driver and the rest, in that order.
 pub fn Roster.home_crew(self, vehicle: Vehicle) -> Crew {
   brigade = @brigades[vehicle.station]
   [
-    Seats { role: :leader, pool: @skilled(brigade, leader_skill), count: 1 },
-    Seats { role: :driver, pool: @skilled(brigade, vehicle.licence), count: 1 },
-    Seats { role: :firefighter, pool: brigade, count: vehicle.crew - 2 },
+    @seats(vehicle, :leader, 1, brigade),
+    @seats(vehicle, :driver, 1, brigade),
+    @seats(vehicle, :firefighter, vehicle.crew - 2, brigade),
   ]
 }
 
@@ -66,21 +75,18 @@ pub fn suits(vehicle: Vehicle, request: Request) -> Bool {
     and vehicle.crew - 1 - request.specialists.size >= request.drivers
 }
 
-// The crew of a vehicle that's lent.
+// The crew of a vehicle that's lent. Its firefighters come last, even if there are none.
 pub fn Roster.loan_crew(self, vehicle: Vehicle, request: Request) -> Crew {
   require suits(vehicle, request)
 
-  var roles: List<(Role, Name, Int)> = [
-    (:leader, leader_skill, 1),
-    (:driver, vehicle.licence, request.drivers),
-  ]
-  for skill in request.specialists { roles.push((:specialist(skill), skill, 1)) }
-
   muster = @musters[vehicle.station]
-  var crew =
-    roles.map(((role, skill, count)) => Seats { role, pool: @skilled(muster, skill), count })
+  var crew: Crew = [
+    @seats(vehicle, :leader, 1, muster),
+    @seats(vehicle, :driver, request.drivers, muster),
+  ]
+  for skill in request.specialists { crew.push(@seats(vehicle, :specialist(skill), 1, muster)) }
   others = vehicle.crew - crew.sum(seats => seats.count)
-  crew.push(Seats { role: :firefighter, pool: muster, count: others })
+  crew.push(@seats(vehicle, :firefighter, others, muster))
   crew
 }
 

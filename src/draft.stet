@@ -8,7 +8,22 @@ pub data Draft {
   cover: List<Cover>,             // one for each town, in the group's order
 }
 
-pub data Unmet { request: Name }
+pub data Unmet {
+  request: Name,
+  obstacle: Obstacle,
+  is_certain: Bool,  // false if the search ran out of effort, so that there may yet be a way
+}
+
+// What stops a request, once the requests that are ranked above it have been met.
+pub type Obstacle = too_few_vehicles(VehicleShortage) | too_few_rested | blocked(Blockers)
+
+// If there are enough suitable vehicles, it's earlier requests that need them.
+pub data VehicleShortage { wanted: Int, suitable: Int }
+
+// The request could be met if its crews went without these skills, and these towns without their
+// cover.
+pub data Blockers { skills: List<Name>, towns: List<Name> }
+
 pub data Assignment { vehicle: Name, duty: Duty, crew: List<Member> }
 pub type Duty = lent(request: Name) | home | moved(station: Name) | uncrewed
 pub data Member { volunteer: Name, role: Role }

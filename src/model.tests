@@ -1,9 +1,17 @@
 // A slow model of the rules, which tries every deployment. It uses only the input's types from the
 // real code, so that a slip there isn't repeated here.
-import ./group { Group, Town, Vehicle, Volunteer }
+import ./group { Group, Name, Town, Vehicle, Volunteer }
 
 // What a vehicle does, with the position of a station or a request.
 pub type Job = idle | stand(Size) | lend(Size)
+
+// Rules that are lifted: some towns' cover, and one request's need for some skills or for any crew.
+pub data Leeway {
+  towns: List<Name> = [],
+  request: Text = "",
+  skills: List<Name> = [],
+  needs_no_crew: Bool = false,
+}
 
 // Every way to pick one job for each vehicle.
 fn combinations(choices: [List<Job>]) -> List<List<Job>> {
@@ -49,9 +57,14 @@ pub fn may_join(group: Group, person: Volunteer, vehicle: Vehicle, job: Job) -> 
 }
 
 // For each seat that a job needs, those who may take it.
-fn seats_for(group: Group, vehicle: Vehicle, job: Job) -> List<List<Int>> {
+fn seats_for(group: Group, vehicle: Vehicle, job: Job, leeway: Leeway) -> List<List<Int>> {
   if job is :idle { return [] }
-  skills = skills_for(group, vehicle, job)
+  var skills = skills_for(group, vehicle, job)
+  if job is :lend(at) and group.requests[at].name == leeway.request {
+    if leeway.needs_no_crew { return [] }
+    skills.retain(skill => leeway.skills.all(waived => waived != skill))
+  }
+
   List.filled_by(vehicle.crew, seat => rested_where(group, person => {
     is_skilled = seat >= skills.size or person.skills.any(skill => skill == skills[seat])
     is_skilled and may_join(group, person, vehicle, job)
@@ -72,9 +85,9 @@ fn fill(seat: Int, seats: [List<Int>], edit seat_of: Map<Int, Int>, edit asked: 
   false
 }
 
-fn can_crew(group: Group, jobs: [Job]) -> Bool {
+fn can_crew(group: Group, jobs: [Job], leeway: Leeway = Leeway {}) -> Bool {
   var seats = List<List<Int>>(), seat_of = Map<Int, Int>()
-  for at, job in jobs { seats += seats_for(group, group.vehicles[at], job) }
+  for at, job in jobs { seats += seats_for(group, group.vehicles[at], job, leeway) }
   for seat in 0..seats.size {
     var asked = Set<Int>()
     if not fill(seat, seats, edit seat_of, edit asked) { return false }
@@ -145,6 +158,15 @@ pub fn meets_just(group: Group, names: [Text], jobs: [Job]) -> Bool {
   }
 
   true
+}
+
+pub fn could_meet(group: Group, names: [Text], leeway: Leeway) -> Bool {
+  before = best_cover_at_home(group)
+  combinations(group.vehicles.map(vehicle => jobs_for(group, vehicle))).any(jobs => {
+    meets_just(group, names, jobs)
+      and harmed_towns(group, before, jobs).all(town => leeway.towns.any(each => each == town))
+      and can_crew(group, jobs, leeway)
+  })
 }
 
 // The requests that should be met, in order of rank, given the deployments that harm no town.

@@ -6,6 +6,7 @@ import ./draft { Cover, Draft, Unmet }
 import ./group { Amount, Group, Name }
 import ./problem { Problem }
 import ./promises
+import ./requests
 import ./safety
 import ./search { Solved }
 
@@ -30,14 +31,11 @@ fn propose(roster: Roster, effort: Int) -> Draft {
   at_home = Problem(roster, floors)
   var solved = Solved { problem: at_home, chosen: at_home.staying_home(crewed) }
 
-  // Each request is solved afresh with the earlier ones, which may get other vehicles and crews.
   var met = List<Name>(), unmet = List<Unmet>()
   for request in group.requests.sorted_by(each => each.rank) {
-    outcome = solved.try_instead(solved.problem.with_request(roster, request), effort)
-    if outcome is :found(_) {
-      met.push(request.name)
-    } else {
-      unmet.push(Unmet { request: request.name })
+    match requests.consider(edit solved, roster, request, effort) {
+      none => met.push(request.name)
+      some(refusal) => unmet.push(refusal)
     }
   }
 

@@ -1,5 +1,6 @@
+import ./draft { Blockers, Obstacle, VehicleShortage }
 import ./group { Request }
-import ./model { Job }
+import ./model { Job, Leeway }
 import ./samples { add_brigade, add_request, add_town, empty_group, tiny_group }
 
 const pair: [Str] = ["leader", "driver"]
@@ -12,6 +13,8 @@ fn neighbours() -> Group {
   add_town(edit group, "Ash", 1, ["A", "B"])
   group
 }
+
+fn obstacles(group: Group) -> List<Obstacle> { plan(group).unmet.map(unmet => unmet.obstacle) }
 
 expect plan(empty_group()) == Draft { met: [], unmet: [], assignments: [], cover: [] }
 
@@ -51,7 +54,7 @@ test "a second vehicle isn't spare if it would take the only driver" {
   add_brigade(edit group, "A", [2, 2], ["leader", "leader", "driver", ""])
   add_town(edit group, "Ash", 1, ["A"])
   add_request(edit group, "North", 1)
-  expect plan(group).met == []
+  expect obstacles(group) == [:blocked(Blockers { skills: [], towns: ["Ash"] })]
 }
 
 test "an existing gap is reported, gets no worse, and stops no loan from elsewhere" {
@@ -71,7 +74,7 @@ test "a vehicle is moved to cover for one that's lent, if it's near enough" {
   group.stations[1].minutes_to["A"] = 30
   expect plan(group).assignments.map(assignment => assignment.duty) == [:lent("North"), :moved("A")]
   group.stations[1].minutes_to["A"] = 31
-  expect plan(group).met == []
+  expect obstacles(group) == [:blocked(Blockers { skills: [], towns: ["Ash"] })]
 }
 
 test "a spare vehicle closes a gap, unless a request needs it" {
@@ -82,6 +85,83 @@ test "a spare vehicle closes a gap, unless a request needs it" {
   expect plan(group).cover[1].status == :gap_closed
   add_request(edit group, "North", 1)
   expect plan(group).met == ["North"] and plan(group).cover[1].status == :gap
+}
+
+test "a missing skill is named, along with a town that would still be in the way" {
+  var group = empty_group()
+  add_brigade(edit group, "A", [3], ["leader", "driver", "saw"])
+  add_request(edit group, "North", 1)
+  group.requests[0].specialists = ["saw"]
+  skills = replace(edit group.volunteers[each(0..3)].skills, [])
+  expect obstacles(group) == [:blocked(Blockers { skills, towns: [] })]
+  if skills != ["saw"] { return }
+
+  add_town(edit group, "Ash", 1, ["A"])
+  expect obstacles(group) == [:blocked(Blockers { skills, towns: ["Ash"] })]
+}
+
+test "a shortage of vehicles or of rested people isn't blamed on a town or a skill" {
+  var group = neighbours()
+  group.volunteers[0].rest_hours = 9
+  add_request(edit group, "North", 3)
+  add_request(edit group, "South", 2)
+  expect obstacles(group)
+    == [:too_few_vehicles(VehicleShortage { wanted: 3, suitable: 2 }), :too_few_rested]
+}
+
+test "with no effort, a request that could have been met isn't called impossible" {
+  var doubts = 0
+  for seed in 0..1000 {
+    group = tiny_group(u64(seed))
+    draft = plan(group, effort: 0)
+    for unmet in draft.unmet {
+      if not unmet.is_certain {
+        doubts += 1
+        continue
+      }
+
+      expect not model.could_meet(group, with_those_before(group, draft, unmet), Leeway {})
+    }
+  }
+
+  expect doubts > 0
+}
+
+// An unmet request, after the requests above it that were met.
+fn with_those_before(group: Group, draft: Draft, unmet: Unmet) -> List<Text> {
+  var names = List<Text>()
+  for request in group.requests.sorted_by(each => each.rank) {
+    if request.name == unmet.request { break }
+    if draft.met.has(request.name) { names.push(request.name) }
+  }
+
+  names.push(unmet.request)
+  names
+}
+
+// Lifting the obstacle has to be enough, and lifting any less of it mustn't be.
+fn check_obstacle(group: Group, names: [Text], unmet: Unmet) {
+  request = unmet.request
+  towns = group.towns.map(town => town.name)
+  crewless = Leeway { request, towns, needs_no_crew: true }
+  unskilled = Leeway { request, towns, skills: ["leader", "driver", "heavy", "saw"] }
+  match unmet.obstacle {
+    :too_few_vehicles(_) => expect not model.could_meet(group, names, crewless)
+    :too_few_rested => {
+      expect model.could_meet(group, names, crewless)
+      expect not model.could_meet(group, names, unskilled)
+    }
+    :blocked(blockers) => {
+      enough = Leeway { request, skills: blockers.skills, towns: blockers.towns }
+      expect model.could_meet(group, names, enough)
+      for name in blockers.skills + blockers.towns {
+        var less = copy enough
+        less.skills.retain(skill => skill != name)
+        less.towns.retain(town => town != name)
+        expect not model.could_meet(group, names, less)
+      }
+    }
+  }
 }
 
 fn jobs_in(group: Group, draft: Draft) -> List<Job> {
@@ -110,6 +190,11 @@ fn compare_with_model(group: Group) {
   rivals = harmless.filter(each => model.meets_just(group, met, each))
   expect rivals.map(each => model.drawbacks(group, each)).min() == model.drawbacks(group, jobs)
   expect draft.cover.map(each => Int(each.before)) == before
+  for unmet in draft.unmet {
+    expect unmet.is_certain
+    check_obstacle(group, with_those_before(group, draft, unmet), unmet)
+  }
+
   for at, assignment in draft.assignments {
     for person in group.volunteers {
       if not assignment.crew.any(member => member.volunteer == person.name) { continue }

@@ -1,0 +1,91 @@
+// Decides one request, and finds what stands in the way if it can't be met.
+import ./crews { Roster }
+import ./draft { Blockers, Obstacle, Unmet, VehicleShortage }
+import ./group { Name, Request, Town }
+import ./problem { Need, Problem }
+import ./search { Solved }
+
+// Adds the request to `agreed`, or else says why not and leaves that as it was. The earlier
+// requests stay met, but may get other vehicles and crews.
+pub fn consider(edit agreed: Solved, roster: Roster, request: Request, effort: Int) -> Unmet? {
+  full = agreed.problem.with_request(roster, request)
+  var inquiry = Inquiry { solved: agreed, effort }
+  if not inquiry.can_solve(full)
+      and inquiry.find_obstacle(full, roster.group.towns) is some(obstacle) {
+    return Unmet { request: request.name, obstacle, is_certain: inquiry.is_ruled_out }
+  }
+
+  agreed = inquiry.solved
+  none
+}
+
+// A series of attempts at a problem, and at easier forms of it.
+type Inquiry { solved: Solved, effort: Int, is_ruled_out: Bool = false }
+
+fn Inquiry.can_solve(edit self, take problem: Problem) -> Bool {
+  outcome = @solved.try_instead(problem, @effort)
+  if outcome is :impossible { @is_ruled_out = true }
+  outcome is :found(_)
+}
+
+// Drops the towns' cover and the last request's crews, and puts them back a piece at a time. What
+// won't go back is the obstacle. If it all does, this has solved a problem that the search gave up
+// on.
+fn Inquiry.find_obstacle(edit self, full: Problem, towns: [Town]) -> Obstacle? {
+  var townless = full
+  for edit need in townless.needs[..towns.size] { need.count = 0 }
+
+  if not @can_solve(without_crews(townless)) {
+    need = last_request(full)
+    return :too_few_vehicles(VehicleShortage { wanted: need.count, suitable: need.choices.size })
+  }
+
+  skills = skills_needed(full)
+  if not @can_solve(waiving(townless, skills)) { return :too_few_rested }
+
+  var blockers = Blockers { skills, towns: [] }
+  for skill in skills {
+    others = blockers.skills.filter(other => other != skill)
+    if @can_solve(waiving(townless, others)) { blockers.skills = others }
+  }
+
+  for at, town in towns {
+    var stricter = @solved.problem
+    stricter.needs[at].count = full.needs[at].count
+    if not @can_solve(stricter) { blockers.towns.push(town.name) }
+  }
+
+  if blockers.skills.is_empty() and blockers.towns.is_empty() { none } else { :blocked(blockers) }
+}
+
+fn last_request(problem: Problem) -> read Need { problem.needs[problem.needs.size - 1] }
+
+fn skills_needed(problem: Problem) -> List<Name> {
+  var skills = List<Name>()
+  for at in last_request(problem).choices {
+    for seats in problem.choices[at].crew {
+      if seats.skill is some(skill) { skills.push_unique(skill) }
+    }
+  }
+
+  skills
+}
+
+fn without_crews(problem: Problem) -> Problem {
+  var easier = problem
+  for at in last_request(problem).choices { easier.choices[at].crew.clear() }
+  easier
+}
+
+// Lets any firefighter take the last request's seats that need one of these skills.
+fn waiving(problem: Problem, skills: [Name]) -> Problem {
+  var easier = problem
+  for at in last_request(problem).choices {
+    firefighters = problem.choices[at].crew.last() else panic("a crew ends with its firefighters")
+    for edit seats in easier.choices[at].crew {
+      if seats.skill is some(skill) and skills.has(skill) { seats.pool = firefighters.pool }
+    }
+  }
+
+  easier
+}
