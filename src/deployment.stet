@@ -1,7 +1,7 @@
 // Turns the search's choices into an assignment for each vehicle, with its crew named.
-import ./crews { Roster, seat_crew }
-import ./draft { Assignment, Duty, Member }
-import ./group { Group, Town, Vehicle }
+import ./crews { Crew, Roster, seat_crew }
+import ./draft { Assignment, Member }
+import ./group { Name }
 import ./matching { Matching }
 import ./problem { Choice }
 
@@ -42,22 +42,29 @@ pub fn assign(roster: Roster, take choices: List<Choice>) -> List<Assignment> {
     }
   }
 
+  for at, vehicle in group.vehicles {
+    if assignments[at].duty is not :uncrewed { continue }
+    assignments[at].missing_skill = missing_skill(edit seating, roster.home_crew(vehicle))
+  }
+
   assignments
 }
 
-pub fn cover_of(town: Town, group: Group, assignments: [Assignment]) -> Size {
-  var count = 0
-  for at, vehicle in group.vehicles {
-    if covers(town, vehicle, assignments[at].duty) { count += 1 }
+// The first skill that a crew can't be given, or none if there are too few people even without
+// skills.
+fn missing_skill(edit seating: Matching, crew: Crew) -> Name? {
+  seats_before = seating.seats.size
+  everyone = crew.last() else panic("a crew ends with its firefighters")
+  if not seating.add(everyone.pool, crew.sum(seats => seats.count)) { return none }
+  seating.truncate(seats_before)
+
+  var skill: Name? = none
+  for seats in crew {
+    if seating.add(seats.pool, seats.count) { continue }
+    skill = seats.skill
+    break
   }
 
-  count
-}
-
-fn covers(town: Town, vehicle: Vehicle, duty: Duty) -> Bool {
-  match duty {
-    :home => town.is_reached_from(vehicle.station)
-    :moved(station) => town.is_reached_from(station)
-    :lent(_) | :uncrewed => false
-  }
+  seating.truncate(seats_before)
+  skill
 }

@@ -24,7 +24,18 @@ pub data VehicleShortage { wanted: Int, suitable: Int }
 // cover.
 pub data Blockers { skills: List<Name>, towns: List<Name> }
 
-pub data Assignment { vehicle: Name, duty: Duty, crew: List<Member> }
+pub data Assignment {
+  vehicle: Name,
+  duty: Duty,
+  crew: List<Member>,
+  // If it's lent, the towns that its departure would leave short, but for the moves.
+  exposes: List<Name> = [],
+  // If it stays, the towns that it covers and that couldn't spare it.
+  needed_by: List<Name> = [],
+  // If it's uncrewed though its brigade has enough rested people left, a skill that they lack.
+  missing_skill: Name? = none,
+}
+
 pub type Duty = lent(request: Name) | home | moved(station: Name) | uncrewed
 pub data Member { volunteer: Name, role: Role }
 

@@ -3,6 +3,7 @@ import ./cover { cover_before }
 import ./crews { Roster }
 import ./deployment
 import ./draft { Cover, Draft, Unmet }
+import ./exposure
 import ./group { Amount, Group, Name }
 import ./problem { Problem }
 import ./promises
@@ -42,11 +43,13 @@ fn propose(roster: Roster, effort: Int) -> Draft {
   narrow_gaps(edit solved, group, effort)
   reduce_moves(edit solved, effort)
 
-  assignments = deployment.assign(roster, solved.chosen.map(at => solved.problem.choices[at]))
+  var assignments = deployment.assign(roster, solved.chosen.map(at => solved.problem.choices[at]))
+  exposure.cancel_needless_moves(edit assignments, group)
+  exposure.name_towns(edit assignments, group, floors)
+  after = exposure.cover_under(group, exposure.duties_of(assignments))
   var covers = List<Cover>()
   for at, town in group.towns {
-    after = deployment.cover_of(town, group, assignments)
-    covers.push(Cover(town.name, town.vehicles, before[at], after))
+    covers.push(Cover(town.name, town.vehicles, before[at], after[at]))
   }
 
   Draft { met, unmet, assignments, cover: covers }

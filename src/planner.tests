@@ -109,6 +109,14 @@ test "a shortage of vehicles or of rested people isn't blamed on a town or a ski
     == [:too_few_vehicles(VehicleShortage { wanted: 3, suitable: 2 }), :too_few_rested]
 }
 
+test "a vehicle that's left uncrewed says which skill it lacks, if it isn't just people" {
+  var group = empty_group()
+  add_brigade(edit group, "A", [2], ["leader", "leader"])
+  add_brigade(edit group, "B", [2], ["driver", "driver"])
+  add_brigade(edit group, "C", [2], ["driver"])
+  expect plan(group).assignments.map(each => each.missing_skill) == ["driver", "leader", none]
+}
+
 test "with no effort, a request that could have been met isn't called impossible" {
   var doubts = 0
   for seed in 0..1000 {
