@@ -1,4 +1,5 @@
 // The draft deployment that the group officer is asked to approve.
+import json { Json }
 import ./group { Amount, Name }
 
 pub data Draft {
@@ -7,6 +8,8 @@ pub data Draft {
   assignments: List<Assignment>,  // one for each vehicle, in the group's order
   cover: List<Cover>,             // one for each town, in the group's order
 }
+
+pub Draft is Json
 
 pub data Unmet {
   request: Name,

@@ -1,0 +1,105 @@
+// A draft as plain text, for the group officer to read and approve.
+import unicode
+import ./draft { Assignment, Blockers, Cover, Draft, Member, Obstacle, Unmet, VehicleShortage }
+
+pub fn text(draft: Draft) -> Text {
+  requests = (draft.met.size + draft.unmet.size).with_noun("request", "requests")
+  moved = draft.assignments.filter(each => each.duty is :moved(_))
+  gaps = draft.cover.count(cover => cover.status is :gap).with_noun("town", "towns")
+
+  var report = "DRAFT DEPLOYMENT, for the group officer's approval\n"
+  report += "{draft.met.size} of {requests} met, {moved.size.with_noun("move", "moves")}, {gaps} short of cover\n"
+  report += section("Loans", draft.met.flat_map(request => loan_lines(draft, request)))
+  report += section("Unmet requests", draft.unmet.flat_map(unmet_lines))
+  report += section("Moves, to make before the teams leave", moved.flat_map(vehicle_lines))
+  report += section(
+    "At home",
+    draft.assignments.filter(each => each.duty is :home).flat_map(vehicle_lines),
+  )
+  report += section(
+    "Without a crew",
+    draft.assignments.filter(each => each.duty is :uncrewed).flat_map(vehicle_lines),
+  )
+  report + section("Cover, in crewed vehicles within reach", cover_lines(draft.cover))
+}
+
+fn section(title: Str, lines: [Text]) -> Text {
+  if lines.is_empty() { "" } else { "\n{title}\n{indented(lines).join("\n")}\n" }
+}
+
+fn indented(lines: [Text]) -> List<Text> { lines.map(line => "  {line}") }
+
+fn loan_lines(draft: Draft, request: Str) -> List<Text> {
+  teams = draft.assignments.filter(each => each.duty is :lent(name) and name == request)
+  heading: List<Text> = [request]
+  heading + indented(teams.flat_map(vehicle_lines))
+}
+
+fn vehicle_lines(assignment: Assignment) -> List<Text> {
+  vehicle = assignment.vehicle
+  heading: Text = match assignment.duty {
+    :lent(_) | :home => vehicle
+    :moved(station) => "{vehicle} to {station}"
+    :uncrewed => match assignment.missing_skill {
+      some(skill) => "{vehicle}: missing skill: {skill}"
+      none => "{vehicle}: too few rested volunteers left"
+    }
+  }
+
+  var lines: List<Text> = [heading]
+  lines += listed("crew", assignment.crew.map(describe_member))
+  lines += listed("without the moves, leaves exposed", assignment.exposes)
+  lines + listed("needed by", assignment.needed_by)
+}
+
+// An indented line that lists the items, or no line if there are none.
+fn listed(label: Str, items: [Text]) -> List<Text> {
+  if items.is_empty() { [] } else { ["  {label}: {items.join(", ")}"] }
+}
+
+fn describe_member(member: Member) -> Text {
+  match member.role {
+    :leader => "{member.volunteer} (leader)"
+    :driver => "{member.volunteer} (driver)"
+    :specialist(skill) => "{member.volunteer} ({skill})"
+    :firefighter => member.volunteer
+  }
+}
+
+fn unmet_lines(unmet: Unmet) -> List<Text> {
+  var lines: List<Text> = [unmet.request]
+  lines += obstacle_lines(unmet.obstacle)
+  if not unmet.is_certain {
+    lines.push("  not certain: a search with more effort might find a way")
+  }
+
+  lines
+}
+
+fn obstacle_lines(obstacle: Obstacle) -> List<Text> {
+  match obstacle {
+    :too_few_vehicles(VehicleShortage { wanted, suitable }) => {
+      cause = if suitable < wanted { "" } else { ", but earlier requests leave too few of them" }
+      ["  missing vehicles: it asks for {wanted}, and the group has {suitable} suitable{cause}"]
+    }
+    :too_few_rested => ["  missing crew: too few rested firefighters are free to go"]
+    :blocked(Blockers { skills, towns }) =>
+      listed("missing skill", skills) + listed("would leave short of cover", towns)
+  }
+}
+
+fn cover_lines(covers: [Cover]) -> List<Text> {
+  var rows: List<List<Text>> = [["Town", "Required", "Before", "After"]]
+  for cover in covers {
+    var row: List<Text> = [cover.town, "{cover.required}", "{cover.before}", "{cover.after}"]
+    match cover.status {
+      :covered => {}
+      :gap_closed => row.push("existing gap, now closed")
+      :gap => row.push("EXISTING GAP")
+    }
+
+    rows.push(row)
+  }
+
+  unicode.format_table(rows, [:left, :right, :right, :right]).lines().map(line => copy line)
+}
