@@ -214,3 +214,21 @@ fn compare_with_model(group: Group) {
 test "a draft is as good as the best of all deployments" {
   compare_with_model(tiny_group(u64(each(0..1000))))
 }
+
+test "a large group that's one short is known to be, without trying every arrangement" {
+  var group = empty_group()
+  for at in 0..30 {
+    add_brigade(edit group, "S{at}-", [3], ["leader", "driver", if at < 9 { "saw" } else { "" }])
+    for other in 0..at { group.stations[at].minutes_to["S{other}-"] = 5 }
+  }
+
+  add_town(edit group, "Ash", 10, [])
+  for at in 0..30 { group.towns[0].minutes_from["S{at}-"] = 5 }
+  add_request(edit group, "Sawyers", 10)
+  group.requests[0].specialists = ["saw"]
+  add_request(edit group, "Too many", 21)
+  add_request(edit group, "Just enough", 20)
+
+  draft = plan(group, effort: 0)
+  expect draft.met == ["Just enough"] and draft.unmet.all(unmet => unmet.is_certain)
+}

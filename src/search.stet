@@ -1,5 +1,7 @@
 // Solves a Problem by backtracking. It contains set cover, so some problems would take too long,
 // and the caller says when to give up.
+import random
+import ./bound { Bound, Want }
 import ./crews { seat_crew }
 import ./matching { Matching }
 import ./problem { Problem }
@@ -18,57 +20,87 @@ pub fn Solved.try_instead(edit self, take problem: Problem, effort: Int) -> Outc
 
 type Search {
   problem: read Problem,
-  dead_ends_left: Int,
+  bound: Bound,
+  dead_ends_left: Int = 0,
+  round: Int = 0,
   taken: List<Size> = [],
   moves_left: Int,
   seating: Matching,
   is_busy: List<Bool>,    // by vehicle
   is_banned: List<Bool>,  // by choice
   shortfall: List<Int>,   // by need
+  blame: List<Int>,       // by need: the dead ends that were met while choosing for it
+  rng: random.Rng,
 }
 
-// Gives up after `effort` dead ends.
+const first_round_effort = 16
+
+// Gives up after `effort` dead ends. One bad choice early on can use up any amount of effort, so it
+// starts again now and then, and begins with the needs that have given the most trouble.
 fn solve(problem: Problem, effort: Int) -> Outcome {
-  var search = Search(problem, effort)
-  search.explore()
-}
-
-fn Search.new(problem: Problem, dead_ends: Int) -> Search {
-  Search {
-    problem,
-    dead_ends_left: dead_ends,
-    moves_left: problem.max_moves else problem.vehicles,
-    seating: Matching(problem.volunteers),
-    is_busy: List.filled(problem.vehicles, false),
-    is_banned: List.filled(problem.choices.size, false),
-    shortfall: problem.needs.map(need => need.count),
+  var search = Search(problem), spent = 0
+  loop {
+    allowed = min(first_round_effort + spent / 2, effort - spent)
+    search.dead_ends_left = allowed
+    outcome = search.explore()
+    spent += allowed
+    if outcome is not :gave_up or spent == effort { return outcome }
+    search.round += 1
   }
 }
 
-// Tries to complete the choices taken so far. If that's impossible, it leaves them as they were.
-fn Search.explore(edit self) -> Outcome {
-  var tried = List<Size>()
-  loop {
-    need = @tightest_need() else return :found(@taken)
-    if @slack(need) < 0 { break }
+fn Search.new(problem: Problem) -> Search {
+  // A choice that can't be crewed even by itself is never open.
+  var seating = Matching(problem.volunteers), is_banned = List<Bool>()
+  for choice in problem.choices {
+    is_banned.push(not seat_crew(edit seating, choice.crew))
+    seating.truncate(0)
+  }
 
-    choice = @best_choice(need)
-    seats_before = @seating.seats.size
+  Search {
+    problem,
+    bound: Bound(problem),
+    moves_left: problem.max_moves else problem.vehicles,
+    seating,
+    is_busy: List.filled(problem.vehicles, false),
+    is_banned,
+    shortfall: problem.needs.map(need => need.count),
+    blame: List.filled(problem.needs.size, 0),
+    rng: random.new(1),  // A fixed seed gives the same draft each time.
+  }
+}
+
+// Tries to complete the choices taken so far, and leaves them as they were.
+fn Search.explore(edit self) -> Outcome {
+  var banned = List<Size>()
+  outcome = @branch(edit banned)
+  for choice in banned { @is_banned[choice] = false }
+  outcome
+}
+
+fn Search.branch(edit self, edit banned: List<Size>) -> Outcome {
+  seats_before = @seating.seats.size
+  loop {
+    wants = @wants()
+    want = wants.min_by(each => @ease(each)) else return :found(@taken)
+    if want.open.size < want.count or not @bound.allows(wants, edit @seating, @moves_left) {
+      @blame[want.need] += 1
+      @dead_ends_left -= 1
+      return if @dead_ends_left < 0 and not @taken.is_empty() { :gave_up } else { :impossible }
+    }
+
+    choice = @best_choice(want)
     if seat_crew(edit @seating, @problem.choices[choice].crew) {
       @choose(choice)
       outcome = @explore()
-      if outcome is not :impossible { return outcome }
       @undo(seats_before)
+      if outcome is not :impossible { return outcome }
     }
 
     // Every solution with this choice has been ruled out, so the later branches leave it out.
     @is_banned[choice] = true
-    tried.push(choice)
+    banned.push(choice)
   }
-
-  for choice in tried { @is_banned[choice] = false }
-  @dead_ends_left -= 1
-  if @dead_ends_left < 0 and not @taken.is_empty() { :gave_up } else { :impossible }
 }
 
 fn Search.choose(edit self, choice: Size) {
@@ -91,27 +123,32 @@ fn Search.is_open(self, choice: Size) -> Bool {
   not @is_banned[choice] and not @is_busy[@problem.choices[choice].vehicle]
 }
 
-// How many more open choices a need has than it must take.
-fn Search.slack(self, need: Size) -> Int {
-  @problem.needs[need].choices.count(choice => @is_open(choice)) - @shortfall[need]
-}
-
-fn Search.unmet_needs(self) -> List<Size> {
-  var needs = List<Size>()
-  for need, shortfall in @shortfall {
-    if shortfall > 0 { needs.push(need) }
+// The needs that aren't met yet, with the fewest open choices for each vehicle wanted first.
+fn Search.wants(self) -> List<Want> {
+  var wants = List<Want>()
+  for need, count in @shortfall {
+    if count <= 0 { continue }
+    wants.push(Want { need, count, open: @problem.needs[need].choices.filter(at => @is_open(at)) })
   }
 
-  needs
+  wants.sort_by(want => F64(want.open.size) / F64(want.count))
+  wants
 }
 
-fn Search.tightest_need(self) -> Size? { @unmet_needs().min_by(need => @slack(need)) }
+// The need with the least ease is settled first.
+fn Search.ease(self, want: Want) -> F64 {
+  F64(want.open.size - want.count + 1) / F64(@blame[want.need] + 1)
+}
 
-// Prefers a vehicle that needn't move, then one that helps more needs, and then a short move.
-fn Search.best_choice(self, need: Size) -> Size {
-  open = @problem.needs[need].choices.filter(at => @is_open(at))
+// Prefers a choice that helps more needs, then a small crew, and then a short move. Every other
+// round, starting with the first, avoids moves above all.
+fn Search.best_choice(edit self, want: Want) -> Size {
+  var open = copy want.open
+  if @round > 0 { @rng.shuffle(edit open) }
   open.min_by(at => {
     choice = @problem.choices[at]
-    (choice.is_move(), -choice.serves.count(each => @shortfall[each] > 0), choice.move_minutes)
-  }) else panic("a need with slack has an open choice")
+    helped = choice.serves.count(need => @shortfall[need] > 0)
+    people = choice.crew.sum(seats => seats.count)
+    (choice.is_move() and @round % 2 == 0, -helped, people, choice.move_minutes)
+  }) else panic("a want that can be met has an open choice")
 }
