@@ -59,9 +59,8 @@ fn propose(roster: Roster, effort: Int) -> Draft {
 fn narrow_gaps(edit solved: Solved, group: Group, effort: Int) {
   for at, town in group.towns {
     while solved.problem.needs[at].count < town.vehicles {
-      var better = solved.problem
-      better.needs[at].count += 1
-      if solved.try_instead(better, effort) is not :found(_) { break }
+      one_more = solved.problem.needs[at].count + 1
+      if solved.try_count(at, one_more, effort) is not :found(_) { break }
     }
   }
 }

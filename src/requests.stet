@@ -3,7 +3,7 @@ import ./crews { Roster }
 import ./draft { Blockers, Obstacle, Unmet, VehicleShortage }
 import ./group { Name, Request, Town }
 import ./problem { Need, Problem }
-import ./search { Solved }
+import ./search { Outcome, Solved }
 
 // Adds the request to `agreed`, or else says why not and leaves that as it was. The earlier
 // requests stay met, but may get other vehicles and crews.
@@ -23,7 +23,11 @@ pub fn consider(edit agreed: Solved, roster: Roster, request: Request, effort: I
 type Inquiry { solved: Solved, effort: Int, is_ruled_out: Bool = false }
 
 fn Inquiry.can_solve(edit self, take problem: Problem) -> Bool {
-  outcome = @solved.try_instead(problem, @effort)
+  @note(@solved.try_instead(problem, @effort))
+}
+
+// Returns whether a solution was found. If an easier problem is impossible, so is the full one.
+fn Inquiry.note(edit self, outcome: Outcome) -> Bool {
   if outcome is :impossible { @is_ruled_out = true }
   outcome is :found(_)
 }
@@ -50,9 +54,8 @@ fn Inquiry.find_obstacle(edit self, full: Problem, towns: [Town]) -> Obstacle? {
   }
 
   for at, town in towns {
-    var stricter = @solved.problem
-    stricter.needs[at].count = full.needs[at].count
-    if not @can_solve(stricter) { blockers.towns.push(town.name) }
+    outcome = @solved.try_count(at, full.needs[at].count, @effort)
+    if not @note(outcome) { blockers.towns.push(town.name) }
   }
 
   if blockers.skills.is_empty() and blockers.towns.is_empty() { none } else { :blocked(blockers) }

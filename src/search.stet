@@ -18,6 +18,18 @@ pub fn Solved.try_instead(edit self, take problem: Problem, effort: Int) -> Outc
   outcome
 }
 
+// The same, for the problem in which one need has another count. The solution in hand often does.
+pub fn Solved.try_count(edit self, need: Size, count: Int, effort: Int) -> Outcome {
+  if @chosen.count(at => @problem.choices[at].serves.has(need)) >= count {
+    @problem.needs[need].count = count
+    return :found(@chosen)
+  }
+
+  var changed = @problem
+  changed.needs[need].count = count
+  @try_instead(changed, effort)
+}
+
 type Search {
   problem: read Problem,
   bound: Bound,

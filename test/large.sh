@@ -1,0 +1,19 @@
+#!/bin/sh
+# Plans large groups with the built program, $PROGRAM, which checks each draft before printing it.
+set -eu
+
+# Takes the number of stations, the number of requests and a seed.
+plan() {
+  awk -v stations="$1" -v requests="$2" -v seed="$3" -f "$(dirname "$0")/make_group.awk" > group.json
+  "$PROGRAM" group.json > draft
+}
+
+# A big group that's asked for more than it has. Each refusal is certain, and the draft repeats.
+plan 20 15 1
+grep -q 'would leave short of cover' draft
+if grep 'not certain' draft; then exit 1; fi
+"$PROGRAM" group.json | diff draft -
+
+# A whole region, with some 800 vehicles and 5,000 volunteers.
+plan 400 20 1
+grep -q '^20 of 20 requests met' draft
