@@ -28,7 +28,8 @@ At home
     needed by: Mallee Bend
 
 Without a crew
-  Stony Creek 1: missing skill: driver
+  Stony Creek 1
+    missing skill: driver
 
 Cover, in crewed vehicles within reach
   Town         Required  Before  After

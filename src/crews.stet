@@ -1,10 +1,10 @@
 // The seats in a vehicle's crew, and who may take each of them.
 import ./draft { Role }
-import ./group { Group, Name, Request, Vehicle, leader_skill }
+import ./group { Group, Name, Request, Vehicle, basic_skill, leader_skill }
 import ./matching { Matching, Pool }
 
 // Seats that are all alike. The pool holds positions in the group's list of volunteers.
-pub data Seats { role: Role, skill: Name?, pool: Pool, count: Int }
+pub data Seats { role: Role, skill: Name, pool: Pool, count: Int }
 pub type Crew = List<Seats>
 
 // The rested volunteers that each station can call on.
@@ -50,7 +50,7 @@ fn Roster.seats(self, vehicle: Vehicle, take role: Role, count: Int, available: 
     :leader => leader_skill
     :driver => vehicle.licence
     :specialist(name) => name
-    :firefighter => return Seats { role, skill: none, pool: available, count }
+    :firefighter => return Seats { role, skill: basic_skill, pool: available, count }
   }
 
   pool = Frozen.of(available.filter(at => @group.volunteers[at].skills.has(skill)))
@@ -75,7 +75,7 @@ pub fn suits(vehicle: Vehicle, request: Request) -> Bool {
     and vehicle.crew - 1 - request.specialists.size >= request.drivers
 }
 
-// The crew of a vehicle that's lent. Its firefighters come last, even if there are none.
+// The crew of a vehicle that's lent.
 pub fn Roster.loan_crew(self, vehicle: Vehicle, request: Request) -> Crew {
   require suits(vehicle, request)
 

@@ -44,27 +44,20 @@ pub fn assign(roster: Roster, take choices: List<Choice>) -> List<Assignment> {
 
   for at, vehicle in group.vehicles {
     if assignments[at].duty is not :uncrewed { continue }
-    assignments[at].missing_skill = missing_skill(edit seating, roster.home_crew(vehicle))
+    assignments[at].missing_skills = missing_skills(edit seating, roster.home_crew(vehicle))
   }
 
   assignments
 }
 
-// The first skill that a crew can't be given, or none if there are too few people even without
-// skills.
-fn missing_skill(edit seating: Matching, crew: Crew) -> Name? {
+// The skills of the seats that can't be added. It leaves `seating` with the seats that it had.
+fn missing_skills(edit seating: Matching, crew: Crew) -> List<Name> {
   seats_before = seating.seats.size
-  everyone = crew.last() else panic("a crew ends with its firefighters")
-  if not seating.add(everyone.pool, crew.sum(seats => seats.count)) { return none }
-  seating.truncate(seats_before)
-
-  var skill: Name? = none
+  var skills = List<Name>()
   for seats in crew {
-    if seating.add(seats.pool, seats.count) { continue }
-    skill = seats.skill
-    break
+    if not seating.add(seats.pool, seats.count) { skills.push_unique(seats.skill) }
   }
 
   seating.truncate(seats_before)
-  skill
+  skills
 }

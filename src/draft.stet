@@ -18,13 +18,13 @@ pub data Unmet {
 }
 
 // What stops a request, once the requests that are ranked above it have been met.
-pub type Obstacle = too_few_vehicles(VehicleShortage) | too_few_rested | blocked(Blockers)
+pub type Obstacle = too_few_vehicles(VehicleShortage) | blocked(Blockers)
 
 // If there are enough suitable vehicles, it's earlier requests that need them.
 pub data VehicleShortage { wanted: Int, suitable: Int }
 
-// The request could be met if its crews went without these skills, and these towns without their
-// cover.
+// The request could be met if its seats for these skills were filled from elsewhere, and these
+// towns went without their cover.
 pub data Blockers { skills: List<Name>, towns: List<Name> }
 
 pub data Assignment {
@@ -35,8 +35,8 @@ pub data Assignment {
   exposes: List<Name> = [],
   // If it stays, the towns that it covers and that couldn't spare it.
   needed_by: List<Name> = [],
-  // If it's uncrewed though its brigade has enough rested people left, a skill that they lack.
-  missing_skill: Name? = none,
+  // If it's uncrewed, the skills that its brigade has too few rested people left for.
+  missing_skills: List<Name> = [],
 }
 
 pub type Duty = lent(request: Name) | home | moved(station: Name) | uncrewed

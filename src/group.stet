@@ -6,6 +6,9 @@ import unicode
 // The skill that lets a volunteer lead a crew.
 pub const leader_skill = "leader"
 
+// What a draft says is missing when it can't fill a seat that any rested volunteer may take.
+pub const basic_skill = "firefighter"
+
 pub type Amount = Int where it >= 0
 pub type Positive = Int where it >= 1
 pub type CrewSize = Int where it >= 2, "must be at least 2, for a leader and a driver"

@@ -5,13 +5,8 @@ import ./group { Group, Name, Town, Vehicle, Volunteer }
 // What a vehicle does, with the position of a station or a request.
 pub type Job = idle | stand(Size) | lend(Size)
 
-// Rules that are lifted: some towns' cover, and one request's need for some skills or for any crew.
-pub data Leeway {
-  towns: List<Name> = [],
-  request: Text = "",
-  skills: List<Name> = [],
-  needs_no_crew: Bool = false,
-}
+// Rules that are lifted: some towns' cover, and one request's seats for some skills.
+pub data Leeway { towns: List<Name> = [], request: Text = "", skills: List<Name> = [] }
 
 // Every way to pick one job for each vehicle.
 fn combinations(choices: [List<Job>]) -> List<List<Job>> {
@@ -60,13 +55,13 @@ pub fn may_join(group: Group, person: Volunteer, vehicle: Vehicle, job: Job) -> 
 fn seats_for(group: Group, vehicle: Vehicle, job: Job, leeway: Leeway) -> List<List<Int>> {
   if job is :idle { return [] }
   var skills = skills_for(group, vehicle, job)
+  skills.grow_to(vehicle.crew, "firefighter")
   if job is :lend(at) and group.requests[at].name == leeway.request {
-    if leeway.needs_no_crew { return [] }
     skills.retain(skill => leeway.skills.all(waived => waived != skill))
   }
 
-  List.filled_by(vehicle.crew, seat => rested_where(group, person => {
-    is_skilled = seat >= skills.size or person.skills.any(skill => skill == skills[seat])
+  skills.map(skill => rested_where(group, person => {
+    is_skilled = skill == "firefighter" or person.skills.any(held => held == skill)
     is_skilled and may_join(group, person, vehicle, job)
   }))
 }

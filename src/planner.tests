@@ -100,21 +100,21 @@ test "a missing skill is named, along with a town that would still be in the way
   expect obstacles(group) == [:blocked(Blockers { skills, towns: ["Ash"] })]
 }
 
-test "a shortage of vehicles or of rested people isn't blamed on a town or a skill" {
+test "a shortage of vehicles isn't blamed on a town or a skill" {
   var group = neighbours()
-  group.volunteers[0].rest_hours = 9
   add_request(edit group, "North", 3)
-  add_request(edit group, "South", 2)
-  expect obstacles(group)
-    == [:too_few_vehicles(VehicleShortage { wanted: 3, suitable: 2 }), :too_few_rested]
+  expect obstacles(group) == [:too_few_vehicles(VehicleShortage { wanted: 3, suitable: 2 })]
 }
 
-test "a vehicle that's left uncrewed says which skill it lacks, if it isn't just people" {
+test "a volunteer who isn't rested is missed for their skill, on a loan and at home" {
   var group = empty_group()
-  add_brigade(edit group, "A", [2], ["leader", "leader"])
-  add_brigade(edit group, "B", [2], ["driver", "driver"])
-  add_brigade(edit group, "C", [2], ["driver"])
-  expect plan(group).assignments.map(each => each.missing_skill) == ["driver", "leader", none]
+  add_brigade(edit group, "A", [3], ["leader", "driver", ""])
+  add_request(edit group, "North", 1)
+  tired = each(0..3)
+  group.volunteers[tired].rest_hours = 9
+  skill: Name = ["leader", "driver", "firefighter"][tired]
+  expect obstacles(group) == [:blocked(Blockers { skills: [skill], towns: [] })]
+  expect plan(group).assignments[0].missing_skills == [skill]
 }
 
 test "with no effort, a request that could have been met isn't called impossible" {
@@ -151,14 +151,9 @@ fn with_those_before(group: Group, draft: Draft, unmet: Unmet) -> List<Text> {
 fn check_obstacle(group: Group, names: [Text], unmet: Unmet) {
   request = unmet.request
   towns = group.towns.map(town => town.name)
-  crewless = Leeway { request, towns, needs_no_crew: true }
-  unskilled = Leeway { request, towns, skills: ["leader", "driver", "heavy", "saw"] }
+  crewless = Leeway { request, towns, skills: ["leader", "driver", "heavy", "saw", "firefighter"] }
   match unmet.obstacle {
     :too_few_vehicles(_) => expect not model.could_meet(group, names, crewless)
-    :too_few_rested => {
-      expect model.could_meet(group, names, crewless)
-      expect not model.could_meet(group, names, unskilled)
-    }
     :blocked(blockers) => {
       enough = Leeway { request, skills: blockers.skills, towns: blockers.towns }
       expect model.could_meet(group, names, enough)

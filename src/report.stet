@@ -37,17 +37,15 @@ fn loan_lines(draft: Draft, request: Str) -> List<Text> {
 
 fn vehicle_lines(assignment: Assignment) -> List<Text> {
   vehicle = assignment.vehicle
-  heading: Text = match assignment.duty {
-    :lent(_) | :home => vehicle
-    :moved(station) => "{vehicle} to {station}"
-    :uncrewed => match assignment.missing_skill {
-      some(skill) => "{vehicle}: missing skill: {skill}"
-      none => "{vehicle}: too few rested volunteers left"
-    }
+  heading: Text = if assignment.duty is :moved(station) {
+    "{vehicle} to {station}"
+  } else {
+    vehicle
   }
 
   var lines: List<Text> = [heading]
   lines += listed("crew", assignment.crew.map(describe_member))
+  lines += listed("missing skill", assignment.missing_skills)
   lines += listed("without the moves, leaves exposed", assignment.exposes)
   lines + listed("needed by", assignment.needed_by)
 }
@@ -82,7 +80,6 @@ fn obstacle_lines(obstacle: Obstacle) -> List<Text> {
       cause = if suitable < wanted { "" } else { ", but earlier requests leave too few of them" }
       ["  missing vehicles: it asks for {wanted}, and the group has {suitable} suitable{cause}"]
     }
-    :too_few_rested => ["  missing crew: too few rested firefighters are free to go"]
     :blocked(Blockers { skills, towns }) =>
       listed("missing skill", skills) + listed("would leave short of cover", towns)
   }

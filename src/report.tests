@@ -9,9 +9,10 @@ expect obstacle_lines(:too_few_vehicles(VehicleShortage { wanted: 2, suitable: 2
 expect cover_lines([Cover("Ash", 1, 0, 1)])[1].ends_with("1  existing gap, now closed")
 
 test "a refusal that isn't certain says so" {
-  expect unmet_lines(Unmet { request: "North", obstacle: :too_few_rested, is_certain: false }) == [
+  obstacle = Obstacle.blocked(Blockers { skills: ["leader", "firefighter"], towns: [] })
+  expect unmet_lines(Unmet { request: "North", obstacle, is_certain: false }) == [
     "North",
-    "  missing crew: too few rested firefighters are free to go",
+    "  missing skill: leader, firefighter",
     "  not certain: a search with more effort might find a way",
   ]
 }

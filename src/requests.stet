@@ -1,7 +1,7 @@
 // Decides one request, and finds what stands in the way if it can't be met.
 import ./crews { Roster }
 import ./draft { Blockers, Obstacle, Unmet, VehicleShortage }
-import ./group { Name, Request, Town }
+import ./group { Name, Request, Town, basic_skill }
 import ./problem { Need, Problem }
 import ./search { Outcome, Solved }
 
@@ -39,18 +39,16 @@ fn Inquiry.find_obstacle(edit self, full: Problem, towns: [Town]) -> Obstacle? {
   var townless = full
   for edit need in townless.needs[..towns.size] { need.count = 0 }
 
-  if not @can_solve(without_crews(townless)) {
+  skills = skills_needed(full)
+  if not @can_solve(without_seats(townless, skills)) {
     need = last_request(full)
     return :too_few_vehicles(VehicleShortage { wanted: need.count, suitable: need.choices.size })
   }
 
-  skills = skills_needed(full)
-  if not @can_solve(waiving(townless, skills)) { return :too_few_rested }
-
   var blockers = Blockers { skills, towns: [] }
   for skill in skills {
     others = blockers.skills.filter(other => other != skill)
-    if @can_solve(waiving(townless, others)) { blockers.skills = others }
+    if @can_solve(without_seats(townless, others)) { blockers.skills = others }
   }
 
   for at, town in towns {
@@ -63,30 +61,22 @@ fn Inquiry.find_obstacle(edit self, full: Problem, towns: [Town]) -> Obstacle? {
 
 fn last_request(problem: Problem) -> read Need { problem.needs[problem.needs.size - 1] }
 
+// The basic skill comes last, so that a crew that's just one person short isn't said to lack more.
 fn skills_needed(problem: Problem) -> List<Name> {
   var skills = List<Name>()
   for at in last_request(problem).choices {
-    for seats in problem.choices[at].crew {
-      if seats.skill is some(skill) { skills.push_unique(skill) }
-    }
+    for seats in problem.choices[at].crew { skills.push_unique(seats.skill) }
   }
 
-  skills
+  skills.sorted_by(skill => skill == basic_skill)
 }
 
-fn without_crews(problem: Problem) -> Problem {
-  var easier = problem
-  for at in last_request(problem).choices { easier.choices[at].crew.clear() }
-  easier
-}
-
-// Lets any firefighter take the last request's seats that need one of these skills.
-fn waiving(problem: Problem, skills: [Name]) -> Problem {
+// Takes away the last request's seats for these skills, as if they were filled from elsewhere.
+fn without_seats(problem: Problem, skills: [Name]) -> Problem {
   var easier = problem
   for at in last_request(problem).choices {
-    firefighters = problem.choices[at].crew.last() else panic("a crew ends with its firefighters")
     for edit seats in easier.choices[at].crew {
-      if seats.skill is some(skill) and skills.has(skill) { seats.pool = firefighters.pool }
+      if skills.has(seats.skill) { seats.count = 0 }
     }
   }
 
