@@ -16,9 +16,11 @@ pub fn assign(roster: Roster, take choices: List<Choice>) -> List<Assignment> {
     if not seat_crew(edit seating, choice.crew) { panic("the search has seated these crews") }
   }
 
-  for at, vehicle in group.vehicles {
+  // Small crews go first, so that the people who are left crew more vehicles.
+  positions = List.filled_by(group.vehicles.size, at => at)
+  for at in positions.sorted_by(each => group.vehicles[each].crew) {
     if choices.any(choice => choice.vehicle == at) { continue }
-    crew = roster.home_crew(vehicle)
+    crew = roster.home_crew(group.vehicles[at])
     if seat_crew(edit seating, crew) {
       choices.push(Choice { vehicle: at, duty: :home, crew, serves: [] })
     }

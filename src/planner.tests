@@ -117,6 +117,13 @@ test "a volunteer who isn't rested is missed for their skill, on a loan and at h
   expect plan(group).assignments[0].missing_skills == [skill]
 }
 
+test "the people left at home crew two small vehicles ahead of one large one" {
+  var group = neighbours()
+  add_brigade(edit group, "C", [4, 2, 2], ["leader", "driver", "leader", "driver"])
+  add_request(edit group, "North", 1)
+  expect plan(group).assignments[2..].map(each => each.duty) == [:uncrewed, :home, :home]
+}
+
 test "with no effort, a request that could have been met isn't called impossible" {
   var doubts = 0
   for seed in 0..1000 {
