@@ -1,3 +1,4 @@
+import random
 import ./model
 import ./samples { add_brigade, add_town, empty_group, tiny_group }
 
@@ -31,4 +32,15 @@ test "the cover is the most that any choice of crews gives" {
     group = tiny_group(u64(seed))
     expect (seed, cover_in(group)) == (seed, model.best_cover_at_home(group))
   }
+}
+
+test "so it is for one large brigade, whose vehicles need different licences" {
+  var rng = random.new(u64(each(0..300))), group = empty_group()
+  skills: [Str] = ["leader", "light", "medium", "heavy"]
+  people = List.filled_by(rng.between(4, 16), _ => skills.filter(_ => rng.chance(0.3)).join(" "))
+  crews = List.filled_by(7, _ => rng.between(2, 5))
+  add_brigade(edit group, "A", crews, people.map(words => words[..]))
+  for edit vehicle in group.vehicles { vehicle.licence = skills[rng.between(1, 3)] }
+  add_town(edit group, "Ash", 1, ["A"])
+  expect cover_in(group) == model.best_cover_at_home(group)
 }

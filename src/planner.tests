@@ -217,6 +217,44 @@ test "a draft is as good as the best of all deployments" {
   compare_with_model(tiny_group(u64(each(0..1000))))
 }
 
+test "the tiny groups reach each kind of result" {
+  drafts = List.filled_by(1000, seed => plan(tiny_group(u64(seed))))
+  duties = drafts.flat_map(draft => draft.assignments.map(each => each.duty))
+  found = drafts.flat_map(draft => draft.unmet.map(unmet => unmet.obstacle))
+  expect duties.count(duty => duty is :lent(_)) > 50
+    and duties.count(duty => duty is :moved(_)) > 50
+  expect found.count(each => each is :blocked(by) and by.towns.size > 0) > 50
+  expect found.count(each => each is :blocked(by) and by.skills.size > 0) > 50
+}
+
+test "any number may be as large as an Int" (seed: u64) {
+  var group = tiny_group(seed)
+  most = Int.max_value()
+  match each(0..7) {
+    0 => for edit vehicle in group.vehicles { vehicle.crew = most }
+    1 => for edit town in group.towns {
+      town.vehicles = most
+      town.within_minutes = most
+    }
+    2 => for edit volunteer in group.volunteers { volunteer.rest_hours = most }
+    3 => {
+      group.requests[0].drivers = most - 1
+      group.vehicles[0].crew = most
+    }
+    4 => {
+      group.requests[0].vehicles = most
+      group.requests[0].rank = most
+    }
+    5 => {
+      group.rules.max_move_minutes = most
+      group.rules.max_muster_minutes = most
+    }
+    else => group.rules.min_rest_hours = most
+  }
+
+  expect plan(group, effort: most).unmet.all(unmet => unmet.is_certain)
+}
+
 test "a large group that's one short is known to be, without trying every arrangement" {
   var group = empty_group()
   for at in 0..30 {
