@@ -1,6 +1,6 @@
 // A quick test that can show that a search is hopeless. Without it, a group that's one truck or one
 // driver short would find that out only by trying every way of arranging the rest.
-import ./crews { Crew, Seats, seat_crew }
+import ./crews { Crew, seat_crew }
 import ./matching { Matching }
 import ./problem { Problem }
 

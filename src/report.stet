@@ -3,23 +3,20 @@ import unicode
 import ./draft { Assignment, Blockers, Cover, Draft, Member, Obstacle, Unmet, VehicleShortage }
 
 pub fn text(draft: Draft) -> Text {
-  requests = (draft.met.size + draft.unmet.size).with_noun("request", "requests")
   moved = draft.assignments.filter(each => each.duty is :moved(_))
+  at_home = draft.assignments.filter(each => each.duty is :home)
+  uncrewed = draft.assignments.filter(each => each.duty is :uncrewed)
+  requests = (draft.met.size + draft.unmet.size).with_noun("request", "requests")
+  moves = moved.size.with_noun("move", "moves")
   gaps = draft.cover.count(cover => cover.status is :gap).with_noun("town", "towns")
 
   var report = "DRAFT DEPLOYMENT, for the group officer's approval\n"
-  report += "{draft.met.size} of {requests} met, {moved.size.with_noun("move", "moves")}, {gaps} short of cover\n"
+  report += "{draft.met.size} of {requests} met, {moves}, {gaps} short of cover\n"
   report += section("Loans", draft.met.flat_map(request => loan_lines(draft, request)))
   report += section("Unmet requests", draft.unmet.flat_map(unmet_lines))
   report += section("Moves, to make before the teams leave", moved.flat_map(vehicle_lines))
-  report += section(
-    "At home",
-    draft.assignments.filter(each => each.duty is :home).flat_map(vehicle_lines),
-  )
-  report += section(
-    "Without a crew",
-    draft.assignments.filter(each => each.duty is :uncrewed).flat_map(vehicle_lines),
-  )
+  report += section("At home", at_home.flat_map(vehicle_lines))
+  report += section("Without a crew", uncrewed.flat_map(vehicle_lines))
   report + section("Cover, in crewed vehicles within reach", cover_lines(draft.cover))
 }
 
