@@ -34,7 +34,10 @@ pub spec fn duties_are_sound(group: Group, draft: Draft) -> Bool {
 pub spec fn duty_is_sound(group: Group, vehicle: Vehicle, assignment: Assignment) -> Bool {
   match assignment.duty {
     :uncrewed => assignment.crew.size == 0
-    :home | :moved(_) => is_full_crew(group, vehicle, assignment.crew, 1, false)
+    :home => is_full_crew(group, vehicle, assignment.crew, 1, false)
+    :moved(station) => is_full_crew(group, vehicle, assignment.crew, 1, false)
+      and station != vehicle.station
+      and is_within(group, vehicle.station, station, group.rules.max_move_minutes)
     :lent(name) => any request in group.requests {
       request.name == name and is_team_for(group, request, vehicle, assignment.crew)
     }
@@ -62,14 +65,36 @@ pub spec fn is_full_crew(
   crew.size == vehicle.crew
     and crew.count(member => member.role is :leader) == 1
     and crew.count(member => member.role is :driver) == drivers
-    and every member in crew {
-      any person in group.volunteers {
-        person.name == member.volunteer
-          and person.rest_hours >= group.rules.min_rest_hours
-          and is_qualified(person, member, vehicle)
-          and (if is_lent { not person.stays_in_group } else { person.station == vehicle.station })
+    and every member in crew { may_sit(group, vehicle, member, is_lent) }
+}
+
+pub spec fn may_sit(group: Group, vehicle: Vehicle, member: Member, is_lent: Bool) -> Bool {
+  any person in group.volunteers {
+    person.name == member.volunteer
+      and person.rest_hours >= group.rules.min_rest_hours
+      and is_qualified(person, member, vehicle)
+      and if is_lent {
+        not person.stays_in_group
+          and is_within(group, person.station, vehicle.station, group.rules.max_muster_minutes)
+      } else {
+        person.station == vehicle.station
       }
-    }
+  }
+}
+
+// Whether both are stations of the group, and the journey takes no more than `limit` minutes. The
+// time for the way back only counts if the way there has none.
+pub spec fn is_within(group: Group, from: Str, to: Str, limit: Int) -> Bool {
+  any start in group.stations {
+    start.name == from
+      and any end in group.stations { end.name == to and is_short_journey(start, end, limit) }
+  }
+}
+
+spec fn is_short_journey(start: Station, end: Station, limit: Int) -> Bool {
+  if start.name == end.name { return true }
+  if start.minutes_to.has(end.name) { return start.minutes_to[end.name] <= limit }
+  end.minutes_to.has(start.name) and end.minutes_to[start.name] <= limit
 }
 
 spec fn is_qualified(person: Volunteer, member: Member, vehicle: Vehicle) -> Bool {

@@ -1,7 +1,7 @@
 // The last check on a draft. The planner's search is free to change, because nothing that fails
 // this is ever returned.
 import ./draft { Assignment, Cover, Draft, Member, Role }
-import ./group { Group, Name, Request, Town, Vehicle, Volunteer, leader_skill }
+import ./group { Amount, Group, Name, Request, Town, Vehicle, Volunteer, leader_skill }
 import ./promises
 
 // It takes each town's cover before the draft on trust.
@@ -55,7 +55,10 @@ fn is_sound(group: Group, vehicle: Vehicle, assignment: Assignment) -> Bool {
   crew = assignment.crew
   match assignment.duty {
     :uncrewed => crew.is_empty()
-    :home | :moved(_) => is_full_crew(group, vehicle, crew, drivers: 1, is_lent: false)
+    :home => is_full_crew(group, vehicle, crew, drivers: 1, is_lent: false)
+    :moved(station) => is_full_crew(group, vehicle, crew, drivers: 1, is_lent: false)
+      and station != vehicle.station
+      and is_within(group, vehicle.station, station, group.rules.max_move_minutes)
     :lent(name) => group.requests.any(
       request => request.name == name and is_team_for(group, request, vehicle, crew)
     )
@@ -87,12 +90,33 @@ fn is_full_crew(
   crew.size == vehicle.crew
     and crew.count(member => member.role is :leader) == 1
     and crew.count(member => member.role is :driver) == drivers
-    and crew.all(member => group.volunteers.any(person => {
-      person.name == member.volunteer
-        and person.rest_hours >= group.rules.min_rest_hours
-        and can_take(person, member.role, vehicle)
-        and (if is_lent { not person.stays_in_group } else { person.station == vehicle.station })
-    }))
+    and crew.all(member => may_sit(group, vehicle, member, is_lent))
+}
+
+fn may_sit(group: Group, vehicle: Vehicle, member: Member, is_lent: Bool) -> Bool {
+  claim result == promises.may_sit(group, vehicle, member, is_lent)
+
+  group.volunteers.any(person => {
+    person.name == member.volunteer
+      and person.rest_hours >= group.rules.min_rest_hours
+      and can_take(person, member.role, vehicle)
+      and if is_lent {
+        not person.stays_in_group
+          and is_within(group, person.station, vehicle.station, group.rules.max_muster_minutes)
+      } else {
+        person.station == vehicle.station
+      }
+  })
+}
+
+fn is_within(group: Group, from: Str, to: Str, limit: Amount) -> Bool {
+  claim result == promises.is_within(group, from, to, limit)
+
+  group.stations.any(
+    start => start.name == from and group.stations.any(end => {
+      end.name == to and start.travel_minutes(end) is some(minutes) and minutes <= limit
+    })
+  )
 }
 
 fn can_take(person: Volunteer, role: Role, vehicle: Vehicle) -> Bool {

@@ -6,6 +6,7 @@ fn sample_group() -> Group {
   var group = empty_group()
   add_brigade(edit group, "A", [3], ["leader", "driver", "saw"])
   add_brigade(edit group, "B", [2], ["leader", "driver"])
+  group.stations[1].minutes_to["A"] = 30
   add_town(edit group, "Ash", 1, ["A"])
   add_town(edit group, "Box", 2, ["A", "B"])
   group.towns[1].minutes_from["B"] = 21
@@ -75,4 +76,44 @@ test "a draft is refused for a group that it doesn't fit" {
   }
 
   expect not is_safe(group, sample_draft())
+}
+
+// Sets the times from a station to A and back, and returns whether they keep to the limit.
+fn try_each_journey(edit group: Group, from: Size, limit: Int) -> Bool {
+  journeys: List<(Int?, Int?, Bool)> = [
+    (limit, none, true),
+    (none, limit, true),
+    (limit, limit + 1, true),
+    (limit + 1, limit, false),
+    (none, limit + 1, false),
+    (none, none, false),
+  ]
+  (there, back, is_allowed) = journeys[each(0..journeys.size)]
+  group.stations[from].minutes_to = Map()
+  if there is some(minutes) { group.stations[from].minutes_to["A"] = minutes }
+  if back is some(minutes) {
+    group.stations[0].minutes_to[group.stations[from].name] = minutes
+  }
+
+  is_allowed
+}
+
+test "a vehicle is only moved to a station that it can get to in time" {
+  var group = sample_group()
+  is_allowed = try_each_journey(edit group, 1, 30)
+  expect is_safe(group, sample_draft()) == is_allowed
+}
+
+test "a volunteer only joins a team that they can get to in time" {
+  var group = sample_group()
+  add_brigade(edit group, "C", [], [])
+  group.volunteers[2].station = "C"
+  is_allowed = try_each_journey(edit group, 2, 15)
+  expect is_safe(group, sample_draft()) == is_allowed
+}
+
+test "a move is to another of the group's stations" {
+  group = sample_group()
+  move = Assignment { ..sample_draft().assignments[1], duty: :moved(each("B", "Z")) }
+  expect not is_sound(group, group.vehicles[1], move)
 }
