@@ -4,31 +4,35 @@ import ./draft { Assignment, Draft, Duty, Member }
 import ./group { Group, Request, Station, Town, Vehicle, Volunteer }
 
 pub spec fn all_kept(group: Group, draft: Draft) -> Bool {
-  vehicles_assigned_once(group, draft)
-    and volunteers_assigned_once(draft)
-    and duties_are_sound(group, draft)
+  is_workable(group, draft.assignments)
     and requests_are_answered(group, draft)
     and towns_keep_cover(group, draft)
 }
 
-pub spec fn vehicles_assigned_once(group: Group, draft: Draft) -> Bool {
-  draft.assignments.size == group.vehicles.size and every at, assignment in draft.assignments {
+// Whether the group could carry out these assignments, whatever they'd do to the towns.
+pub spec fn is_workable(group: Group, assignments: [Assignment]) -> Bool {
+  vehicles_assigned_once(group, assignments)
+    and volunteers_assigned_once(assignments)
+    and duties_are_sound(group, assignments)
+}
+
+pub spec fn vehicles_assigned_once(group: Group, assignments: [Assignment]) -> Bool {
+  assignments.size == group.vehicles.size and every at, assignment in assignments {
     assignment.vehicle == group.vehicles[at].name
-      and every other in draft.assignments[..at] { other.vehicle != assignment.vehicle }
+      and every other in assignments[..at] { other.vehicle != assignment.vehicle }
   }
 }
 
-pub spec fn volunteers_assigned_once(draft: Draft) -> Bool {
-  everyone = draft.assignments.flat_map(assignment => assignment.crew)
+pub spec fn volunteers_assigned_once(assignments: [Assignment]) -> Bool {
+  everyone = assignments.flat_map(assignment => assignment.crew)
   every i in 0..everyone.size {
     every j in 0..i { everyone[i].volunteer != everyone[j].volunteer }
   }
 }
 
-pub spec fn duties_are_sound(group: Group, draft: Draft) -> Bool {
-  draft.assignments.size == group.vehicles.size and every at, assignment in draft.assignments {
-    duty_is_sound(group, group.vehicles[at], assignment)
-  }
+pub spec fn duties_are_sound(group: Group, assignments: [Assignment]) -> Bool {
+  assignments.size == group.vehicles.size
+    and every at, assignment in assignments { duty_is_sound(group, group.vehicles[at], assignment) }
 }
 
 pub spec fn duty_is_sound(group: Group, vehicle: Vehicle, assignment: Assignment) -> Bool {
@@ -128,18 +132,18 @@ pub spec fn towns_keep_cover(group: Group, draft: Draft) -> Bool {
       cover = draft.cover[at]
       cover.town == town.name
         and cover.required == town.vehicles
-        and cover.after == vehicles_in_reach(group, draft, town)
+        and cover.after == vehicles_in_reach(group, draft.assignments, town)
         and (cover.after >= town.vehicles or cover.after >= cover.before)
         and (cover.status is :gap) == (cover.after < town.vehicles)
         and (cover.status is :covered) == (cover.before >= town.vehicles)
     }
 }
 
-pub spec fn vehicles_in_reach(group: Group, draft: Draft, town: Town) -> Int {
-  require draft.assignments.size == group.vehicles.size
+pub spec fn vehicles_in_reach(group: Group, assignments: [Assignment], town: Town) -> Int {
+  require assignments.size == group.vehicles.size
 
   range_list(0, group.vehicles.size).count(at => {
-    match draft.assignments[at].duty {
+    match assignments[at].duty {
       :home => is_in_reach(town, group.vehicles[at].station)
       :moved(station) => is_in_reach(town, station)
       :lent(_) | :uncrewed => false

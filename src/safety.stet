@@ -8,29 +8,35 @@ import ./promises
 pub fn is_safe(group: Group, draft: Draft) -> Bool {
   claim result == promises.all_kept(group, draft)
 
-  lists_each_vehicle_once(group, draft)
-    and seats_nobody_twice(draft)
-    and has_sound_duties(group, draft)
+  is_workable(group, draft.assignments)
     and answers_each_request(group, draft)
     and keeps_cover(group, draft)
 }
 
-fn lists_each_vehicle_once(group: Group, draft: Draft) -> Bool {
-  claim result == promises.vehicles_assigned_once(group, draft)
+pub fn is_workable(group: Group, assignments: [Assignment]) -> Bool {
+  claim result == promises.is_workable(group, assignments)
 
-  if draft.assignments.size != group.vehicles.size { return false }
-  for at, assignment in draft.assignments {
+  lists_each_vehicle_once(group, assignments)
+    and seats_nobody_twice(assignments)
+    and has_sound_duties(group, assignments)
+}
+
+fn lists_each_vehicle_once(group: Group, assignments: [Assignment]) -> Bool {
+  claim result == promises.vehicles_assigned_once(group, assignments)
+
+  if assignments.size != group.vehicles.size { return false }
+  for at, assignment in assignments {
     if assignment.vehicle != group.vehicles[at].name { return false }
-    if draft.assignments[..at].any(other => other.vehicle == assignment.vehicle) { return false }
+    if assignments[..at].any(other => other.vehicle == assignment.vehicle) { return false }
   }
 
   true
 }
 
-fn seats_nobody_twice(draft: Draft) -> Bool {
-  claim result == promises.volunteers_assigned_once(draft)
+fn seats_nobody_twice(assignments: [Assignment]) -> Bool {
+  claim result == promises.volunteers_assigned_once(assignments)
 
-  everyone = draft.assignments.flat_map(assignment => assignment.crew)
+  everyone = assignments.flat_map(assignment => assignment.crew)
   for at, member in everyone {
     if everyone[..at].any(other => other.volunteer == member.volunteer) { return false }
   }
@@ -38,11 +44,11 @@ fn seats_nobody_twice(draft: Draft) -> Bool {
   true
 }
 
-fn has_sound_duties(group: Group, draft: Draft) -> Bool {
-  require draft.assignments.size == group.vehicles.size
-  claim result == promises.duties_are_sound(group, draft)
+fn has_sound_duties(group: Group, assignments: [Assignment]) -> Bool {
+  require assignments.size == group.vehicles.size
+  claim result == promises.duties_are_sound(group, assignments)
 
-  for at, assignment in draft.assignments {
+  for at, assignment in assignments {
     if not is_sound(group, group.vehicles[at], assignment) { return false }
   }
 
@@ -150,7 +156,7 @@ fn keeps_cover(group: Group, draft: Draft) -> Bool {
   if draft.cover.size != group.towns.size { return false }
   for at, town in group.towns {
     before = draft.cover[at].before
-    after = count_cover(group, draft, town)
+    after = count_cover(group, draft.assignments, town)
     if after < min(town.vehicles, before) { return false }
     if draft.cover[at] != Cover(town.name, town.vehicles, before, after) { return false }
   }
@@ -158,13 +164,13 @@ fn keeps_cover(group: Group, draft: Draft) -> Bool {
   true
 }
 
-fn count_cover(group: Group, draft: Draft, town: Town) -> Size {
-  require draft.assignments.size == group.vehicles.size
-  claim result == promises.vehicles_in_reach(group, draft, town)
+fn count_cover(group: Group, assignments: [Assignment], town: Town) -> Size {
+  require assignments.size == group.vehicles.size
+  claim result == promises.vehicles_in_reach(group, assignments, town)
 
   var count = 0
   for at, vehicle in group.vehicles {
-    station = match draft.assignments[at].duty {
+    station = match assignments[at].duty {
       :home => vehicle.station
       :moved(other) => other
       :lent(_) | :uncrewed => continue
