@@ -1,7 +1,7 @@
 // What every draft promises, in the terms of SPEC.md. None of this runs: safety.stet is proved to
 // test exactly these. They call nothing else, so that they can't share a slip with the code.
 import ./draft { Assignment, Draft, Duty, Member }
-import ./group { Group, Request, Station, Town, Vehicle, Volunteer }
+import ./group { Group, Name, Request, Station, Town, Vehicle, Volunteer }
 
 pub spec fn all_kept(group: Group, draft: Draft) -> Bool {
   is_workable(group, draft.assignments)
@@ -153,4 +153,17 @@ pub spec fn vehicles_in_reach(group: Group, assignments: [Assignment], town: Tow
 
 spec fn is_in_reach(town: Town, station: Str) -> Bool {
   town.minutes_from.has(station) and town.minutes_from[station] <= town.within_minutes
+}
+
+// A way for the brigades to crew their own vehicles, with nothing lent or moved.
+pub spec fn stays_home(group: Group, assignments: [Assignment]) -> Bool {
+  is_workable(group, assignments)
+    and every assignment in assignments { assignment.duty is :home | :uncrewed }
+}
+
+pub spec fn crewed_at(group: Group, assignments: [Assignment], station: Name) -> Int {
+  require assignments.size == group.vehicles.size
+
+  range_list(0, group.vehicles.size)
+    .count(at => assignments[at].duty is :home and group.vehicles[at].station == station)
 }

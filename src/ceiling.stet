@@ -1,0 +1,92 @@
+// Evidence that a brigade can't crew some number of its vehicles at once, and a proved check of it.
+//
+// Each of its rested volunteers is given a weight, with more for those whose skills are scarce. If
+// they weigh less in all than that many crews would, then there aren't that many crews.
+part proofs/ceiling
+
+import ./draft { Assignment, Member }
+import ./group { Group, Name, Vehicle, Volunteer, leader_skill }
+import ./promises
+
+// A vehicle whose crew could weigh less than `crew_weight` has the difference made up by ballast.
+pub data Ceiling { weights: Map<Text, Size>, crew_weight: Size }
+
+pub fn Ceiling.rules_out(self, group: Group, station: Name, crews: Size) -> Bool {
+  claim if result {
+    every rival: List<Assignment> {
+      if promises.stays_home(group, rival) { promises.crewed_at(group, rival, station) < crews }
+    }
+  }
+
+  brigade = group.volunteers.filter(
+    person => person.station == station and person.rest_hours >= group.rules.min_rest_hours
+  )
+  if brigade.any(person => @weight(person.name) < 1) { return false }
+
+  var ballasts = List<Int>()
+  for at, vehicle in group.vehicles {
+    invariant ballasts.size == at
+    invariant every i in 0..at { ballasts[i] >= 0 }
+    invariant every i in 0..at {
+      if group.vehicles[i].station == station {
+        is_enough_ballast(self, brigade, group.vehicles[i], ballasts[i])
+      }
+    }
+
+    ballasts.push(if vehicle.station == station { @ballast(brigade, vehicle) } else { 0 })
+  }
+
+  total = group.volunteers.sum(person => @weight(person.name)) + ballasts.sum()
+  prove every rival: List<Assignment> {
+    if promises.stays_home(group, rival) {
+      promises.crewed_at(group, rival, station) * @crew_weight <= total
+    }
+  } by {
+    crews_fit_the_total(self, group, station, brigade, ballasts, rival)
+  }
+
+  total < crews * @crew_weight
+}
+
+fn Ceiling.weight(self, volunteer: Name) -> Int { @weights.get(volunteer) else 0 }
+
+fn Ceiling.ballast(self, brigade: [Volunteer], vehicle: Vehicle) -> Int {
+  claim result >= 0 and is_enough_ballast(self, brigade, vehicle, result)
+
+  leader = @lightest(brigade, leader_skill) else return 0
+  driver = @lightest(brigade, vehicle.licence) else return 0
+  left = @crew_weight - leader - driver
+  others = vehicle.crew - 2
+  if left > others { left - others } else { 0 }
+}
+
+fn Ceiling.lightest(self, brigade: [Volunteer], skill: Name) -> Int? {
+  claim every person in brigade {
+    if person.skills.has(skill) { result is some(least) and least <= @weight(person.name) }
+  }
+
+  var least: Int? = none
+  for person in brigade {
+    weight = @weight(person.name)
+    if person.skills.has(skill) { least = min(least else weight, weight) }
+  }
+
+  least
+}
+
+// Whoever leads and drives, and even if the others weigh just 1, the crew comes up to weight.
+spec fn is_enough_ballast(
+  ceiling: Ceiling,
+  brigade: [Volunteer],
+  vehicle: Vehicle,
+  ballast: Int,
+) -> Bool {
+  every leader in brigade {
+    every driver in brigade {
+      if leader.skills.has(leader_skill) and driver.skills.has(vehicle.licence) {
+        ceiling.weight(leader.name) + ceiling.weight(driver.name) + vehicle.crew - 2 + ballast
+          >= ceiling.crew_weight
+      }
+    }
+  }
+}
