@@ -1,4 +1,5 @@
 // The cover that each town has before anything is lent or moved.
+import ./ceiling { Ceiling }
 import ./crews { Crew, Roster }
 import ./group { Amount, Group }
 import ./matching { Matching }
@@ -22,6 +23,14 @@ pub fn crewed_at_home(roster: Roster) -> List<Size> {
 }
 
 fn crewed_at(roster: Roster, station: Str) -> List<Size> {
+  crews = home_crews(roster, station)
+  var most = List<Size>()
+  while fill(crews, most.size + 1, roster.group.volunteers.size) is some(more) { most = more }
+  most
+}
+
+// The position and the crew of each of a station's vehicles, smallest first.
+fn home_crews(roster: Roster, station: Str) -> List<(Size, Crew)> {
   group = roster.group
   var crews = List<(Size, Crew)>()
   for at, vehicle in group.vehicles {
@@ -29,9 +38,7 @@ fn crewed_at(roster: Roster, station: Str) -> List<Size> {
   }
 
   crews.sort_by(((at, _)) => group.vehicles[at].crew)
-  var most = List<Size>()
-  while fill(crews, most.size + 1, group.volunteers.size) is some(more) { most = more }
-  most
+  crews
 }
 
 // Picks `wanted` vehicles that one brigade can crew, from home crews that are given smallest first.
@@ -54,4 +61,44 @@ fn fill(crews: [(Size, Crew)], wanted: Int, volunteers: Size) -> List<Size>? {
   }
 
   none
+}
+
+// Finds weights that rule out `wanted` crews, for a brigade that can't make so many.
+//
+// It seats leaders and drivers as `fill` does. Each time that it has to go on to a larger crew,
+// those whom the seats so far depend on gain the difference in size, since it's for lack of more
+// like them that the smaller vehicles weren't enough.
+fn find_ceiling(roster: Roster, station: Str, wanted: Size) -> Ceiling {
+  crews = home_crews(roster, station)
+  [(_, [leaders, _, everyone]), ..] = crews else panic("the station has a vehicle")
+  volunteers = roster.group.volunteers
+  too_many = everyone.pool.size + 1
+  var weights = Map<Text, Size>(), matching = Matching(volunteers.size)
+  for at in everyone.pool { weights[volunteers[at].name] = 1 }
+  if not matching.add(leaders.pool, wanted) {
+    for at in leaders.pool { weights[volunteers[at].name] += too_many }
+    return Ceiling { weights, crew_weight: too_many }
+  }
+
+  var size = 0, next = 0, driven = 0
+  while driven < wanted {
+    larger = min(
+      crews.get(next).map(((_, crew)) => crew.sum(seats => seats.count)) else too_many,
+      too_many,
+    )
+    if larger > size {
+      for at in everyone.pool {
+        if matching.depends_on(at) { weights[volunteers[at].name] += larger - size }
+      }
+    }
+
+    size = larger
+    if size == too_many { break }
+    (_, [_, drivers, _]) = crews[next] else panic("a home crew has three kinds of seat")
+    if matching.add(drivers.pool, 1) { driven += 1 }
+    next += 1
+  }
+
+  leader = leaders.pool.map(at => weights[volunteers[at].name]).min() else panic("they were seated")
+  Ceiling { weights, crew_weight: leader + size - 1 }
 }

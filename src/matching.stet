@@ -30,6 +30,11 @@ pub fn Matching.add(edit self, pool: Pool, count: Int) -> Bool {
   true
 }
 
+// Whether the seats can't all be filled without this holder. It may change who holds them.
+pub fn Matching.depends_on(edit self, holder: Size) -> Bool {
+  @seat_of[holder] is not none and @free_one_of(Frozen.of([holder])) is none
+}
+
 // Removes all but the first `size` seats.
 pub fn Matching.truncate(edit self, size: Size) {
   for seat in @seats[size..] { @seat_of[seat.holder] = none }

@@ -45,6 +45,11 @@ test "seats are added exactly when they can all be filled" (steps: List<Step>) {
       }
     }
 
+    for holder in 0..6 {
+      without = model.map(members => members & ~(1 << holder))
+      expect matching.depends_on(holder) == not can_fill(without)
+    }
+
     expect matching.seats.size == model.size
     expect Set.of(matching.seats.map(seat => seat.holder)).size == model.size
     for at, seat in matching.seats { expect pool_of(model[at]).has(seat.holder) }
