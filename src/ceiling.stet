@@ -11,7 +11,7 @@ import ./promises
 // A vehicle whose crew could weigh less than `crew_weight` has the difference made up by ballast.
 pub data Ceiling { weights: Map<Text, Size>, crew_weight: Size }
 
-pub fn Ceiling.rules_out(self, group: Group, station: Name, crews: Size) -> Bool {
+pub fn Ceiling.rules_out(self, group: Group, station: Str, crews: Size) -> Bool {
   claim if result {
     every rival: List<Assignment> {
       if promises.stays_home(group, rival) { promises.crewed_at(group, rival, station) < crews }

@@ -1,23 +1,30 @@
 // The cover that each town has before anything is lent or moved.
+import ./baseline
 import ./ceiling { Ceiling }
 import ./crews { Crew, Roster }
+import ./deployment
 import ./group { Amount, Group }
 import ./matching { Matching }
+import ./problem { Choice }
+import ./promises
 
-// For each town, how many of the `crewed` vehicles reach it from their own stations.
-pub fn cover_before(group: Group, crewed: [Size]) -> List<Amount> {
-  var cover = List<Amount>()
-  for town in group.towns {
-    cover.push(crewed.count(at => town.is_reached_from(group.vehicles[at].station)))
-  }
+// For each town, how many vehicles reach it from their own stations. `crewed` has to be as many as
+// there can be, since any fewer would pass for an existing gap, and let a loan take real cover.
+pub fn cover_before(group: Group, roster: Roster, crewed: [Size]) -> List<Amount> {
+  claim promises.lists_cover_before(group, result)
 
-  cover
+  choices = crewed.map(at => Choice {
+    vehicle: at,
+    duty: :home,
+    crew: roster.home_crew(group.vehicles[at]),
+    serves: [],
+  })
+
+  baseline.confirm(group, deployment.assign(roster, choices), find_ceilings(roster, crewed))
+    else panic("the cover before the draft was miscounted")
 }
 
 // The positions of as many vehicles as their own brigades can crew at once.
-//
-// This has to be the true maximum. Any less would pass for an existing gap, and let a loan take
-// cover that the town really has.
 pub fn crewed_at_home(roster: Roster) -> List<Size> {
   roster.group.stations.flat_map(station => crewed_at(roster, station.name))
 }
@@ -61,6 +68,18 @@ fn fill(crews: [(Size, Crew)], wanted: Int, volunteers: Size) -> List<Size>? {
   }
 
   none
+}
+
+fn find_ceilings(roster: Roster, crewed: [Size]) -> Map<Text, Ceiling> {
+  vehicles = roster.group.vehicles
+  var ceilings = Map<Text, Ceiling>()
+  for vehicle in vehicles {
+    if ceilings.has(vehicle.station) { continue }
+    one_more = crewed.count(at => vehicles[at].station == vehicle.station) + 1
+    ceilings[vehicle.station] = find_ceiling(roster, vehicle.station, one_more)
+  }
+
+  ceilings
 }
 
 // Finds weights that rule out `wanted` crews, for a brigade that can't make so many.

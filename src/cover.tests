@@ -3,7 +3,7 @@ import ./model
 import ./samples { add_brigade, add_town, empty_group, tiny_group }
 
 fn cover_in(group: Group) -> List<Int> {
-  cover_before(group, crewed_at_home(Roster(group))).map(count => Int(count))
+  cover_before(group, Roster(group), crewed_at_home(Roster(group))).map(count => Int(count))
 }
 
 test "a vehicle with no crew of its own isn't cover" {

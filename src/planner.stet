@@ -2,7 +2,7 @@
 import ./cover { cover_before }
 import ./crews { Roster }
 import ./deployment
-import ./draft { Cover, Draft, Unmet }
+import ./draft { Assignment, Cover, Draft, Unmet }
 import ./exposure
 import ./group { Amount, Group, Name }
 import ./problem { Problem }
@@ -18,16 +18,32 @@ pub const default_effort = 2000
 pub fn plan(group: Group, effort: Amount = default_effort) -> Draft {
   claim if succeeds { promises.all_kept(group, result) }
 
+  // Whatever its figures say, a draft leaves no town short that could have done better without it.
+  claim if succeeds {
+    every town in group.towns {
+      left = promises.vehicles_in_reach(group, result.assignments, town)
+      left >= town.vehicles or every instead: List<Assignment> {
+        if promises.stays_home(group, instead) {
+          left >= promises.vehicles_in_reach(group, instead, town)
+        }
+      }
+    }
+  }
+
   group.validate()
-  draft = propose(Roster(group), effort)
-  if not safety.is_safe(group, draft) { panic("the planner made a draft that breaks a promise") }
+  roster = Roster(group)
+  crewed = cover.crewed_at_home(roster)
+  before = cover_before(group, roster, crewed)
+  draft = propose(roster, crewed, before, effort)
+  if not safety.is_safe(group, before, draft) {
+    panic("the planner made a draft that breaks a promise")
+  }
+
   draft
 }
 
-fn propose(roster: Roster, effort: Int) -> Draft {
+fn propose(roster: Roster, crewed: [Size], before: [Amount], effort: Int) -> Draft {
   group = roster.group
-  crewed = cover.crewed_at_home(roster)
-  before = cover_before(group, crewed)
   floors = List.filled_by(group.towns.size, at => Int(min(group.towns[at].vehicles, before[at])))
   at_home = Problem(roster, floors)
   var solved = Solved { problem: at_home, chosen: at_home.staying_home(crewed) }

@@ -1,7 +1,7 @@
 // What every draft promises, in the terms of SPEC.md. None of this runs: safety.stet is proved to
 // test exactly these. They call nothing else, so that they can't share a slip with the code.
 import ./draft { Assignment, Draft, Duty, Member }
-import ./group { Group, Name, Request, Station, Town, Vehicle, Volunteer }
+import ./group { Amount, Group, Name, Request, Station, Town, Vehicle, Volunteer }
 
 pub spec fn all_kept(group: Group, draft: Draft) -> Bool {
   is_workable(group, draft.assignments)
@@ -132,6 +132,7 @@ pub spec fn towns_keep_cover(group: Group, draft: Draft) -> Bool {
       cover = draft.cover[at]
       cover.town == town.name
         and cover.required == town.vehicles
+        and is_cover_before(group, town, cover.before)
         and cover.after == vehicles_in_reach(group, draft.assignments, town)
         and (cover.after >= town.vehicles or cover.after >= cover.before)
         and (cover.status is :gap) == (cover.after < town.vehicles)
@@ -151,8 +152,24 @@ pub spec fn vehicles_in_reach(group: Group, assignments: [Assignment], town: Tow
   })
 }
 
-spec fn is_in_reach(town: Town, station: Str) -> Bool {
+pub spec fn is_in_reach(town: Town, station: Str) -> Bool {
   town.minutes_from.has(station) and town.minutes_from[station] <= town.within_minutes
+}
+
+// Whether this is the most cover that the town can have with nothing lent or moved.
+pub spec fn is_cover_before(group: Group, town: Town, count: Int) -> Bool {
+  is_possible = any best: List<Assignment> {
+    stays_home(group, best) and vehicles_in_reach(group, best, town) == count
+  }
+
+  is_possible and every rival: List<Assignment> {
+    if stays_home(group, rival) { vehicles_in_reach(group, rival, town) <= count }
+  }
+}
+
+pub spec fn lists_cover_before(group: Group, before: [Amount]) -> Bool {
+  before.size == group.towns.size
+    and every at, town in group.towns { is_cover_before(group, town, before[at]) }
 }
 
 // A way for the brigades to crew their own vehicles, with nothing lent or moved.
@@ -161,7 +178,7 @@ pub spec fn stays_home(group: Group, assignments: [Assignment]) -> Bool {
     and every assignment in assignments { assignment.duty is :home | :uncrewed }
 }
 
-pub spec fn crewed_at(group: Group, assignments: [Assignment], station: Name) -> Int {
+pub spec fn crewed_at(group: Group, assignments: [Assignment], station: Str) -> Int {
   require assignments.size == group.vehicles.size
 
   range_list(0, group.vehicles.size)

@@ -4,13 +4,13 @@ import ./draft { Assignment, Cover, Draft, Member, Role }
 import ./group { Amount, Group, Name, Request, Town, Vehicle, Volunteer, leader_skill }
 import ./promises
 
-// It takes each town's cover before the draft on trust.
-pub fn is_safe(group: Group, draft: Draft) -> Bool {
+pub fn is_safe(group: Group, before: [Amount], draft: Draft) -> Bool {
+  proved require promises.lists_cover_before(group, before)
   claim result == promises.all_kept(group, draft)
 
   is_workable(group, draft.assignments)
     and answers_each_request(group, draft)
-    and keeps_cover(group, draft)
+    and keeps_cover(group, before, draft)
 }
 
 pub fn is_workable(group: Group, assignments: [Assignment]) -> Bool {
@@ -149,22 +149,22 @@ fn answers_each_request(group: Group, draft: Draft) -> Bool {
   true
 }
 
-fn keeps_cover(group: Group, draft: Draft) -> Bool {
+fn keeps_cover(group: Group, before: [Amount], draft: Draft) -> Bool {
   require draft.assignments.size == group.vehicles.size
+  proved require promises.lists_cover_before(group, before)
   claim result == promises.towns_keep_cover(group, draft)
 
   if draft.cover.size != group.towns.size { return false }
   for at, town in group.towns {
-    before = draft.cover[at].before
     after = count_cover(group, draft.assignments, town)
-    if after < min(town.vehicles, before) { return false }
-    if draft.cover[at] != Cover(town.name, town.vehicles, before, after) { return false }
+    if after < min(town.vehicles, before[at]) { return false }
+    if draft.cover[at] != Cover(town.name, town.vehicles, before[at], after) { return false }
   }
 
   true
 }
 
-fn count_cover(group: Group, assignments: [Assignment], town: Town) -> Size {
+pub fn count_cover(group: Group, assignments: [Assignment], town: Town) -> Size {
   require assignments.size == group.vehicles.size
   claim result == promises.vehicles_in_reach(group, assignments, town)
 

@@ -1,6 +1,13 @@
 // The proofs show that the check matches the promises. These show that both refuse a bad draft.
+import ./cover
+import ./crews { Roster }
 import ./draft { Unmet }
 import ./samples { add_brigade, add_request, add_town, empty_group }
+
+fn accepts(group: Group, draft: Draft) -> Bool {
+  roster = Roster(group)
+  is_safe(group, cover.cover_before(group, roster, cover.crewed_at_home(roster)), draft)
+}
 
 fn sample_group() -> Group {
   var group = empty_group()
@@ -12,6 +19,15 @@ fn sample_group() -> Group {
   group.towns[1].minutes_from["B"] = 21
   add_request(edit group, "North", 1)
   group.requests[0].specialists = ["saw"]
+
+  // With a reserve, the changes below leave the cover as it was, and can't be refused for that.
+  group.volunteers.push(Volunteer {
+    name: "a4",
+    station: "A",
+    rest_hours: 10,
+    skills: ["leader", "driver", "heavy"],
+  })
+
   group
 }
 
@@ -36,7 +52,7 @@ fn sample_draft() -> Draft {
   }
 }
 
-expect is_safe(sample_group(), sample_draft())
+expect accepts(sample_group(), sample_draft())
 
 test "a draft with one thing wrong is refused" {
   var draft = sample_draft()
@@ -56,7 +72,7 @@ test "a draft with one thing wrong is refused" {
     else => draft.met = []
   }
 
-  expect not is_safe(sample_group(), draft)
+  expect not accepts(sample_group(), draft)
 }
 
 test "a draft is refused for a group that it doesn't fit" {
@@ -75,7 +91,7 @@ test "a draft is refused for a group that it doesn't fit" {
     else => group.requests[0].kinds = ["light"]
   }
 
-  expect not is_safe(group, sample_draft())
+  expect not accepts(group, sample_draft())
 }
 
 // Sets the times from a station to A and back, and returns whether they keep to the limit.
@@ -101,7 +117,7 @@ fn try_each_journey(edit group: Group, from: Size, limit: Int) -> Bool {
 test "a vehicle is only moved to a station that it can get to in time" {
   var group = sample_group()
   is_allowed = try_each_journey(edit group, 1, 30)
-  expect is_safe(group, sample_draft()) == is_allowed
+  expect accepts(group, sample_draft()) == is_allowed
 }
 
 test "a volunteer only joins a team that they can get to in time" {
@@ -109,11 +125,24 @@ test "a volunteer only joins a team that they can get to in time" {
   add_brigade(edit group, "C", [], [])
   group.volunteers[2].station = "C"
   is_allowed = try_each_journey(edit group, 2, 15)
-  expect is_safe(group, sample_draft()) == is_allowed
+  expect accepts(group, sample_draft()) == is_allowed
 }
 
 test "a move is to another of the group's stations" {
   group = sample_group()
   move = Assignment { ..sample_draft().assignments[1], duty: :moved(each("B", "Z")) }
   expect not is_sound(group, group.vehicles[1], move)
+}
+
+test "a draft can't lend a town's only truck by saying that it had none" {
+  var draft = sample_draft()
+  draft.assignments[1].duty = :home
+  draft.cover = [Cover("Ash", 1, 0, 0), Cover("Box", 2, 0, 0)]
+  expect not accepts(sample_group(), draft)
+}
+
+test "a draft that keeps the cover still has to say what it was before" {
+  var draft = sample_draft()
+  draft.cover[0] = Cover("Ash", 1, each(0, 2), 1)
+  expect not accepts(sample_group(), draft)
 }

@@ -2,7 +2,7 @@
 part of ceiling
 
 // Whether `brigade` has all who may crew this station's vehicles, and each weighs at least 1.
-spec fn is_weighed(ceiling: Ceiling, group: Group, station: Name, brigade: [Volunteer]) -> Bool {
+spec fn is_weighed(ceiling: Ceiling, group: Group, station: Str, brigade: [Volunteer]) -> Bool {
   every person in group.volunteers {
     if person.station == station and person.rest_hours >= group.rules.min_rest_hours {
       brigade.has(person) and ceiling.weight(person.name) >= 1
@@ -19,7 +19,7 @@ spec fn weight_of(ceiling: Ceiling, members: [Member]) -> Int {
 proof fn crews_fit_the_total(
   ceiling: Ceiling,
   group: Group,
-  station: Name,
+  station: Str,
   brigade: [Volunteer],
   ballasts: [Int],
   rival: [Assignment],
@@ -104,7 +104,7 @@ proof fn others_weigh_at_least_one(ceiling: Ceiling, crew: [Member], first: Int,
 proof fn crews_add_up(
   ceiling: Ceiling,
   group: Group,
-  station: Name,
+  station: Str,
   ballasts: [Int],
   rival: [Assignment],
   end: Int,

@@ -1,0 +1,94 @@
+// Why the most crews at each station give the most cover to each town.
+part of baseline
+
+spec fn crews_the_most(group: Group, best: [Assignment], station: Str) -> Bool {
+  best.size == group.vehicles.size and every rival: List<Assignment> {
+    if promises.stays_home(group, rival) {
+      promises.crewed_at(group, rival, station) <= promises.crewed_at(group, best, station)
+    }
+  }
+}
+
+// The part of a town's cover that stands at home at these stations.
+spec fn cover_from(group: Group, assignments: [Assignment], town: Town, stations: [Text]) -> Int {
+  require assignments.size == group.vehicles.size
+
+  range_list(0, group.vehicles.size).count(at => {
+    assignments[at].duty is :home
+      and promises.is_in_reach(town, group.vehicles[at].station)
+      and stations.has(group.vehicles[at].station)
+  })
+}
+
+proof fn most_crews_give_most_cover(
+  group: Group,
+  best: List<Assignment>,
+  stations: [Text],
+  town: Town,
+) {
+  require promises.stays_home(group, best)
+  require every vehicle in group.vehicles { stations.has(vehicle.station) }
+  require every station in stations { crews_the_most(group, best, station) }
+  claim every rival: List<Assignment> {
+    if promises.stays_home(group, rival) {
+      promises.vehicles_in_reach(group, rival, town)
+        <= promises.vehicles_in_reach(group, best, town)
+    }
+  } by {
+    compare_by_station(group, best, rival, town, stations)
+    all_cover_is_from_home(group, best, town, stations)
+    all_cover_is_from_home(group, rival, town, stations)
+  }
+}
+
+proof fn all_cover_is_from_home(
+  group: Group,
+  assignments: [Assignment],
+  town: Town,
+  stations: [Text],
+) {
+  require promises.stays_home(group, assignments)
+  require every vehicle in group.vehicles { stations.has(vehicle.station) }
+  claim cover_from(group, assignments, town, stations)
+    == promises.vehicles_in_reach(group, assignments, town)
+}
+
+proof fn compare_by_station(
+  group: Group,
+  best: [Assignment],
+  rival: [Assignment],
+  town: Town,
+  stations: [Text],
+) {
+  require best.size == group.vehicles.size, rival.size == group.vehicles.size
+  require every station in stations {
+    promises.crewed_at(group, rival, station) <= promises.crewed_at(group, best, station)
+  }
+
+  claim cover_from(group, rival, town, stations) <= cover_from(group, best, town, stations)
+  decreases stations.size
+
+  if stations.size > 0 {
+    compare_by_station(group, best, rival, town, stations[..stations.size - 1])
+    last_station_adds_its_crews(group, best, town, stations)
+    last_station_adds_its_crews(group, rival, town, stations)
+  }
+}
+
+proof fn last_station_adds_its_crews(
+  group: Group,
+  assignments: [Assignment],
+  town: Town,
+  stations: [Text],
+) {
+  require assignments.size == group.vehicles.size, stations.size > 0
+
+  spec rest = stations[..stations.size - 1]
+  spec last = stations[stations.size - 1]
+  spec counts = promises.is_in_reach(town, last) and not rest.has(last)
+  claim cover_from(group, assignments, town, stations)
+      == cover_from(group, assignments, town, rest)
+        + if counts { promises.crewed_at(group, assignments, last) } else { 0 } by {
+    cases counts
+  }
+}
