@@ -158,10 +158,49 @@ pub fn meets_just(group: Group, names: [Text], jobs: [Job]) -> Bool {
 pub fn could_meet(group: Group, names: [Text], leeway: Leeway) -> Bool {
   before = best_cover_at_home(group)
   combinations(group.vehicles.map(vehicle => jobs_for(group, vehicle))).any(jobs => {
-    meets_just(group, names, jobs)
-      and harmed_towns(group, before, jobs).all(town => leeway.towns.any(each => each == town))
-      and can_crew(group, jobs, leeway)
+    meets_just(group, names, jobs) and is_allowed(group, before, jobs, leeway)
   })
+}
+
+// The same, for groups that can't reach each other, and share the requests out among them.
+pub fn could_meet_between(groups: [Group], names: [Text], leeway: Leeway) -> Bool {
+  var still_wanted = Set<List<Int>>()
+  still_wanted.add(groups[0].requests.map(each => if names.has(each.name) {
+    Int(each.vehicles)
+  } else {
+    0
+  }))
+
+  for group in groups {
+    var next = Set<List<Int>>()
+    for sent in possible_loans(group, leeway) {
+      for wanted in still_wanted {
+        left = List.filled_by(wanted.size, at => wanted[at] - sent[at])
+        if left.all(count => count >= 0) { next.add(left) }
+      }
+    }
+
+    still_wanted = next
+  }
+
+  still_wanted.any(wanted => wanted.sum() == 0)
+}
+
+// Each list says how many vehicles the group could send to each request at once.
+fn possible_loans(group: Group, leeway: Leeway) -> Set<List<Int>> {
+  before = best_cover_at_home(group)
+  var loans = Set<List<Int>>()
+  for jobs in combinations(group.vehicles.map(vehicle => jobs_for(group, vehicle))) {
+    sent = List.filled_by(group.requests.size, at => Int(jobs.count(job => job == :lend(at))))
+    if not loans.has(sent) and is_allowed(group, before, jobs, leeway) { loans.add(sent) }
+  }
+
+  loans
+}
+
+fn is_allowed(group: Group, before: [Int], jobs: [Job], leeway: Leeway) -> Bool {
+  harmed_towns(group, before, jobs).all(town => leeway.towns.any(each => each == town))
+    and can_crew(group, jobs, leeway)
 }
 
 // The requests that should be met, in order of rank, given the deployments that harm no town.

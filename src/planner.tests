@@ -142,6 +142,35 @@ test "with no effort, a request that could have been met isn't called impossible
   expect doubts > 0
 }
 
+test "a search that gives up doesn't blame a shortage of vehicles, when enough aren't lent" {
+  unmet = plan(tiny_group(6303), effort: 0).unmet
+  expect unmet.any(each => each.request == "Request 2" and each.obstacle is :blocked(_))
+}
+
+test "nor a skill that a later search found people for" {
+  group = tiny_group(each(316, 653, 750))
+  draft = plan(group, effort: 0)
+  for unmet in draft.unmet {
+    :blocked(Blockers { skills, towns }) = unmet.obstacle else continue
+    for skill in skills {
+      less = Leeway {
+        request: unmet.request,
+        towns,
+        skills: skills.filter(other => other != skill),
+      }
+
+      expect not model.could_meet(group, with_those_before(group, draft, unmet), less)
+    }
+  }
+}
+
+expect plan(tiny_group(3749), effort: 0).unmet[1].obstacle
+  == :blocked(Blockers { skills: ["leader"], towns: [] })
+
+test "a request is met if a later search covers the one town that was blamed" {
+  expect plan(tiny_group(24219), effort: 0).met.has("Request 0")
+}
+
 // An unmet request, after the requests above it that were met.
 fn with_those_before(group: Group, draft: Draft, unmet: Unmet) -> List<Text> {
   var names = List<Text>()

@@ -1,7 +1,8 @@
 // Decides one request, and finds what stands in the way if it can't be met.
-import ./crews { Roster }
+import ./crews { Roster, seat_crew }
 import ./draft { Blockers, Obstacle, Unmet, VehicleShortage }
 import ./group { Name, Request, Town, basic_skill }
+import ./matching { Matching }
 import ./problem { Need, Problem }
 import ./search { Outcome, Solved }
 
@@ -40,7 +41,8 @@ fn Inquiry.find_obstacle(edit self, full: Problem, towns: [Town]) -> Obstacle? {
   for edit need in townless.needs[..towns.size] { need.count = 0 }
 
   skills = skills_needed(full)
-  if not @can_solve(without_seats(townless, skills)) {
+  crewless = without_seats(townless, skills)
+  if not @can_solve(crewless) and not @can_use_unlent_vehicles(crewless) {
     need = last_request(full)
     return :too_few_vehicles(VehicleShortage { wanted: need.count, suitable: need.choices.size })
   }
@@ -56,7 +58,40 @@ fn Inquiry.find_obstacle(edit self, full: Problem, towns: [Town]) -> Obstacle? {
     if not @note(outcome) { blockers.towns.push(town.name) }
   }
 
+  @clear_needless_blame(edit blockers, full, towns)
   if blockers.skills.is_empty() and blockers.towns.is_empty() { none } else { :blocked(blockers) }
+}
+
+// With no towns to cover and no seats to fill, any suitable vehicles that aren't lent will do. A
+// search that gave up may have missed them, and mustn't be taken to mean that there are none.
+fn Inquiry.can_use_unlent_vehicles(edit self, crewless: Problem) -> Bool {
+  choices = crewless.choices
+  need = last_request(crewless)
+  loans = @solved.chosen.filter(at => choices[at].duty is :lent(_))
+  unlent =
+    need.choices.filter(at => loans.all(loan => choices[loan].vehicle != choices[at].vehicle))
+  if unlent.size < need.count { return false }
+  @solved = Solved { problem: crewless, chosen: loans + unlent[..need.count] }
+  true
+}
+
+// A search may give up on a skill or a town that a later solution happens to provide for.
+fn Inquiry.clear_needless_blame(edit self, edit blockers: Blockers, full: Problem, towns: [Town]) {
+  for skill in copy blockers.skills {
+    others = blockers.skills.filter(other => other != skill)
+    choices = without_seats(full, others).choices
+    var seating = Matching(full.volunteers)
+    if @solved.chosen.all(at => seat_crew(edit seating, choices[at].crew)) {
+      @solved.problem.choices = choices
+      blockers.skills = others
+    }
+  }
+
+  for at, town in towns {
+    if @solved.serving(at) < full.needs[at].count { continue }
+    @solved.problem.needs[at].count = full.needs[at].count
+    blockers.towns.retain(name => name != town.name)
+  }
 }
 
 fn last_request(problem: Problem) -> read Need { problem.needs[problem.needs.size - 1] }

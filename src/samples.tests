@@ -1,6 +1,6 @@
 // Short ways to build a group in a test.
 import random
-import ./group { Group, Name, Request, Rules, Station, Town, Vehicle, Volunteer }
+import ./group { Amount, Group, Name, Request, Rules, Station, Town, Vehicle, Volunteer }
 
 pub fn empty_group() -> Group {
   rules = Rules { min_rest_hours: 10, max_move_minutes: 30, max_muster_minutes: 15 }
@@ -94,4 +94,56 @@ pub fn tiny_group(seed: u64) -> Group {
   }
 
   group
+}
+
+// Five tiny groups that share their requests. With no roads between them, the model can take them
+// one at a time, and the search still has to take them together.
+pub fn valleys(seed: u64) -> List<Group> {
+  var parts = List.filled_by(5, at => tiny_group(seed * 5 + u64(at)))
+  for at, edit valley in parts {
+    add_to_names(edit valley, " in valley {at}")
+    valley.requests.clear()
+    for vehicles in [5, 2, 1] { add_request(edit valley, "Request for {vehicles}", vehicles) }
+    valley.requests[0].drivers = Int(seed % 2) + 1
+    valley.requests[Int(seed % 3)].specialists = ["saw"]
+  }
+
+  parts
+}
+
+fn add_to_names(edit group: Group, suffix: Str) {
+  for edit station in group.stations {
+    station.name = station.name + suffix
+    station.minutes_to = add_to_keys(station.minutes_to, suffix)
+  }
+
+  for edit town in group.towns {
+    town.name = town.name + suffix
+    town.minutes_from = add_to_keys(town.minutes_from, suffix)
+  }
+
+  for edit vehicle in group.vehicles {
+    vehicle.name = vehicle.name + suffix
+    vehicle.station = vehicle.station + suffix
+  }
+
+  for edit person in group.volunteers {
+    person.name = person.name + suffix
+    person.station = person.station + suffix
+  }
+}
+
+fn add_to_keys(times: Map<Text, Amount>, suffix: Str) -> Map<Text, Amount> {
+  Map.of_pairs(times.map((station, minutes) => (station + suffix, minutes)))
+}
+
+// One group made of parts that have the same rules and requests.
+pub fn joined(parts: [Group]) -> Group {
+  Group {
+    ..parts[0],
+    stations: parts.flat_map(each => each.stations),
+    towns: parts.flat_map(each => each.towns),
+    vehicles: parts.flat_map(each => each.vehicles),
+    volunteers: parts.flat_map(each => each.volunteers),
+  }
 }

@@ -11,6 +11,11 @@ pub type Outcome = found(List<Size>) | impossible | gave_up
 
 pub data Solved { problem: Problem, chosen: List<Size> }
 
+// How many of the chosen vehicles count toward a need.
+pub fn Solved.serving(self, need: Size) -> Size {
+  @chosen.count(at => @problem.choices[at].serves.has(need))
+}
+
 // Changes to another problem if a solution to it is found, and otherwise stays as it is.
 pub fn Solved.try_instead(edit self, take problem: Problem, effort: Int) -> Outcome {
   outcome = solve(problem, effort)
@@ -20,7 +25,7 @@ pub fn Solved.try_instead(edit self, take problem: Problem, effort: Int) -> Outc
 
 // The same, for the problem in which one need has another count. The solution in hand often does.
 pub fn Solved.try_count(edit self, need: Size, count: Int, effort: Int) -> Outcome {
-  if @chosen.count(at => @problem.choices[at].serves.has(need)) >= count {
+  if @serving(need) >= count {
     @problem.needs[need].count = count
     return :found(@chosen)
   }

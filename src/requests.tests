@@ -1,0 +1,76 @@
+// Compares refusals with the model where the search gives up, as it often does on real groups.
+import ./group { Group }
+import ./model { Leeway }
+import ./planner { default_effort, plan }
+import ./samples { joined, tiny_group, valleys }
+
+// A refusal is overstated if lifting less than it names would have been enough.
+type Tally { refusals: Int = 0, uncertain: Int = 0, overstated: Int = 0 }
+
+// Checks what has to hold at any effort, for a group whose parts can't reach each other.
+fn Tally.check(edit self, parts: [Group], effort: Int) {
+  group = joined(parts)
+  draft = plan(group, effort)
+  var granted = List<Text>()
+  for request in group.requests.sorted_by(each => each.rank) {
+    granted.push(request.name)
+    unmet = draft.unmet.first_where(each => each.request == request.name) else continue
+    @refusals += 1
+    if unmet.is_certain {
+      expect not model.could_meet_between(parts, granted, Leeway {})
+    } else {
+      @uncertain += 1
+    }
+
+    if unmet.obstacle is :blocked(Blockers { skills, towns }) {
+      expect model.could_meet_between(parts, granted, Leeway {
+        request: request.name,
+        skills,
+        towns,
+      })
+    }
+
+    if lesser_leeways(group, unmet).any(less => model.could_meet_between(parts, granted, less)) {
+      @overstated += 1
+    }
+
+    _ = granted.pop()
+  }
+}
+
+// Each of these lifts as much as it can without lifting all of the obstacle.
+fn lesser_leeways(group: Group, unmet: Unmet) -> List<Leeway> {
+  request = unmet.request
+  match unmet.obstacle {
+    :too_few_vehicles(_) => {
+      towns = group.towns.map(town => town.name)
+      [Leeway { request, towns, skills: ["leader", "driver", "heavy", "saw", "firefighter"] }]
+    }
+    :blocked(Blockers { skills, towns }) => (skills + towns).map(kept => Leeway {
+      request,
+      skills: skills.filter(skill => skill != kept),
+      towns: towns.filter(town => town != kept),
+    })
+  }
+}
+
+test "on some ten brigades, just the real obstacle is named, even if the refusal isn't certain" {
+  set_time_limit(120s)
+  var tally = Tally {}
+  for seed in 0..400 { tally.check(valleys(u64(seed)), default_effort) }
+  expect tally.uncertain >= 20 and tally.overstated == 0
+}
+
+test "with little or no effort, lifting what's named is still enough" {
+  set_time_limit(120s)
+  var tally = Tally {}
+  effort = each(0, 50)
+  for seed in 0..150 { tally.check(valleys(u64(seed)), effort) }
+  expect tally.uncertain >= 20
+}
+
+test "so it is on a tiny group, where it's seldom more than enough" {
+  var tally = Tally {}
+  for seed in 0..2000 { tally.check([tiny_group(u64(seed))], 0) }
+  expect tally.uncertain >= 100 and tally.overstated * 50 < tally.refusals
+}
