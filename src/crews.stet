@@ -2,6 +2,7 @@
 import ./draft { Role }
 import ./group { Group, Name, Request, Vehicle, basic_skill, leader_skill }
 import ./matching { Matching, Pool }
+import ./promises
 
 // Seats that are all alike. The pool holds positions in the group's list of volunteers.
 pub data Seats { role: Role, skill: Name, pool: Pool, count: Int }
@@ -69,6 +70,8 @@ pub fn Roster.home_crew(self, vehicle: Vehicle) -> Crew {
 
 // Whether the vehicle may be lent, is of the right kind and has a seat for each role.
 pub fn suits(vehicle: Vehicle, request: Request) -> Bool {
+  claim result == promises.suits(vehicle, request)
+
   not vehicle.stays_in_group
     and (request.kinds.is_empty() or request.kinds.has(vehicle.kind))
     and vehicle.crew >= request.min_crew

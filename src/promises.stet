@@ -1,11 +1,14 @@
 // What every draft promises, in the terms of SPEC.md. None of this runs: safety.stet is proved to
 // test exactly these. They call nothing else, so that they can't share a slip with the code.
-import ./draft { Assignment, Draft, Duty, Member }
+import ./draft { Assignment, Draft, Duty, Member, Obstacle }
 import ./group { Amount, Group, Name, Request, Station, Town, Vehicle, Volunteer }
 
 pub spec fn all_kept(group: Group, draft: Draft) -> Bool {
   is_workable(group, draft.assignments)
     and requests_are_answered(group, draft)
+    and is_in_rank_order(group, draft.met)
+    and is_in_rank_order(group, draft.unmet.map(unmet => unmet.request))
+    and obstacles_are_named(group, draft)
     and towns_keep_cover(group, draft)
 }
 
@@ -121,6 +124,68 @@ pub spec fn requests_are_answered(group: Group, draft: Draft) -> Bool {
       sent == 0 and is_unmet
     }
   }
+}
+
+// Each name is of a request that was made, and comes strictly after those before it, so only once.
+pub spec fn is_in_rank_order(group: Group, names: [Name]) -> Bool {
+  every at, name in names {
+    (any request in group.requests { request.name == name })
+      and every earlier in names[..at] { outranks(group, earlier, name) }
+  }
+}
+
+// Of two requests with the same rank, the one that's listed first outranks the other.
+pub spec fn outranks(group: Group, first: Name, second: Name) -> Bool {
+  a = group.requests.find_where(request => request.name == first) else return false
+  b = group.requests.find_where(request => request.name == second) else return false
+  group.requests[a].rank < group.requests[b].rank
+    or (group.requests[a].rank == group.requests[b].rank and a < b)
+}
+
+pub spec fn obstacles_are_named(group: Group, draft: Draft) -> Bool {
+  every unmet in draft.unmet {
+    any request in group.requests {
+      request.name == unmet.request and could_stop(group, draft, unmet.obstacle, request)
+    }
+  }
+}
+
+// A shortage has the right figures, and the loans ranked above account for it. Any other obstacle
+// names at least one skill that the request calls for or town that has cover to lose, each once.
+pub spec fn could_stop(group: Group, draft: Draft, obstacle: Obstacle, request: Request) -> Bool {
+  match obstacle {
+    :too_few_vehicles(shortage) => {
+      lent_above = draft.assignments.count(
+        each => each.duty is :lent(name) and outranks(group, name, request.name)
+      )
+      shortage.wanted == request.vehicles
+        and shortage.suitable == group.vehicles.count(vehicle => suits(vehicle, request))
+        and shortage.suitable - lent_above < request.vehicles
+    }
+    :blocked(blockers) => blockers.skills.size + blockers.towns.size > 0
+      and blockers.skills.all_distinct(skill => skill)
+      and blockers.towns.all_distinct(town => town)
+      and (every skill in blockers.skills { calls_for(group, request, skill) })
+      and every town in blockers.towns {
+        any cover in draft.cover {
+          cover.town == town and cover.required > 0 and cover.before > 0
+        }
+      }
+  }
+}
+
+pub spec fn suits(vehicle: Vehicle, request: Request) -> Bool {
+  not vehicle.stays_in_group
+    and (request.kinds.size == 0 or request.kinds.has(vehicle.kind))
+    and vehicle.crew >= request.min_crew
+    and vehicle.crew >= 1 + request.drivers + request.specialists.size
+}
+
+pub spec fn calls_for(group: Group, request: Request, skill: Name) -> Bool {
+  skill == "leader"
+    or skill == "firefighter"
+    or request.specialists.has(skill)
+    or any vehicle in group.vehicles { suits(vehicle, request) and vehicle.licence == skill }
 }
 
 // Each town has the cover that it requires, or has a gap that's reported and is no worse than

@@ -1,7 +1,8 @@
 // The last check on a draft. The planner's search is free to change, because nothing that fails
 // this is ever returned.
-import ./draft { Assignment, Cover, Draft, Member, Role }
-import ./group { Amount, Group, Name, Request, Town, Vehicle, Volunteer, leader_skill }
+import ./crews { suits }
+import ./draft { Assignment, Blockers, Cover, Draft, Member, Obstacle, Role }
+import ./group { Amount, Group, Name, Request, Town, Vehicle, Volunteer, basic_skill, leader_skill }
 import ./promises
 
 pub fn is_safe(group: Group, before: [Amount], draft: Draft) -> Bool {
@@ -10,6 +11,9 @@ pub fn is_safe(group: Group, before: [Amount], draft: Draft) -> Bool {
 
   is_workable(group, draft.assignments)
     and answers_each_request(group, draft)
+    and is_in_rank_order(group, draft.met)
+    and is_in_rank_order(group, draft.unmet.map(unmet => unmet.request))
+    and names_obstacles(group, draft)
     and keeps_cover(group, before, draft)
 }
 
@@ -147,6 +151,78 @@ fn answers_each_request(group: Group, draft: Draft) -> Bool {
   }
 
   true
+}
+
+fn is_in_rank_order(group: Group, names: [Name]) -> Bool {
+  claim result == promises.is_in_rank_order(group, names)
+
+  for at, name in names {
+    if not group.requests.any(request => request.name == name) { return false }
+    if at > 0 and not outranks(group, names[at - 1], name) { return false }
+  }
+
+  true
+}
+
+fn outranks(group: Group, first: Name, second: Name) -> Bool {
+  claim result == promises.outranks(group, first, second)
+
+  a = group.requests.find_where(request => request.name == first) else return false
+  b = group.requests.find_where(request => request.name == second) else return false
+  (group.requests[a].rank, a) < (group.requests[b].rank, b)
+}
+
+fn names_obstacles(group: Group, draft: Draft) -> Bool {
+  claim result == promises.obstacles_are_named(group, draft)
+
+  draft.unmet.all(
+    unmet => group.requests.any(
+      request => request.name == unmet.request and could_stop(group, draft, unmet.obstacle, request)
+    )
+  )
+}
+
+fn could_stop(group: Group, draft: Draft, obstacle: Obstacle, request: Request) -> Bool {
+  claim result == promises.could_stop(group, draft, obstacle, request)
+
+  match obstacle {
+    :too_few_vehicles(shortage) => {
+      suitable = group.vehicles.count(vehicle => suits(vehicle, request))
+      lent_above = draft.assignments.count(
+        each => each.duty is :lent(name) and outranks(group, name, request.name)
+      )
+      shortage.wanted == request.vehicles
+        and shortage.suitable == suitable
+        and suitable - lent_above < request.vehicles
+    }
+    :blocked(Blockers { skills, towns }) => {
+      if skills.is_empty() and towns.is_empty() { return false }
+      if has_repeats(skills) or has_repeats(towns) { return false }
+      if not skills.all(skill => calls_for(group, request, skill)) { return false }
+      towns.all(
+        town => draft.cover.any(
+          cover => cover.town == town and cover.required > 0 and cover.before > 0
+        )
+      )
+    }
+  }
+}
+
+fn has_repeats(names: [Name]) -> Bool {
+  claim result == not names.all_distinct(name => name)
+
+  for at, name in names {
+    if names[..at].has(name) { return true }
+  }
+
+  false
+}
+
+fn calls_for(group: Group, request: Request, skill: Name) -> Bool {
+  claim result == promises.calls_for(group, request, skill)
+
+  if skill == leader_skill or skill == basic_skill or request.specialists.has(skill) { return true }
+  group.vehicles.any(vehicle => vehicle.licence == skill and suits(vehicle, request))
 }
 
 fn keeps_cover(group: Group, before: [Amount], draft: Draft) -> Bool {

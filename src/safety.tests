@@ -1,7 +1,7 @@
 // The proofs show that the check matches the promises. These show that both refuse a bad draft.
 import ./cover
 import ./crews { Roster }
-import ./draft { Unmet }
+import ./draft { Unmet, VehicleShortage }
 import ./samples { add_brigade, add_request, add_town, empty_group }
 
 fn accepts(group: Group, draft: Draft) -> Bool {
@@ -145,4 +145,70 @@ test "a draft that keeps the cover still has to say what it was before" {
   var draft = sample_draft()
   draft.cover[0] = Cover("Ash", 1, each(0, 2), 1)
   expect not accepts(sample_group(), draft)
+}
+
+// After North, South and East tie. Each wants a vehicle with three seats, which only "A 1" has.
+fn busy_group() -> Group {
+  var group = sample_group()
+  for name in ["South", "East"] {
+    group.requests.push(Request { name, rank: 2, vehicles: 1, min_crew: 3, drivers: 1 })
+  }
+
+  group
+}
+
+fn refusal(request: Name, take obstacle: Obstacle) -> Unmet {
+  Unmet { request, obstacle, is_certain: true }
+}
+
+fn shortage(wanted: Int, suitable: Int) -> Obstacle {
+  :too_few_vehicles(VehicleShortage { wanted, suitable })
+}
+
+fn blocked(take skills: List<Name>, take towns: List<Name>) -> Obstacle {
+  :blocked(Blockers { skills, towns })
+}
+
+fn busy_draft() -> Draft {
+  unmet: List<Unmet> = [
+    refusal("South", shortage(1, 1)),
+    refusal("East", blocked(["driver"], ["Ash"])),
+  ]
+  Draft { ..sample_draft(), unmet }
+}
+
+expect accepts(busy_group(), busy_draft())
+
+test "the requests listed are those that were made, once each and in order" {
+  var draft = busy_draft()
+  match each(0..6) {
+    0 => draft.met.push(each("North", "West"))
+    1 => draft.unmet.push(draft.unmet[1])
+    2 => draft.unmet.push(refusal("West", shortage(1, 1)))
+    3 => draft.unmet.insert(0, refusal("North", blocked([], ["Ash"])))
+    4 => draft.unmet.reverse()
+    else => draft.unmet.truncate(1)
+  }
+
+  expect not accepts(busy_group(), draft)
+}
+
+test "an obstacle has to name something that could stop the request" {
+  var draft = busy_draft()
+  draft.unmet[0].obstacle = each(
+    blocked([], []),
+    blocked([], ["Nowhere"]),
+    blocked([], ["Ash", "Ash"]),
+    blocked(["saw"], []),
+    blocked(["leader", "leader"], []),
+    shortage(1, 0),
+    shortage(2, 1),
+  )
+  expect not accepts(busy_group(), draft)
+}
+
+test "there's no shortage if a suitable vehicle is left, or went to a lower rank" {
+  var group = busy_group()
+  if each(true, false) { group.requests[1].min_crew = 2 } else { group.requests[0].rank = 3 }
+  expect not accepts(group, busy_draft())
 }
