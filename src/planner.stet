@@ -7,6 +7,7 @@ import ./exposure
 import ./group { Amount, Group, Name }
 import ./problem { Problem }
 import ./promises
+import ./refusals
 import ./requests
 import ./safety
 import ./search { Solved }
@@ -17,6 +18,7 @@ pub const default_effort = 2000
 // it. `effort` is how many dead ends each search may try. Fails if the group has a Mistake.
 pub fn plan(group: Group, effort: Amount = default_effort) -> Draft {
   claim if succeeds { promises.all_kept(group, result) }
+  claim if succeeds { promises.obstacles_are_complete(group, result) }
 
   // Whatever its figures say, a draft leaves no town short that could have done better without it.
   claim if succeeds {
@@ -34,32 +36,42 @@ pub fn plan(group: Group, effort: Amount = default_effort) -> Draft {
   roster = Roster(group)
   crewed = cover.crewed_at_home(roster)
   before = cover_before(group, roster, crewed)
-  draft = propose(roster, crewed, before, effort)
+  Proposal { draft, ways_past } = propose(roster, crewed, before, effort)
   if not safety.is_safe(group, before, draft) {
     panic("the planner made a draft that breaks a promise")
+  }
+
+  if not refusals.are_explained(group, draft, ways_past) {
+    panic("the planner left an obstacle out of a refusal")
   }
 
   draft
 }
 
-fn propose(roster: Roster, crewed: [Size], before: [Amount], effort: Int) -> Draft {
+// A draft that isn't checked yet, with a way past each unmet request's obstacle.
+data Proposal { draft: Draft, ways_past: List<List<Assignment>> }
+
+fn propose(roster: Roster, crewed: [Size], before: [Amount], effort: Int) -> Proposal {
   group = roster.group
   floors = List.filled_by(group.towns.size, at => Int(min(group.towns[at].vehicles, before[at])))
   at_home = Problem(roster, floors)
   var solved = Solved { problem: at_home, chosen: at_home.staying_home(crewed) }
 
-  var met = List<Name>(), unmet = List<Unmet>()
+  var met = List<Name>(), unmet = List<Unmet>(), ways_past = List<List<Assignment>>()
   for request in group.requests.sorted_by(each => each.rank) {
     match requests.consider(edit solved, roster, request, effort) {
       none => met.push(request.name)
-      some(refusal) => unmet.push(refusal)
+      some(refusal) => {
+        unmet.push(refusal.unmet)
+        ways_past.push(refusal.way_past)
+      }
     }
   }
 
   narrow_gaps(edit solved, group, effort)
   reduce_moves(edit solved, effort)
 
-  var assignments = deployment.assign(roster, solved.chosen.map(at => solved.problem.choices[at]))
+  var assignments = deployment.assign(roster, solved.choices())
   exposure.cancel_needless_moves(edit assignments, group)
   exposure.name_towns(edit assignments, group, floors)
   after = exposure.cover_under(group, exposure.duties_of(assignments))
@@ -68,7 +80,7 @@ fn propose(roster: Roster, crewed: [Size], before: [Amount], effort: Int) -> Dra
     covers.push(Cover(town.name, town.vehicles, before[at], after[at]))
   }
 
-  Draft { met, unmet, assignments, cover: covers }
+  Proposal { draft: Draft { met, unmet, assignments, cover: covers }, ways_past }
 }
 
 // Raises the cover of each town that's short, as far as the loans and the towns before it allow.

@@ -1,6 +1,7 @@
-// What every draft promises, in the terms of SPEC.md. None of this runs: safety.stet is proved to
-// test exactly these. They call nothing else, so that they can't share a slip with the code.
-import ./draft { Assignment, Draft, Duty, Member, Obstacle }
+// What every draft promises, in the terms of SPEC.md. None of this runs: safety.stet, baseline.stet
+// and refusals.stet are proved to test these. They call nothing else, so that they can't share a
+// slip with the code.
+import ./draft { Assignment, Blockers, Draft, Duty, Member, Obstacle }
 import ./group { Amount, Group, Name, Request, Station, Town, Vehicle, Volunteer }
 
 pub spec fn all_kept(group: Group, draft: Draft) -> Bool {
@@ -186,6 +187,92 @@ pub spec fn calls_for(group: Group, request: Request, skill: Name) -> Bool {
     or skill == "firefighter"
     or request.specialists.has(skill)
     or any vehicle in group.vehicles { suits(vehicle, request) and vehicle.licence == skill }
+}
+
+// Nothing stands in a request's way but the skills and towns that its refusal names.
+pub spec fn obstacles_are_complete(group: Group, draft: Draft) -> Bool {
+  every unmet in draft.unmet {
+    if unmet.obstacle is :blocked(blockers) {
+      any way: List<Assignment> { is_way_past(group, draft, unmet.request, blockers, way) }
+    }
+  }
+}
+
+// Whether `way` meets the refused request and those that were met above it, and breaks no rule but
+// for the seats and the cover that `blockers` names.
+pub spec fn is_way_past(
+  group: Group,
+  draft: Draft,
+  refused: Name,
+  blockers: Blockers,
+  way: [Assignment],
+) -> Bool {
+  vehicles_assigned_once(group, way)
+    and volunteers_assigned_once(way)
+    and duties_are_sound_but_for(group, refused, blockers.skills, way)
+    and meets_down_to(group, draft, refused, way)
+    and keeps_cover_but_for(group, draft, blockers.towns, way)
+}
+
+pub spec fn duties_are_sound_but_for(
+  group: Group,
+  refused: Name,
+  skills: [Name],
+  way: [Assignment],
+) -> Bool {
+  way.size == group.vehicles.size and every at, vehicle in group.vehicles {
+    if way[at].duty is :lent(name) and name == refused {
+      any request in group.requests {
+        request.name == name and is_team_but_for(group, request, vehicle, way[at].crew, skills)
+      }
+    } else {
+      duty_is_sound(group, vehicle, way[at])
+    }
+  }
+}
+
+pub spec fn is_team_but_for(
+  group: Group,
+  request: Request,
+  vehicle: Vehicle,
+  crew: [Member],
+  skills: [Name],
+) -> Bool {
+  others = vehicle.crew - 1 - request.drivers - request.specialists.size
+  suits(vehicle, request)
+    and (every member in crew { may_sit(group, vehicle, member, true) })
+    and (skills.has("leader") or crew.count(member => member.role is :leader) == 1)
+    and (skills.has(vehicle.licence)
+      or crew.count(member => member.role is :driver) == request.drivers)
+    and (skills.has("firefighter") or crew.count(member => member.role is :firefighter) == others)
+    and every skill in request.specialists {
+      skills.has(skill)
+        or crew.count(member => member.role is :specialist(held) and held == skill)
+          == request.specialists.count(wanted => wanted == skill)
+    }
+}
+
+pub spec fn meets_down_to(group: Group, draft: Draft, refused: Name, way: [Assignment]) -> Bool {
+  every request in group.requests {
+    if request.name == refused
+        or (draft.met.has(request.name) and outranks(group, request.name, refused)) {
+      way.count(each => each.duty is :lent(name) and name == request.name) == request.vehicles
+    }
+  }
+}
+
+pub spec fn keeps_cover_but_for(
+  group: Group,
+  draft: Draft,
+  towns: [Name],
+  way: [Assignment],
+) -> Bool {
+  way.size == group.vehicles.size
+    and draft.cover.size == group.towns.size
+    and every at, town in group.towns {
+      towns.has(town.name)
+        or vehicles_in_reach(group, way, town) >= min(town.vehicles, draft.cover[at].before)
+    }
 }
 
 // Each town has the cover that it requires, or has a gap that's reported and is no worse than

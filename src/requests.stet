@@ -1,19 +1,25 @@
 // Decides one request, and finds what stands in the way if it can't be met.
 import ./crews { Roster, seat_crew }
-import ./draft { Blockers, Obstacle, Unmet, VehicleShortage }
+import ./deployment
+import ./draft { Assignment, Blockers, Obstacle, Unmet, VehicleShortage }
 import ./group { Name, Request, Town, basic_skill }
 import ./matching { Matching }
 import ./problem { Need, Problem }
 import ./search { Outcome, Solved }
 
+// `way_past` is a deployment that would meet the request, if what blocks it were lifted.
+pub data Refusal { unmet: Unmet, way_past: List<Assignment> }
+
 // Adds the request to `agreed`, or else says why not and leaves that as it was. The earlier
 // requests stay met, but may get other vehicles and crews.
-pub fn consider(edit agreed: Solved, roster: Roster, request: Request, effort: Int) -> Unmet? {
+pub fn consider(edit agreed: Solved, roster: Roster, request: Request, effort: Int) -> Refusal? {
   full = agreed.problem.with_request(roster, request)
   var inquiry = Inquiry { solved: agreed, effort }
   if not inquiry.can_solve(full)
       and inquiry.find_obstacle(full, roster.group.towns) is some(obstacle) {
-    return Unmet { request: request.name, obstacle, is_certain: inquiry.is_ruled_out }
+    unmet = Unmet { request: request.name, obstacle, is_certain: inquiry.is_ruled_out }
+    if obstacle is :too_few_vehicles(_) { return Refusal { unmet, way_past: [] } }
+    return Refusal { unmet, way_past: deployment.assign(roster, inquiry.solved.choices()) }
   }
 
   agreed = inquiry.solved

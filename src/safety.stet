@@ -25,7 +25,7 @@ pub fn is_workable(group: Group, assignments: [Assignment]) -> Bool {
     and has_sound_duties(group, assignments)
 }
 
-fn lists_each_vehicle_once(group: Group, assignments: [Assignment]) -> Bool {
+pub fn lists_each_vehicle_once(group: Group, assignments: [Assignment]) -> Bool {
   claim result == promises.vehicles_assigned_once(group, assignments)
 
   if assignments.size != group.vehicles.size { return false }
@@ -37,7 +37,7 @@ fn lists_each_vehicle_once(group: Group, assignments: [Assignment]) -> Bool {
   true
 }
 
-fn seats_nobody_twice(assignments: [Assignment]) -> Bool {
+pub fn seats_nobody_twice(assignments: [Assignment]) -> Bool {
   claim result == promises.volunteers_assigned_once(assignments)
 
   everyone = assignments.flat_map(assignment => assignment.crew)
@@ -59,7 +59,7 @@ fn has_sound_duties(group: Group, assignments: [Assignment]) -> Bool {
   true
 }
 
-fn is_sound(group: Group, vehicle: Vehicle, assignment: Assignment) -> Bool {
+pub fn is_sound(group: Group, vehicle: Vehicle, assignment: Assignment) -> Bool {
   claim result == promises.duty_is_sound(group, vehicle, assignment)
 
   crew = assignment.crew
@@ -103,7 +103,7 @@ fn is_full_crew(
     and crew.all(member => may_sit(group, vehicle, member, is_lent))
 }
 
-fn may_sit(group: Group, vehicle: Vehicle, member: Member, is_lent: Bool) -> Bool {
+pub fn may_sit(group: Group, vehicle: Vehicle, member: Member, is_lent: Bool) -> Bool {
   claim result == promises.may_sit(group, vehicle, member, is_lent)
 
   group.volunteers.any(person => {
@@ -164,7 +164,7 @@ fn is_in_rank_order(group: Group, names: [Name]) -> Bool {
   true
 }
 
-fn outranks(group: Group, first: Name, second: Name) -> Bool {
+pub fn outranks(group: Group, first: Name, second: Name) -> Bool {
   claim result == promises.outranks(group, first, second)
 
   a = group.requests.find_where(request => request.name == first) else return false

@@ -4,12 +4,14 @@ import random
 import ./bound { Bound, Want }
 import ./crews { seat_crew }
 import ./matching { Matching }
-import ./problem { Problem }
+import ./problem { Choice, Problem }
 
 // A solution lists the positions of its choices.
 pub type Outcome = found(List<Size>) | impossible | gave_up
 
 pub data Solved { problem: Problem, chosen: List<Size> }
+
+pub fn Solved.choices(self) -> List<Choice> { @chosen.map(at => @problem.choices[at]) }
 
 // How many of the chosen vehicles count toward a need.
 pub fn Solved.serving(self, need: Size) -> Size {
