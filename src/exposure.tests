@@ -1,5 +1,7 @@
 import ./draft { Member }
-import ./samples { add_brigade, add_town, empty_group }
+import ./model { Job }
+import ./planner { default_effort, plan }
+import ./samples { add_brigade, add_town, assorted_groups, empty_group }
 
 // Each of three stations has a vehicle, and the first two have a town.
 fn sample() -> Group {
@@ -39,4 +41,26 @@ test "a chain of moves that the towns need is kept" {
   var assignments = assigned(duties)
   cancel_needless_moves(edit assignments, sample())
   expect duties_of(assignments) == duties
+}
+
+test "a vehicle is needed by just the towns that losing it would leave short, or shorter" {
+  effort = each(0, 200)
+  var listed = 0
+  for group in assorted_groups() {
+    draft = plan(group, effort)
+    jobs = model.jobs_in(group, draft)
+    cover = group.towns.map(town => model.cover_of(group, town, jobs))
+    for at, assignment in draft.assignments {
+      var without = copy jobs
+      without[at] = :idle
+      expect assignment.needed_by.join(", ") == model.harmed_towns(group, cover, without).join(", ")
+      listed += assignment.needed_by.size
+
+      // A move is only made for a town that needs it.
+      without[at] = :stand(model.station_at(group, group.vehicles[at].station))
+      if assignment.duty is :moved(_) { expect model.harmed_towns(group, cover, without).size > 0 }
+    }
+  }
+
+  expect listed > 500
 }

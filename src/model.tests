@@ -1,12 +1,18 @@
-// A slow model of the rules, which tries every deployment. It uses only the input's types from the
-// real code, so that a slip there isn't repeated here.
+// A slow model of the rules, which tries every deployment. It uses only types from the real code,
+// so that a slip there isn't repeated here.
+import ./draft { Draft }
 import ./group { Group, Name, Town, Vehicle, Volunteer }
 
 // What a vehicle does, with the position of a station or a request.
 pub type Job = idle | stand(Size) | lend(Size)
 
-// Rules that are lifted: some towns' cover, and one request's seats for some skills.
-pub data Leeway { towns: List<Name> = [], request: Text = "", skills: List<Name> = [] }
+// Rules that are lifted: some towns' cover, and one request's or vehicle's seats for some skills.
+pub data Leeway {
+  towns: List<Name> = [],
+  request: Text = "",
+  vehicle: Text = "",
+  skills: List<Name> = [],
+}
 
 // Every way to pick one job for each vehicle.
 fn combinations(choices: [List<Job>]) -> List<List<Job>> {
@@ -17,6 +23,21 @@ fn combinations(choices: [List<Job>]) -> List<List<Job>> {
 
 pub fn station_at(group: Group, name: Str) -> Size {
   group.stations.find_where(station => station.name == name) else panic("no such station")
+}
+
+pub fn jobs_in(group: Group, draft: Draft) -> List<Job> {
+  var jobs = List<Job>()
+  for at, assignment in draft.assignments {
+    jobs.push(match assignment.duty {
+      :lent(name) =>
+        :lend(group.requests.find_where(each => each.name == name) else panic("unknown"))
+      :home => :stand(station_at(group, group.vehicles[at].station))
+      :moved(station) => :stand(station_at(group, station))
+      :uncrewed => :idle
+    })
+  }
+
+  jobs
 }
 
 fn rested_where(group: Group, may_sit: fn(Volunteer) -> Bool) -> List<Int> {
@@ -56,7 +77,8 @@ fn seats_for(group: Group, vehicle: Vehicle, job: Job, leeway: Leeway) -> List<L
   if job is :idle { return [] }
   var skills = skills_for(group, vehicle, job)
   skills.grow_to(vehicle.crew, "firefighter")
-  if job is :lend(at) and group.requests[at].name == leeway.request {
+  if vehicle.name == leeway.vehicle
+      or (job is :lend(at) and group.requests[at].name == leeway.request) {
     skills.retain(skill => leeway.skills.all(waived => waived != skill))
   }
 
@@ -80,7 +102,7 @@ fn fill(seat: Int, seats: [List<Int>], edit seat_of: Map<Int, Int>, edit asked: 
   false
 }
 
-fn can_crew(group: Group, jobs: [Job], leeway: Leeway = Leeway {}) -> Bool {
+pub fn can_crew(group: Group, jobs: [Job], leeway: Leeway = Leeway {}) -> Bool {
   var seats = List<List<Int>>(), seat_of = Map<Int, Int>()
   for at, job in jobs { seats += seats_for(group, group.vehicles[at], job, leeway) }
   for seat in 0..seats.size {

@@ -1,6 +1,6 @@
 import ./draft { Blockers, Obstacle, VehicleShortage }
 import ./group { Request }
-import ./model { Job, Leeway }
+import ./model { Leeway }
 import ./samples { add_brigade, add_request, add_town, empty_group, tiny_group }
 
 const pair: [Str] = ["leader", "driver"]
@@ -203,24 +203,9 @@ fn check_obstacle(group: Group, names: [Text], unmet: Unmet) {
   }
 }
 
-fn jobs_in(group: Group, draft: Draft) -> List<Job> {
-  var jobs = List<Job>()
-  for at, assignment in draft.assignments {
-    jobs.push(match assignment.duty {
-      :lent(name) =>
-        :lend(group.requests.find_where(each => each.name == name) else panic("unknown"))
-      :home => :stand(model.station_at(group, group.vehicles[at].station))
-      :moved(station) => :stand(model.station_at(group, station))
-      :uncrewed => :idle
-    })
-  }
-
-  jobs
-}
-
 fn compare_with_model(group: Group) {
   draft = plan(group)
-  jobs = jobs_in(group, draft)
+  jobs = model.jobs_in(group, draft)
   before = model.best_cover_at_home(group)
   deployments = model.deployments(group)
   harmless = deployments.filter(each => model.harmed_towns(group, before, each).is_empty())

@@ -147,3 +147,46 @@ pub fn joined(parts: [Group]) -> Group {
     volunteers: parts.flat_map(each => each.volunteers),
   }
 }
+
+// Ten brigades on a rough grid, each with its town, that are asked for 5, 2 and 1 vehicles.
+pub fn ordinary_group(seed: u64) -> Group {
+  var rng = random.new(seed), group = empty_group()
+  places = List.filled_by(10, at => (at % 3 * 10 + rng.below(9), at / 3 * 10 + rng.below(9)))
+  for at, (x, y) in places {
+    people = List.filled_by(rng.between(5, 10), _ => {
+      shares: [(Str, F64)] = [("leader", 0.25), ("driver", 0.5), ("heavy", 0.3), ("saw", 0.1)]
+      shares.filter(((_, share)) => rng.chance(share)).map(((skill, _)) => skill).join(" ")
+    })
+
+    crews = List.filled_by(rng.between(1, 3), _ => rng.between(3, 5))
+    add_brigade(edit group, "S{at}-", crews, people.map(words => words[..]))
+    add_town(edit group, "Town {at}", rng.between(1, 2), [])
+    for other, (other_x, other_y) in places {
+      minutes = ((x - other_x).pow(2) + (y - other_y).pow(2)).isqrt() + 3
+      group.stations[at].minutes_to["S{other}-"] = minutes
+      group.towns[at].minutes_from["S{other}-"] = minutes
+    }
+  }
+
+  for edit vehicle in group.vehicles {
+    if vehicle.crew == 5 { vehicle.licence = "heavy" }
+  }
+
+  for edit person in group.volunteers {
+    person.rest_hours = rng.between(7, 30)
+    person.stays_in_group = rng.chance(0.2)
+  }
+
+  for at, vehicles in [5, 2, 1] {
+    add_request(edit group, "Request {at}", vehicles)
+    group.requests[at].drivers = 2
+    if rng.chance(0.25) { group.requests[at].specialists = ["saw"] }
+  }
+
+  group
+}
+
+pub fn assorted_groups() -> List<Group> {
+  List.filled_by(1000, seed => tiny_group(u64(seed)))
+    + List.filled_by(25, seed => ordinary_group(u64(seed)))
+}
