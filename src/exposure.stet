@@ -53,8 +53,8 @@ fn find_needless_move(assignments: [Assignment], group: Group) -> Size? {
 }
 
 // Fills in each assignment's `needed_by` and `exposes`. `floors` is the cover each town has to
-// keep.
-pub fn name_towns(edit assignments: [Assignment], group: Group, floors: [Int]) {
+// keep, and `crewed` is the vehicles that were counted as cover before the draft.
+pub fn name_towns(edit assignments: [Assignment], group: Group, floors: [Int], crewed: [Size]) {
   stretched = stretched_towns(group, assignments)
   var unmoved = duties_of(assignments), exposed = List<Town>()
   for edit duty in unmoved {
@@ -70,7 +70,7 @@ pub fn name_towns(edit assignments: [Assignment], group: Group, floors: [Int]) {
     assignment.needed_by = names_of(stretched, town => covers(town, vehicle, assignment.duty))
     if assignment.duty is not :lent(_) { continue }
 
-    // A team also weakens each brigade that it borrows a member from.
+    // A team may also weaken each brigade that it borrows a member from.
     var stations: List<Name> = [vehicle.station]
     for person in group.volunteers {
       if assignment.crew.any(member => member.volunteer == person.name) {
@@ -78,9 +78,19 @@ pub fn name_towns(edit assignments: [Assignment], group: Group, floors: [Int]) {
       }
     }
 
+    stations.retain(station => has_lost_a_crew(group, station, crewed, unmoved))
     assignment.exposes =
       names_of(exposed, town => stations.any(station => town.is_reached_from(station)))
   }
+}
+
+fn has_lost_a_crew(group: Group, station: Str, crewed: [Size], unmoved: [Duty]) -> Bool {
+  var kept = 0
+  for at, vehicle in group.vehicles {
+    if vehicle.station == station and unmoved[at] is :home { kept += 1 }
+  }
+
+  kept < crewed.count(at => group.vehicles[at].station == station)
 }
 
 fn names_of(towns: [Town], is_wanted: fn(Town) -> Bool) -> List<Name> {

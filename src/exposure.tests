@@ -18,7 +18,7 @@ fn assigned(duties: [Duty]) -> List<Assignment> {
 
 test "a departure exposes the town that a moved vehicle then covers" {
   var assignments = assigned([:lent("North"), :home, :moved("A")])
-  name_towns(edit assignments, sample(), [1, 1])
+  name_towns(edit assignments, sample(), [1, 1], crewed: [0, 1, 2])
   expect assignments.map(each => each.exposes.join(" ")) == ["Ash", "", ""]
   expect assignments.map(each => each.needed_by.join(" ")) == ["", "Box", "Ash"]
 }
@@ -26,8 +26,18 @@ test "a departure exposes the town that a moved vehicle then covers" {
 test "a team exposes the town of a brigade that it borrows from" {
   var assignments = assigned([:uncrewed, :moved("A"), :lent("North")])
   assignments[2].crew = [Member { volunteer: "a1", role: :leader }]
-  name_towns(edit assignments, sample(), [1, 0])
+  name_towns(edit assignments, sample(), [1, 0], crewed: [0, 1, 2])
   expect assignments[2].exposes == ["Ash"]
+}
+
+test "but not if that brigade still crews all that it did" {
+  var group = sample()
+  add_brigade(edit group, "D", [], ["leader"])
+  group.towns[0].minutes_from["D"] = 5
+  var assignments = assigned([:lent("North"), :moved("A"), :lent("South")])
+  assignments[2].crew = [Member { volunteer: "d1", role: :leader }]
+  name_towns(edit assignments, group, [1, 0], crewed: [0, 1, 2])
+  expect assignments.map(each => each.exposes.join(" ")) == ["Ash", "", ""]
 }
 
 test "a move that only covered for a needless one is canceled too" {
@@ -63,4 +73,65 @@ test "a vehicle is needed by just the towns that losing it would leave short, or
   }
 
   expect listed > 500
+}
+
+fn draws_on(group: Group, team: Assignment, station: Str) -> Bool {
+  group.vehicles.any(vehicle => vehicle.station == station and vehicle.name == team.vehicle)
+    or group.volunteers.any(
+      person => person.station == station
+        and team.crew.any(member => member.volunteer == person.name)
+    )
+}
+
+test "a team exposes the towns, near a brigade that it weakens, that are short but for the moves" {
+  effort = each(0, 200)
+  var listed = 0
+  for group in assorted_groups() {
+    draft = plan(group, effort)
+    var unmoved = model.jobs_in(group, draft), weakened = List<Name>()
+    for at, vehicle in group.vehicles {
+      if unmoved[at] is :stand(_) {
+        unmoved[at] = :stand(model.station_at(group, vehicle.station))
+      }
+    }
+
+    for at, station in group.stations {
+      if unmoved.count(job => job == :stand(at)) < model.most_crews(group, at) {
+        weakened.push(station.name)
+      }
+    }
+
+    short = model.harmed_towns(group, draft.cover.map(cover => Int(cover.before)), unmoved)
+    for team in draft.assignments {
+      stations =
+        weakened.filter(station => team.duty is :lent(_) and draws_on(group, team, station))
+      near = group.towns.filter(
+        town => stations.any(
+          station => model.cover_of(group, town, [:stand(model.station_at(group, station))]) > 0
+        )
+      )
+      expect team.exposes == near.map(town => town.name).filter(name => short.has(name))
+      listed += team.exposes.size
+    }
+  }
+
+  expect listed > 30
+}
+
+test "a town that those left behind can't cover from home is listed beside some team" {
+  effort = each(0, 200)
+  for group in assorted_groups() {
+    draft = plan(group, effort)
+    var left = copy group
+    teams = draft.assignments.filter(each => each.duty is :lent(_))
+    left.vehicles.retain(vehicle => teams.all(team => team.vehicle != vehicle.name))
+    left.volunteers.retain(
+      person => teams.all(team => team.crew.all(member => member.volunteer != person.name))
+    )
+    var best = List<model.Job>()
+    for at in 0..group.stations.size { best.grow_by(model.most_crews(left, at), :stand(at)) }
+    for name in model.harmed_towns(group, draft.cover.map(cover => Int(cover.before)), best) {
+      expect teams.any(team => team.exposes.any(town => town == name))
+    }
+  }
 }

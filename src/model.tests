@@ -134,6 +134,16 @@ pub fn best_cover_at_home(group: Group) -> List<Int> {
   })
 }
 
+// The most of its own vehicles that one brigade can crew.
+pub fn most_crews(group: Group, station: Size) -> Int {
+  vehicles = group.vehicles.filter(vehicle => vehicle.station == group.stations[station].name)
+  brigade = Group { ..group, vehicles }
+  either: List<Job> = [:idle, :stand(station)]
+  possible =
+    combinations(List.filled(vehicles.size, either)).filter(jobs => can_crew(brigade, jobs))
+  possible.map(jobs => jobs.count(job => job is not :idle)).max() else panic("all can be idle")
+}
+
 fn jobs_for(group: Group, vehicle: Vehicle) -> List<Job> {
   var jobs: List<Job> = [:idle]
   home = station_at(group, vehicle.station)

@@ -73,7 +73,7 @@ fn propose(roster: Roster, crewed: [Size], before: [Amount], effort: Int) -> Pro
 
   var assignments = deployment.assign(roster, solved.choices())
   exposure.cancel_needless_moves(edit assignments, group)
-  exposure.name_towns(edit assignments, group, floors)
+  exposure.name_towns(edit assignments, group, floors, crewed)
   after = exposure.cover_under(group, exposure.duties_of(assignments))
   var covers = List<Cover>()
   for at, town in group.towns {
