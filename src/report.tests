@@ -1,4 +1,6 @@
-// main.tests compares a whole report. These are the lines that its example doesn't have.
+// main.tests compares a whole report. These cover what its example doesn't have.
+import ./planner { plan }
+import ./samples { assorted_groups }
 
 expect obstacle_lines(:too_few_vehicles(VehicleShortage { wanted: 2, suitable: 1 }))
   == ["  missing vehicles: it asks for 2, and the group has 1 suitable"]
@@ -15,4 +17,53 @@ test "a refusal that isn't certain says so" {
     "  missing skill: leader, firefighter",
     "  not certain: a search with more effort might find a way",
   ]
+}
+
+// The lines that are indented under a heading, less that indent.
+fn under(lines: [Text], heading: Str) -> List<Text> {
+  expect lines.count(line => line == heading) == 1
+  start = lines.find_where(line => line == heading) else panic("it's there once")
+  var found = List<Text>()
+  for line in lines[start + 1..] { found.push(line.strip_prefix("  ") else break) }
+  found
+}
+
+fn items(lines: [Text], label: Str) -> Text {
+  lines.filter(line => line.starts_with("{label}: ")).join("").trim_prefix("{label}: ")
+}
+
+test "each town and skill is printed under the vehicle or the request that it belongs to" {
+  for group in assorted_groups() {
+    draft = plan(group, effort: 0)
+    lines = text(draft).lines().map(line => copy line)
+    for assignment in draft.assignments {
+      vehicle = assignment.vehicle
+      shown = match assignment.duty {
+        :lent(request) => under(under(under(lines, "Loans"), request), vehicle)
+        :moved(station) =>
+          under(under(lines, "Moves, to make before the teams leave"), "{vehicle} to {station}")
+        :home => under(under(lines, "At home"), vehicle)
+        :uncrewed => under(under(lines, "Without a crew"), vehicle)
+      }
+
+      expect items(shown, "without the moves, leaves exposed") == assignment.exposes.join(", ")
+      expect items(shown, "needed by") == assignment.needed_by.join(", ")
+      expect items(shown, "missing skill") == assignment.missing_skills.join(", ")
+    }
+
+    for unmet in draft.unmet {
+      shown = under(under(lines, "Unmet requests"), unmet.request)
+      expect items(shown, "not certain").is_empty() == unmet.is_certain
+      :blocked(Blockers { skills, towns }) = unmet.obstacle else continue
+      expect items(shown, "missing skill") == skills.join(", ")
+      expect items(shown, "would leave short of cover") == towns.join(", ")
+    }
+
+    for cover in draft.cover {
+      rows = under(lines, "Cover, in crewed vehicles within reach")
+      row = rows.filter(each => each.starts_with(cover.town)).join("").words().list().join(" ")
+      expect row.starts_with("{cover.town} {cover.required} {cover.before} {cover.after}")
+      expect row.ends_with("EXISTING GAP") == (cover.after < cover.required)
+    }
+  }
 }
