@@ -269,6 +269,18 @@ test "any number may be as large as an Int" (seed: u64) {
   expect plan(group, effort: most).unmet.all(unmet => unmet.is_certain)
 }
 
+test "the checks pass when one skill is asked for in several roles" {
+  skills: List<Name> = ["leader", "driver", "firefighter", "saw"]
+  (licence, specialist) = (skills[each(0..4)], skills[each(0..4)])
+  for seed in 0..100 {
+    var group = tiny_group(u64(seed))
+    group.vehicles[0].licence = licence
+    group.requests[0].specialists = List.filled(seed % 3, specialist)
+    group.volunteers[0].skills = skills
+    expect plan(group, effort: seed % 2 * default_effort) succeeds
+  }
+}
+
 test "a large group that's one short is known to be, without trying every arrangement" {
   var group = empty_group()
   for at in 0..30 {
