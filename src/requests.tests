@@ -1,4 +1,5 @@
 // Compares refusals with the model where the search gives up, as it often does on real groups.
+import ./cover
 import ./group { Group }
 import ./model { Leeway }
 import ./planner { default_effort, plan }
@@ -73,4 +74,27 @@ test "so it is on a tiny group, where it's seldom more than enough" {
   var tally = Tally {}
   for seed in 0..2000 { tally.check([tiny_group(u64(seed))], 0) }
   expect tally.uncertain >= 100 and tally.overstated * 50 < tally.refusals
+}
+
+// In the last group, a request is only met once a town is cleared of blame.
+test "the rules that were lifted to find an obstacle are all back for the next request" {
+  for seed in List.filled_by(1000, at => u64(at)) + [24219] {
+    group = tiny_group(seed)
+    roster = Roster(group)
+    before = model.best_cover_at_home(group)
+    at_home = Problem(
+      roster,
+      List.filled_by(before.size, at => Int(min(before[at], group.towns[at].vehicles))),
+    )
+    var agreed = Solved {
+      problem: at_home,
+      chosen: at_home.staying_home(cover.crewed_at_home(roster)),
+    }
+
+    for request in group.requests.sorted_by(each => each.rank) {
+      earlier = agreed.problem
+      is_met = consider(edit agreed, roster, request, 0) is none
+      expect agreed.problem == if is_met { earlier.with_request(roster, request) } else { earlier }
+    }
+  }
 }
