@@ -24,15 +24,7 @@ pub fn Ceiling.rules_out(self, group: Group, station: Str, crews: Size) -> Bool 
   if brigade.any(person => @weight(person.name) < 1) { return false }
 
   var ballasts = List<Int>()
-  for at, vehicle in group.vehicles {
-    invariant ballasts.size == at
-    invariant every i in 0..at { ballasts[i] >= 0 }
-    invariant every i in 0..at {
-      if group.vehicles[i].station == station {
-        is_enough_ballast(self, brigade, group.vehicles[i], ballasts[i])
-      }
-    }
-
+  for vehicle in group.vehicles {
     ballasts.push(if vehicle.station == station { @ballast(brigade, vehicle) } else { 0 })
   }
 

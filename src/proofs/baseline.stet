@@ -36,21 +36,7 @@ proof fn most_crews_give_most_cover(
     }
   } by {
     compare_by_station(group, best, rival, town, stations)
-    all_cover_is_from_home(group, best, town, stations)
-    all_cover_is_from_home(group, rival, town, stations)
   }
-}
-
-proof fn all_cover_is_from_home(
-  group: Group,
-  assignments: [Assignment],
-  town: Town,
-  stations: [Text],
-) {
-  require promises.stays_home(group, assignments)
-  require every vehicle in group.vehicles { stations.has(vehicle.station) }
-  claim cover_from(group, assignments, town, stations)
-    == promises.vehicles_in_reach(group, assignments, town)
 }
 
 proof fn compare_by_station(
@@ -87,8 +73,6 @@ proof fn last_station_adds_its_crews(
   spec last = stations[stations.size - 1]
   spec counts = promises.is_in_reach(town, last) and not rest.has(last)
   claim cover_from(group, assignments, town, stations)
-      == cover_from(group, assignments, town, rest)
-        + if counts { promises.crewed_at(group, assignments, last) } else { 0 } by {
-    cases counts
-  }
+    == cover_from(group, assignments, town, rest)
+      + if counts { promises.crewed_at(group, assignments, last) } else { 0 }
 }

@@ -72,15 +72,6 @@ proof fn crew_is_up_to_weight(
   if crew.find_where(member => member.role is :leader) is some(leader)
       and crew.find_where(member => member.role is :driver) is some(driver) {
     others_weigh_at_least_one(ceiling, crew, leader, driver)
-    prove promises.may_sit(group, vehicle, crew[leader], false)
-    prove promises.may_sit(group, vehicle, crew[driver], false)
-    prove any person in brigade {
-      person.name == crew[leader].volunteer and person.skills.has(leader_skill)
-    }
-
-    prove any person in brigade {
-      person.name == crew[driver].volunteer and person.skills.has(vehicle.licence)
-    }
   }
 }
 
@@ -92,13 +83,6 @@ proof fn others_weigh_at_least_one(ceiling: Ceiling, crew: [Member], first: Int,
       + ceiling.weight(crew[second].volunteer)
       + crew.size
       - 2
-
-  fewer = crew.without(max(first, second))
-  others = fewer.without(min(first, second))
-  sum_without(crew, max(first, second), member => ceiling.weight(member.volunteer))
-  sum_without(fewer, min(first, second), member => ceiling.weight(member.volunteer))
-  prove every member in others { ceiling.weight(member.volunteer) >= 1 }
-  prove weight_of(ceiling, others) >= others.size
 }
 
 proof fn crews_add_up(
@@ -126,9 +110,6 @@ proof fn crews_add_up(
 
   if end > 0 {
     crews_add_up(ceiling, group, station, ballasts, rival, end - 1)
-    earlier = rival[..end - 1].flat_map(assignment => assignment.crew)
-    prove rival[..end].flat_map(assignment => assignment.crew) == earlier + rival[end - 1].crew
-    sum_join(earlier, rival[end - 1].crew, member => ceiling.weight(member.volunteer))
   }
 }
 
@@ -144,8 +125,6 @@ proof fn nobody_is_weighed_twice(ceiling: Ceiling, members: [Member], people: [V
   if people.last() is some(last) {
     rest = people[..people.size - 1]
     if members.find_where(member => member.volunteer == last.name) is some(at) {
-      distinct_without(members, at, member => member.volunteer)
-      sum_without(members, at, member => ceiling.weight(member.volunteer))
       nobody_is_weighed_twice(ceiling, members.without(at), rest)
     } else {
       nobody_is_weighed_twice(ceiling, members, rest)
