@@ -7,6 +7,8 @@ SPEC.md is silent on these, so each has an answer for now.
 - **May one person fill two roles?** No. The leader, each driver and each specialist are different people, so a leader with a chainsaw ticket doesn't count as the team's chainsaw operator.
 - **Does a request for several vehicles need a strike team leader too?** No. A team is one vehicle and its crew, and each has its own leader.
 - **May brigades mix?** Only in a team that's lent. A vehicle that covers the home towns is crewed by its own brigade, who go with it if it's moved.
+- **When several teams draw on one brigade, which of them exposes its towns?** All of them. If the brigade is left with fewer crews, each team that takes its vehicle or a member is listed, even one that only took a spare person.
+- **Should a draft say when it's unsure of an obstacle?** It doesn't. "Not certain" is about the refusal. If a search gives up, even a certain refusal may name a town or a skill too many, or a shortage of vehicles that rearranging the earlier loans would cure.
 
 ## Rules that must always hold
 1. No loan or move takes a town below its required cover, or makes an existing gap worse. Only a fully crewed vehicle within reach counts as cover.
@@ -15,6 +17,8 @@ SPEC.md is silent on these, so each has an answer for now.
 4. Every team has its full count of rested crew, including its drivers and a leader.
 5. Every request is either met in full, or gets nothing and is told what stood in the way.
 6. A request never loses out to one that's ranked below it, unless the draft says that its refusal isn't certain.
+7. No vehicle is moved, and no volunteer joins a team, from beyond the travel limits.
+8. The towns and skills that a refusal names are all that stands in its way, even if it isn't certain.
 
 ## Other rules
 - A draft is for one period, such as a weekend. Everything in it happens at once, so nothing is lent twice in turn, and moves are made before the teams leave.
@@ -22,6 +26,8 @@ SPEC.md is silent on these, so each has an answer for now.
 - A town's cover before the draft is what it has when every brigade crews as many of its own vehicles as it can, at its own station.
 - A vehicle that stays needs its full crew too, with a leader and one driver. Spare vehicles are crewed at home where people are left, smallest first.
 - After the loans, gaps are narrowed by moves, in the order that the towns are listed. Then the plan with the fewest moves is chosen. A station holds any number of vehicles.
+- A team leaves a town exposed if the town would break rule 1 but for the moves, and is within reach of a brigade that the team draws on and that's left with fewer crews than before.
+- A vehicle is needed by each town that it covers and that has no cover to spare. An uncrewed vehicle lists skills such that it could be crewed if those seats were filled from elsewhere, and not with fewer of them.
 - A vehicle suits a request only if its crew has a seat for the leader, each driver and each specialist.
 - Limits are inclusive: exactly the minimum rest is rested, and exactly the time allowed is within reach.
 - A journey that isn't listed can't be made, and journeys aren't joined up. A time between two stations holds both ways, unless each way has its own.

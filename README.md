@@ -49,17 +49,27 @@ src/group.stet has the input's types, which you can also build directly, and src
     }
 
 ## How hard it searches
-Each search stops after `--effort` dead ends (2,000). If that leaves a request neither met nor ruled out, the draft marks it **not certain**. A search that stops can also leave more moves or a wider gap than the best plan would, or blame more than it has to. The rules below hold at any effort.
+Each search stops after `--effort` dead ends (2,000). If that leaves a request neither met nor ruled out, the draft marks it **not certain**. A search that stops can also leave more moves or a wider gap than the best plan would, or blame more than it has to, even for a refusal that is certain. The rules below hold at any effort.
 
 On made-up groups that were asked for more than they had, 20 brigades took 1 to 3 seconds, and 40 took about 10. A hundred took over 100 seconds, so lower the effort there. With up to 20 brigades, from 5% to 40% of refusals weren't certain, most where crews were scarce, though 15 times the effort met only one more request in 100 such groups.
 
 ## What's checked, proved and tested
-**Checked on every call.** The planner panics rather than return a draft that breaks one of these:
-- Each town keeps its required cover, or if it was already short, the cover that it was counted as having. Every gap is reported.
+**Checked on every call,** at any effort. The planner panics rather than return a draft that breaks one of these:
+- Each town keeps its required cover, or if it was already short, the cover that it had. Every gap is reported.
+- The cover that a town had is the most that it can get from brigades that crew their own vehicles at their own stations.
 - No vehicle or volunteer has two assignments.
 - Every team, and every vehicle counted as cover, has its full count of rested crew, with a qualified leader and drivers, and any specialists that were asked for. Nothing that has to stay in the group is lent.
-- Each request gets all of its vehicles, or gets none and is listed as unmet.
+- No vehicle is moved, and no volunteer joins a team, from further away than the rules allow.
+- Each request is listed once, in order of rank, and nothing else is. It's met and gets all of its vehicles, or is unmet and gets none.
+- An unmet request names at least one town or skill, or else a shortage of vehicles. A town that's named has cover to lose, and a skill is one that its crews could call for. With just those lifted, the request could be met along with those that were met above it. That holds for a refusal that isn't certain too.
+- A shortage has the right figures, and there are fewer suitable vehicles than the request and the loans above it add up to.
 
-**Proved.** The check accepts exactly the drafts that keep those rules, as src/promises.stet states them, and `plan` returns no others. The search itself isn't proved.
+**Proved.** The checks let through no draft that breaks those rules, as src/promises.stet states them, and `plan` returns no draft that hasn't passed them. Two of the rules would take a search to check, so the planner supplies evidence, which is proved to be enough: for the cover before, a crewing that reaches it and a bound that rules out more (src/baseline.stet), and for a refusal, the deployment that would get past it (src/refusals.stet).
 
-**Only tested,** against a model that tries every deployment of 1,000 small groups: counting the cover that a town had before, the travel limits on moves and musters, that rank is respected and no request is refused needlessly, that the towns and skills named are the real obstacle, and that gaps and moves are as few as they can be. Reading the input, the towns listed beside each vehicle and the printed report are tested by examples.
+The proofs start at the `Group` and stop at the `Draft`, and know each vehicle and person by their exact name. The search isn't proved, so it's only tested that `plan` finds a draft and its evidence, and doesn't panic.
+
+**Only tested:**
+- Against a model that tries every deployment of 1,000 tiny groups: that no request is refused needlessly or for one that's ranked below it, that a refusal names no more than it has to, that a shortage couldn't be avoided by giving earlier requests other vehicles, and that gaps and moves are as few as they can be.
+- Against the same model, on 400 groups of about ten brigades in separate valleys, asked for 5, 2 and 1 vehicles: that a certain refusal is right, and that at the default effort none names more than it has to, though at least 20 aren't certain. At low effort some do name more. The model is too slow for ten brigades that can all reach each other.
+- Against the model, on 1,000 tiny groups and 25 of ten connected brigades: the towns that each team leaves exposed, the towns that need each vehicle, and the skills that an uncrewed vehicle lacks. On the same groups, the report prints each of those, and each gap and each refusal's towns and skills, in its place.
+- By examples: reading and validating the input, such as refusing one person who's listed twice, the rest of the report, and the command.
