@@ -41,6 +41,13 @@ test "a volunteer can't be listed twice, however the name is typed" {
   expect group.validate() fails :listed_twice("volunteer", "A1 ")
 }
 
+test "even with a character that doesn't show, as when it's pasted from a spreadsheet" {
+  var group = sample()
+  group.volunteers[0].name = "Ann Lee"
+  group.volunteers.push(Volunteer { name: "Ann\u{a0}Lee", station: "A", rest_hours: 10 })
+  expect group.validate() fails :listed_twice("volunteer", _)
+}
+
 test "nor can anything else" {
   var group = sample()
   what = each("station", "town", "vehicle", "request")
