@@ -61,6 +61,36 @@ test "nor can anything else" {
   expect group.validate() fails :listed_twice(_, _)
 }
 
+// Each character that a name may hold, of those that have this Unicode property.
+fn chars_that_are(property: Str) -> List<Char> {
+  var chars = List<Char>()
+  for range in (unicode.property_ranges(property) else panic("it's a property")).chunks(2) {
+    for code in range[0]..=range[1] { chars.push(Char.of(u32(code)) else panic("it's valid")) }
+  }
+
+  chars.filter(char => not char.is_unsafe_to_print())
+}
+
+test "no space or invisible character makes a second name, a second skill or a name by itself" {
+  var ways = List<(Text, Text)>()
+  for char in chars_that_are("White_Space") { ways.push(("{char}", "Ann{char}Lee")) }
+  for char in chars_that_are("Default_Ignorable_Code_Point") {
+    ways.push(("{char}", "A{char}nn Lee"))
+  }
+
+  expect ways.size > 4000
+  for (unseen, inside) in ways {
+    expect not is_name("{unseen} {unseen}")
+    for twin in [inside, "Ann {unseen} Lee", "{unseen} Ann Lee {unseen}"] {
+      if twin == "Ann Lee" { continue }
+      expect check_unique("volunteer", ["Ann Lee", twin]) fails :listed_twice(_, _)
+      expect check_spelling(["Ann Lee", twin]) fails :two_spellings(_, _)
+    }
+  }
+}
+
+expect check_unique("volunteer", ["Ann Lee", "AnnLee", "Ann-Lee", "Ann Lée", "Lee Ann"]) succeeds
+
 test "every station that's named has to exist" {
   var group = sample()
   match each(0..4) {
