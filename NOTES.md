@@ -32,4 +32,4 @@ SPEC.md is silent on these, so each has an answer for now.
 - Limits are inclusive: exactly the minimum rest is rested, and exactly the time allowed is within reach.
 - A journey that isn't listed can't be made, and journeys aren't joined up. A time between two stations holds both ways, unless each way has its own.
 - An unmet request names skills and towns such that it could be met if those seats were filled from elsewhere and those towns went without cover. An ordinary seat's skill is "firefighter". If one of several towns would do, it names the one listed last. If there are too few suitable vehicles even then, it says that instead.
-- Input is refused if it has an unknown field or station, two records of a kind whose names differ only in case or outer spaces, or a skill or a vehicle kind that's spelled in two such ways.
+- Input is refused if it has an unknown field or station, two records of a kind whose names differ only in case, spacing or invisible characters, or a skill or a vehicle kind that's spelled in two such ways.

@@ -85,7 +85,18 @@ pub Mistake is Shown {
 }
 
 fn is_name(text: Str) -> Bool {
-  not unicode.trim(text).is_empty() and not text.chars.any(char => char.is_unsafe_to_print())
+  text.chars.any(char => not char.is_space() and not unicode.is_default_ignorable(char))
+    and not text.chars.any(char => char.is_unsafe_to_print())
+}
+
+// What a reader takes in from a name, which isn't its case, its spacing or what doesn't show.
+fn as_read(name: Str) -> Text {
+  var visible = ""
+  for char in name.chars {
+    if not unicode.is_default_ignorable(char) { visible.push_char(char) }
+  }
+
+  unicode.name_key(unicode.words(visible).join(" "))
 }
 
 // An unknown field is refused, since a misspelled "stays_in_group" would send someone away.
@@ -124,7 +135,7 @@ pub fn Group.validate(self) {
 fn check_unique(what: Str, names: [Name]) {
   var seen = Set<Text>()
   for name in names {
-    if not seen.add(unicode.name_key(name)) { fail Mistake.listed_twice(what, name) }
+    if not seen.add(as_read(name)) { fail Mistake.listed_twice(what, name) }
   }
 }
 
@@ -138,7 +149,7 @@ fn Group.check_station(self, named_by: Str, name: Str) {
 fn check_spelling(words: [Name]) {
   var spellings = Map<Text, Text>()
   for word in words {
-    first = spellings.get_or_insert(unicode.name_key(word), word)
+    first = spellings.get_or_insert(as_read(word), word)
     if first != word { fail Mistake.two_spellings(first, word) }
   }
 }
