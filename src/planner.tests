@@ -1,7 +1,7 @@
 import ./draft { Blockers, Obstacle, VehicleShortage }
 import ./group { Request }
 import ./model { Leeway }
-import ./samples { add_brigade, add_request, add_town, empty_group, tiny_group }
+import ./samples { add_brigade, add_request, add_town, contested_group, empty_group, tiny_group }
 
 const pair: [Str] = ["leader", "driver"]
 
@@ -169,6 +169,12 @@ expect plan(tiny_group(3749), effort: 0).unmet[1].obstacle
 
 test "a request is met if a later search covers the one town that was blamed" {
   expect plan(tiny_group(24219), effort: 0).met.has("Request 0")
+}
+
+test "a request isn't refused while a lower one gets teams that would have done for it" {
+  group = contested_group(409)
+  draft = plan(group)
+  expect draft.met.has("Request 3")
 }
 
 // An unmet request, after the requests above it that were met.

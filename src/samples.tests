@@ -186,6 +186,25 @@ pub fn ordinary_group(seed: u64) -> Group {
   group
 }
 
+// The same brigades, with eight small requests that compete for them.
+pub fn contested_group(seed: u64) -> Group {
+  var rng = random.new(seed), group = ordinary_group(seed)
+  for edit vehicle in group.vehicles {
+    if vehicle.crew == 3 { vehicle.kind = "light" }
+  }
+
+  group.requests.clear()
+  for at in 0..8 {
+    add_request(edit group, "Request {at}", rng.between(1, 2))
+    edit request = group.requests[at]
+    request.drivers = rng.between(1, 2)
+    if rng.chance(0.4) { request.kinds = [if rng.chance(0.5) { "light" } else { "tanker" }] }
+    if rng.chance(0.15) { request.specialists = ["saw"] }
+  }
+
+  group
+}
+
 pub fn assorted_groups() -> List<Group> {
   List.filled_by(1000, seed => tiny_group(u64(seed)))
     + List.filled_by(25, seed => ordinary_group(u64(seed)))
