@@ -177,6 +177,25 @@ test "a request isn't refused while a lower one gets teams that would have done 
   expect draft.met.has("Request 3")
 }
 
+// The requests are listed in order of rank, and none asks for more than one specialist.
+test "nor at any effort, so that a request never fares worse than a harder one below it" {
+  effort = each(0, 20)
+  for seed in 0..300 {
+    group = contested_group(u64(seed))
+    met = plan(group, effort).met
+    for at, lower in group.requests {
+      if not met.has(lower.name) { continue }
+      for higher in group.requests[..at] {
+        is_no_harder = higher.vehicles <= lower.vehicles
+          and higher.drivers <= lower.drivers
+          and higher.specialists.size <= lower.specialists.size
+          and (higher.kinds.is_empty() or higher.kinds == lower.kinds)
+        if is_no_harder { expect met.has(higher.name) }
+      }
+    }
+  }
+}
+
 // An unmet request, after the requests above it that were met.
 fn with_those_before(group: Group, draft: Draft, unmet: Unmet) -> List<Text> {
   var names = List<Text>()

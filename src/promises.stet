@@ -9,6 +9,7 @@ pub spec fn all_kept(group: Group, draft: Draft) -> Bool {
     and requests_are_answered(group, draft)
     and is_in_rank_order(group, draft.met)
     and is_in_rank_order(group, draft.unmet.map(unmet => unmet.request))
+    and ranks_are_respected(group, draft)
     and obstacles_are_named(group, draft)
     and towns_keep_cover(group, draft)
 }
@@ -141,6 +142,33 @@ pub spec fn outranks(group: Group, first: Name, second: Name) -> Bool {
   b = group.requests.find_where(request => request.name == second) else return false
   group.requests[a].rank < group.requests[b].rank
     or (group.requests[a].rank == group.requests[b].rank and a < b)
+}
+
+// No request is refused while enough teams that would do for it are sent to those ranked below it.
+pub spec fn ranks_are_respected(group: Group, draft: Draft) -> Bool {
+  draft.assignments.size == group.vehicles.size and every request in group.requests {
+    draft.met.has(request.name)
+      or teams_sent_below(group, draft.assignments, request) < request.vehicles
+  }
+}
+
+pub spec fn teams_sent_below(group: Group, assignments: [Assignment], request: Request) -> Int {
+  require assignments.size == group.vehicles.size
+
+  range_list(0, group.vehicles.size)
+    .count(at => has_first_call(group, request, group.vehicles[at], assignments[at]))
+}
+
+// Whether the team is lent to a lower rank, and has at least all that this request asks of one.
+pub spec fn has_first_call(group: Group, request: Request, vehicle: Vehicle, team: Assignment) -> Bool {
+  team.duty is :lent(name)
+    and outranks(group, request.name, name)
+    and suits(vehicle, request)
+    and team.crew.count(member => member.role is :driver) >= request.drivers
+    and every skill in request.specialists {
+      team.crew.count(member => member.role is :specialist(held) and held == skill)
+        >= request.specialists.count(wanted => wanted == skill)
+    }
 }
 
 pub spec fn obstacles_are_named(group: Group, draft: Draft) -> Bool {
