@@ -16,7 +16,7 @@ SPEC.md is silent on these, so each has an answer for now.
 3. No vehicle and no volunteer has two assignments.
 4. Every team has its full count of rested crew, including its drivers and a leader.
 5. Every request is either met in full, or gets nothing and is told what stood in the way.
-6. A request never loses out to one that's ranked below it, unless the draft says that its refusal isn't certain.
+6. No request is refused while enough teams that would do for it are sent to lower ranks. Nor does it lose out to a lower rank in any other way, unless the draft says that its refusal isn't certain.
 7. No vehicle is moved, and no volunteer joins a team, from beyond the travel limits.
 8. The towns and skills that a refusal names are all that stands in its way, even if it isn't certain.
 

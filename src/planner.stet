@@ -4,11 +4,11 @@ import ./crews { Roster }
 import ./deployment
 import ./draft { Assignment, Cover, Draft, Unmet }
 import ./exposure
-import ./group { Amount, Group, Name }
+import ./group { Amount, Group, Name, Request }
 import ./problem { Problem }
 import ./promises
 import ./refusals
-import ./requests
+import ./requests { Refusal }
 import ./safety
 import ./search { Solved }
 
@@ -54,13 +54,13 @@ data Proposal { draft: Draft, ways_past: List<List<Assignment>> }
 fn propose(roster: Roster, crewed: [Size], before: [Amount], effort: Int) -> Proposal {
   group = roster.group
   floors = List.filled_by(group.towns.size, at => Int(min(group.towns[at].vehicles, before[at])))
-  at_home = Problem(roster, floors)
-  var solved = Solved { problem: at_home, chosen: at_home.staying_home(crewed) }
+  ranked = group.requests.sorted_by(each => each.rank)
+  var (verdicts, assignments) = decide(roster, Problem(roster, floors), crewed, ranked, effort)
 
   var met = List<Name>(), unmet = List<Unmet>(), ways_past = List<List<Assignment>>()
-  for request in group.requests.sorted_by(each => each.rank) {
-    match requests.consider(edit solved, roster, request, effort) {
-      none => met.push(request.name)
+  for at, verdict in verdicts {
+    match verdict {
+      none => met.push(ranked[at].name)
       some(refusal) => {
         unmet.push(refusal.unmet)
         ways_past.push(refusal.way_past)
@@ -68,10 +68,6 @@ fn propose(roster: Roster, crewed: [Size], before: [Amount], effort: Int) -> Pro
     }
   }
 
-  narrow_gaps(edit solved, group, effort)
-  reduce_moves(edit solved, effort)
-
-  var assignments = deployment.assign(roster, solved.choices())
   exposure.cancel_needless_moves(edit assignments, group)
   exposure.name_towns(edit assignments, group, floors, crewed)
   after = exposure.cover_under(group, exposure.duties_of(assignments))
@@ -81,6 +77,56 @@ fn propose(roster: Roster, crewed: [Size], before: [Amount], effort: Int) -> Pro
   }
 
   Proposal { draft: Draft { met, unmet, assignments, cover: covers }, ways_past }
+}
+
+// Gives a verdict on each request, which is none if it's met, and the assignments that meet those.
+fn decide(
+  roster: Roster,
+  at_home: Problem,
+  crewed: [Size],
+  ranked: [Request],
+  effort: Int,
+) -> (List<Refusal?>, List<Assignment>) {
+  var solved = Solved { problem: at_home, chosen: at_home.staying_home(crewed) }
+  var verdicts = List<Refusal?>()
+  loop {
+    for request in ranked[verdicts.size..] {
+      verdicts.push(requests.consider(edit solved, roster, request, effort))
+    }
+
+    narrow_gaps(edit solved, roster.group, effort)
+    reduce_moves(edit solved, effort)
+    assignments = deployment.assign(roster, solved.choices())
+    (place, vehicles) = find_passed_over(roster.group, ranked, verdicts, assignments)
+      else return (verdicts, assignments)
+
+    // This ends, since each pass overturns a refusal and leaves the verdicts above it alone.
+    verdicts.truncate(place)
+    var earlier = at_home
+    for at, verdict in verdicts {
+      if verdict is none { earlier = earlier.with_request(roster, ranked[at]) }
+    }
+
+    solved = requests.take_over(solved, earlier, roster, ranked[place], vehicles)
+    verdicts.push(none)
+  }
+}
+
+// A search may give up on a request, and then find teams for a lower one that would have done for
+// it. Returns the place in `ranked` of the first such request, and the vehicles of those teams.
+fn find_passed_over(
+  group: Group,
+  ranked: [Request],
+  verdicts: [Refusal?],
+  assignments: [Assignment],
+) -> (Size, List<Size>)? {
+  for place, request in ranked {
+    if verdicts[place] is none { continue }
+    vehicles = safety.teams_sent_below(group, assignments, request)
+    if vehicles.size >= request.vehicles { return (place, vehicles) }
+  }
+
+  none
 }
 
 // Raises the cover of each town that's short, as far as the loans and the towns before it allow.

@@ -160,7 +160,12 @@ pub spec fn teams_sent_below(group: Group, assignments: [Assignment], request: R
 }
 
 // Whether the team is lent to a lower rank, and has at least all that this request asks of one.
-pub spec fn has_first_call(group: Group, request: Request, vehicle: Vehicle, team: Assignment) -> Bool {
+pub spec fn has_first_call(
+  group: Group,
+  request: Request,
+  vehicle: Vehicle,
+  team: Assignment,
+) -> Bool {
   team.duty is :lent(name)
     and outranks(group, request.name, name)
     and suits(vehicle, request)

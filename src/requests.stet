@@ -26,6 +26,22 @@ pub fn consider(edit agreed: Solved, roster: Roster, request: Request, effort: I
   none
 }
 
+// Meets a request with vehicles that `later` lends to lower ranks, and calls off all of those
+// loans. `earlier` is the problem as it stood when the request was refused, which `later` only
+// added to.
+pub fn take_over(
+  later: Solved,
+  take earlier: Problem,
+  roster: Roster,
+  request: Request,
+  vehicles: [Size],
+) -> Solved {
+  kept = later.chosen.filter(at => at < earlier.choices.size)
+  problem = earlier.with_request(roster, request)
+  loans = last_request(problem).choices.filter(at => vehicles.has(problem.choices[at].vehicle))
+  Solved { problem, chosen: kept + loans[..request.vehicles] }
+}
+
 // A series of attempts at a problem, and at easier forms of it.
 type Inquiry { solved: Solved, effort: Int, is_ruled_out: Bool = false }
 

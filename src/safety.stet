@@ -13,6 +13,7 @@ pub fn is_safe(group: Group, before: [Amount], draft: Draft) -> Bool {
     and answers_each_request(group, draft)
     and is_in_rank_order(group, draft.met)
     and is_in_rank_order(group, draft.unmet.map(unmet => unmet.request))
+    and respects_ranks(group, draft)
     and names_obstacles(group, draft)
     and keeps_cover(group, before, draft)
 }
@@ -170,6 +171,44 @@ pub fn outranks(group: Group, first: Name, second: Name) -> Bool {
   a = group.requests.find_where(request => request.name == first) else return false
   b = group.requests.find_where(request => request.name == second) else return false
   (group.requests[a].rank, a) < (group.requests[b].rank, b)
+}
+
+fn respects_ranks(group: Group, draft: Draft) -> Bool {
+  require draft.assignments.size == group.vehicles.size
+  claim result == promises.ranks_are_respected(group, draft)
+
+  for request in group.requests {
+    if draft.met.has(request.name) { continue }
+    if teams_sent_below(group, draft.assignments, request).size >= request.vehicles { return false }
+  }
+
+  true
+}
+
+// The positions of the vehicles whose teams would do for this request, but go to lower ranks.
+pub fn teams_sent_below(group: Group, assignments: [Assignment], request: Request) -> List<Size> {
+  require assignments.size == group.vehicles.size
+  claim result.size == promises.teams_sent_below(group, assignments, request)
+
+  var teams = List<Size>()
+  for at, vehicle in group.vehicles {
+    if has_first_call(group, request, vehicle, assignments[at]) { teams.push(at) }
+  }
+
+  teams
+}
+
+fn has_first_call(group: Group, request: Request, vehicle: Vehicle, team: Assignment) -> Bool {
+  claim result == promises.has_first_call(group, request, vehicle, team)
+
+  :lent(name) = team.duty else return false
+  if not outranks(group, request.name, name) or not suits(vehicle, request) { return false }
+  for skill in request.specialists {
+    seated = team.crew.count(member => member.role is :specialist(held) and held == skill)
+    if seated < request.specialists.count(wanted => wanted == skill) { return false }
+  }
+
+  team.crew.count(member => member.role is :driver) >= request.drivers
 }
 
 fn names_obstacles(group: Group, draft: Draft) -> Bool {

@@ -209,6 +209,24 @@ test "an obstacle has to name something that could stop the request" {
 
 test "there's no shortage if a suitable vehicle is left, or went to a lower rank" {
   var group = busy_group()
-  if each(true, false) { group.requests[1].min_crew = 2 } else { group.requests[0].rank = 3 }
+
+  // North's team won't do for them.
+  for edit request in group.requests[1..] { request.drivers = 2 }
+  expect accepts(group, busy_draft())
+  if each(true, false) {
+    group.requests[1] = Request { ..group.requests[1], min_crew: 2, drivers: 1 }
+  } else {
+    group.requests[0].rank = 3
+  }
+
   expect not accepts(group, busy_draft())
+}
+
+test "a team only goes to a lower rank if it wouldn't do for a request that's refused" {
+  var group = busy_group(), draft = busy_draft()
+  group.requests[0].rank = 3
+  draft.unmet[0].obstacle = blocked([], ["Ash"])
+  drivers = each(1, 2)
+  for edit request in group.requests[1..] { request.drivers = drivers }
+  expect accepts(group, draft) == (drivers == 2)
 }

@@ -198,7 +198,10 @@ pub fn contested_group(seed: u64) -> Group {
     add_request(edit group, "Request {at}", rng.between(1, 2))
     edit request = group.requests[at]
     request.drivers = rng.between(1, 2)
-    if rng.chance(0.4) { request.kinds = [if rng.chance(0.5) { "light" } else { "tanker" }] }
+    if rng.chance(0.4) {
+      request.kinds = [if rng.chance(0.5) { "light" } else { "tanker" }]
+    }
+
     if rng.chance(0.15) { request.specialists = ["saw"] }
   }
 
