@@ -1,9 +1,11 @@
 // Compares refusals with the model where the search gives up, as it often does on real groups.
 import ./cover
+import ./draft { Draft }
 import ./group { Group }
 import ./model { Leeway }
 import ./planner { default_effort, plan }
-import ./samples { joined, tiny_group, valleys }
+import ./report
+import ./samples { contested_group, joined, tiny_group, valleys }
 
 // A refusal is overstated if lifting less than it names would have been enough.
 type Tally { refusals: Int = 0, uncertain: Int = 0, overstated: Int = 0 }
@@ -37,6 +39,11 @@ fn Tally.check(edit self, parts: [Group], effort: Int) {
 
     _ = granted.pop()
   }
+}
+
+// Whether the officer is told that a longer search might say otherwise.
+fn has_warning(unmet: Unmet) -> Bool {
+  report.text(Draft { met: [], unmet: [unmet], assignments: [], cover: [] }).contains("more effort")
 }
 
 // Each of these lifts as much as it can without lifting all of the obstacle.
@@ -74,6 +81,15 @@ test "so it is on a tiny group, where it's seldom more than enough" {
   var tally = Tally {}
   for seed in 0..2000 { tally.check([tiny_group(u64(seed))], 0) }
   expect tally.uncertain >= 100 and tally.overstated * 50 < tally.refusals
+}
+
+test "a town that isn't in the way isn't blamed without a warning" {
+  group = contested_group(9)
+  [.., thorough] = plan(group, effort: 20000).unmet else panic("the last request is refused")
+  expect thorough.obstacle == :blocked(Blockers { skills: [], towns: ["Town 9"] })
+
+  [.., usual] = plan(group).unmet else panic("the last request is refused")
+  expect usual.obstacle == thorough.obstacle or has_warning(usual)
 }
 
 // In the last group, a request is only met once a town is cleared of blame.
