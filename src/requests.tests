@@ -34,6 +34,7 @@ fn Tally.check(edit self, parts: [Group], effort: Int) {
     }
 
     if lesser_leeways(group, unmet).any(less => model.could_meet_between(parts, granted, less)) {
+      expect has_warning(unmet)
       @overstated += 1
     }
 
@@ -69,7 +70,7 @@ test "on some ten brigades, just the real obstacle is named, even if the refusal
   expect tally.uncertain >= 20 and tally.overstated == 0
 }
 
-test "with little or no effort, lifting what's named is still enough" {
+test "with little or no effort, lifting what's named is enough, and any excess has a warning" {
   set_time_limit(120s)
   var tally = Tally {}
   effort = each(0, 50)
