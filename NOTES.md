@@ -8,7 +8,6 @@ SPEC.md is silent on these, so each has an answer for now.
 - **Does a request for several vehicles need a strike team leader too?** No. A team is one vehicle and its crew, and each has its own leader.
 - **May brigades mix?** Only in a team that's lent. A vehicle that covers the home towns is crewed by its own brigade, who go with it if it's moved.
 - **When several teams draw on one brigade, which of them exposes its towns?** All of them. If the brigade is left with fewer crews, each team that takes its vehicle or a member is listed, even one that only took a spare person.
-- **Should a draft say when it's unsure of an obstacle?** It doesn't. "Not certain" is about the refusal. If a search gives up, even a certain refusal may name a town or a skill too many, or a shortage of vehicles that rearranging the earlier loans would cure.
 
 ## Rules that must always hold
 1. No loan or move takes a town below its required cover, or makes an existing gap worse. Only a fully crewed vehicle within reach counts as cover.
@@ -18,7 +17,7 @@ SPEC.md is silent on these, so each has an answer for now.
 5. Every request is either met in full, or gets nothing and is told what stood in the way.
 6. No request is refused while enough teams that would do for it are sent to lower ranks. Nor does it lose out to a lower rank in any other way, unless the draft says that its refusal isn't certain.
 7. No vehicle is moved, and no volunteer joins a team, from beyond the travel limits.
-8. The towns and skills that a refusal names are all that stands in its way, even if it isn't certain.
+8. The towns and skills that a refusal names are all that stands in its way, even if it isn't certain. It names no more than it has to, unless the draft says that more effort might change it.
 
 ## Other rules
 - A draft is for one period, such as a weekend. Everything in it happens at once, so nothing is lent twice in turn, and moves are made before the teams leave.

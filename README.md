@@ -49,7 +49,7 @@ src/group.stet has the input's types, which you can also build directly, and src
     }
 
 ## How hard it searches
-Each search stops after `--effort` dead ends (2,000). If that leaves a request neither met nor ruled out, the draft marks it **not certain**. A search that stops can also leave more moves or a wider gap than the best plan would, or blame more than it has to, even for a refusal that is certain. The rules below hold at any effort.
+Each search stops after `--effort` dead ends (2,000). If that leaves a request neither met nor ruled out, the draft marks it **not certain**. If the refusal stands but might name a town, a skill or a shortage that isn't in the way, it's marked **may be overstated**. A search that stops can also leave more moves or a wider gap than the best plan would, and the draft doesn't mark those. The rules below hold at any effort.
 
 On made-up groups that were asked for more than they had, 20 brigades took 1 to 3 seconds, and 40 took about 10. A hundred took over 100 seconds, so lower the effort there. With up to 20 brigades, from 5% to 40% of refusals weren't certain, most where crews were scarce, though 15 times the effort met only one more request in 100 such groups.
 
@@ -71,6 +71,6 @@ The proofs start at the `Group` and stop at the `Draft`, and know each vehicle a
 
 **Only tested:**
 - Against a model that tries every deployment of 1,000 tiny groups: that no request is refused needlessly or for one that's ranked below it, that a refusal names no more than it has to, that a shortage couldn't be avoided by giving earlier requests other vehicles, and that gaps and moves are as few as they can be.
-- Against the same model, on 400 groups of about ten brigades in separate valleys, asked for 5, 2 and 1 vehicles: that a certain refusal is right, and that at the default effort none names more than it has to, though at least 20 aren't certain. At low effort some do name more. The model is too slow for ten brigades that can all reach each other.
+- Against the same model, on 400 groups of about ten brigades in separate valleys, asked for 5, 2 and 1 vehicles: that a certain refusal is right, and that at the default effort none names more than it has to, though at least 20 aren't certain. At low effort some do name more, and each of those is marked. The model is too slow for ten brigades that can all reach each other.
 - Against the model, on 1,000 tiny groups and 25 of ten connected brigades: the towns that each team leaves exposed, the towns that need each vehicle, and the skills that an uncrewed vehicle lacks. On the same groups, the report prints each of those, and each gap and each refusal's towns and skills, in its place.
 - By examples: reading and validating the input, such as refusing one person who's listed twice, the rest of the report, and the command.

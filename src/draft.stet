@@ -15,6 +15,7 @@ pub data Unmet {
   request: Name,
   obstacle: Obstacle,
   is_certain: Bool,  // false if the search ran out of effort, so that there may yet be a way
+  is_obstacle_certain: Bool,  // false if it ran out while asking whether less is in the way
 }
 
 // What stops a request, once the requests that are ranked above it have been met.

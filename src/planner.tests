@@ -240,7 +240,7 @@ fn compare_with_model(group: Group) {
   expect rivals.map(each => model.drawbacks(group, each)).min() == model.drawbacks(group, jobs)
   expect draft.cover.map(each => Int(each.before)) == before
   for unmet in draft.unmet {
-    expect unmet.is_certain
+    expect unmet.is_certain and unmet.is_obstacle_certain
     check_obstacle(group, with_those_before(group, draft, unmet), unmet)
   }
 

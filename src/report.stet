@@ -66,6 +66,8 @@ fn unmet_lines(unmet: Unmet) -> List<Text> {
   lines += obstacle_lines(unmet.obstacle)
   if not unmet.is_certain {
     lines.push("  not certain: a search with more effort might find a way")
+  } else if not unmet.is_obstacle_certain {
+    lines.push("  may be overstated: a search with more effort might find less in the way")
   }
 
   lines

@@ -12,7 +12,8 @@ expect cover_lines([Cover("Ash", 1, 0, 1)])[1].ends_with("1  existing gap, now c
 
 test "a refusal that isn't certain says so" {
   obstacle = Obstacle.blocked(Blockers { skills: ["leader", "firefighter"], towns: [] })
-  expect unmet_lines(Unmet { request: "North", obstacle, is_certain: false }) == [
+  unmet = Unmet { request: "North", obstacle, is_certain: false, is_obstacle_certain: false }
+  expect unmet_lines(unmet) == [
     "North",
     "  missing skill: leader, firefighter",
     "  not certain: a search with more effort might find a way",
@@ -54,6 +55,8 @@ test "each town and skill is printed under the vehicle or the request that it be
     for unmet in draft.unmet {
       shown = under(under(lines, "Unmet requests"), unmet.request)
       expect items(shown, "not certain").is_empty() == unmet.is_certain
+      is_warned = unmet.is_certain and not unmet.is_obstacle_certain
+      expect items(shown, "may be overstated").is_empty() != is_warned
       :blocked(Blockers { skills, towns }) = unmet.obstacle else continue
       expect items(shown, "missing skill") == skills.join(", ")
       expect items(shown, "would leave short of cover") == towns.join(", ")

@@ -17,7 +17,13 @@ pub fn consider(edit agreed: Solved, roster: Roster, request: Request, effort: I
   var inquiry = Inquiry { solved: agreed, effort }
   if not inquiry.can_solve(full)
       and inquiry.find_obstacle(full, roster.group.towns) is some(obstacle) {
-    unmet = Unmet { request: request.name, obstacle, is_certain: inquiry.is_ruled_out }
+    unmet = Unmet {
+      request: request.name,
+      obstacle,
+      is_certain: inquiry.is_ruled_out,
+      is_obstacle_certain: not inquiry.has_doubts,
+    }
+
     if obstacle is :too_few_vehicles(_) { return Refusal { unmet, way_past: [] } }
     return Refusal { unmet, way_past: deployment.assign(roster, inquiry.solved.choices()) }
   }
@@ -43,7 +49,12 @@ pub fn take_over(
 }
 
 // A series of attempts at a problem, and at easier forms of it.
-type Inquiry { solved: Solved, effort: Int, is_ruled_out: Bool = false }
+type Inquiry {
+  solved: Solved,
+  effort: Int,
+  is_ruled_out: Bool = false,
+  has_doubts: Bool = false,  // whether something was blamed just because a search gave up on it
+}
 
 fn Inquiry.can_solve(edit self, take problem: Problem) -> Bool {
   @note(@solved.try_instead(problem, @effort))
@@ -52,6 +63,7 @@ fn Inquiry.can_solve(edit self, take problem: Problem) -> Bool {
 // Returns whether a solution was found. If an easier problem is impossible, so is the full one.
 fn Inquiry.note(edit self, outcome: Outcome) -> Bool {
   if outcome is :impossible { @is_ruled_out = true }
+  if outcome is :gave_up { @has_doubts = true }
   outcome is :found(_)
 }
 
@@ -64,11 +76,13 @@ fn Inquiry.find_obstacle(edit self, full: Problem, towns: [Town]) -> Obstacle? {
 
   skills = skills_needed(full)
   crewless = without_seats(townless, skills)
+  @has_doubts = false  // Giving up on the full problem blamed nothing.
   if not @can_solve(crewless) and not @can_use_unlent_vehicles(crewless) {
     need = last_request(full)
     return :too_few_vehicles(VehicleShortage { wanted: need.count, suitable: need.choices.size })
   }
 
+  @has_doubts = false  // Nor are the vehicles to blame.
   var blockers = Blockers { skills, towns: [] }
   for skill in skills {
     others = blockers.skills.filter(other => other != skill)

@@ -34,7 +34,7 @@ fn Tally.check(edit self, parts: [Group], effort: Int) {
     }
 
     if lesser_leeways(group, unmet).any(less => model.could_meet_between(parts, granted, less)) {
-      expect has_warning(unmet)
+      expect has_warning(unmet) and not unmet.is_obstacle_certain
       @overstated += 1
     }
 

@@ -158,7 +158,7 @@ fn busy_group() -> Group {
 }
 
 fn refusal(request: Name, take obstacle: Obstacle) -> Unmet {
-  Unmet { request, obstacle, is_certain: true }
+  Unmet { request, obstacle, is_certain: true, is_obstacle_certain: true }
 }
 
 fn shortage(wanted: Int, suitable: Int) -> Obstacle {
