@@ -63,7 +63,7 @@ On made-up groups that were asked for more than they had, 20 brigades took 1 to 
 - Each request is listed once, in order of rank, and nothing else is. It's met and gets all of its vehicles, or is unmet and gets none.
 - No request is refused while enough teams that would do for it, crewed as they are, go to requests ranked below it.
 - An unmet request names at least one town or skill, or else a shortage of vehicles. A town that's named has cover to lose, and a skill is one that its crews could call for. With just those lifted, the request could be met along with those that were met above it. That holds for a refusal that isn't certain too.
-- A shortage has the right figures, and there are fewer suitable vehicles than the request and the loans above it add up to.
+- A shortage has the right figures, and there are fewer suitable vehicles than the request and the loans above it add up to. Unless it's marked as in doubt, too few are left that suit it and aren't lent to a higher rank.
 
 **Proved.** The checks let through no draft that breaks those rules, as src/promises.stet states them, and `plan` returns no draft that hasn't passed them. Two of the rules would take a search to check, so the planner supplies evidence, which is proved to be enough: for the cover before, a crewing that reaches it and a bound that rules out more (src/baseline.stet), and for a refusal, the deployment that would get past it (src/refusals.stet).
 

@@ -1,7 +1,7 @@
 // What every draft promises, in the terms of SPEC.md. None of this runs: safety.stet, baseline.stet
 // and refusals.stet are proved to test these. They call nothing else, so that they can't share a
 // slip with the code.
-import ./draft { Assignment, Blockers, Draft, Duty, Member, Obstacle }
+import ./draft { Assignment, Blockers, Draft, Duty, Member, Unmet }
 import ./group { Amount, Group, Name, Request, Station, Town, Vehicle, Volunteer }
 
 pub spec fn all_kept(group: Group, draft: Draft) -> Bool {
@@ -177,17 +177,20 @@ pub spec fn has_first_call(
 }
 
 pub spec fn obstacles_are_named(group: Group, draft: Draft) -> Bool {
-  every unmet in draft.unmet {
+  draft.assignments.size == group.vehicles.size and every unmet in draft.unmet {
     any request in group.requests {
-      request.name == unmet.request and could_stop(group, draft, unmet.obstacle, request)
+      request.name == unmet.request and could_stop(group, draft, unmet, request)
     }
   }
 }
 
-// A shortage has the right figures, and the loans ranked above account for it. Any other obstacle
-// names at least one skill that the request calls for or town that has cover to lose, each once.
-pub spec fn could_stop(group: Group, draft: Draft, obstacle: Obstacle, request: Request) -> Bool {
-  match obstacle {
+// A shortage has the right figures, and the loans ranked above account for it: if it's certain, by
+// taking the very vehicles that would do. Any other obstacle names at least one skill that the
+// request calls for or town that has cover to lose, each once.
+pub spec fn could_stop(group: Group, draft: Draft, unmet: Unmet, request: Request) -> Bool {
+  require draft.assignments.size == group.vehicles.size
+
+  match unmet.obstacle {
     :too_few_vehicles(shortage) => {
       lent_above = draft.assignments.count(
         each => each.duty is :lent(name) and outranks(group, name, request.name)
@@ -195,6 +198,8 @@ pub spec fn could_stop(group: Group, draft: Draft, obstacle: Obstacle, request: 
       shortage.wanted == request.vehicles
         and shortage.suitable == group.vehicles.count(vehicle => suits(vehicle, request))
         and shortage.suitable - lent_above < request.vehicles
+        and (not unmet.is_obstacle_certain
+          or vehicles_left(group, draft, request) < request.vehicles)
     }
     :blocked(blockers) => blockers.skills.size + blockers.towns.size > 0
       and blockers.skills.all_distinct(skill => skill)
@@ -206,6 +211,16 @@ pub spec fn could_stop(group: Group, draft: Draft, obstacle: Obstacle, request: 
         }
       }
   }
+}
+
+// The vehicles that suit a request, and aren't lent to one that's ranked above it.
+pub spec fn vehicles_left(group: Group, draft: Draft, request: Request) -> Int {
+  require draft.assignments.size == group.vehicles.size
+
+  range_list(0, group.vehicles.size).count(at => {
+    suits(group.vehicles[at], request)
+      and not (draft.assignments[at].duty is :lent(name) and outranks(group, name, request.name))
+  })
 }
 
 pub spec fn suits(vehicle: Vehicle, request: Request) -> Bool {

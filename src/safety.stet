@@ -1,7 +1,7 @@
 // The last check on a draft. The planner's search is free to change, because nothing that fails
 // this is ever returned.
 import ./crews { suits }
-import ./draft { Assignment, Blockers, Cover, Draft, Member, Obstacle, Role }
+import ./draft { Assignment, Blockers, Cover, Draft, Member, Obstacle, Role, Unmet }
 import ./group { Amount, Group, Name, Request, Town, Vehicle, Volunteer, basic_skill, leader_skill }
 import ./promises
 
@@ -212,19 +212,21 @@ fn has_first_call(group: Group, request: Request, vehicle: Vehicle, team: Assign
 }
 
 fn names_obstacles(group: Group, draft: Draft) -> Bool {
+  require draft.assignments.size == group.vehicles.size
   claim result == promises.obstacles_are_named(group, draft)
 
   draft.unmet.all(
     unmet => group.requests.any(
-      request => request.name == unmet.request and could_stop(group, draft, unmet.obstacle, request)
+      request => request.name == unmet.request and could_stop(group, draft, unmet, request)
     )
   )
 }
 
-fn could_stop(group: Group, draft: Draft, obstacle: Obstacle, request: Request) -> Bool {
-  claim result == promises.could_stop(group, draft, obstacle, request)
+fn could_stop(group: Group, draft: Draft, unmet: Unmet, request: Request) -> Bool {
+  require draft.assignments.size == group.vehicles.size
+  claim result == promises.could_stop(group, draft, unmet, request)
 
-  match obstacle {
+  match unmet.obstacle {
     :too_few_vehicles(shortage) => {
       suitable = group.vehicles.count(vehicle => suits(vehicle, request))
       lent_above = draft.assignments.count(
@@ -233,6 +235,8 @@ fn could_stop(group: Group, draft: Draft, obstacle: Obstacle, request: Request) 
       shortage.wanted == request.vehicles
         and shortage.suitable == suitable
         and suitable - lent_above < request.vehicles
+        and (not unmet.is_obstacle_certain
+          or vehicles_left(group, draft, request) < request.vehicles)
     }
     :blocked(Blockers { skills, towns }) => {
       if skills.is_empty() and towns.is_empty() { return false }
@@ -245,6 +249,19 @@ fn could_stop(group: Group, draft: Draft, obstacle: Obstacle, request: Request) 
       )
     }
   }
+}
+
+fn vehicles_left(group: Group, draft: Draft, request: Request) -> Size {
+  require draft.assignments.size == group.vehicles.size
+  claim result == promises.vehicles_left(group, draft, request)
+
+  var left: Size = 0
+  for at, vehicle in group.vehicles {
+    is_taken = draft.assignments[at].duty is :lent(name) and outranks(group, name, request.name)
+    if suits(vehicle, request) and not is_taken { left += 1 }
+  }
+
+  left
 }
 
 fn has_repeats(names: [Name]) -> Bool {

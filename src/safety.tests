@@ -1,7 +1,7 @@
 // The proofs show that the check matches the promises. These show that both refuse a bad draft.
 import ./cover
 import ./crews { Roster }
-import ./draft { Unmet, VehicleShortage }
+import ./draft { Obstacle, Unmet, VehicleShortage }
 import ./samples { add_brigade, add_request, add_town, empty_group }
 
 fn accepts(group: Group, draft: Draft) -> Bool {
@@ -220,6 +220,14 @@ test "there's no shortage if a suitable vehicle is left, or went to a lower rank
   }
 
   expect not accepts(group, busy_draft())
+}
+
+test "a certain shortage can't be put down to the loan of a vehicle that wouldn't have done" {
+  var group = busy_group(), draft = busy_draft()
+  group.vehicles[1].kind = "light"
+  group.requests[1] = Request { ..group.requests[1], min_crew: 2, kinds: ["light"] }
+  draft.unmet[0].is_obstacle_certain = each(true, false)
+  expect accepts(group, draft) != draft.unmet[0].is_obstacle_certain
 }
 
 test "a team only goes to a lower rank if it wouldn't do for a request that's refused" {
