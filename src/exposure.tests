@@ -1,7 +1,8 @@
 import ./draft { Member }
+import ./group { Volunteer }
 import ./model { Job }
 import ./planner { default_effort, plan }
-import ./samples { add_brigade, add_town, assorted_groups, empty_group }
+import ./samples { add_brigade, add_request, add_town, assorted_groups, empty_group }
 
 // Each of three stations has a vehicle, and the first two have a town.
 fn sample() -> Group {
@@ -37,6 +38,21 @@ test "but not if that brigade still crews all that it did" {
   var assignments = assigned([:lent("North"), :moved("A"), :lent("South")])
   assignments[2].crew = [Member { volunteer: "d1", role: :leader }]
   name_towns(edit assignments, group, [1, 0], crewed: [0, 1, 2])
+  expect assignments.map(each => each.exposes.join(" ")) == ["Ash", "", ""]
+}
+
+test "a team that only borrows a spare hand doesn't expose the town that another team leaves" {
+  var group = sample()
+  group.towns.truncate(1)
+  group.stations[0].minutes_to = Map.of_pairs([("B", 30), ("C", 15)])
+  group.volunteers.push(Volunteer { name: "Spare", station: "A", rest_hours: 10 })
+  group.vehicles[1].stays_in_group = true
+  group.vehicles[2].crew = 3
+  for name in ["North", "South"] { add_request(edit group, name, 1) }
+  group.requests[each(0, 1)].min_crew = 3
+
+  assignments = plan(group).assignments
+  expect assignments[2].crew.map(member => member.volunteer) == ["c1", "c2", "Spare"]
   expect assignments.map(each => each.exposes.join(" ")) == ["Ash", "", ""]
 }
 
