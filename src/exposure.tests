@@ -134,20 +134,35 @@ test "a team exposes the towns, near a brigade that it weakens, that are short b
   expect listed > 30
 }
 
-test "a town that those left behind can't cover from home is listed beside some team" {
+// Whether those who are left when these teams have gone can't cover the town from home.
+fn is_exposed_by(group: Group, town: Town, floor: Int, teams: [Assignment]) -> Bool {
+  var left = copy group
+  left.vehicles.retain(vehicle => teams.all(team => team.vehicle != vehicle.name))
+  left.volunteers.retain(
+    person => teams.all(team => team.crew.all(member => member.volunteer != person.name))
+  )
+  var best = List<Job>()
+  for at in 0..group.stations.size { best.grow_by(model.most_crews(left, at), :stand(at)) }
+  model.cover_of(group, town, best) < floor
+}
+
+test "the teams that don't list a town can all leave it covered, and none that lists it can too" {
   effort = each(0, 200)
+  var listed = 0
   for group in assorted_groups() {
     draft = plan(group, effort)
-    var left = copy group
     teams = draft.assignments.filter(each => each.duty is :lent(_))
-    left.vehicles.retain(vehicle => teams.all(team => team.vehicle != vehicle.name))
-    left.volunteers.retain(
-      person => teams.all(team => team.crew.all(member => member.volunteer != person.name))
-    )
-    var best = List<model.Job>()
-    for at in 0..group.stations.size { best.grow_by(model.most_crews(left, at), :stand(at)) }
-    for name in model.harmed_towns(group, draft.cover.map(cover => Int(cover.before)), best) {
-      expect teams.any(team => team.exposes.any(town => town == name))
+    expect draft.assignments.all(each => each.duty is :lent(_) or each.exposes.is_empty())
+    for at, town in group.towns {
+      floor = min(town.vehicles, draft.cover[at].before)
+      harmless = teams.filter(team => not team.exposes.has(town.name))
+      expect not is_exposed_by(group, town, floor, harmless)
+      for team in teams.filter(each => each.exposes.has(town.name)) {
+        expect is_exposed_by(group, town, floor, harmless + [team])
+        listed += 1
+      }
     }
   }
+
+  expect listed > 30
 }
