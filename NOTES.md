@@ -7,7 +7,7 @@ SPEC.md is silent on these, so each has an answer for now.
 - **May one person fill two roles?** No. The leader, each driver and each specialist are different people, so a leader with a chainsaw ticket doesn't count as the team's chainsaw operator.
 - **Does a request for several vehicles need a strike team leader too?** No. A team is one vehicle and its crew, and each has its own leader.
 - **May brigades mix?** Only in a team that's lent. A vehicle that covers the home towns is crewed by its own brigade, who go with it if it's moved.
-- **When several teams draw on one brigade, which of them exposes its towns?** All of them. If the brigade is left with fewer crews, each team that takes its vehicle or a member is listed, even one that only took a spare person.
+- **If a town could spare either of two teams but not both, which of them exposes it?** The one for the lower rank. Holding back the teams that list a town is enough to cover it with no move.
 
 ## Rules that must always hold
 1. No loan or move takes a town below its required cover, or makes an existing gap worse. Only a fully crewed vehicle within reach counts as cover.
@@ -25,7 +25,7 @@ SPEC.md is silent on these, so each has an answer for now.
 - A town's cover before the draft is what it has when every brigade crews as many of its own vehicles as it can, at its own station.
 - A vehicle that stays needs its full crew too, with a leader and one driver. Spare vehicles are crewed at home where people are left, smallest first.
 - After the loans, gaps are narrowed by moves, in the order that the towns are listed. Then the plan with the fewest moves is chosen. A station holds any number of vehicles.
-- A team leaves a town exposed if the town would break rule 1 but for the moves, and is within reach of a brigade that the team draws on and that's left with fewer crews than before.
+- The teams are taken in order of rank, and then as their vehicles are listed. One leaves a town exposed if the brigades within reach couldn't keep rule 1 from home without it, and without those before it that don't expose that town.
 - A vehicle is needed by each town that it covers and that has no cover to spare. An uncrewed vehicle lists skills such that it could be crewed if those seats were filled from elsewhere, and not with fewer of them.
 - A vehicle suits a request only if its crew has a seat for the leader, each driver and each specialist.
 - Limits are inclusive: exactly the minimum rest is rested, and exactly the time allowed is within reach.

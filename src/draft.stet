@@ -32,7 +32,7 @@ pub data Assignment {
   vehicle: Name,
   duty: Duty,
   crew: List<Member>,
-  // If it's lent, the towns near a brigade that it weakens that would be short, but for the moves.
+  // If it's lent, the towns that would be short but for the moves, and that can't spare this team.
   exposes: List<Name> = [],
   // If it stays, the towns that it covers and that couldn't spare it.
   needed_by: List<Name> = [],

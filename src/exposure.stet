@@ -1,4 +1,6 @@
 // What the assignments mean for the towns: the cover that's left, and which vehicles it depends on.
+import ./cover { crewed_at_home }
+import ./crews { Roster }
 import ./draft { Assignment, Duty }
 import ./group { Group, Name, Town, Vehicle }
 
@@ -53,44 +55,51 @@ fn find_needless_move(assignments: [Assignment], group: Group) -> Size? {
 }
 
 // Fills in each assignment's `needed_by` and `exposes`. `floors` is the cover each town has to
-// keep, and `crewed` is the vehicles that were counted as cover before the draft.
-pub fn name_towns(edit assignments: [Assignment], group: Group, floors: [Int], crewed: [Size]) {
+// keep, and `met` is the requests that have teams, in order of rank.
+pub fn name_towns(edit assignments: [Assignment], group: Group, floors: [Int], met: [Name]) {
   stretched = stretched_towns(group, assignments)
-  var unmoved = duties_of(assignments), exposed = List<Town>()
-  for edit duty in unmoved {
-    if duty is :moved(_) { duty = :home }
-  }
-
-  for at, cover in cover_under(group, unmoved) {
-    if cover < floors[at] { exposed.push(group.towns[at]) }
-  }
-
   for at, vehicle in group.vehicles {
     edit assignment = assignments[at]
     assignment.needed_by = names_of(stretched, town => covers(town, vehicle, assignment.duty))
-    if assignment.duty is not :lent(_) { continue }
+  }
 
-    // A team may also weaken each brigade that it borrows a member from.
-    var stations: List<Name> = [vehicle.station]
-    for person in group.volunteers {
-      if assignment.crew.any(member => member.volunteer == person.name) {
-        stations.push_unique(person.station)
-      }
+  // Only a town that depends on a move can have been left exposed.
+  unmoved = assignments.map(each => if each.duty is :moved(_) { Duty.home } else { each.duty })
+  for at, cover in cover_under(group, unmoved) {
+    if cover < floors[at] {
+      blame_teams(edit assignments, group, group.towns[at], floors[at], met)
     }
-
-    stations.retain(station => has_lost_a_crew(group, station, crewed, unmoved))
-    assignment.exposes =
-      names_of(exposed, town => stations.any(station => town.is_reached_from(station)))
   }
 }
 
-fn has_lost_a_crew(group: Group, station: Str, crewed: [Size], unmoved: [Duty]) -> Bool {
-  var kept = 0
-  for at, vehicle in group.vehicles {
-    if vehicle.station == station and unmoved[at] is :home { kept += 1 }
+// Lets the teams leave in turn, but holds back each one that the town's own brigades couldn't
+// spare, and says that it exposes the town.
+fn blame_teams(edit assignments: [Assignment], group: Group, town: Town, floor: Int, met: [Name]) {
+  var nearby = brigades_near(group, town)
+  for request in met {
+    for edit team in assignments {
+      if team.duty != :lent(request) { continue }
+      var left = nearby
+      left.vehicles.retain(vehicle => vehicle.name != team.vehicle)
+      left.volunteers.retain(person => team.crew.all(member => member.volunteer != person.name))
+      if crewed_at_home(Roster(left)).size < floor {
+        team.exposes.push(town.name)
+      } else {
+        nearby = left
+      }
+    }
   }
+}
 
-  kept < crewed.count(at => group.vehicles[at].station == station)
+fn brigades_near(group: Group, town: Town) -> Group {
+  Group {
+    rules: group.rules,
+    stations: group.stations.filter(station => town.is_reached_from(station.name)),
+    towns: [],
+    vehicles: group.vehicles.filter(vehicle => town.is_reached_from(vehicle.station)),
+    volunteers: group.volunteers.filter(person => town.is_reached_from(person.station)),
+    requests: [],
+  }
 }
 
 fn names_of(towns: [Town], is_wanted: fn(Town) -> Bool) -> List<Name> {

@@ -14,12 +14,16 @@ fn sample() -> Group {
 }
 
 fn assigned(duties: [Duty]) -> List<Assignment> {
-  List.filled_by(duties.size, at => Assignment { vehicle: "{at}", duty: duties[at], crew: [] })
+  List.filled_by(duties.size, at => Assignment {
+    vehicle: sample().vehicles[at].name,
+    duty: duties[at],
+    crew: [],
+  })
 }
 
 test "a departure exposes the town that a moved vehicle then covers" {
   var assignments = assigned([:lent("North"), :home, :moved("A")])
-  name_towns(edit assignments, sample(), [1, 1], crewed: [0, 1, 2])
+  name_towns(edit assignments, sample(), [1, 1], met: ["North"])
   expect assignments.map(each => each.exposes.join(" ")) == ["Ash", "", ""]
   expect assignments.map(each => each.needed_by.join(" ")) == ["", "Box", "Ash"]
 }
@@ -27,7 +31,7 @@ test "a departure exposes the town that a moved vehicle then covers" {
 test "a team exposes the town of a brigade that it borrows from" {
   var assignments = assigned([:uncrewed, :moved("A"), :lent("North")])
   assignments[2].crew = [Member { volunteer: "a1", role: :leader }]
-  name_towns(edit assignments, sample(), [1, 0], crewed: [0, 1, 2])
+  name_towns(edit assignments, sample(), [1, 0], met: ["North"])
   expect assignments[2].exposes == ["Ash"]
 }
 
@@ -37,7 +41,15 @@ test "but not if that brigade still crews all that it did" {
   group.towns[0].minutes_from["D"] = 5
   var assignments = assigned([:lent("North"), :moved("A"), :lent("South")])
   assignments[2].crew = [Member { volunteer: "d1", role: :leader }]
-  name_towns(edit assignments, group, [1, 0], crewed: [0, 1, 2])
+  name_towns(edit assignments, group, [1, 0], met: ["North", "South"])
+  expect assignments.map(each => each.exposes.join(" ")) == ["Ash", "", ""]
+}
+
+test "if a town could spare either of two teams but not both, the lower rank exposes it" {
+  var group = sample()
+  group.towns[0].minutes_from["B"] = 5
+  var assignments = assigned([:lent("North"), :lent("South"), :moved("A")])
+  name_towns(edit assignments, group, [1, 0], met: ["South", "North"])
   expect assignments.map(each => each.exposes.join(" ")) == ["Ash", "", ""]
 }
 
@@ -89,49 +101,6 @@ test "a vehicle is needed by just the towns that losing it would leave short, or
   }
 
   expect listed > 500
-}
-
-fn draws_on(group: Group, team: Assignment, station: Str) -> Bool {
-  group.vehicles.any(vehicle => vehicle.station == station and vehicle.name == team.vehicle)
-    or group.volunteers.any(
-      person => person.station == station
-        and team.crew.any(member => member.volunteer == person.name)
-    )
-}
-
-test "a team exposes the towns, near a brigade that it weakens, that are short but for the moves" {
-  effort = each(0, 200)
-  var listed = 0
-  for group in assorted_groups() {
-    draft = plan(group, effort)
-    var unmoved = model.jobs_in(group, draft), weakened = List<Name>()
-    for at, vehicle in group.vehicles {
-      if unmoved[at] is :stand(_) {
-        unmoved[at] = :stand(model.station_at(group, vehicle.station))
-      }
-    }
-
-    for at, station in group.stations {
-      if unmoved.count(job => job == :stand(at)) < model.most_crews(group, at) {
-        weakened.push(station.name)
-      }
-    }
-
-    short = model.harmed_towns(group, draft.cover.map(cover => Int(cover.before)), unmoved)
-    for team in draft.assignments {
-      stations =
-        weakened.filter(station => team.duty is :lent(_) and draws_on(group, team, station))
-      near = group.towns.filter(
-        town => stations.any(
-          station => model.cover_of(group, town, [:stand(model.station_at(group, station))]) > 0
-        )
-      )
-      expect team.exposes == near.map(town => town.name).filter(name => short.has(name))
-      listed += team.exposes.size
-    }
-  }
-
-  expect listed > 30
 }
 
 // Whether those who are left when these teams have gone can't cover the town from home.

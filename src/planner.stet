@@ -69,7 +69,7 @@ fn propose(roster: Roster, crewed: [Size], before: [Amount], effort: Int) -> Pro
   }
 
   exposure.cancel_needless_moves(edit assignments, group)
-  exposure.name_towns(edit assignments, group, floors, crewed)
+  exposure.name_towns(edit assignments, group, floors, met)
   after = exposure.cover_under(group, exposure.duties_of(assignments))
   var covers = List<Cover>()
   for at, town in group.towns {
