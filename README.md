@@ -1,9 +1,9 @@
 # Lending Tankers, Keeping Cover
 A library, with a small command, for a fire brigade group officer who is asked to lend trucks. It builds complete teams for the requests in order of rank, moves the remaining trucks so that the home towns keep their cover, and says what stands behind each request that it can't meet. The result is a draft for the officer to approve.
 
-    stet build
-    tmp/main examples/weekend.json          # prints examples/weekend.txt
-    tmp/main examples/weekend.json --json   # the same draft, for another program
+    stet build src/tankers/main.stet -o tmp/tankers
+    tmp/tankers examples/weekend.json          # prints examples/weekend.txt
+    tmp/tankers examples/weekend.json --json   # the same draft, for another program
 
 Part of that draft:
 
@@ -38,13 +38,12 @@ One JSON object, as in examples/weekend.json. Numbers are whole, and a field wit
 | `requests` | `name`, `rank`, where 1 is first, how many `vehicles`, and their `kinds` (any). For each vehicle: `min_crew` (2), `drivers` (2), and a skill for each of its `specialists` (none) |
 
 ## The library
-src/group.stet has the input's types, which you can also build directly, and src/draft.stet has the result's. `report.text(draft)` formats it. From a module in src/:
+Add it to a Stet project with `stet add DIR local/tankers`, where DIR is this folder. tankers.stet lists all that it offers. You can build a `Group` directly, from the types in src/group.stet. src/draft.stet describes the result, and `tankers.report(draft)` formats it.
 
-    import ./group { Group }
-    import ./planner
+    import local/tankers { Group }
 
     pub fn towns_with_gaps(source: Str) -> List<Text> {
-      draft = planner.plan(Group.from_json(source))
+      draft = tankers.plan(Group.from_json(source))
       draft.cover.filter(cover => cover.status is :gap).map(cover => "{cover.town}")
     }
 

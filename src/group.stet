@@ -100,10 +100,10 @@ fn as_read(name: Str) -> Text {
 }
 
 // An unknown field is refused, since a misspelled "stays_in_group" would send someone away.
-pub fn Group.from_json(source: [u8]) -> Group { json.decode_strict<Group>(source) }
+pub fn Group.from_json(source: [u8]) -> Group fails json.Error { json.decode_strict<Group>(source) }
 
 // Fails with the first mistake in how the records name each other.
-pub fn Group.validate(self) {
+pub fn Group.validate(self) fails Mistake {
   check_unique("station", @stations.map(station => station.name))
   check_unique("town", @towns.map(town => town.name))
   check_unique("vehicle", @vehicles.map(vehicle => vehicle.name))

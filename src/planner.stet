@@ -1,4 +1,4 @@
-// The library's entry point, which turns a Group into a Draft.
+// Turns a Group into a Draft.
 import ./cover { cover_before }
 import ./crews { Roster }
 import ./deployment

@@ -92,6 +92,8 @@ fn Search.new(problem: Problem) -> Search {
 // Tries to complete the choices taken so far, and leaves them as they were.
 fn Search.explore(edit self) -> Outcome {
   var banned = List<Size>()
+
+  // allow(may-not-terminate): each level makes one more vehicle busy, so it ends when all are.
   outcome = @branch(edit banned)
   for choice in banned { @is_banned[choice] = false }
   outcome

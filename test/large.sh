@@ -2,9 +2,14 @@
 # Plans large groups with the built program, $PROGRAM, which checks each draft before printing it.
 set -eu
 
+make_group=$(cd "$(dirname "$0")" && pwd)/make_group.awk
+scratch=$(mktemp -d)
+trap 'rm -rf "$scratch"' EXIT
+cd "$scratch"
+
 # Takes the number of stations, the number of requests and a seed.
 plan() {
-  awk -v stations="$1" -v requests="$2" -v seed="$3" -f "$(dirname "$0")/make_group.awk" > group.json
+  awk -v stations="$1" -v requests="$2" -v seed="$3" -f "$make_group" > group.json
   "$PROGRAM" group.json > draft
 }
 

@@ -2,6 +2,10 @@
 # Tries the built program, $PROGRAM, in an empty folder.
 set -eu
 
+scratch=$(mktemp -d)
+trap 'rm -rf "$scratch"' EXIT
+cd "$scratch"
+
 "$PROGRAM" --help | grep -q usage
 
 code=0

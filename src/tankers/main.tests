@@ -1,9 +1,9 @@
 // These tests run the real main on a simulated machine.
+import tankers { Draft }
 import server/scenarios { CommandResult, run_command }
-import ./draft { Draft }
 
-const example: Str = embed "../examples/weekend.json"
-const example_report: Str = embed "../examples/weekend.txt"
+const example: Str = embed "../../examples/weekend.json"
+const example_report: Str = embed "../../examples/weekend.txt"
 
 fn with_tool(scene: fn()) {
   scenarios.run(main, autostart: false, files: [("in", example)], scene)
@@ -19,7 +19,7 @@ test "the example is read from a file or from standard input" with scenarios {
 test "--json prints the library's draft" with scenarios {
   with_tool(() => {
     expect json.decode<Draft>(run_command("in --json").stdout)
-      == planner.plan(Group.from_json(example))
+      == tankers.plan(Group.from_json(example))
   })
 }
 

@@ -3,15 +3,13 @@ import cli
 import io
 import json
 import system
-import ./group { Amount, Group }
-import ./planner
-import ./report
+import tankers { Amount, Group }
 
 // Drafts loans of a group's tankers and crews, while keeping its own towns covered.
 data Options {
   file: cli.FileOrDash,  // the group and its requests, as JSON, or - for standard input
   as_json: Bool,  // print the draft as JSON
-  effort: Amount = planner.default_effort,  // let each search try N dead ends
+  effort: Amount = tankers.default_effort,  // let each search try N dead ends
 }
 
 Options is cli.Cli { file as "FILE", as_json as "--json" }
@@ -27,8 +25,13 @@ fn main() -> u8 {
   }
 
   group = Group.from_json(source) catch e { return report_error(1, "{e}") }
-  draft = planner.plan(group, options.effort) catch e { return report_error(1, "{e}") }
-  output = if options.as_json { json.pretty(json.encode(draft)) + "\n" } else { report.text(draft) }
+  draft = tankers.plan(group, options.effort) catch e { return report_error(1, "{e}") }
+  output = if options.as_json {
+    json.pretty(json.encode(draft)) + "\n"
+  } else {
+    tankers.report(draft)
+  }
+
   io.with_stdout(add => add(output)) catch e {
     return report_error(3, "the output is incomplete: {e}")
   }
