@@ -8,6 +8,9 @@ SPEC.md is silent on these, so each has an answer for now.
 - **Does a request for several vehicles need a strike team leader too?** No. A team is one vehicle and its crew, and each has its own leader.
 - **May brigades mix?** Only in a team that's lent. A vehicle that covers the home towns is crewed by its own brigade, who go with it if it's moved.
 - **If a town could spare either of two teams but not both, which of them exposes it?** The one for the lower rank. Holding back the teams that list a town is enough to cover it with no move.
+- **Is a quick draft better than the best one?** Yes. Each search stops at a limit, so now and then a request that could be met is refused, and marked "not certain", or an existing gap is left wider than it has to be, with no mark. The alternative is to search to the end, which may take too long to wait for.
+- **Does cover beyond what a town requires matter?** No. A draft may take it away, and spare vehicles aren't always crewed in the way that keeps the most. If a brigade's only heavy driver is one of its two leaders, crewing the heavy truck can leave it one crew where it had two. The alternative is to keep as many crews as possible, after the loans and the moves.
+- **Are two names that only look alike the same person?** No. Beyond case, spacing and invisible characters, names are taken as written, so O'Brien with a straight and with a curly apostrophe is two volunteers. The alternative is to ask for each one's membership number.
 
 ## Rules that must always hold
 1. No loan or move takes a town below its required cover, or makes an existing gap worse. Only a fully crewed vehicle within reach counts as cover.
