@@ -2,12 +2,6 @@
 
 ## Open questions for the owner
 SPEC.md is silent on these, so each has an answer for now.
-- **May a town that's already short lose more?** No. It keeps at least the cover that it had. Its gap doesn't stop loans that leave it no worse off, and requests come before closing gaps.
-- **Is part of a request worth sending?** No. A request gets all of its vehicles or none. To allow a part, enter it as several requests.
-- **May one person fill two roles?** No. The leader, each driver and each specialist are different people, so a leader with a chainsaw ticket doesn't count as the team's chainsaw operator.
-- **Does a request for several vehicles need a strike team leader too?** No. A team is one vehicle and its crew, and each has its own leader.
-- **May brigades mix?** Only in a team that's lent. A vehicle that covers the home towns is crewed by its own brigade, who go with it if it's moved.
-- **If a town could spare either of two teams but not both, which of them exposes it?** The one for the lower rank. Holding back the teams that list a town is enough to cover it with no move.
 - **Is a quick draft better than the best one?** Yes. Each search stops at a limit, so now and then a request that could be met is refused, and marked "not certain", or an existing gap is left wider than it has to be, with no mark. The alternative is to search to the end, which may take too long to wait for.
 - **Does cover beyond what a town requires matter?** No. A draft may take it away, and spare vehicles aren't always crewed in the way that keeps the most. If a brigade's only heavy driver is one of its two leaders, crewing the heavy truck can leave it one crew where it had two. The alternative is to keep as many crews as possible, after the loans and the moves.
 - **Are two names that only look alike the same person?** No. Beyond case, spacing and invisible characters, names are taken as written, so O'Brien with a straight and with a curly apostrophe is two volunteers. The alternative is to ask for each one's membership number.
@@ -23,6 +17,15 @@ SPEC.md is silent on these, so each has an answer for now.
 8. The towns and skills that a refusal names are all that stands in its way, even if it isn't certain. It names no more than it has to, unless the draft says that more effort might change it.
 
 ## Other rules
+### Decided by the owner
+- **May a town that's already short lose more?** No. It keeps at least the cover that it had. Its gap doesn't stop loans that leave it no worse off, and requests come before closing gaps.
+- **Is part of a request worth sending?** No. A request gets all of its vehicles or none. To allow a part, enter it as several requests.
+- **May one person fill two roles?** No. The leader, each driver and each specialist are different people, so a leader with a chainsaw ticket doesn't count as the team's chainsaw operator.
+- **Does a request for several vehicles need a strike team leader too?** No. A team is one vehicle and its crew, and each has its own leader.
+- **May brigades mix?** Only in a team that's lent. A vehicle that covers the home towns is crewed by its own brigade, who go with it if it's moved.
+- **If a town could spare either of two teams but not both, which of them exposes it?** The one for the lower rank. Holding back the teams that list a town is enough to cover it with no move.
+
+### The rest
 - A draft is for one period, such as a weekend. Everything in it happens at once, so nothing is lent twice in turn, and moves are made before the teams leave.
 - Requests of equal rank are taken in the order listed. One that can't be met doesn't hold up those below it.
 - A town's cover before the draft is what it has when every brigade crews as many of its own vehicles as it can, at its own station.
