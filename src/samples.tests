@@ -16,9 +16,15 @@ pub fn add_brigade(edit group: Group, station: Str, crews: [Int], people: [Str])
   }
 
   for at, words in people {
+    add_volunteers(edit group, station, [("{station.lower_ascii()}{at + 1}", words)])
+  }
+}
+
+// Adds a rested volunteer for each name and list of skills.
+pub fn add_volunteers(edit group: Group, station: Str, people: [(Str, Str)]) {
+  for (name, words) in people {
     var skills = List<Name>()
     for word in words.words() { skills.push(word) }
-    name = "{station.lower_ascii()}{at + 1}"
     group.volunteers.push(Volunteer { name, station, rest_hours: 10, skills })
   }
 }
