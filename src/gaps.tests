@@ -1,9 +1,12 @@
 // Whether a draft says which of its gaps a longer search might narrow.
 import ./draft { Cover, Draft }
 import ./group { Group, Station, Vehicle }
-import ./planner { plan }
+import ./model { Leeway }
+import ./planner { default_effort, plan }
 import ./report
-import ./samples { add_town, add_volunteers, empty_group }
+import ./samples {
+  add_town, add_volunteers, contested_group, empty_group, joined, tiny_group, valleys,
+}
 
 // The one vehicle can cover both towns, but only from Mid.
 fn two_towns(minutes_to_mid: Int) -> Group {
@@ -38,4 +41,64 @@ test "at the default effort, the move is made" {
 test "a gap that could only be closed by opening another has no warning" {
   draft = plan(two_towns(31))
   expect draft.assignments[0].duty == :home and row(draft.cover[1]).ends_with("EXISTING GAP")
+}
+
+fn has_warning(cover: Cover) -> Bool { row(cover).ends_with("more effort might narrow it") }
+
+type Tally { narrowable: Int = 0, unwarned: Int = 0 }
+
+// Compares each gap with the model, for a group whose parts can't reach each other.
+fn Tally.check(edit self, parts: [Group], effort: Int) {
+  draft = plan(joined(parts), effort)
+  met = draft.met.map(name => "{name}")
+  var least_cover = Map<Text, Int>()
+  for cover in draft.cover {
+    if cover.after < cover.required {
+      least_cover[cover.town] = cover.after + 1
+      if model.could_meet_between(parts, met, Leeway {}, least_cover) {
+        expect has_warning(cover)
+        @narrowable += 1
+      }
+
+      if not has_warning(cover) { @unwarned += 1 }
+    }
+
+    // A later town may not gain at this one's cost.
+    least_cover[cover.town] = min(cover.after, cover.required)
+  }
+}
+
+test "no deployment of a tiny group narrows a gap that has no warning" {
+  var tally = Tally {}
+  for seed in 0..3000 { tally.check([tiny_group(u64(seed))], 0) }
+  expect tally.narrowable >= 1 and tally.unwarned >= 1000
+}
+
+test "nor does any of some ten brigades, at any effort" {
+  set_time_limit(120s)
+  var tally = Tally {}
+  for seed in 0..150 {
+    for effort in [0, 50, default_effort] { tally.check(valleys(u64(seed)), effort) }
+  }
+
+  expect tally.narrowable >= 10 and tally.unwarned >= 500
+}
+
+test "on ten connected brigades, more effort narrows such a gap only at another's cost" {
+  set_time_limit(120s)
+  var narrowed = 0
+  for seed in 0..300 {
+    group = contested_group(u64(seed))
+    (quick, slow) = (plan(group, effort: 0), plan(group, effort: 50))
+    if quick.met != slow.met { continue }
+    for at, cover in quick.cover {
+      gain = min(slow.cover[at].after, cover.required) - min(cover.after, cover.required)
+      if gain < 0 { break }
+      if gain == 0 { continue }
+      expect has_warning(cover)
+      narrowed += 1
+    }
+  }
+
+  expect narrowed >= 5
 }

@@ -195,7 +195,13 @@ pub fn could_meet(group: Group, names: [Text], leeway: Leeway) -> Bool {
 }
 
 // The same, for groups that can't reach each other, and share the requests out among them.
-pub fn could_meet_between(groups: [Group], names: [Text], leeway: Leeway) -> Bool {
+// `least_cover` is what some of the towns have to be given as well.
+pub fn could_meet_between(
+  groups: [Group],
+  names: [Text],
+  leeway: Leeway,
+  least_cover: Map<Text, Int> = Map(),
+) -> Bool {
   var still_wanted = Set<List<Int>>()
   still_wanted.add(groups[0].requests.map(each => if names.has(each.name) {
     Int(each.vehicles)
@@ -205,7 +211,7 @@ pub fn could_meet_between(groups: [Group], names: [Text], leeway: Leeway) -> Boo
 
   for group in groups {
     var next = Set<List<Int>>()
-    for sent in possible_loans(group, leeway) {
+    for sent in possible_loans(group, leeway, least_cover) {
       for wanted in still_wanted {
         left = List.filled_by(wanted.size, at => wanted[at] - sent[at])
         if left.all(count => count >= 0) { next.add(left) }
@@ -219,15 +225,23 @@ pub fn could_meet_between(groups: [Group], names: [Text], leeway: Leeway) -> Boo
 }
 
 // Each list says how many vehicles the group could send to each request at once.
-fn possible_loans(group: Group, leeway: Leeway) -> Set<List<Int>> {
+fn possible_loans(group: Group, leeway: Leeway, least_cover: Map<Text, Int>) -> Set<List<Int>> {
   before = best_cover_at_home(group)
   var loans = Set<List<Int>>()
   for jobs in combinations(group.vehicles.map(vehicle => jobs_for(group, vehicle))) {
+    if not gives_at_least(group, least_cover, jobs) { continue }
     sent = List.filled_by(group.requests.size, at => Int(jobs.count(job => job == :lend(at))))
     if not loans.has(sent) and is_allowed(group, before, jobs, leeway) { loans.add(sent) }
   }
 
   loans
+}
+
+fn gives_at_least(group: Group, least_cover: Map<Text, Int>, jobs: [Job]) -> Bool {
+  group.towns.all(town => {
+    least = least_cover.get(town.name) else return true
+    cover_of(group, town, jobs) >= least
+  })
 }
 
 fn is_allowed(group: Group, before: [Int], jobs: [Job], leeway: Leeway) -> Bool {
