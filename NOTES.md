@@ -2,7 +2,6 @@
 
 ## Open questions for the owner
 SPEC.md is silent on these, so each has an answer for now.
-- **Is a quick draft better than the best one?** Yes. Each search stops at a limit, so now and then a request that could be met is refused, and marked "not certain", or an existing gap is left wider than it has to be, with no mark. The alternative is to search to the end, which may take too long to wait for.
 - **Does cover beyond what a town requires matter?** No. A draft may take it away, and spare vehicles aren't always crewed in the way that keeps the most. If a brigade's only heavy driver is one of its two leaders, crewing the heavy truck can leave it one crew where it had two. The alternative is to keep as many crews as possible, after the loans and the moves.
 - **Are two names that only look alike the same person?** No. Beyond case, spacing and invisible characters, names are taken as written, so O'Brien with a straight and with a curly apostrophe is two volunteers. The alternative is to ask for each one's membership number.
 
@@ -15,6 +14,7 @@ SPEC.md is silent on these, so each has an answer for now.
 6. No request is refused while enough teams that would do for it are sent to lower ranks. Nor does it lose out to a lower rank in any other way, unless the draft says that its refusal isn't certain.
 7. No vehicle is moved, and no volunteer joins a team, from beyond the travel limits.
 8. The towns and skills that a refusal names are all that stands in its way, even if it isn't certain. It names no more than it has to, unless the draft says that more effort might change it.
+9. A gap that's shown without a warning can't be narrowed, at any effort, except at the cost of a request that's met or of another town. That is, no deployment gives the town more while meeting the same requests, keeping rule 1, and leaving the gaps of the towns listed before it no wider.
 
 ## Other rules
 ### Decided by the owner
@@ -24,6 +24,7 @@ SPEC.md is silent on these, so each has an answer for now.
 - **Does a request for several vehicles need a strike team leader too?** No. A team is one vehicle and its crew, and each has its own leader.
 - **May brigades mix?** Only in a team that's lent. A vehicle that covers the home towns is crewed by its own brigade, who go with it if it's moved.
 - **If a town could spare either of two teams but not both, which of them exposes it?** The one for the lower rank. Holding back the teams that list a town is enough to cover it with no move.
+- **Is a quick draft better than the best one?** Yes. Each search stops at a limit, so now and then a request that could be met is refused, or an existing gap is left wider than it has to be. The draft marks both. A gap is marked only if a search gave up on narrowing it.
 
 ### The rest
 - A draft is for one period, such as a weekend. Everything in it happens at once, so nothing is lent twice in turn, and moves are made before the teams leave.

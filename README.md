@@ -48,13 +48,13 @@ Add it to a Stet project with `stet add DIR local/tankers`, where DIR is this fo
     }
 
 ## How hard it searches
-Each search stops after `--effort` dead ends (2,000). If that leaves a request neither met nor ruled out, the draft marks it **not certain**. If the refusal stands but might name a town, a skill or a shortage that isn't in the way, it's marked **may be overstated**. A search that stops can also leave more moves or a wider gap than the best plan would, and the draft doesn't mark those. The rules below hold at any effort.
+Each search stops after `--effort` dead ends (2,000). If that leaves a request neither met nor ruled out, the draft marks it **not certain**. If the refusal stands but might name a town, a skill or a shortage that isn't in the way, it's marked **may be overstated**. If it gives up on narrowing a town's gap, that row ends **more effort might narrow it**, and the town's `is_gap_certain` is false. Any other gap can only be narrowed by giving up a request that's met, taking a town below the cover that it has to keep, or widening the gap of a town listed earlier. A search that stops can also leave more moves than the best plan would, and the draft doesn't mark that. The rules below hold at any effort.
 
 On made-up groups that were asked for more than they had, 20 brigades took 1 to 3 seconds, and 40 took about 10. A hundred took over 100 seconds, so lower the effort there. With up to 20 brigades, from 5% to 40% of refusals weren't certain, most where crews were scarce, though 15 times the effort met only one more request in 100 such groups. In 300 groups of 12 brigades, about one refusal in six was marked as perhaps overstated, and 20 times the effort changed which requests were met in two groups, and narrowed a gap in one.
 
 ## What's checked, proved and tested
 **Checked on every call,** at any effort. The planner panics rather than return a draft that breaks one of these:
-- Each town keeps its required cover, or if it was already short, the cover that it had. Every gap is reported.
+- Each town keeps its required cover, or if it was already short, the cover that it had. Every gap is reported, and only a town with a gap is marked as in doubt.
 - The cover that a town had is the most that it can get from brigades that crew their own vehicles at their own stations.
 - No vehicle or volunteer has two assignments.
 - Every team, and every vehicle counted as cover, has its full count of rested crew, with a qualified leader and drivers, and any specialists that were asked for. Nothing that has to stay in the group is lent.
@@ -66,11 +66,12 @@ On made-up groups that were asked for more than they had, 20 brigades took 1 to 
 
 **Proved.** The checks let through no draft that breaks those rules, as src/promises.stet states them, and `plan` returns no draft that hasn't passed them. Two of the rules would take a search to check, so the planner supplies evidence, which is proved to be enough: for the cover before, a crewing that reaches it and a bound that rules out more (src/baseline.stet), and for a refusal, the deployment that would get past it (src/refusals.stet).
 
-The proofs start at the `Group` and stop at the `Draft`, and know each vehicle and person by their exact name. The search isn't proved, so it's only tested that `plan` finds a draft and its evidence, and doesn't panic. Nor would the checks stop a planner that refused every request and blamed too much, or that was wrong to call a refusal certain.
+The proofs start at the `Group` and stop at the `Draft`, and know each vehicle and person by their exact name. The search isn't proved, so it's only tested that `plan` finds a draft and its evidence, and doesn't panic. Nor would the checks stop a planner that refused every request and blamed too much, or that was wrong to call a refusal or a gap certain.
 
 **Only tested:**
 - Against a model that tries every deployment of 1,000 tiny groups: that no request is refused needlessly or for one that's ranked below it, that a refusal names no more than it has to, that a shortage couldn't be avoided by giving earlier requests other vehicles, and that gaps and moves are as few as they can be.
 - Against the same model, on 400 groups of about ten brigades in separate valleys, asked for 5, 2 and 1 vehicles: that a certain refusal is right, and that at the default effort none names more than it has to, though at least 20 aren't certain. At low effort some do name more, and each of those is marked. The model is too slow for ten brigades that can all reach each other.
 - Against the model, on 1,000 tiny groups and 25 of ten connected brigades: the towns that each team leaves exposed, the towns that need each vehicle, and the skills that an uncrewed vehicle lacks. On the same groups, the report prints each of those, and each gap and each refusal's towns and skills, in its place.
-- On 300 groups of ten connected brigades with eight requests, at low effort: that no request is refused while a harder one below it is met.
+- Against the model, on 3,000 tiny groups at no effort and 300 in separate valleys at three efforts: that every gap that could be narrowed has a warning.
+- On 300 groups of ten connected brigades with eight requests, at low effort: that no request is refused while a harder one below it is met. On 600: that more effort narrows a gap that has no warning only at the cost of a request or an earlier town.
 - By examples: reading and validating the input, such as refusing one person who's listed twice, the rest of the report, the command, and using the library from another project.

@@ -47,10 +47,25 @@ pub data Member { volunteer: Name, role: Role }
 pub type Role = leader | driver | specialist(Name) | firefighter
 
 // The crewed vehicles within reach of a town, before the draft and under it.
-pub data Cover { town: Name, required: Amount, before: Amount, after: Amount, status: Status }
+pub data Cover {
+  town: Name,
+  required: Amount,
+  before: Amount,
+  after: Amount,
+  status: Status,
+  // False if it has a gap that a search gave up on narrowing. JSON without it vouches for nothing.
+  is_gap_certain: Bool = false,
+}
+
 pub type Status = covered | gap_closed | gap
 
-pub fn Cover.new(town: Name, required: Amount, before: Amount, after: Amount) -> Cover {
+pub fn Cover.new(
+  town: Name,
+  required: Amount,
+  before: Amount,
+  after: Amount,
+  gave_up: Bool = false,
+) -> Cover {
   status: Status = if after < required {
     :gap
   } else if before < required {
@@ -59,5 +74,5 @@ pub fn Cover.new(town: Name, required: Amount, before: Amount, after: Amount) ->
     :covered
   }
 
-  Cover { town, required, before, after, status }
+  Cover { town, required, before, after, status, is_gap_certain: status is not :gap or not gave_up }
 }

@@ -1,4 +1,5 @@
 // Whether a draft says which of its gaps a longer search might narrow.
+import json
 import ./draft { Cover, Draft }
 import ./group { Group, Station, Vehicle }
 import ./model { Leeway }
@@ -29,18 +30,27 @@ fn row(cover: Cover) -> Text {
 
 test "a gap that one move would close has a warning, if the search gives up on it" {
   birch = plan(two_towns(20), effort: 0).cover[1]
-  expect birch.after == 0
+  expect birch.after == 0 and not birch.is_gap_certain
   expect row(birch).ends_with("EXISTING GAP, more effort might narrow it")
 }
 
 test "at the default effort, the move is made" {
   draft = plan(two_towns(20))
   expect draft.assignments[0].duty == :moved("Mid") and draft.cover[1].status == :gap_closed
+  expect draft.cover.all(cover => cover.is_gap_certain)
 }
 
 test "a gap that could only be closed by opening another has no warning" {
   draft = plan(two_towns(31))
   expect draft.assignments[0].duty == :home and row(draft.cover[1]).ends_with("EXISTING GAP")
+  expect draft.cover.all(cover => cover.is_gap_certain)
+}
+
+test "JSON always has the mark, and a gap that was saved without one is in doubt" {
+  draft = plan(two_towns(20), effort: 0)
+  saved = json.encode(draft)
+  expect saved.contains(`"is_gap_certain":true`) and saved.contains(`"is_gap_certain":false`)
+  expect json.decode<Draft>(saved.replace(`,"is_gap_certain":false`, "")) == draft
 }
 
 fn has_warning(cover: Cover) -> Bool { row(cover).ends_with("more effort might narrow it") }
@@ -77,7 +87,7 @@ test "no deployment of a tiny group narrows a gap that has no warning" {
 test "nor does any of some ten brigades, at any effort" {
   set_time_limit(120s)
   var tally = Tally {}
-  for seed in 0..150 {
+  for seed in 0..300 {
     for effort in [0, 50, default_effort] { tally.check(valleys(u64(seed)), effort) }
   }
 
@@ -87,7 +97,7 @@ test "nor does any of some ten brigades, at any effort" {
 test "on ten connected brigades, more effort narrows such a gap only at another's cost" {
   set_time_limit(120s)
   var narrowed = 0
-  for seed in 0..300 {
+  for seed in 0..600 {
     group = contested_group(u64(seed))
     (quick, slow) = (plan(group, effort: 0), plan(group, effort: 50))
     if quick.met != slow.met { continue }

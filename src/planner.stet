@@ -55,7 +55,8 @@ fn propose(roster: Roster, crewed: [Size], before: [Amount], effort: Int) -> Pro
   group = roster.group
   floors = List.filled_by(group.towns.size, at => Int(min(group.towns[at].vehicles, before[at])))
   ranked = group.requests.sorted_by(each => each.rank)
-  var (verdicts, assignments) = decide(roster, Problem(roster, floors), crewed, ranked, effort)
+  var (verdicts, assignments, gave_up) =
+    decide(roster, Problem(roster, floors), crewed, ranked, effort)
 
   var met = List<Name>(), unmet = List<Unmet>(), ways_past = List<List<Assignment>>()
   for at, verdict in verdicts {
@@ -73,20 +74,21 @@ fn propose(roster: Roster, crewed: [Size], before: [Amount], effort: Int) -> Pro
   after = exposure.cover_under(group, exposure.duties_of(assignments))
   var covers = List<Cover>()
   for at, town in group.towns {
-    covers.push(Cover(town.name, town.vehicles, before[at], after[at]))
+    covers.push(Cover(town.name, town.vehicles, before[at], after[at], gave_up[at]))
   }
 
   Proposal { draft: Draft { met, unmet, assignments, cover: covers }, ways_past }
 }
 
 // Gives a verdict on each request, which is none if it's met, and the assignments that meet those.
+// Last, it says for each town whether a search gave up on narrowing its gap.
 fn decide(
   roster: Roster,
   at_home: Problem,
   crewed: [Size],
   ranked: [Request],
   effort: Int,
-) -> (List<Refusal?>, List<Assignment>) {
+) -> (List<Refusal?>, List<Assignment>, List<Bool>) {
   var solved = Solved { problem: at_home, chosen: at_home.staying_home(crewed) }
   var verdicts = List<Refusal?>()
   loop {
@@ -94,11 +96,11 @@ fn decide(
       verdicts.push(requests.consider(edit solved, roster, request, effort))
     }
 
-    narrow_gaps(edit solved, roster.group, effort)
+    gave_up = narrow_gaps(edit solved, roster.group, effort)
     reduce_moves(edit solved, effort)
     assignments = deployment.assign(roster, solved.choices())
     (place, vehicles) = find_passed_over(roster.group, ranked, verdicts, assignments)
-      else return (verdicts, assignments)
+      else return (verdicts, assignments, gave_up)
 
     // This ends, since each pass overturns a refusal and leaves the verdicts above it alone.
     verdicts.truncate(place)
@@ -130,13 +132,19 @@ fn find_passed_over(
 }
 
 // Raises the cover of each town that's short, as far as the loans and the towns before it allow.
-fn narrow_gaps(edit solved: Solved, group: Group, effort: Int) {
+// Returns, for each town, whether it stopped because the search gave up.
+fn narrow_gaps(edit solved: Solved, group: Group, effort: Int) -> List<Bool> {
+  var gave_up = List.filled(group.towns.size, false)
   for at, town in group.towns {
     while solved.problem.needs[at].count < town.vehicles {
       one_more = solved.problem.needs[at].count + 1
-      if solved.try_count(at, one_more, effort) is not :found(_) { break }
+      outcome = solved.try_count(at, one_more, effort)
+      gave_up[at] = outcome is :gave_up
+      if outcome is not :found(_) { break }
     }
   }
+
+  gave_up
 }
 
 fn reduce_moves(edit solved: Solved, effort: Int) {

@@ -63,7 +63,8 @@ test "an existing gap is reported, gets no worse, and stops no loan from elsewhe
   add_request(edit group, "North", 1)
   draft = plan(group)
   expect draft.assignments.map(assignment => assignment.duty) == [:lent("North"), :home]
-  expect draft.cover[1] == Cover { town: "Box", required: 2, before: 1, after: 1, status: :gap }
+  expect draft.cover[1]
+    == Cover { town: "Box", required: 2, before: 1, after: 1, status: :gap, is_gap_certain: true }
 }
 
 test "a vehicle is moved to cover for one that's lent, if it's near enough" {
@@ -239,6 +240,7 @@ fn compare_with_model(group: Group) {
   rivals = harmless.filter(each => model.meets_just(group, met, each))
   expect rivals.map(each => model.drawbacks(group, each)).min() == model.drawbacks(group, jobs)
   expect draft.cover.map(each => Int(each.before)) == before
+  expect draft.cover.all(each => each.is_gap_certain)
   for unmet in draft.unmet {
     expect unmet.is_certain and unmet.is_obstacle_certain
     check_obstacle(group, with_those_before(group, draft, unmet), unmet)

@@ -324,7 +324,7 @@ pub spec fn keeps_cover_but_for(
 }
 
 // Each town has the cover that it requires, or has a gap that's reported and is no worse than
-// before.
+// before. Only a gap can be in doubt.
 pub spec fn towns_keep_cover(group: Group, draft: Draft) -> Bool {
   draft.assignments.size == group.vehicles.size
     and draft.cover.size == group.towns.size
@@ -337,6 +337,7 @@ pub spec fn towns_keep_cover(group: Group, draft: Draft) -> Bool {
         and (cover.after >= town.vehicles or cover.after >= cover.before)
         and (cover.status is :gap) == (cover.after < town.vehicles)
         and (cover.status is :covered) == (cover.before >= town.vehicles)
+        and (cover.is_gap_certain or cover.after < town.vehicles)
     }
 }
 

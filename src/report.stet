@@ -91,7 +91,8 @@ fn cover_lines(covers: [Cover]) -> List<Text> {
     match cover.status {
       :covered => {}
       :gap_closed => row.push("existing gap, now closed")
-      :gap => row.push("EXISTING GAP")
+      :gap if cover.is_gap_certain => row.push("EXISTING GAP")
+      :gap => row.push("EXISTING GAP, more effort might narrow it")
     }
 
     rows.push(row)

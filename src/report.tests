@@ -66,7 +66,9 @@ test "each town and skill is printed under the vehicle or the request that it be
       rows = under(lines, "Cover, in crewed vehicles within reach")
       row = rows.filter(each => each.starts_with(cover.town)).join("").words().list().join(" ")
       expect row.starts_with("{cover.town} {cover.required} {cover.before} {cover.after}")
-      expect row.ends_with("EXISTING GAP") == (cover.after < cover.required)
+      expect row.ends_with("EXISTING GAP")
+        == (cover.after < cover.required and cover.is_gap_certain)
+      expect row.ends_with("EXISTING GAP, more effort might narrow it") != cover.is_gap_certain
     }
   }
 }

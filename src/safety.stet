@@ -290,7 +290,10 @@ fn keeps_cover(group: Group, before: [Amount], draft: Draft) -> Bool {
   for at, town in group.towns {
     after = count_cover(group, draft.assignments, town)
     if after < min(town.vehicles, before[at]) { return false }
-    if draft.cover[at] != Cover(town.name, town.vehicles, before[at], after) { return false }
+    gave_up = not draft.cover[at].is_gap_certain
+    if draft.cover[at] != Cover(town.name, town.vehicles, before[at], after, gave_up) {
+      return false
+    }
   }
 
   true

@@ -147,6 +147,13 @@ test "a draft that keeps the cover still has to say what it was before" {
   expect not accepts(sample_group(), draft)
 }
 
+test "only a town with a gap may be in doubt" {
+  var draft = sample_draft()
+  at = each(0, 1)
+  draft.cover[at].is_gap_certain = false
+  expect accepts(sample_group(), draft) == (draft.cover[at].town == "Box")
+}
+
 // After North, South and East tie. Each wants a vehicle with three seats, which only "A 1" has.
 fn busy_group() -> Group {
   var group = sample_group()
