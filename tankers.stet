@@ -44,6 +44,7 @@ pub const default_effort: Amount = planner.default_effort
 pub fn plan(group: Group, effort: Amount = default_effort) -> Draft fails Mistake {
   claim if succeeds { promises.all_kept(group, result) }
   claim if succeeds { promises.obstacles_are_complete(group, result) }
+  claim if succeeds { promises.bystanders_keep_crews(group, result.assignments) }
 
   planner.plan(group, effort)
 }

@@ -22,7 +22,7 @@ pub fn confirm(
   if not group.vehicles.all(vehicle => stations.has(vehicle.station)) { return none }
   for at, station in stations {
     // Brigades don't share people at home, so each can be shown to be at its best by itself.
-    invariant every done in stations[..at] { crews_the_most(group, best, done) }
+    invariant every done in stations[..at] { promises.crews_the_most(group, best, done) }
 
     one_more = count_crewed(group, best, station) + 1
     if not ceilings[station].rules_out(group, station, one_more) { return none }

@@ -2,7 +2,9 @@ import ./draft { Cover }
 import ./group { Group, Request, Vehicle }
 import ./model { Leeway }
 import ./planner { plan }
-import ./samples { add_brigade, add_town, add_volunteers, assorted_groups, empty_group }
+import ./samples {
+  add_brigade, add_town, add_volunteers, assorted_groups, empty_group, mixed_fleets,
+}
 
 // Ash's only driver for Heavy is one of its two leaders. Birch can meet the request by itself.
 fn ash_and_birch() -> Group {
@@ -35,6 +37,35 @@ test "with one volunteer fewer it has just the one, which its town needs" {
   expect draft.cover == [Cover("Ash", 1, 1, 1)] and draft.assignments[3].duty == :lent("North")
   at_home = draft.assignments.filter(each => each.duty is :home)
   expect at_home.size == 1 and at_home[0].needed_by == ["Ash"]
+}
+
+fn varied_groups() -> List<Group> {
+  assorted_groups() + List.filled_by(1000, seed => mixed_fleets(u64(seed)))
+}
+
+// More is better: the number of crews, and then the fewest people.
+fn merit(fleet: [Vehicle]) -> (Int, Int) { (fleet.size, -fleet.sum(vehicle => Int(vehicle.crew))) }
+
+test "each brigade makes the most crews that the loans and moves allow, and then the smallest" {
+  set_time_limit(120s)
+  effort = each(0, 200)
+  var held_back_by_moves = 0
+  for group in varied_groups() {
+    assignments = plan(group, effort).assignments
+    left = model.left_by(group, assignments.filter(each => each.duty is :lent(_)))
+    duties = Map.of(assignments, each => (each.vehicle, each.duty))
+    for at, station in group.stations {
+      own = left.vehicles.filter(vehicle => vehicle.station == station.name)
+      moved = own.filter(vehicle => duties[vehicle.name] is :moved(_))
+      crewed = own.filter(vehicle => duties[vehicle.name] is not :uncrewed)
+      fleets = model.crewable_fleets(left, at)
+      allowed = fleets.filter(fleet => moved.all(vehicle => fleet.has(vehicle)))
+      expect allowed.map(fleet => merit(fleet)).max() == merit(crewed)
+      if fleets.any(fleet => fleet.size > crewed.size) { held_back_by_moves += 1 }
+    }
+  }
+
+  expect held_back_by_moves > 0
 }
 
 test "an uncrewed vehicle could be crewed given the skills that it lacks, and not given fewer" {

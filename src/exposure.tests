@@ -105,11 +105,7 @@ test "a vehicle is needed by just the towns that losing it would leave short, or
 
 // Whether those who are left when these teams have gone can't cover the town from home.
 fn is_exposed_by(group: Group, town: Town, floor: Int, teams: [Assignment]) -> Bool {
-  var left = copy group
-  left.vehicles.retain(vehicle => teams.all(team => team.vehicle != vehicle.name))
-  left.volunteers.retain(
-    person => teams.all(team => team.crew.all(member => member.volunteer != person.name))
-  )
+  left = model.left_by(group, teams)
   var best = List<Job>()
   for at in 0..group.stations.size { best.grow_by(model.most_crews(left, at), :stand(at)) }
   model.cover_of(group, town, best) < floor

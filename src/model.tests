@@ -1,6 +1,6 @@
 // A slow model of the rules, which tries every deployment. It uses only types from the real code,
 // so that a slip there isn't repeated here.
-import ./draft { Draft }
+import ./draft { Assignment, Draft }
 import ./group { Group, Name, Town, Vehicle, Volunteer }
 
 // What a vehicle does, with the position of a station or a request.
@@ -136,12 +136,36 @@ pub fn best_cover_at_home(group: Group) -> List<Int> {
 
 // The most of its own vehicles that one brigade can crew.
 pub fn most_crews(group: Group, station: Size) -> Int {
+  crewable_fleets(group, station).map(fleet => fleet.size).max() else panic("all can be idle")
+}
+
+// Every set of its own vehicles that one brigade can crew at once.
+pub fn crewable_fleets(group: Group, station: Size) -> List<List<Vehicle>> {
   vehicles = group.vehicles.filter(vehicle => vehicle.station == group.stations[station].name)
   brigade = Group { ..group, vehicles }
   either: List<Job> = [:idle, :stand(station)]
-  possible =
-    combinations(List.filled(vehicles.size, either)).filter(jobs => can_crew(brigade, jobs))
-  possible.map(jobs => jobs.count(job => job is not :idle)).max() else panic("all can be idle")
+  var fleets = List<List<Vehicle>>()
+  for jobs in combinations(List.filled(vehicles.size, either)) {
+    if not can_crew(brigade, jobs) { continue }
+    var fleet = List<Vehicle>()
+    for at, job in jobs {
+      if job is not :idle { fleet.push(vehicles[at]) }
+    }
+
+    fleets.push(fleet)
+  }
+
+  fleets
+}
+
+// The group without these vehicles and their crews.
+pub fn left_by(group: Group, teams: [Assignment]) -> Group {
+  var left = copy group
+  left.vehicles.retain(vehicle => teams.all(team => team.vehicle != vehicle.name))
+  left.volunteers.retain(
+    person => teams.all(team => team.crew.all(member => member.volunteer != person.name))
+  )
+  left
 }
 
 fn jobs_for(group: Group, vehicle: Vehicle) -> List<Job> {

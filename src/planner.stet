@@ -19,6 +19,7 @@ pub const default_effort = 2000
 pub fn plan(group: Group, effort: Amount = default_effort) -> Draft {
   claim if succeeds { promises.all_kept(group, result) }
   claim if succeeds { promises.obstacles_are_complete(group, result) }
+  claim if succeeds { promises.bystanders_keep_crews(group, result.assignments) }
 
   // Whatever its figures say, a draft leaves no town short that could have done better without it.
   claim if succeeds {

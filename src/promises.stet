@@ -385,3 +385,36 @@ pub spec fn crewed_at(group: Group, assignments: [Assignment], station: Str) -> 
   range_list(0, group.vehicles.size)
     .count(at => assignments[at].duty is :home and group.vehicles[at].station == station)
 }
+
+// A brigade that lends no vehicle and no person, and has no vehicle moved, keeps as many crews as
+// it could make before the draft.
+pub spec fn bystanders_keep_crews(group: Group, assignments: [Assignment]) -> Bool {
+  assignments.size == group.vehicles.size and every station in group.stations {
+    if is_bystander(group, assignments, station.name) {
+      crews_the_most(group, assignments, station.name)
+    }
+  }
+}
+
+pub spec fn is_bystander(group: Group, assignments: [Assignment], station: Str) -> Bool {
+  assignments.size == group.vehicles.size and every at, assignment in assignments {
+    is_its_own = group.vehicles[at].station == station
+    match assignment.duty {
+      :home | :uncrewed => true
+      :moved(_) => not is_its_own
+      :lent(_) => not is_its_own and every member in assignment.crew {
+        every person in group.volunteers {
+          person.name != member.volunteer or person.station != station
+        }
+      }
+    }
+  }
+}
+
+pub spec fn crews_the_most(group: Group, best: [Assignment], station: Str) -> Bool {
+  best.size == group.vehicles.size and every rival: List<Assignment> {
+    if stays_home(group, rival) {
+      crewed_at(group, rival, station) <= crewed_at(group, best, station)
+    }
+  }
+}

@@ -214,6 +214,26 @@ pub fn contested_group(seed: u64) -> Group {
   group
 }
 
+// Three brigades with more vehicles than they can crew, and with licences so scarce that it matters
+// which they pick. The town by the empty station can only be covered by a move.
+pub fn mixed_fleets(seed: u64) -> Group {
+  var rng = random.new(seed), group = empty_group()
+  skills: [Str] = ["leader", "light", "medium", "heavy"]
+  add_brigade(edit group, "Empty", [], [])
+  for name in ["A", "B", "C"] {
+    people = List.filled_by(rng.between(6, 14), _ => skills.filter(_ => rng.chance(0.3)).join(" "))
+    crews = List.filled_by(5, _ => rng.between(2, 4))
+    add_brigade(edit group, name, crews, people.map(words => words[..]))
+    add_town(edit group, "Town {name}", rng.between(0, 1), [name])
+    for edit other in group.stations { other.minutes_to[name] = [15, 30, 31][rng.below(3)] }
+  }
+
+  for edit vehicle in group.vehicles { vehicle.licence = skills[rng.between(1, 3)] }
+  add_town(edit group, "Outpost", rng.between(0, 2), ["Empty"])
+  add_request(edit group, "North", rng.between(1, 2))
+  group
+}
+
 pub fn assorted_groups() -> List<Group> {
   List.filled_by(1000, seed => tiny_group(u64(seed)))
     + List.filled_by(25, seed => ordinary_group(u64(seed)))

@@ -1,14 +1,6 @@
 // Why the most crews at each station give the most cover to each town.
 part of baseline
 
-spec fn crews_the_most(group: Group, best: [Assignment], station: Str) -> Bool {
-  best.size == group.vehicles.size and every rival: List<Assignment> {
-    if promises.stays_home(group, rival) {
-      promises.crewed_at(group, rival, station) <= promises.crewed_at(group, best, station)
-    }
-  }
-}
-
 // The part of a town's cover that stands at home at these stations.
 spec fn cover_from(group: Group, assignments: [Assignment], town: Town, stations: [Text]) -> Int {
   require assignments.size == group.vehicles.size
@@ -28,7 +20,7 @@ proof fn most_crews_give_most_cover(
 ) {
   require promises.stays_home(group, best)
   require every vehicle in group.vehicles { stations.has(vehicle.station) }
-  require every station in stations { crews_the_most(group, best, station) }
+  require every station in stations { promises.crews_the_most(group, best, station) }
   claim every rival: List<Assignment> {
     if promises.stays_home(group, rival) {
       promises.vehicles_in_reach(group, rival, town)
