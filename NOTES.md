@@ -2,7 +2,6 @@
 
 ## Open questions for the owner
 SPEC.md is silent on these, so each has an answer for now.
-- **Does cover beyond what a town requires matter?** No. A draft may take it away, and spare vehicles aren't always crewed in the way that keeps the most. If a brigade's only heavy driver is one of its two leaders, crewing the heavy truck can leave it one crew where it had two. The alternative is to keep as many crews as possible, after the loans and the moves.
 - **Are two names that only look alike the same person?** No. Beyond case, spacing and invisible characters, names are taken as written, so O'Brien with a straight and with a curly apostrophe is two volunteers. The alternative is to ask for each one's membership number.
 
 ## Rules that must always hold
@@ -15,6 +14,7 @@ SPEC.md is silent on these, so each has an answer for now.
 7. No vehicle is moved, and no volunteer joins a team, from beyond the travel limits.
 8. The towns and skills that a refusal names are all that stands in its way, even if it isn't certain. It names no more than it has to, unless the draft says that more effort might change it.
 9. A gap that's shown without a warning can't be narrowed, at any effort, except at the cost of a request that's met or of another town. That is, no deployment gives the town more while meeting the same requests, keeping rule 1, and leaving the gaps of the towns listed before it no wider.
+10. A brigade that lends no vehicle and no person, and has no vehicle moved, keeps as many crews as it had before the draft.
 
 ## Other rules
 ### Decided by the owner
@@ -25,12 +25,13 @@ SPEC.md is silent on these, so each has an answer for now.
 - **May brigades mix?** Only in a team that's lent. A vehicle that covers the home towns is crewed by its own brigade, who go with it if it's moved.
 - **If a town could spare either of two teams but not both, which of them exposes it?** The one for the lower rank. Holding back the teams that list a town is enough to cover it with no move.
 - **Is a quick draft better than the best one?** Yes. Each search stops at a limit, so now and then a request that could be met is refused, or an existing gap is left wider than it has to be. The draft marks both. A gap is marked only if a search gave up on narrowing it.
+- **Does cover beyond what a town requires matter?** Yes, but it comes last. Given the lent teams as drafted, and the moves, each brigade crews as many of its remaining vehicles as its remaining people can, with every moved vehicle among them. Where the count ties, it prefers smaller crews. This changes neither which requests are met, nor which vehicles are lent or moved.
 
 ### The rest
 - A draft is for one period, such as a weekend. Everything in it happens at once, so nothing is lent twice in turn, and moves are made before the teams leave.
 - Requests of equal rank are taken in the order listed. One that can't be met doesn't hold up those below it.
 - A town's cover before the draft is what it has when every brigade crews as many of its own vehicles as it can, at its own station.
-- A vehicle that stays needs its full crew too, with a leader and one driver. Spare vehicles are crewed at home where people are left, smallest first.
+- A vehicle that stays needs its full crew too, with a leader and one driver.
 - After the loans, gaps are narrowed by moves, in the order that the towns are listed. Then the plan with the fewest moves is chosen. A station holds any number of vehicles.
 - The teams are taken in order of rank, and then as their vehicles are listed. One leaves a town exposed if the brigades within reach couldn't keep rule 1 from home without it, and without those before it that don't expose that town.
 - A vehicle is needed by each town that it covers and that has no cover to spare. An uncrewed vehicle lists skills such that it could be crewed if those seats were filled from elsewhere, and not with fewer of them.

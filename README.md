@@ -1,5 +1,5 @@
 # Lending Tankers, Keeping Cover
-A library, with a small command, for a fire brigade group officer who is asked to lend trucks. It builds complete teams for the requests in order of rank, moves the remaining trucks so that the home towns keep their cover, and says what stands behind each request that it can't meet. The result is a draft for the officer to approve.
+A library, with a small command, for a fire brigade group officer who is asked to lend trucks. It builds complete teams for the requests in order of rank, moves the remaining trucks so that the home towns keep their cover, crews as many of those at home as it can, and says what stands behind each request that it can't meet. The result is a draft for the officer to approve.
 
     stet build src/tankers/main.stet -o tmp/tankers
     tmp/tankers examples/weekend.json          # prints examples/weekend.txt
@@ -73,5 +73,6 @@ The proofs start at the `Group` and stop at the `Draft`, and know each vehicle a
 - Against the same model, on 400 groups of about ten brigades in separate valleys, asked for 5, 2 and 1 vehicles: that a certain refusal is right, and that at the default effort none names more than it has to, though at least 20 aren't certain. At low effort some do name more, and each of those is marked. The model is too slow for ten brigades that can all reach each other.
 - Against the model, on 1,000 tiny groups and 25 of ten connected brigades: the towns that each team leaves exposed, the towns that need each vehicle, and the skills that an uncrewed vehicle lacks. On the same groups, the report prints each of those, and each gap and each refusal's towns and skills, in its place.
 - Against the model, on 3,000 tiny groups at no effort and 300 in separate valleys at three efforts: that every gap that could be narrowed has a warning.
+- Against the model, on 1,000 tiny groups, 25 of ten connected brigades and 1,000 whose licences are scarce: that each brigade makes the most crews that the loans and moves allow, and of those the smallest.
 - On 300 groups of ten connected brigades with eight requests, at low effort: that no request is refused while a harder one below it is met. On 600: that more effort narrows a gap that has no warning only at the cost of a request or an earlier town.
 - By examples: reading and validating the input, such as refusing one person who's listed twice, the rest of the report, the command, and using the library from another project.

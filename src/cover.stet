@@ -30,25 +30,29 @@ pub fn crewed_at_home(roster: Roster) -> List<Size> {
 }
 
 fn crewed_at(roster: Roster, station: Str) -> List<Size> {
-  crews = home_crews(roster, station)
-  var most = List<Size>()
-  while fill(crews, most.size + 1, roster.group.volunteers.size) is some(more) { most = more }
-  most
+  most_crewed(roster, roster.fleet_at(station), required: [])
 }
 
-// The position and the crew of each of a station's vehicles, smallest first.
-fn home_crews(roster: Roster, station: Str) -> List<(Size, Crew)> {
-  group = roster.group
-  var crews = List<(Size, Crew)>()
-  for at, vehicle in group.vehicles {
-    if vehicle.station == station { crews.push((at, roster.home_crew(vehicle))) }
+// As many of one brigade's `fleet` as it can crew at once, with the fewest people. They include
+// those that are `required`, which it has to be able to crew.
+pub fn most_crewed(roster: Roster, fleet: [Size], required: [Size]) -> List<Size> {
+  crews = home_crews(roster, fleet).sorted_by(((at, _)) => not required.has(at))
+  var most = copy required
+  loop {
+    more = fill(crews, most.size + 1, roster.group.volunteers.size) else return most
+    if not required.all(at => more.has(at)) { return most }
+    most = more
   }
-
-  crews.sort_by(((at, _)) => group.vehicles[at].crew)
-  crews
 }
 
-// Picks `wanted` vehicles that one brigade can crew, from home crews that are given smallest first.
+// The position and the crew of each of these vehicles, smallest first.
+fn home_crews(roster: Roster, fleet: [Size]) -> List<(Size, Crew)> {
+  vehicles = roster.group.vehicles
+  fleet.sorted_by(at => vehicles[at].crew).map(at => (at, roster.home_crew(vehicles[at])))
+}
+
+// Picks `wanted` vehicles that one brigade can crew. Any that are required come first in `crews`,
+// and the rest are smallest first.
 //
 // Every crew needs the same kind of leader, and just one driver. So taking each one for which a
 // driver can still be found gives the set that needs the fewest people.
@@ -88,7 +92,7 @@ fn find_ceilings(roster: Roster, crewed: [Size]) -> Map<Text, Ceiling> {
 // those whom the seats so far depend on gain the difference in size, since it's for lack of more
 // like them that the smaller vehicles weren't enough.
 fn find_ceiling(roster: Roster, station: Str, wanted: Size) -> Ceiling {
-  crews = home_crews(roster, station)
+  crews = home_crews(roster, roster.fleet_at(station))
   [(_, [leaders, _, everyone]), ..] = crews else panic("the station has a vehicle")
   volunteers = roster.group.volunteers
   too_many = everyone.pool.size + 1

@@ -1,5 +1,5 @@
 // The seats in a vehicle's crew, and who may take each of them.
-import ./draft { Role }
+import ./draft { Assignment, Role }
 import ./group { Group, Name, Request, Vehicle, basic_skill, leader_skill }
 import ./matching { Matching, Pool }
 import ./promises
@@ -43,6 +43,26 @@ pub fn Roster.new(group: Group) -> Roster {
   }
 
   Roster { group, brigades, musters }
+}
+
+// The roster of those who are in none of these crews.
+pub fn Roster.without(self, assignments: [Assignment]) -> Roster {
+  seated = Set.of(assignments.flat_map(each => each.crew.map(member => member.volunteer)))
+  is_free = @group.volunteers.map(person => not seated.has(person.name))
+  var left = copy self
+  for _, edit pool in left.brigades { pool = Frozen.of(pool.filter(at => is_free[at])) }
+  for _, edit pool in left.musters { pool = Frozen.of(pool.filter(at => is_free[at])) }
+  left
+}
+
+// The positions of the vehicles that belong to a station.
+pub fn Roster.fleet_at(self, station: Str) -> List<Size> {
+  var fleet = List<Size>()
+  for at, vehicle in @group.vehicles {
+    if vehicle.station == station { fleet.push(at) }
+  }
+
+  fleet
 }
 
 // Seats for those of `available` who have the skill that the role needs on this vehicle.

@@ -1,7 +1,7 @@
 // Turns the search's choices into an assignment for each vehicle, with its crew named.
 import ./crews { Crew, Roster, seat_crew }
 import ./draft { Assignment, Member }
-import ./group { Name }
+import ./group { Group, Name }
 import ./matching { Matching }
 import ./problem { Choice }
 
@@ -11,10 +11,7 @@ pub fn assign(roster: Roster, take choices: List<Choice>) -> List<Assignment> {
 
   // Loans are seated first, so that they get the first pick of the most rested.
   choices.sort_by(choice => choice.duty is not :lent(_))
-  var seating = Matching(group.volunteers.size)
-  for choice in choices {
-    if not seat_crew(edit seating, choice.crew) { panic("the search has seated these crews") }
-  }
+  var seating = seat_all(group, choices)
 
   // Small crews go first, so that the people who are left crew more vehicles.
   positions = List.filled_by(group.vehicles.size, at => at)
@@ -28,6 +25,23 @@ pub fn assign(roster: Roster, take choices: List<Choice>) -> List<Assignment> {
 
   var assignments =
     group.vehicles.map(vehicle => Assignment { vehicle: vehicle.name, duty: :uncrewed, crew: [] })
+  name_crews(edit assignments, group, choices, seating)
+
+  for at, vehicle in group.vehicles {
+    if assignments[at].duty is not :uncrewed { continue }
+    assignments[at].missing_skills = missing_skills(edit seating, roster.home_crew(vehicle))
+  }
+
+  assignments
+}
+
+// Gives each chosen vehicle its duty and its crew. `seating` has their seats, in the same order.
+pub fn name_crews(
+  edit assignments: [Assignment],
+  group: Group,
+  choices: [Choice],
+  seating: Matching,
+) {
   var next_seat = 0
   for choice in choices {
     edit assignment = assignments[choice.vehicle]
@@ -43,17 +57,20 @@ pub fn assign(roster: Roster, take choices: List<Choice>) -> List<Assignment> {
       next_seat += seats.count
     }
   }
+}
 
-  for at, vehicle in group.vehicles {
-    if assignments[at].duty is not :uncrewed { continue }
-    assignments[at].missing_skills = missing_skills(edit seating, roster.home_crew(vehicle))
+// Seats the crews of choices that are known to fit together.
+pub fn seat_all(group: Group, choices: [Choice]) -> Matching {
+  var seating = Matching(group.volunteers.size)
+  for choice in choices {
+    if not seat_crew(edit seating, choice.crew) { panic("a search has seated these crews") }
   }
 
-  assignments
+  seating
 }
 
 // The skills of the seats that can't be added. It leaves `seating` with the seats that it had.
-fn missing_skills(edit seating: Matching, crew: Crew) -> List<Name> {
+pub fn missing_skills(edit seating: Matching, crew: Crew) -> List<Name> {
   seats_before = seating.seats.size
   var skills = List<Name>()
   for seats in crew {

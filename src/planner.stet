@@ -1,4 +1,5 @@
 // Turns a Group into a Draft.
+import ./brigades
 import ./cover { cover_before }
 import ./crews { Roster }
 import ./deployment
@@ -71,6 +72,7 @@ fn propose(roster: Roster, crewed: [Size], before: [Amount], effort: Int) -> Pro
   }
 
   exposure.cancel_needless_moves(edit assignments, group)
+  brigades.make_most_crews(edit assignments, roster)
   exposure.name_towns(edit assignments, group, floors, met)
   after = exposure.cover_under(group, exposure.duties_of(assignments))
   var covers = List<Cover>()
