@@ -56,6 +56,7 @@ On made-up groups that were asked for more than they had, 20 brigades took 1 to 
 **Checked on every call,** at any effort. The planner panics rather than return a draft that breaks one of these:
 - Each town keeps its required cover, or if it was already short, the cover that it had. Every gap is reported, and only a town with a gap is marked as in doubt.
 - The cover that a town had is the most that it can get from brigades that crew their own vehicles at their own stations.
+- A brigade that lends no vehicle and no person, and has no vehicle moved, keeps as many crews as it could make before.
 - No vehicle or volunteer has two assignments.
 - Every team, and every vehicle counted as cover, has its full count of rested crew, with a qualified leader and drivers, and any specialists that were asked for. Nothing that has to stay in the group is lent.
 - No vehicle is moved, and no volunteer joins a team, from further away than the rules allow.
@@ -64,7 +65,7 @@ On made-up groups that were asked for more than they had, 20 brigades took 1 to 
 - An unmet request names at least one town or skill, or else a shortage of vehicles. A town that's named has cover to lose, and a skill is one that its crews could call for. With just those lifted, the request could be met along with those that were met above it. That holds for a refusal that isn't certain too.
 - A shortage has the right figures, and there are fewer suitable vehicles than the request and the loans above it add up to. Unless it's marked as in doubt, too few are left that suit it and aren't lent to a higher rank.
 
-**Proved.** The checks let through no draft that breaks those rules, as src/promises.stet states them, and `plan` returns no draft that hasn't passed them. Two of the rules would take a search to check, so the planner supplies evidence, which is proved to be enough: for the cover before, a crewing that reaches it and a bound that rules out more (src/baseline.stet), and for a refusal, the deployment that would get past it (src/refusals.stet).
+**Proved.** The checks let through no draft that breaks those rules, as src/promises.stet states them, and `plan` returns no draft that hasn't passed them. Three of the rules would take a search to check, so the planner supplies evidence, which is proved to be enough: for the cover before, a crewing that reaches it and a bound that rules out more (src/baseline.stet), for a brigade that gave nothing up, the same kind of bound (src/cover.stet), and for a refusal, the deployment that would get past it (src/refusals.stet).
 
 The proofs start at the `Group` and stop at the `Draft`, and know each vehicle and person by their exact name. The search isn't proved, so it's only tested that `plan` finds a draft and its evidence, and doesn't panic. Nor would the checks stop a planner that refused every request and blamed too much, or that was wrong to call a refusal or a gap certain.
 

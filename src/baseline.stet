@@ -40,7 +40,7 @@ pub fn confirm(
   before
 }
 
-fn count_crewed(group: Group, assignments: [Assignment], station: Str) -> Size {
+pub fn count_crewed(group: Group, assignments: [Assignment], station: Str) -> Size {
   require assignments.size == group.vehicles.size
   claim result == promises.crewed_at(group, assignments, station)
 

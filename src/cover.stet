@@ -1,8 +1,9 @@
-// The cover that each town has before anything is lent or moved.
+// The cover that each town has before anything is lent or moved, and the crews that give it.
 import ./baseline
 import ./ceiling { Ceiling }
 import ./crews { Crew, Roster }
 import ./deployment
+import ./draft { Assignment }
 import ./group { Amount, Group }
 import ./matching { Matching }
 import ./problem { Choice }
@@ -22,6 +23,39 @@ pub fn cover_before(group: Group, roster: Roster, crewed: [Size]) -> List<Amount
 
   baseline.confirm(group, deployment.assign(roster, choices), find_ceilings(roster, crewed))
     else panic("the cover before the draft was miscounted")
+}
+
+// Checks that no brigade has lost a crew without giving anything up.
+pub fn bystanders_keep_crews(group: Group, roster: Roster, assignments: [Assignment]) -> Bool {
+  require assignments.size == group.vehicles.size
+  claim if result { promises.bystanders_keep_crews(group, assignments) }
+
+  for station in group.stations {
+    if not group.vehicles.any(vehicle => vehicle.station == station.name) { continue }
+    if not is_bystander(group, assignments, station.name) { continue }
+    one_more = baseline.count_crewed(group, assignments, station.name) + 1
+    ceiling = find_ceiling(roster, station.name, one_more)
+    if not ceiling.rules_out(group, station.name, one_more) { return false }
+  }
+
+  true
+}
+
+fn is_bystander(group: Group, assignments: [Assignment], station: Str) -> Bool {
+  require assignments.size == group.vehicles.size
+  claim result == promises.is_bystander(group, assignments, station)
+
+  brigade = group.volunteers.filter(person => person.station == station)
+  for at, assignment in assignments {
+    if assignment.duty is :home | :uncrewed { continue }
+    if group.vehicles[at].station == station { return false }
+    if assignment.duty is :lent(_)
+        and assignment.crew.any(member => brigade.any(person => person.name == member.volunteer)) {
+      return false
+    }
+  }
+
+  true
 }
 
 // The positions of as many vehicles as their own brigades can crew at once.

@@ -1,4 +1,5 @@
 import random
+import ./draft { Member }
 import ./model
 import ./samples { add_brigade, add_town, empty_group, tiny_group }
 
@@ -32,6 +33,26 @@ test "the cover is the most that any choice of crews gives" {
     group = tiny_group(u64(seed))
     expect (seed, cover_in(group)) == (seed, model.best_cover_at_home(group))
   }
+}
+
+test "only a brigade that lends a vehicle or a person, or moves one, may be a crew down" {
+  var group = empty_group()
+  add_brigade(edit group, "A", [2, 2], ["leader", "driver"])
+  add_brigade(edit group, "B", [2], ["leader"])
+  var assignments =
+    group.vehicles.map(vehicle => Assignment { vehicle: vehicle.name, duty: :uncrewed, crew: [] })
+  assignments[2].duty = :lent("North")
+  assignments[2].crew = [Member { volunteer: "b1", role: :leader }]
+  expect not bystanders_keep_crews(group, Roster(group), assignments)
+
+  match each(0..4) {
+    0 => assignments[0].duty = :home
+    1 => assignments[0].duty = :lent("North")
+    2 => assignments[0].duty = :moved("B")
+    else => assignments[2].crew.push(Member { volunteer: "a2", role: :driver })
+  }
+
+  expect bystanders_keep_crews(group, Roster(group), assignments)
 }
 
 fn large_brigade(seed: u64) -> Group {

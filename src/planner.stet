@@ -47,6 +47,10 @@ pub fn plan(group: Group, effort: Amount = default_effort) -> Draft {
     panic("the planner left an obstacle out of a refusal")
   }
 
+  if not cover.bystanders_keep_crews(group, roster, draft.assignments) {
+    panic("the planner took a crew from a brigade that gave nothing up")
+  }
+
   draft
 }
 
