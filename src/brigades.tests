@@ -68,6 +68,29 @@ test "each brigade makes the most crews that the loans and moves allow, and then
   expect held_back_by_moves > 0
 }
 
+// There's only one leader, so Heavy can't be crewed as well as Light.
+fn light_and_heavy(skills_of_cy: Str) -> Group {
+  var group = empty_group()
+  add_brigade(edit group, "Ash", [], [])
+  add_town(edit group, "Ash", 1, ["Ash"])
+  group.vehicles.push(Vehicle { name: "Light", station: "Ash", crew: 2 })
+  group.vehicles.push(Vehicle { name: "Heavy", station: "Ash", crew: 3, licence: "MR" })
+  add_volunteers(edit group, "Ash", [("Ann", "leader"), ("Bob", "driver MR")])
+  add_volunteers(edit group, "Ash", [("Cy", skills_of_cy), ("Di", "")])
+  group
+}
+
+test "a vehicle lacks a driver if its only one is on another crew" {
+  [light, heavy] = plan(light_and_heavy("driver")).assignments else panic("there are two")
+  expect light.crew.map(member => member.volunteer) == ["Ann", "Bob"]
+  expect heavy.missing_skills == ["leader", "MR"]
+}
+
+test "but not if a second one is free" {
+  [light, heavy] = plan(light_and_heavy("driver MR")).assignments else panic("there are two")
+  expect light.duty == :home and heavy.missing_skills == ["leader"]
+}
+
 test "an uncrewed vehicle could be crewed given the skills that it lacks, and not given fewer" {
   effort = each(0, 200)
   var named = Set<Text>()
