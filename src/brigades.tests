@@ -1,9 +1,9 @@
 import ./draft { Cover }
-import ./group { Group, Request, Vehicle }
-import ./model { Leeway }
+import ./group { Group, Name, Request, Vehicle }
+import ./model { Job, Leeway }
 import ./planner { plan }
 import ./samples {
-  add_brigade, add_town, add_volunteers, assorted_groups, empty_group, mixed_fleets,
+  add_brigade, add_town, add_volunteers, assorted_groups, empty_group, mixed_fleets, tiny_group,
 }
 
 // Ash's only driver for Heavy is one of its two leaders. Birch can meet the request by itself.
@@ -91,27 +91,43 @@ test "but not if a second one is free" {
   expect light.duty == :home and heavy.missing_skills == ["leader"]
 }
 
-test "an uncrewed vehicle could be crewed given the skills that it lacks, and not given fewer" {
+// Those who have no seat could crew the vehicle given these skills, and not given fewer.
+fn check_missing_skills(idle: Group, vehicle: Vehicle, skills: List<Name>) {
+  alone = Group { ..idle, vehicles: [vehicle] }
+  jobs: List<Job> = [:stand(model.station_at(idle, vehicle.station))]
+  expect model.can_crew(alone, jobs, Leeway { vehicle: vehicle.name, skills })
+  for dropped in skills {
+    less = Leeway { vehicle: vehicle.name, skills: skills.filter(skill => skill != dropped) }
+    expect not model.can_crew(alone, jobs, less)
+  }
+
+  var in_order: List<Name> = ["leader", vehicle.licence, "firefighter"]
+  in_order.dedup()
+  expect skills == in_order.filter(skill => skills.has(skill))
+}
+
+test "an uncrewed vehicle lacks just the skills that it lists, with the other crews as they are" {
+  set_time_limit(120s)
   effort = each(0, 200)
-  var named = Set<Text>()
-  for group in assorted_groups() {
-    draft = plan(group, effort)
-    for at, assignment in draft.assignments {
+  var named = Set<Text>(), groups = varied_groups()
+
+  // A vehicle that only a leader may drive has two kinds of seat for one skill.
+  for seed in 0..300 {
+    var group = tiny_group(u64(seed))
+    group.vehicles[0].licence = "leader"
+    groups.push(group)
+  }
+
+  for group in groups {
+    assignments = plan(group, effort).assignments
+    idle = model.left_by(group, assignments)
+    for at, assignment in assignments {
       skills = assignment.missing_skills
       expect skills.is_empty() == (assignment.duty is not :uncrewed)
-      if skills.is_empty() { continue }
-
-      var jobs = model.jobs_in(group, draft)
-      jobs[at] = :stand(model.station_at(group, group.vehicles[at].station))
-      enough = Leeway { vehicle: assignment.vehicle, skills }
-      expect model.can_crew(group, jobs, enough)
-      for place in 0..skills.size {
-        var less = copy enough
-        named.add(less.skills.remove(place))
-        expect not model.can_crew(group, jobs, less)
-      }
+      if not skills.is_empty() { check_missing_skills(idle, group.vehicles[at], skills) }
+      for skill in skills { named.add(skill) }
     }
   }
 
-  expect named.keys().sorted() == ["driver", "firefighter", "heavy", "leader"]
+  expect named.keys().sorted() == ["driver", "firefighter", "heavy", "leader", "light", "medium"]
 }
