@@ -15,6 +15,7 @@ SPEC.md is silent on these, so each has an answer for now.
 8. The towns and skills that a refusal names are all that stands in its way, even if it isn't certain. It names no more than it has to, unless the draft says that more effort might change it.
 9. A gap that's shown without a warning can't be narrowed, at any effort, except at the cost of a request that's met or of another town. That is, no deployment gives the town more while meeting the same requests, keeping rule 1, and leaving the gaps of the towns listed before it no wider.
 10. A brigade that lends no vehicle and no person, and has no vehicle moved, keeps as many crews as it had before the draft.
+11. Finding people for just the skills listed gets an uncrewed vehicle on the road, with no other crew changed.
 
 ## Other rules
 ### Decided by the owner
@@ -34,7 +35,8 @@ SPEC.md is silent on these, so each has an answer for now.
 - A vehicle that stays needs its full crew too, with a leader and one driver.
 - After the loans, gaps are narrowed by moves, in the order that the towns are listed. Then the plan with the fewest moves is chosen. A station holds any number of vehicles.
 - The teams are taken in order of rank, and then as their vehicles are listed. One leaves a town exposed if the brigades within reach couldn't keep rule 1 from home without it, and without those before it that don't expose that town.
-- A vehicle is needed by each town that it covers and that has no cover to spare. An uncrewed vehicle lists skills such that it could be crewed if those seats were filled from elsewhere, and not with fewer of them.
+- A vehicle is needed by each town that it covers and that has no cover to spare.
+- An uncrewed vehicle lists skills such that, if their seats were filled from elsewhere, its brigade's rested volunteers who have no assignment could fill the others. No skill could be dropped from the list, and the order is leader, licence, firefighter. Each vehicle is judged by itself, so two may count on the same volunteer.
 - A vehicle suits a request only if its crew has a seat for the leader, each driver and each specialist.
 - Limits are inclusive: exactly the minimum rest is rested, and exactly the time allowed is within reach.
 - A journey that isn't listed can't be made, and journeys aren't joined up. A time between two stations holds both ways, unless each way has its own.

@@ -72,8 +72,8 @@ The proofs start at the `Group` and stop at the `Draft`, and know each vehicle a
 **Only tested:**
 - Against a model that tries every deployment of 1,000 tiny groups: that no request is refused needlessly or for one that's ranked below it, that a refusal names no more than it has to, that a shortage couldn't be avoided by giving earlier requests other vehicles, and that gaps and moves are as few as they can be.
 - Against the same model, on 400 groups of about ten brigades in separate valleys, asked for 5, 2 and 1 vehicles: that a certain refusal is right, and that at the default effort none names more than it has to, though at least 20 aren't certain. At low effort some do name more, and each of those is marked. The model is too slow for ten brigades that can all reach each other.
-- Against the model, on 1,000 tiny groups and 25 of ten connected brigades: the towns that each team leaves exposed, the towns that need each vehicle, and the skills that an uncrewed vehicle lacks. On the same groups, the report prints each of those, and each gap and each refusal's towns and skills, in its place.
+- Against the model, on 1,000 tiny groups and 25 of ten connected brigades: the towns that each team leaves exposed, and the towns that need each vehicle. On the same groups, the report prints each of those, each uncrewed vehicle's skills, each gap and each refusal's towns and skills, in its place.
 - Against the model, on 3,000 tiny groups at no effort and 300 in separate valleys at three efforts: that every gap that could be narrowed has a warning.
-- Against the model, on 1,000 tiny groups, 25 of ten connected brigades and 1,000 whose licences are scarce: that each brigade makes the most crews that the loans and moves allow, and of those the smallest.
+- Against the model, on 1,000 tiny groups, 25 of ten connected brigades and 1,000 whose licences are scarce: that each brigade makes the most crews that the loans and moves allow, and of those the smallest, and that an uncrewed vehicle lacks just the skills that it lists, with the other crews as they're printed.
 - On 300 groups of ten connected brigades with eight requests, at low effort: that no request is refused while a harder one below it is met. On 600: that more effort narrows a gap that has no warning only at the cost of a request or an earlier town.
 - By examples: reading and validating the input, such as refusing one person who's listed twice, the rest of the report, the command, and using the library from another project.

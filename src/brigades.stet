@@ -1,10 +1,11 @@
 // What each brigade can do with the vehicles and people that it has left, once the loans and the
 // moves are settled.
 import ./cover
-import ./crews { Roster }
+import ./crews { Roster, seat_crew }
 import ./deployment
 import ./draft { Assignment, Duty }
-import ./group { Group }
+import ./group { Group, Name, Vehicle }
+import ./matching { Matching }
 import ./problem { Choice }
 
 // Crews a brigade's vehicles afresh if that makes more crews, or as many with fewer people. No town
@@ -37,10 +38,24 @@ fn crew_afresh(edit assignments: [Assignment], roster: Roster, fleet: [Size], ch
     assignments[at] = Assignment { vehicle: group.vehicles[at].name, duty: :uncrewed, crew: [] }
   }
 
-  var seating = deployment.seat_all(group, choices)
-  deployment.name_crews(edit assignments, group, choices, seating)
-  for at in fleet.filter(each => not chosen.has(each)) {
-    crew = roster.home_crew(group.vehicles[at])
-    assignments[at].missing_skills = deployment.missing_skills(edit seating, crew)
+  deployment.name_crews(edit assignments, group, choices, deployment.seat_all(group, choices))
+}
+
+// Fills in each uncrewed vehicle's `missing_skills`. No crew may change after this.
+pub fn name_missing_skills(edit assignments: [Assignment], roster: Roster) {
+  idle = roster.without(assignments)
+  for at, vehicle in roster.group.vehicles {
+    if assignments[at].duty is not :uncrewed { continue }
+    assignments[at].missing_skills = missing_skills(idle, vehicle)
   }
+}
+
+// A skill's seats are filled or missed together, since a licence may be the leader's skill too.
+fn missing_skills(idle: Roster, vehicle: Vehicle) -> List<Name> {
+  var seating = Matching(idle.group.volunteers.size), missing = List<Name>()
+  for skill, seats in idle.home_crew(vehicle).group_by(each => each.skill) {
+    if not seat_crew(edit seating, seats) { missing.push(skill) }
+  }
+
+  missing
 }

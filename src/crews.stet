@@ -47,6 +47,8 @@ pub fn Roster.new(group: Group) -> Roster {
 
 // The roster of those who are in none of these crews.
 pub fn Roster.without(self, assignments: [Assignment]) -> Roster {
+  from self
+
   seated = Set.of(assignments.flat_map(each => each.crew.map(member => member.volunteer)))
   is_free = @group.volunteers.map(person => not seated.has(person.name))
   var left = copy self

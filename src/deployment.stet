@@ -1,7 +1,7 @@
 // Turns the search's choices into an assignment for each vehicle, with its crew named.
-import ./crews { Crew, Roster, seat_crew }
+import ./crews { Roster, seat_crew }
 import ./draft { Assignment, Member }
-import ./group { Group, Name }
+import ./group { Group }
 import ./matching { Matching }
 import ./problem { Choice }
 
@@ -26,12 +26,6 @@ pub fn assign(roster: Roster, take choices: List<Choice>) -> List<Assignment> {
   var assignments =
     group.vehicles.map(vehicle => Assignment { vehicle: vehicle.name, duty: :uncrewed, crew: [] })
   name_crews(edit assignments, group, choices, seating)
-
-  for at, vehicle in group.vehicles {
-    if assignments[at].duty is not :uncrewed { continue }
-    assignments[at].missing_skills = missing_skills(edit seating, roster.home_crew(vehicle))
-  }
-
   assignments
 }
 
@@ -67,16 +61,4 @@ pub fn seat_all(group: Group, choices: [Choice]) -> Matching {
   }
 
   seating
-}
-
-// The skills of the seats that can't be added. It leaves `seating` with the seats that it had.
-pub fn missing_skills(edit seating: Matching, crew: Crew) -> List<Name> {
-  seats_before = seating.seats.size
-  var skills = List<Name>()
-  for seats in crew {
-    if not seating.add(seats.pool, seats.count) { skills.push_unique(seats.skill) }
-  }
-
-  seating.truncate(seats_before)
-  skills
 }

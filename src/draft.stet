@@ -36,7 +36,7 @@ pub data Assignment {
   exposes: List<Name> = [],
   // If it stays, the towns that it covers and that couldn't spare it.
   needed_by: List<Name> = [],
-  // If it's uncrewed, the skills that its brigade has too few rested people left for.
+  // If it's uncrewed, the skills that it needs from elsewhere, with the other crews as they are.
   missing_skills: List<Name> = [],
 }
 

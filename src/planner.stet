@@ -77,6 +77,7 @@ fn propose(roster: Roster, crewed: [Size], before: [Amount], effort: Int) -> Pro
 
   exposure.cancel_needless_moves(edit assignments, group)
   brigades.make_most_crews(edit assignments, roster)
+  brigades.name_missing_skills(edit assignments, roster)
   exposure.name_towns(edit assignments, group, floors, met)
   after = exposure.cover_under(group, exposure.duties_of(assignments))
   var covers = List<Cover>()
