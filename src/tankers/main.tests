@@ -35,6 +35,36 @@ test "a mistake in the input exits with 1, and says where it is" with scenarios 
   })
 }
 
+// One vehicle, and two volunteers who could each lead or drive it.
+fn crew_of_two(first: Str, second: Str) -> Text {
+  rest = `"station": "Ash", "rest_hours": 12, "skills": ["leader", "driver"]`
+  """
+    \{"rules": \{"min_rest_hours": 10, "max_move_minutes": 30, "max_muster_minutes": 0},
+     "stations": [\{"name": "Ash"}],
+     "towns": [\{"name": "Ash", "vehicles": 1, "within_minutes": 15, "minutes_from": \{"Ash": 5}}],
+     "vehicles": [\{"name": "Light", "station": "Ash", "crew": 2}],
+     "volunteers": [\{"name": "{first}", {rest}}, \{"name": "{second}", {rest}}],
+     "requests": []}
+    """
+}
+
+test "a name that's typed again on a phone is one volunteer, listed twice" with scenarios {
+  (first, second) = each(("Pat O'Brien", "Pat O\u{2019}Brien"), ("Jo Lee-Ng", "Jo Lee\u{2013}Ng"))
+  with_tool(() => {
+    stderr = "tankers: the volunteer \"{second}\" is listed twice\n"
+    expect run_command("-", input: crew_of_two(first, second))
+      == CommandResult { exit_code: 1, stderr }
+  })
+}
+
+test "without its apostrophe it's another volunteer, and both print as written" with scenarios {
+  with_tool(() => {
+    result = run_command("-", input: crew_of_two("Pat O\u{2019}Brien", "Pat OBrien"))
+    expect result.exit_code == 0
+    expect result.stdout.contains("crew: Pat O\u{2019}Brien (leader), Pat OBrien (driver)\n")
+  })
+}
+
 test "a file that can't be read exits with 2" with scenarios {
   with_tool(() => {
     expect run_command("x")
