@@ -91,6 +91,29 @@ test "no space or invisible character makes a second name, a second skill or a n
 
 expect check_unique("volunteer", ["Ann Lee", "AnnLee", "Ann-Lee", "Ann Lée", "Lee Ann"]) succeeds
 
+const apostrophes = "'\u{2018}\u{2019}\u{2bc}"
+const dashes = "-\u{2010}\u{2011}\u{2012}\u{2013}\u{2014}\u{2015}\u{2212}"
+
+test "these apostrophes are one character, and so are these dashes, but no other marks are" {
+  var marks = "{apostrophes}{dashes}`\u{b4}\u{2bb}\u{2032} ".char_list()
+  marks += chars_that_are("Dash") + chars_that_are("Quotation_Mark")
+  for a in marks {
+    for b in marks.filter(mark => mark != a) {
+      names: List<Name> = ["Jo{a}Lee{a}Ng", "Jo{b}Lee{b}Ng"]
+      if [apostrophes, dashes].any(alike => alike.contains("{a}") and alike.contains("{b}")) {
+        expect check_unique("volunteer", names) fails :listed_twice(_, _)
+        expect check_spelling(names) fails :two_spellings(_, _)
+      } else {
+        expect check_unique("volunteer", names) succeeds
+        expect check_spelling(names) succeeds
+      }
+    }
+  }
+}
+
+// Ignoring its case turns this one letter into an apostrophe and an n.
+expect check_unique("volunteer", ["\u{149}", "\u{2bc}n"]) fails :listed_twice(_, _)
+
 test "every station that's named has to exist" {
   var group = sample()
   match each(0..4) {
