@@ -1,8 +1,7 @@
 # Notes
 
 ## Open questions for the owner
-SPEC.md is silent on these, so each has an answer for now.
-- **Are two names that only look alike the same person?** No. Beyond case, spacing and invisible characters, names are taken as written, so O'Brien with a straight and with a curly apostrophe is two volunteers. The alternative is to ask for each one's membership number.
+None.
 
 ## Rules that must always hold
 1. No loan or move takes a town below its required cover, or makes an existing gap worse. Only a fully crewed vehicle within reach counts as cover.
@@ -27,6 +26,7 @@ SPEC.md is silent on these, so each has an answer for now.
 - **If a town could spare either of two teams but not both, which of them exposes it?** The one for the lower rank. Holding back the teams that list a town is enough to cover it with no move.
 - **Is a quick draft better than the best one?** Yes. Each search stops at a limit, so now and then a request that could be met is refused, or an existing gap is left wider than it has to be. The draft marks both. A gap is marked only if a search gave up on narrowing it.
 - **Does cover beyond what a town requires matter?** Yes, but it comes last. Given the lent teams as drafted, and the moves, each brigade crews as many of its remaining vehicles as its remaining people can, with every moved vehicle among them. Where the count ties, it prefers smaller crews. This changes neither which requests are met, nor which vehicles are lent or moved.
+- **Are two names that only look alike the same person?** Only if they differ in no more than case, spacing, invisible characters, or the kind of apostrophe or dash. The apostrophes U+0027, U+2018, U+2019 and U+02BC count as one character, and so do the dashes U+002D, U+2010 to U+2015, and U+2212.
 
 ### The rest
 - A draft is for one period, such as a weekend. Everything in it happens at once, so nothing is lent twice in turn, and moves are made before the teams leave.
@@ -41,4 +41,4 @@ SPEC.md is silent on these, so each has an answer for now.
 - Limits are inclusive: exactly the minimum rest is rested, and exactly the time allowed is within reach.
 - A journey that isn't listed can't be made, and journeys aren't joined up. A time between two stations holds both ways, unless each way has its own.
 - An unmet request names skills and towns such that it could be met if those seats were filled from elsewhere and those towns went without cover. An ordinary seat's skill is "firefighter". If one of several towns would do, it names the one listed last. If there are too few suitable vehicles even then, it says that instead.
-- Input is refused if it has an unknown field or station, two records of a kind whose names differ only in case, spacing or invisible characters, or a skill or a vehicle kind that's spelled in two such ways.
+- Input is refused if it has an unknown field or station, two records of a kind whose names differ only in case, spacing, invisible characters or the kind of apostrophe or dash, or a skill or a vehicle kind that's spelled in two such ways.

@@ -37,6 +37,8 @@ One JSON object, as in examples/weekend.json. Numbers are whole, and a field wit
 | `volunteers` | `name`, `station`, `rest_hours` by the start, `skills` (none), of which "leader" lets them lead, `stays_in_group` (false). List only trained firefighters who are available |
 | `requests` | `name`, `rank`, where 1 is first, how many `vehicles`, and their `kinds` (any). For each vehicle: `min_crew` (2), `drivers` (2), and a skill for each of its `specialists` (none) |
 
+Two names that differ only in case, spacing, invisible characters, or the kind of apostrophe or dash, such as O'Brien and O’Brien, are refused as one that's listed twice. So are two such spellings of a skill or a kind. NOTES.md lists the characters. Names that differ otherwise, such as OBrien and O'Brien, are two people. Every name prints as it's written.
+
 ## The library
 Add it to a Stet project with `stet add DIR local/tankers`, where DIR is this folder. tankers.stet lists all that it offers. You can build a `Group` directly, from the types in src/group.stet. src/draft.stet describes the result, and `tankers.report(draft)` formats it.
 

@@ -89,14 +89,28 @@ fn is_name(text: Str) -> Bool {
     and not text.chars.any(char => char.is_unsafe_to_print())
 }
 
-// What a reader takes in from a name, which isn't its case, its spacing or what doesn't show.
+// What a reader takes in from a name, which isn't its case, its spacing, what doesn't show, or
+// which apostrophe or dash was typed.
 fn as_read(name: Str) -> Text {
   var visible = ""
   for char in name.chars {
     if not unicode.is_default_ignorable(char) { visible.push_char(char) }
   }
 
-  unicode.name_key(unicode.words(visible).join(" "))
+  var key = ""
+  for char in unicode.name_key(unicode.words(visible).join(" ")).chars {
+    key.push_char(plain_form(char))
+  }
+
+  key
+}
+
+fn plain_form(char: Char) -> Char {
+  match char {
+    '\u{2018}' | '\u{2019}' | '\u{2bc}' => '\''
+    '\u{2010}'..='\u{2015}' | '\u{2212}' => '-'
+    else => char
+  }
 }
 
 // An unknown field is refused, since a misspelled "stays_in_group" would send someone away.
