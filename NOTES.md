@@ -1,7 +1,7 @@
 # Notes
 
 ## Open questions for the owner
-None.
+- **Should a move be called off if a brigade's extra crew makes it needless?** For now, no, since making those crews mustn't change which vehicles are moved. So once in a while, where the search for fewer moves gave up, a draft has a move that no town needs. The alternative is to cancel needless moves once more at the end.
 
 ## Rules that must always hold
 1. No loan or move takes a town below its required cover, or makes an existing gap worse. Only a fully crewed vehicle within reach counts as cover.

@@ -68,6 +68,25 @@ test "each brigade makes the most crews that the loans and moves allow, and then
   expect held_back_by_moves > 0
 }
 
+test "making the crews changes no lent team and no move" {
+  for seed in 0..300 {
+    group = mixed_fleets(u64(seed))
+    drafted = plan(group, effort: 0).assignments
+    var again = drafted.map(each => {
+      if each.duty is :home { Assignment { ..each, duty: :uncrewed, crew: [] } } else { each }
+    })
+
+    make_most_crews(edit again, Roster(group))
+    for at, assignment in drafted {
+      match assignment.duty {
+        :lent(_) => expect again[at] == assignment
+        :moved(_) => expect again[at].duty == assignment.duty
+        :home | :uncrewed => expect again[at].duty is :home | :uncrewed
+      }
+    }
+  }
+}
+
 // There's only one leader, so Heavy can't be crewed as well as Light.
 fn light_and_heavy(skills_of_cy: Str) -> Group {
   var group = empty_group()

@@ -94,7 +94,8 @@ test "a vehicle is needed by just the towns that losing it would leave short, or
       expect assignment.needed_by.join(", ") == model.harmed_towns(group, cover, without).join(", ")
       listed += assignment.needed_by.size
 
-      // A move is only made for a town that needs it.
+      // A move is only made for a town that needs it. None of these groups has the rare exception
+      // that NOTES.md asks about.
       without[at] = :stand(model.station_at(group, group.vehicles[at].station))
       if assignment.duty is :moved(_) { expect model.harmed_towns(group, cover, without).size > 0 }
     }

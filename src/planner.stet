@@ -75,6 +75,7 @@ fn propose(roster: Roster, crewed: [Size], before: [Amount], effort: Int) -> Pro
     }
   }
 
+  // The moves are settled before the crews, and the crews before anything that describes them.
   exposure.cancel_needless_moves(edit assignments, group)
   brigades.make_most_crews(edit assignments, roster)
   brigades.name_missing_skills(edit assignments, roster)
