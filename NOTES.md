@@ -1,44 +1,51 @@
 # Notes
 
 ## Open questions for the owner
-- **Should a move be called off if a brigade's extra crew makes it needless?** For now, no, since making those crews mustn't change which vehicles are moved. So once in a while, where the search for fewer moves gave up, a draft has a move that no town needs. The alternative is to cancel needless moves once more at the end.
+- **If either of two brigades could give up a crew to take out the tanker that a need calls for, which one does?** For now, whichever the search comes to. No brigade goes without a crew that it could have at no cost to a need or to another brigade, but one brigade's loss isn't weighed against another's.
 
 ## Rules that must always hold
-1. No loan or move takes a town below its required cover, or makes an existing gap worse. Only a fully crewed vehicle within reach counts as cover.
-2. Every gap in cover is reported.
+A need is a town's basic need, or one of its further needs.
+
+1. No draft takes any need below what it requires, or below its Before if that's less. Only a fully crewed vehicle of the right kind, within that need's own time, counts.
+2. Every need that's short is reported.
 3. No vehicle and no volunteer has two assignments.
 4. Every team has its full count of rested crew, including its drivers and a leader.
 5. Every request is either met in full, or gets nothing and is told what stood in the way.
 6. No request is refused while enough teams that would do for it are sent to lower ranks. Nor does it lose out to a lower rank in any other way, unless the draft says that its refusal isn't certain.
 7. No vehicle is moved, and no volunteer joins a team, from beyond the travel limits.
-8. The towns and skills that a refusal names are all that stands in its way, even if it isn't certain. It names no more than it has to, unless the draft says that more effort might change it.
-9. A gap that's shown without a warning can't be narrowed, at any effort, except at the cost of a request that's met or of another town. That is, no deployment gives the town more while meeting the same requests, keeping rule 1, and leaving the gaps of the towns listed before it no wider.
-10. A brigade that lends no vehicle and no person, and has no vehicle moved, keeps as many crews as it had before the draft.
+8. The needs and skills that a refusal names are all that stands in its way, even if it isn't certain. It names no more than it has to, unless the draft says that more effort might change it.
+9. A gap that's shown without a warning can't be narrowed, at any effort, except at the cost of a request that's met or of another need. That is, no deployment gives the need more while meeting the same requests, keeping rule 1, and leaving the gaps of the needs ahead of it no wider.
+10. A brigade that lends no vehicle and no person, and has no vehicle moved, keeps as many crews as it had before the draft, unless a need would then be short, or shorter.
 11. Finding people for just the skills listed gets an uncrewed vehicle on the road, with no other crew changed.
+12. Every move is one that some need depends on. At any effort, no draft moves a vehicle that could stay home, with the same crew, and leave no need short or shorter.
 
 ## Other rules
 ### Decided by the owner
-- **May a town that's already short lose more?** No. It keeps at least the cover that it had. Its gap doesn't stop loans that leave it no worse off, and requests come before closing gaps.
+- **Which need comes first?** Some truck for every town comes before the right truck for one. So priority goes to all the basic needs, in the towns' order, and then to the further needs, by town and as listed.
+- **May a need that's already short lose more?** No. It keeps at least the cover that it had. Its gap doesn't stop loans that leave it no worse off, and requests come before closing gaps.
 - **Is part of a request worth sending?** No. A request gets all of its vehicles or none. To allow a part, enter it as several requests.
 - **May one person fill two roles?** No. The leader, each driver and each specialist are different people, so a leader with a chainsaw ticket doesn't count as the team's chainsaw operator.
 - **Does a request for several vehicles need a strike team leader too?** No. A team is one vehicle and its crew, and each has its own leader.
 - **May brigades mix?** Only in a team that's lent. A vehicle that covers the home towns is crewed by its own brigade, who go with it if it's moved.
-- **If a town could spare either of two teams but not both, which of them exposes it?** The one for the lower rank. Holding back the teams that list a town is enough to cover it with no move.
+- **If a need could spare either of two teams but not both, which of them exposes it?** The one for the lower rank. Holding back the teams that list a need is enough to cover it, taken by itself, with no move.
 - **Is a quick draft better than the best one?** Yes. Each search stops at a limit, so now and then a request that could be met is refused, or an existing gap is left wider than it has to be. The draft marks both. A gap is marked only if a search gave up on narrowing it.
-- **Does cover beyond what a town requires matter?** Yes, but it comes last. Given the lent teams as drafted, and the moves, each brigade crews as many of its remaining vehicles as its remaining people can, with every moved vehicle among them. Where the count ties, it prefers smaller crews. This changes neither which requests are met, nor which vehicles are lent or moved.
+- **Does cover beyond what a need requires matter?** Yes, but it comes last. Given the lent teams as drafted, and the moves, each brigade crews as many of its remaining vehicles as its remaining people can, with every moved vehicle among them. Where the count ties, it prefers smaller crews. It does neither by leaving a need short, or shorter, so it may crew one tanker in place of two light units. This changes neither which requests are met, nor which vehicles are lent.
+- **Should a move be called off if a brigade's extra crew makes it needless?** Yes.
 - **Are two names that only look alike the same person?** Only if they differ in no more than case, spacing, invisible characters, or the kind of apostrophe or dash. The apostrophes U+0027, U+2018, U+2019 and U+02BC count as one character, and so do the dashes U+002D, U+2010 to U+2015, and U+2212.
 
 ### The rest
 - A draft is for one period, such as a weekend. Everything in it happens at once, so nothing is lent twice in turn, and moves are made before the teams leave.
 - Requests of equal rank are taken in the order listed. One that can't be met doesn't hold up those below it.
-- A town's cover before the draft is what it has when every brigade crews as many of its own vehicles as it can, at its own station.
+- A crewed vehicle counts for every need whose kinds and time it fits.
+- Taking the needs by priority, a need's Before is the most that it can get with nothing lent or moved, while each need ahead of it keeps the lesser of its Required and its Before. It's exact at any effort. For a basic need, that's what it has when every brigade crews as many of its own vehicles as it can.
 - A vehicle that stays needs its full crew too, with a leader and one driver.
-- After the loans, gaps are narrowed by moves, in the order that the towns are listed. Then the plan with the fewest moves is chosen. A station holds any number of vehicles.
-- The teams are taken in order of rank, and then as their vehicles are listed. One leaves a town exposed if the brigades within reach couldn't keep rule 1 from home without it, and without those before it that don't expose that town.
-- A vehicle is needed by each town that it covers and that has no cover to spare.
+- After the loans, gaps are narrowed by moves, in order of priority. Then the plan with the fewest moves is chosen. A station holds any number of vehicles.
+- The teams are taken in order of rank, and then as their vehicles are listed. One leaves a need exposed if the brigades within reach couldn't keep rule 1 for that need alone from home without it, and without those before it that don't expose that need.
+- A vehicle is needed by each need that it counts for and that has no cover to spare.
+- Refusals, "leaves exposed" and "needed by" give needs by their labels, in the cover table's order. There, a town's further needs follow its own row, as listed. The headline counts a town as short once if any of its needs has a gap.
 - An uncrewed vehicle lists skills such that, if their seats were filled from elsewhere, its brigade's rested volunteers who have no assignment could fill the others. No skill could be dropped from the list, and the order is leader, licence, firefighter. Each vehicle is judged by itself, so two may count on the same volunteer.
 - A vehicle suits a request only if its crew has a seat for the leader, each driver and each specialist.
 - Limits are inclusive: exactly the minimum rest is rested, and exactly the time allowed is within reach.
 - A journey that isn't listed can't be made, and journeys aren't joined up. A time between two stations holds both ways, unless each way has its own.
-- An unmet request names skills and towns such that it could be met if those seats were filled from elsewhere and those towns went without cover. An ordinary seat's skill is "firefighter". If one of several towns would do, it names the one listed last. If there are too few suitable vehicles even then, it says that instead.
-- Input is refused if it has an unknown field or station, two records of a kind whose names differ only in case, spacing, invisible characters or the kind of apostrophe or dash, or a skill or a vehicle kind that's spelled in two such ways.
+- An unmet request names skills and needs such that it could be met if those seats were filled from elsewhere and those needs went without cover. An ordinary seat's skill is "firefighter". If one of several needs would do, it names the last by priority. If there are too few suitable vehicles even then, it says that instead.
+- Input is refused if it has an unknown field or station, two records of a kind whose names differ only in case, spacing, invisible characters or the kind of apostrophe or dash, or a skill or a vehicle kind that's spelled in two such ways. Two needs are twins if their labels differ only so, or their names do in one town. A need may ask for a kind that no vehicle has, or for no vehicles.
