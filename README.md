@@ -62,6 +62,7 @@ On made-up groups that were asked for more than they had, 20 brigades took 1 to 
 - No vehicle or volunteer has two assignments.
 - Every team, and every vehicle counted as cover, has its full count of rested crew, with a qualified leader and drivers, and any specialists that were asked for. Nothing that has to stay in the group is lent.
 - No vehicle is moved, and no volunteer joins a team, from further away than the rules allow.
+- Every move is one that some town depends on.
 - Each request is listed once, in order of rank, and nothing else is. It's met and gets all of its vehicles, or is unmet and gets none.
 - No request is refused while enough teams that would do for it, crewed as they are, go to requests ranked below it.
 - An unmet request names at least one town or skill, or else a shortage of vehicles. A town that's named has cover to lose, and a skill is one that its crews could call for. With just those lifted, the request could be met along with those that were met above it. That holds for a refusal that isn't certain too.

@@ -41,7 +41,7 @@ pub fn cancel_needless_moves(edit assignments: [Assignment], group: Group) {
   while find_needless_move(assignments, group) is some(at) { assignments[at].duty = :home }
 }
 
-fn find_needless_move(assignments: [Assignment], group: Group) -> Size? {
+pub fn find_needless_move(assignments: [Assignment], group: Group) -> Size? {
   stretched = stretched_towns(group, assignments)
   for at, vehicle in group.vehicles {
     duty = assignments[at].duty

@@ -2,7 +2,7 @@ import ./draft { Member }
 import ./group { Volunteer }
 import ./model { Job }
 import ./planner { default_effort, plan }
-import ./samples { add_brigade, add_request, add_town, assorted_groups, empty_group }
+import ./samples { add_brigade, add_request, add_town, assorted_groups, empty_group, mixed_fleets }
 
 // Each of three stations has a vehicle, and the first two have a town.
 fn sample() -> Group {
@@ -94,14 +94,27 @@ test "a vehicle is needed by just the towns that losing it would leave short, or
       expect assignment.needed_by.join(", ") == model.harmed_towns(group, cover, without).join(", ")
       listed += assignment.needed_by.size
 
-      // A move is only made for a town that needs it. None of these groups has the rare exception
-      // that NOTES.md asks about.
+      // A move is only made for a town that needs it.
       without[at] = :stand(model.station_at(group, group.vehicles[at].station))
       if assignment.duty is :moved(_) { expect model.harmed_towns(group, cover, without).size > 0 }
     }
   }
 
   expect listed > 500
+}
+
+test "a move is called off if a brigade's extra crew makes it needless" {
+  var group = mixed_fleets(each(36, 115, 215, 513, 794, 949, 15664))
+  for edit town in group.towns { town.vehicles = 2 }
+  draft = plan(group, effort: each(0, 2))
+  jobs = model.jobs_in(group, draft)
+  cover = draft.cover.map(row => Int(row.after))
+  for at, assignment in draft.assignments {
+    if assignment.duty is not :moved(_) { continue }
+    var without = copy jobs
+    without[at] = :stand(model.station_at(group, group.vehicles[at].station))
+    expect model.harmed_towns(group, cover, without).size > 0
+  }
 }
 
 // Whether those who are left when these teams have gone can't cover the town from home.

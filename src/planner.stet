@@ -75,9 +75,8 @@ fn propose(roster: Roster, crewed: [Size], before: [Amount], effort: Int) -> Pro
     }
   }
 
-  // The moves are settled before the crews, and the crews before anything that describes them.
-  exposure.cancel_needless_moves(edit assignments, group)
-  brigades.make_most_crews(edit assignments, roster)
+  // The moves and the crews are settled before anything that describes them.
+  settle(edit assignments, roster)
   brigades.name_missing_skills(edit assignments, roster)
   exposure.name_towns(edit assignments, group, floors, met)
   after = exposure.cover_under(group, exposure.duties_of(assignments))
@@ -87,6 +86,16 @@ fn propose(roster: Roster, crewed: [Size], before: [Amount], effort: Int) -> Pro
   }
 
   Proposal { draft: Draft { met, unmet, assignments, cover: covers }, ways_past }
+}
+
+// An extra crew can make a move needless, and a brigade whose move is called off may then make more
+// crews. This ends, since each pass but the last calls off a move.
+fn settle(edit assignments: [Assignment], roster: Roster) {
+  loop {
+    exposure.cancel_needless_moves(edit assignments, roster.group)
+    brigades.make_most_crews(edit assignments, roster)
+    if exposure.find_needless_move(assignments, roster.group) is none { return }
+  }
 }
 
 // Gives a verdict on each request, which is none if it's met, and the assignments that meet those.

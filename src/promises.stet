@@ -12,6 +12,7 @@ pub spec fn all_kept(group: Group, draft: Draft) -> Bool {
     and ranks_are_respected(group, draft)
     and obstacles_are_named(group, draft)
     and towns_keep_cover(group, draft)
+    and moves_are_needed(group, draft)
 }
 
 // Whether the group could carry out these assignments, whatever they'd do to the towns.
@@ -338,6 +339,21 @@ pub spec fn towns_keep_cover(group: Group, draft: Draft) -> Bool {
         and (cover.status is :gap) == (cover.after < town.vehicles)
         and (cover.status is :covered) == (cover.before >= town.vehicles)
         and (cover.is_gap_certain or cover.after < town.vehicles)
+    }
+}
+
+// Each moved vehicle counts for a town that has none to spare, and wouldn't if it stayed home.
+pub spec fn moves_are_needed(group: Group, draft: Draft) -> Bool {
+  draft.assignments.size == group.vehicles.size
+    and draft.cover.size == group.towns.size
+    and every at, vehicle in group.vehicles {
+      if draft.assignments[at].duty is :moved(station) {
+        any row, town in group.towns {
+          draft.cover[row].after <= town.vehicles
+            and is_in_reach(town, station)
+            and not is_in_reach(town, vehicle.station)
+        }
+      }
     }
 }
 

@@ -16,6 +16,7 @@ pub fn is_safe(group: Group, before: [Amount], draft: Draft) -> Bool {
     and respects_ranks(group, draft)
     and names_obstacles(group, draft)
     and keeps_cover(group, before, draft)
+    and needs_each_move(group, draft)
 }
 
 pub fn is_workable(group: Group, assignments: [Assignment]) -> Bool {
@@ -297,6 +298,27 @@ fn keeps_cover(group: Group, before: [Amount], draft: Draft) -> Bool {
   }
 
   true
+}
+
+fn needs_each_move(group: Group, draft: Draft) -> Bool {
+  require draft.assignments.size == group.vehicles.size, draft.cover.size == group.towns.size
+  claim result == promises.moves_are_needed(group, draft)
+
+  for at, vehicle in group.vehicles {
+    :moved(station) = draft.assignments[at].duty else continue
+    if not is_needed_at(group.towns, draft.cover, vehicle, station) { return false }
+  }
+
+  true
+}
+
+fn is_needed_at(towns: [Town], cover: [Cover], vehicle: Vehicle, station: Str) -> Bool {
+  for row, town in towns {
+    if cover[row].after > town.vehicles { continue }
+    if town.is_reached_from(station) and not town.is_reached_from(vehicle.station) { return true }
+  }
+
+  false
 }
 
 pub fn count_cover(group: Group, assignments: [Assignment], town: Town) -> Size {

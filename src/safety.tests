@@ -134,6 +134,23 @@ test "a move is to another of the group's stations" {
   expect not is_sound(group, group.vehicles[1], move)
 }
 
+test "a move is refused if no town would be short without it" {
+  var group = sample_group(), draft = sample_draft()
+  group.towns.truncate(1)
+  if each(true, false) {
+    group.towns[0].minutes_from["B"] = 20
+    draft.cover = [Cover("Ash", 1, 2, 1)]
+  } else {
+    group.towns[0].vehicles = 0
+    draft.cover = [Cover("Ash", 0, 1, 1)]
+  }
+
+  expect not accepts(group, draft)
+  draft.assignments[1].duty = :home
+  draft.cover[0].after = group.towns[0].vehicles
+  expect accepts(group, draft)
+}
+
 test "a draft can't lend a town's only truck by saying that it had none" {
   var draft = sample_draft()
   draft.assignments[1].duty = :home
