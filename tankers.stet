@@ -13,6 +13,7 @@ pub type Group = group.Group
 pub type Rules = group.Rules
 pub type Station = group.Station
 pub type Town = group.Town
+pub type FurtherNeed = group.FurtherNeed
 pub type Vehicle = group.Vehicle
 pub type Volunteer = group.Volunteer
 pub type Request = group.Request

@@ -33,12 +33,22 @@ pub data Rules {
 
 pub data Station { name: Name, minutes_to: Map<Text, Amount> = Map() }
 
-// A town needs `vehicles` crewed vehicles, at stations no more than `within_minutes` away.
+// A town's basic need is `vehicles` crewed vehicles of any kind, at stations no more than
+// `within_minutes` away.
 pub data Town {
   name: Name,
   vehicles: Amount,
   within_minutes: Amount,
   minutes_from: Map<Text, Amount>,
+  also_needs: List<FurtherNeed> = [],
+}
+
+// It uses its town's travel times, and a vehicle may count for it as well as for the other needs.
+pub data FurtherNeed {
+  name: Name,
+  vehicles: Amount,
+  within_minutes: Amount,
+  kinds: List<Name> = [],  // empty if any kind will do
 }
 
 pub data Vehicle {
@@ -84,6 +94,11 @@ pub Mistake is Shown {
   }
 }
 
+// What a draft calls a town's further need, or its basic need if `need` is none.
+pub fn label_of(town: Name, need: Name?) -> Name {
+  if need is some(name) { "{town} ({name})" } else { town }
+}
+
 fn is_name(text: Str) -> Bool {
   text.chars.any(char => not char.is_space() and not unicode.is_default_ignorable(char))
     and not text.chars.any(char => char.is_unsafe_to_print())
@@ -120,6 +135,7 @@ pub fn Group.from_json(source: [u8]) -> Group fails json.Error { json.decode_str
 pub fn Group.validate(self) fails Mistake {
   check_unique("station", @stations.map(station => station.name))
   check_unique("town", @towns.map(town => town.name))
+  check_labels(@towns)
   check_unique("vehicle", @vehicles.map(vehicle => vehicle.name))
   check_unique("volunteer", @volunteers.map(volunteer => volunteer.name))
   check_unique("request", @requests.map(request => request.name))
@@ -140,9 +156,24 @@ pub fn Group.validate(self) fails Mistake {
   skills += @volunteers.flat_map(volunteer => volunteer.skills)
   skills += @requests.flat_map(request => request.specialists)
   check_spelling(skills)
-  check_spelling(
-    @vehicles.map(vehicle => vehicle.kind) + @requests.flat_map(request => request.kinds)
-  )
+
+  var kinds = @vehicles.map(vehicle => vehicle.kind)
+  kinds += @requests.flat_map(request => request.kinds)
+  for town in @towns { kinds += town.also_needs.flat_map(need => need.kinds) }
+  check_spelling(kinds)
+}
+
+fn check_labels(towns: [Town]) {
+  var labels = List<Name>()
+  for town in towns {
+    labels.push(town.name)
+    labels += town.also_needs.map(need => label_of(town.name, need.name))
+  }
+
+  check_unique("need", labels)
+
+  // A stray space at the end of a name is inside its label's brackets, where it would count.
+  for town in towns { check_unique("need", town.also_needs.map(need => need.name)) }
 }
 
 // "Ann Lee" and "ann lee" are probably one person, who mustn't be given two seats.

@@ -1,4 +1,4 @@
-import ./samples { add_brigade, add_request, add_town, empty_group }
+import ./samples { add_brigade, add_need, add_request, add_town, empty_group }
 
 const source = """
   \{"rules": \{"min_rest_hours": 10, "max_move_minutes": 30, "max_muster_minutes": 15},
@@ -132,6 +132,31 @@ test "a skill or a kind has one spelling" {
   expect group.validate() fails :two_spellings("tanker", "Tanker")
   group.volunteers[0].skills = ["Leader"]
   expect group.validate() fails :two_spellings("leader", "Leader")
+}
+
+test "two needs can't have one label, however it's typed" {
+  var group = sample()
+  add_need(edit group.towns[0], "tanker")
+  if each(true, false) {
+    add_need(edit group.towns[0], each("tanker", "Tanker", " tanker", "tanker\u{a0}"))
+  } else {
+    add_town(edit group, each("Ash (tanker)", "ash  (Tanker)"), 1, [])
+  }
+
+  expect group.validate() fails :listed_twice("need", _)
+}
+
+test "two towns may each have a need of one name, for a kind that nobody has or for no vehicles" {
+  var group = sample()
+  add_town(edit group, "Box", 1, ["A"])
+  for at, edit town in group.towns { add_need(edit town, "rescue", vehicles: at) }
+  expect group.validate() succeeds
+}
+
+test "a need's kind has the one spelling too" {
+  var group = sample()
+  add_need(edit group.towns[0], "Tanker")
+  expect group.validate() fails :two_spellings("tanker", "Tanker")
 }
 
 test "a travel time holds both ways, unless each way has its own" {

@@ -1,6 +1,8 @@
 // Short ways to build a group in a test.
 import random
-import ./group { Amount, Group, Name, Request, Rules, Station, Town, Vehicle, Volunteer }
+import ./group {
+  Amount, FurtherNeed, Group, Name, Request, Rules, Station, Town, Vehicle, Volunteer,
+}
 
 pub fn empty_group() -> Group {
   rules = Rules { min_rest_hours: 10, max_move_minutes: 30, max_muster_minutes: 15 }
@@ -34,6 +36,12 @@ pub fn add_town(edit group: Group, name: Str, vehicles: Int, stations: [Str]) {
   var town = Town { name, vehicles, within_minutes: 20, minutes_from: Map() }
   for station in stations { town.minutes_from[station] = 20 }
   group.towns.push(town)
+}
+
+// Adds a further need, named after the kind that it asks for, with the town's own time.
+pub fn add_need(edit town: Town, kind: Str, vehicles: Int = 1) {
+  within_minutes = town.within_minutes
+  town.also_needs.push(FurtherNeed { name: kind, vehicles, within_minutes, kinds: [kind] })
 }
 
 // Adds a request for teams with one driver each, ranked below those that are there.
