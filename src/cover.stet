@@ -1,11 +1,13 @@
 // The cover that each town has before anything is lent or moved, and the crews that give it.
 import ./baseline
 import ./ceiling { Ceiling }
+import ./crewing { Crewing }
 import ./crews { Crew, Roster }
 import ./deployment
-import ./draft { Assignment }
+import ./draft { Assignment, Duty }
 import ./group { Amount, Group }
 import ./matching { Matching }
+import ./needs { by_priority, needs_of }
 import ./problem { Choice }
 import ./promises
 
@@ -23,6 +25,32 @@ pub fn cover_before(group: Group, roster: Roster, crewed: [Size]) -> List<Amount
 
   baseline.confirm(group, deployment.assign(roster, choices), find_ceilings(roster, crewed))
     else panic("the cover before the draft was miscounted")
+}
+
+// Each need's Before, and some vehicles that give every need its floor at once, from home.
+pub data Start { before: List<Amount>, floors: List<Int>, crewed: List<Size> }
+
+// A need's Before is the most that it can get from home, while each need ahead of it keeps its
+// floor, which is the lesser of what it requires and its own Before.
+pub fn find_start(roster: Roster) -> Start {
+  needs = needs_of(roster.group)
+  var duties = List.filled(roster.group.vehicles.size, Duty.uncrewed)
+  for at in crewed_at_home(roster) { duties[at] = :home }
+
+  var crewing = Crewing(roster, needs, duties), trial = copy crewing
+  var before = crewing.cover(), floors = List.filled(needs.size, 0)
+  for at in by_priority(needs) {
+    // The most crews already give each basic need all that it can get.
+    if needs[at].name is not none { before[at] = trial.find_most(at, floors) }
+    floors[at] = min(needs[at].vehicles, before[at])
+  }
+
+  if not crewing.try_for(floors) { panic("each floor was reached along with those ahead of it") }
+  Start {
+    before: before.map(count => Amount(count)),
+    floors,
+    crewed: crewing.in_use().flat_map(lineup => lineup),
+  }
 }
 
 // Checks that no brigade has lost a crew without giving anything up.

@@ -1,7 +1,7 @@
 import random
 import ./draft { Member }
 import ./model
-import ./samples { add_brigade, add_town, empty_group, tiny_group }
+import ./samples { add_brigade, add_town, empty_group, few_crews, tiny_group, with_further_needs }
 
 fn cover_in(group: Group) -> List<Int> {
   cover_before(group, Roster(group), crewed_at_home(Roster(group))).map(count => Int(count))
@@ -33,6 +33,29 @@ test "the cover is the most that any choice of crews gives" {
     group = tiny_group(u64(seed))
     expect (seed, cover_in(group)) == (seed, model.best_cover_at_home(group))
   }
+}
+
+test "a further need's is the most that the needs ahead of it leave it" {
+  var outbid = 0
+  for seed in 0..1300 {
+    group = if seed < 300 {
+      few_crews(u64(seed))
+    } else {
+      with_further_needs(tiny_group(u64(seed)), u64(seed))
+    }
+
+    before = find_start(Roster(group)).before
+    expect (seed, before.map(count => Int(count))) == (seed, model.best_cover_at_home(group))
+
+    var undemanding = copy group
+    for edit town in undemanding.towns {
+      for edit need in town.also_needs { need.vehicles = 0 }
+    }
+
+    if find_start(Roster(undemanding)).before != before { outbid += 1 }
+  }
+
+  expect outbid > 50
 }
 
 test "only a brigade that lends a vehicle or a person, or moves one, may be a crew down" {

@@ -1,6 +1,6 @@
 import ./draft { Member }
 import ./group { Volunteer }
-import ./model { Job }
+import ./model
 import ./planner { default_effort, plan }
 import ./samples { add_brigade, add_request, add_town, assorted_groups, empty_group, mixed_fleets }
 
@@ -87,16 +87,16 @@ test "a vehicle is needed by just the towns that losing it would leave short, or
   for group in assorted_groups() {
     draft = plan(group, effort)
     jobs = model.jobs_in(group, draft)
-    cover = group.towns.map(town => model.cover_of(group, town, jobs))
+    cover = model.needs_in(group).map(need => model.cover_of(group, need, jobs))
     for at, assignment in draft.assignments {
       var without = copy jobs
       without[at] = :idle
-      expect assignment.needed_by.join(", ") == model.harmed_towns(group, cover, without).join(", ")
+      expect assignment.needed_by.join(", ") == model.harmed_needs(group, cover, without).join(", ")
       listed += assignment.needed_by.size
 
       // A move is only made for a town that needs it.
       without[at] = :stand(model.station_at(group, group.vehicles[at].station))
-      if assignment.duty is :moved(_) { expect model.harmed_towns(group, cover, without).size > 0 }
+      if assignment.duty is :moved(_) { expect model.harmed_needs(group, cover, without).size > 0 }
     }
   }
 
@@ -113,16 +113,19 @@ test "a move is called off if a brigade's extra crew makes it needless" {
     if assignment.duty is not :moved(_) { continue }
     var without = copy jobs
     without[at] = :stand(model.station_at(group, group.vehicles[at].station))
-    expect model.harmed_towns(group, cover, without).size > 0
+    expect model.harmed_needs(group, cover, without).size > 0
   }
 }
 
-// Whether those who are left when these teams have gone can't cover the town from home.
-fn is_exposed_by(group: Group, town: Town, floor: Int, teams: [Assignment]) -> Bool {
+// Whether those who are left when these teams have gone can't cover the need from home.
+fn is_exposed_by(group: Group, need: model.Need, floor: Int, teams: [Assignment]) -> Bool {
   left = model.left_by(group, teams)
-  var best = List<Job>()
-  for at in 0..group.stations.size { best.grow_by(model.most_crews(left, at), :stand(at)) }
-  model.cover_of(group, town, best) < floor
+  var most = 0
+  for at, station in group.stations {
+    if need.is_near(station.name) { most += model.most_crews(left, at, need) }
+  }
+
+  most < floor
 }
 
 test "the teams that don't list a town can all leave it covered, and none that lists it can too" {
@@ -132,12 +135,12 @@ test "the teams that don't list a town can all leave it covered, and none that l
     draft = plan(group, effort)
     teams = draft.assignments.filter(each => each.duty is :lent(_))
     expect draft.assignments.all(each => each.duty is :lent(_) or each.exposes.is_empty())
-    for at, town in group.towns {
-      floor = min(town.vehicles, draft.cover[at].before)
-      harmless = teams.filter(team => not team.exposes.has(town.name))
-      expect not is_exposed_by(group, town, floor, harmless)
-      for team in teams.filter(each => each.exposes.has(town.name)) {
-        expect is_exposed_by(group, town, floor, harmless + [team])
+    for at, need in model.needs_in(group) {
+      floor = min(need.wants.vehicles, draft.cover[at].before)
+      harmless = teams.filter(team => not team.exposes.has(need.label))
+      expect not is_exposed_by(group, need, floor, harmless)
+      for team in teams.filter(each => each.exposes.has(need.label)) {
+        expect is_exposed_by(group, need, floor, harmless + [team])
         listed += 1
       }
     }

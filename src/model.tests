@@ -1,12 +1,12 @@
 // A slow model of the rules, which tries every deployment. It uses only types from the real code,
 // so that a slip there isn't repeated here.
 import ./draft { Assignment, Draft }
-import ./group { Group, Name, Town, Vehicle, Volunteer }
+import ./group { FurtherNeed, Group, Name, Town, Vehicle, Volunteer }
 
 // What a vehicle does, with the position of a station or a request.
 pub type Job = idle | stand(Size) | lend(Size)
 
-// Rules that are lifted: some towns' cover, and one request's or vehicle's seats for some skills.
+// Rules that are lifted: some needs' cover, and one request's or vehicle's seats for some skills.
 pub data Leeway {
   towns: List<Name> = [],
   request: Text = "",
@@ -113,30 +113,81 @@ pub fn can_crew(group: Group, jobs: [Job], leeway: Leeway = Leeway {}) -> Bool {
   true
 }
 
-pub fn cover_of(group: Group, town: Town, jobs: [Job]) -> Int {
-  jobs.count(job => {
-    job is :stand(at)
-      and town.minutes_from.get(group.stations[at].name) is some(minutes)
-      and minutes <= town.within_minutes
-  })
+// One of a town's needs. Its basic need has the town's name, and any kind meets it.
+pub data Need { label: Name, town: Town, wants: FurtherNeed }
+
+// In the order of the cover table.
+pub fn needs_in(group: Group) -> List<Need> {
+  var needs = List<Need>()
+  for town in group.towns {
+    basic = FurtherNeed {
+      name: town.name,
+      vehicles: town.vehicles,
+      within_minutes: town.within_minutes,
+    }
+
+    needs.push(Need { label: town.name, town, wants: basic })
+    for wants in town.also_needs {
+      needs.push(Need { label: "{town.name} ({wants.name})", town, wants })
+    }
+  }
+
+  needs
 }
 
-// The most cover that each town can have with no vehicle lent or moved.
+// The rows of the cover table, with all the basic needs first.
+pub fn rows_by_priority(group: Group) -> List<Size> {
+  var basic = List<Size>(), further = List<Size>()
+  for town in group.towns {
+    basic.push(basic.size + further.size)
+    for _ in town.also_needs { further.push(basic.size + further.size) }
+  }
+
+  basic + further
+}
+
+pub fn Need.takes(self, vehicle: Vehicle) -> Bool {
+  @wants.kinds.size == 0 or @wants.kinds.has(vehicle.kind)
+}
+
+pub fn Need.is_near(self, station: Str) -> Bool {
+  @town.minutes_from.get(station) is some(minutes) and minutes <= @wants.within_minutes
+}
+
+pub fn cover_of(group: Group, need: Need, jobs: [Job]) -> Int {
+  var cover = 0
+  for at, job in jobs {
+    :stand(place) = job else continue
+    if need.takes(group.vehicles[at]) and need.is_near(group.stations[place].name) { cover += 1 }
+  }
+
+  cover
+}
+
+// The most cover that each need can have with no vehicle lent or moved, while those ahead of it
+// keep what they require, or the most that they can have if that's less.
 pub fn best_cover_at_home(group: Group) -> List<Int> {
   var choices = List<List<Job>>()
   for vehicle in group.vehicles {
     choices.push([:idle, :stand(station_at(group, vehicle.station))])
   }
 
-  possible = combinations(choices).filter(jobs => can_crew(group, jobs))
-  group.towns.map(town => {
-    possible.map(jobs => cover_of(group, town, jobs)).max() else panic("all can be idle")
-  })
+  needs = needs_in(group)
+  var possible = combinations(choices).filter(jobs => can_crew(group, jobs))
+  var best = List.filled(needs.size, 0)
+  for row in rows_by_priority(group) {
+    need = needs[row]
+    best[row] = possible.map(jobs => cover_of(group, need, jobs)).max() else panic("one is left")
+    possible.retain(jobs => cover_of(group, need, jobs) >= min(need.wants.vehicles, best[row]))
+  }
+
+  best
 }
 
-// The most of its own vehicles that one brigade can crew.
-pub fn most_crews(group: Group, station: Size) -> Int {
-  crewable_fleets(group, station).map(fleet => fleet.size).max() else panic("all can be idle")
+// The most of its own vehicles that one brigade can crew, of the kinds that a need takes.
+pub fn most_crews(group: Group, station: Size, need: Need) -> Int {
+  crewable_fleets(group, station).map(fleet => fleet.count(vehicle => need.takes(vehicle))).max()
+    else panic("all can be idle")
 }
 
 // Every set of its own vehicles that one brigade can crew at once.
@@ -190,15 +241,15 @@ pub fn deployments(group: Group) -> List<List<Job>> {
     .filter(jobs => can_crew(group, jobs))
 }
 
-// The towns that end up with less than they require, and less than they had.
-pub fn harmed_towns(group: Group, before: [Int], jobs: [Job]) -> List<Text> {
-  var names = List<Text>()
-  for at, town in group.towns {
-    after = cover_of(group, town, jobs)
-    if after < town.vehicles and after < before[at] { names.push(town.name) }
+// The labels of the needs that end up with less than they require, and less than they had.
+pub fn harmed_needs(group: Group, before: [Int], jobs: [Job]) -> List<Text> {
+  var labels = List<Text>()
+  for at, need in needs_in(group) {
+    after = cover_of(group, need, jobs)
+    if after < need.wants.vehicles and after < before[at] { labels.push(need.label) }
   }
 
-  names
+  labels
 }
 
 // Whether a deployment meets these requests, and lends nothing to the others.
@@ -219,7 +270,7 @@ pub fn could_meet(group: Group, names: [Text], leeway: Leeway) -> Bool {
 }
 
 // The same, for groups that can't reach each other, and share the requests out among them.
-// `least_cover` is what some of the towns have to be given as well.
+// `least_cover` is what some of the needs have to be given as well.
 pub fn could_meet_between(
   groups: [Group],
   names: [Text],
@@ -251,9 +302,10 @@ pub fn could_meet_between(
 // Each list says how many vehicles the group could send to each request at once.
 fn possible_loans(group: Group, leeway: Leeway, least_cover: Map<Text, Int>) -> Set<List<Int>> {
   before = best_cover_at_home(group)
+  needs = needs_in(group)
   var loans = Set<List<Int>>()
   for jobs in combinations(group.vehicles.map(vehicle => jobs_for(group, vehicle))) {
-    if not gives_at_least(group, least_cover, jobs) { continue }
+    if not gives_at_least(group, needs, least_cover, jobs) { continue }
     sent = List.filled_by(group.requests.size, at => Int(jobs.count(job => job == :lend(at))))
     if not loans.has(sent) and is_allowed(group, before, jobs, leeway) { loans.add(sent) }
   }
@@ -261,15 +313,15 @@ fn possible_loans(group: Group, leeway: Leeway, least_cover: Map<Text, Int>) -> 
   loans
 }
 
-fn gives_at_least(group: Group, least_cover: Map<Text, Int>, jobs: [Job]) -> Bool {
-  group.towns.all(town => {
-    least = least_cover.get(town.name) else return true
-    cover_of(group, town, jobs) >= least
+fn gives_at_least(group: Group, needs: [Need], least_cover: Map<Text, Int>, jobs: [Job]) -> Bool {
+  needs.all(need => {
+    least = least_cover.get(need.label) else return true
+    cover_of(group, need, jobs) >= least
   })
 }
 
 fn is_allowed(group: Group, before: [Int], jobs: [Job], leeway: Leeway) -> Bool {
-  harmed_towns(group, before, jobs).all(town => leeway.towns.any(each => each == town))
+  harmed_needs(group, before, jobs).all(label => leeway.towns.any(each => each == label))
     and can_crew(group, jobs, leeway)
 }
 
@@ -293,8 +345,10 @@ fn moves_in(group: Group, jobs: [Job]) -> Int {
   moves
 }
 
-// Less is better: each town's gap in turn, and then the moves.
+// Less is better: each need's gap by priority, and then the moves.
 pub fn drawbacks(group: Group, jobs: [Job]) -> List<Int> {
-  group.towns.map(town => max(town.vehicles - cover_of(group, town, jobs), 0))
+  needs = needs_in(group)
+  rows_by_priority(group)
+      .map(row => max(needs[row].wants.vehicles - cover_of(group, needs[row], jobs), 0))
     + [moves_in(group, jobs)]
 }

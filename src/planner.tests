@@ -234,7 +234,7 @@ fn compare_with_model(group: Group) {
   jobs = model.jobs_in(group, draft)
   before = model.best_cover_at_home(group)
   deployments = model.deployments(group)
-  harmless = deployments.filter(each => model.harmed_towns(group, before, each).is_empty())
+  harmless = deployments.filter(each => model.harmed_needs(group, before, each).is_empty())
   met = model.best_requests(group, harmless)
   expect harmless.has(jobs) and model.meets_just(group, met, jobs)
   rivals = harmless.filter(each => model.meets_just(group, met, each))

@@ -242,6 +242,38 @@ pub fn mixed_fleets(seed: u64) -> Group {
   group
 }
 
+// Gives the vehicles three kinds, and each town up to two further needs.
+pub fn with_further_needs(take group: Group, seed: u64) -> Group {
+  var rng = random.new(seed ^ 0xffff)
+  kinds: List<Name> = ["tanker", "light", "pumper"]
+  for edit vehicle in group.vehicles { vehicle.kind = kinds[rng.below(3)] }
+  for edit town in group.towns {
+    town.also_needs = List.filled_by([0, 1, 2, 2][rng.below(4)], at => FurtherNeed {
+      name: "need {at}",
+      vehicles: [0, 1, 1, 1, 2][rng.below(5)],
+      within_minutes: rng.between(19, 22),
+      kinds: kinds.filter(_ => rng.chance(0.4)),
+    })
+  }
+
+  group
+}
+
+// Three brigades that each have to choose among three vehicles, for towns that share them.
+pub fn few_crews(seed: u64) -> Group {
+  var rng = random.new(seed), group = empty_group()
+  stations: [Str] = ["A", "B", "C"]
+  for name in stations {
+    crews = List.filled_by(3, _ => rng.between(2, 3))
+    add_brigade(edit group, name, crews, ["leader driver"; 5][..rng.between(3, 5)])
+    for edit other in group.stations { other.minutes_to[name] = [15, 30, 31, 31, 31][rng.below(5)] }
+    add_town(edit group, "Town {name}", rng.between(1, 2), stations.filter(_ => rng.chance(0.7)))
+  }
+
+  if rng.chance(0.5) { add_request(edit group, "North", 1) }
+  with_further_needs(group, seed)
+}
+
 pub fn assorted_groups() -> List<Group> {
   List.filled_by(1000, seed => tiny_group(u64(seed)))
     + List.filled_by(25, seed => ordinary_group(u64(seed)))
