@@ -13,7 +13,8 @@ test "cover is confirmed only by a real crew at home, and a ceiling above it" {
   var best: List<Assignment> = [Assignment { vehicle: "A 1", duty: :home, crew }]
   var ceilings = Map<Text, Ceiling>()
   ceilings["A"] = Ceiling { weights: Map.of_pairs([("a1", 1), ("a2", 1)]), crew_weight: 2 }
-  expect confirm(group, best, ceilings) is some([1])
+  expect confirm(group, best, ceilings, [1])
+  expect not confirm(group, best, ceilings, [0]) and not confirm(group, best, ceilings, [2])
 
   match each(0..4) {
     0 => best[0] = Assignment { vehicle: "A 1", duty: :uncrewed, crew: [] }
@@ -22,5 +23,5 @@ test "cover is confirmed only by a real crew at home, and a ceiling above it" {
     else => ceilings = Map()
   }
 
-  expect confirm(group, best, ceilings) is none
+  expect not confirm(group, best, ceilings, [each(0, 1)])
 }

@@ -1,30 +1,39 @@
 // What each brigade can do with the vehicles and people that it has left, once the loans and the
 // moves are settled.
-import ./cover
+import ./crewing { Crewing }
 import ./crews { Roster, seat_crew }
 import ./deployment
 import ./draft { Assignment, Duty }
-import ./group { Group, Name, Vehicle }
+import ./group { Name, Vehicle }
 import ./matching { Matching }
+import ./needs { needs_of }
 import ./problem { Choice }
 
-// Crews a brigade's vehicles afresh if that makes more crews, or as many with fewer people. No town
-// loses by it, since the moves are kept, and the others all stand at the same station.
+// Crews a brigade's vehicles afresh if that makes more crews, or as many with fewer people, and
+// leaves no need short or shorter. Others may change vehicles to allow it, if they lose nothing.
 pub fn make_most_crews(edit assignments: [Assignment], roster: Roster) {
   group = roster.group
+  needs = needs_of(group)
   unlent = roster.without(assignments.filter(each => each.duty is :lent(_)))
-  for station in group.stations {
-    fleet = roster.fleet_at(station.name).filter(at => assignments[at].duty is not :lent(_))
-    crewed = fleet.filter(at => assignments[at].duty is not :uncrewed)
-    moved = fleet.filter(at => assignments[at].duty is :moved(_))
-    best = cover.most_crewed(unlent, fleet, required: moved)
-    if best.size > crewed.size or people_in(group, best) < people_in(group, crewed) {
-      crew_afresh(edit assignments, unlent, fleet, best)
+  var crewing = Crewing(unlent, needs, assignments.map(each => each.duty))
+  drafted = crewing.in_use()
+
+  // One pass is enough, since no floor and no brigade's merit ever falls.
+  for brigade in 0..group.stations.size {
+    loop {
+      cover = crewing.cover()
+      floors = List.filled_by(needs.size, at => min(cover[at], needs[at].vehicles))
+      crewing = crewing.better_for(brigade, floors) else break
     }
   }
-}
 
-fn people_in(group: Group, crewed: [Size]) -> Int { crewed.sum(at => Int(group.vehicles[at].crew)) }
+  for brigade, lineup in crewing.in_use() {
+    if lineup == drafted[brigade] { continue }
+    fleet = roster.fleet_at(group.stations[brigade].name)
+    left = fleet.filter(at => assignments[at].duty is not :lent(_))
+    crew_afresh(edit assignments, unlent, left, lineup)
+  }
+}
 
 // Stands down all the crews of a brigade's `fleet`, and makes new ones for those that are `chosen`.
 fn crew_afresh(edit assignments: [Assignment], roster: Roster, fleet: [Size], chosen: [Size]) {

@@ -1,4 +1,4 @@
-// The cover that each town has before anything is lent or moved, and the crews that give it.
+// The cover that each need has before anything is lent or moved, and the crews that give it.
 import ./baseline
 import ./ceiling { Ceiling }
 import ./crewing { Crewing }
@@ -10,32 +10,40 @@ import ./matching { Matching }
 import ./needs { by_priority, needs_of }
 import ./problem { Choice }
 import ./promises
+import ./safety
 
-// For each town, how many vehicles reach it from their own stations. `crewed` has to be as many as
-// there can be, since any fewer would pass for an existing gap, and let a loan take real cover.
-pub fn cover_before(group: Group, roster: Roster, crewed: [Size]) -> List<Amount> {
-  claim promises.lists_cover_before(group, result)
+// Each need's Before and floor, and some vehicles that give every need its floor, from home.
+pub data Start { before: List<Amount>, floors: List<Int>, crewed: List<Size> }
 
-  choices = crewed.map(at => Choice {
+// Checks each basic need's Before, since too low a figure would pass for an existing gap, and let a
+// loan take real cover.
+pub fn confirmed_start(group: Group, roster: Roster) -> Start {
+  claim promises.lists_cover_before(group, result.before)
+
+  most = crewed_at_home(roster)
+  start = find_start(roster, most)
+  choices = most.map(at => Choice {
     vehicle: at,
     duty: :home,
     crew: roster.home_crew(group.vehicles[at]),
     serves: [],
   })
 
-  baseline.confirm(group, deployment.assign(roster, choices), find_ceilings(roster, crewed))
-    else panic("the cover before the draft was miscounted")
+  best = deployment.assign(roster, choices)
+  if not baseline.confirm(group, best, find_ceilings(roster, most), start.before) {
+    panic("the cover before the draft was miscounted")
+  }
+
+  start
 }
 
-// Each need's Before, and some vehicles that give every need its floor at once, from home.
-pub data Start { before: List<Amount>, floors: List<Int>, crewed: List<Size> }
-
 // A need's Before is the most that it can get from home, while each need ahead of it keeps its
-// floor, which is the lesser of what it requires and its own Before.
-pub fn find_start(roster: Roster) -> Start {
+// floor, which is the lesser of what it requires and its own Before. `most` has to be as many
+// vehicles as can be crewed.
+fn find_start(roster: Roster, most: [Size]) -> Start {
   needs = needs_of(roster.group)
   var duties = List.filled(roster.group.vehicles.size, Duty.uncrewed)
-  for at in crewed_at_home(roster) { duties[at] = :home }
+  for at in most { duties[at] = :home }
 
   var crewing = Crewing(roster, needs, duties), trial = copy crewing
   var before = crewing.cover(), floors = List.filled(needs.size, 0)
@@ -53,7 +61,7 @@ pub fn find_start(roster: Roster) -> Start {
   }
 }
 
-// Checks that no brigade has lost a crew without giving anything up.
+// Checks that no brigade has lost a crew without giving anything up, except for a need's sake.
 pub fn bystanders_keep_crews(group: Group, roster: Roster, assignments: [Assignment]) -> Bool {
   require assignments.size == group.vehicles.size
   claim if result { promises.bystanders_keep_crews(group, assignments) }
@@ -63,7 +71,8 @@ pub fn bystanders_keep_crews(group: Group, roster: Roster, assignments: [Assignm
     if not is_bystander(group, assignments, station.name) { continue }
     one_more = baseline.count_crewed(group, assignments, station.name) + 1
     ceiling = find_ceiling(roster, station.name, one_more)
-    if not ceiling.rules_out(group, station.name, one_more) { return false }
+    if ceiling.rules_out(group, station.name, one_more) { continue }
+    if not is_tied_down(group, assignments, station.name) { return false }
   }
 
   true
@@ -84,6 +93,22 @@ fn is_bystander(group: Group, assignments: [Assignment], station: Str) -> Bool {
   }
 
   true
+}
+
+fn is_tied_down(group: Group, assignments: [Assignment], station: Str) -> Bool {
+  require assignments.size == group.vehicles.size
+  claim if result { promises.is_tied_down(group, assignments, station) }
+
+  needs = needs_of(group)
+  for at, vehicle in group.vehicles {
+    if vehicle.station != station or assignments[at].duty is not :home { continue }
+    for need in needs {
+      if need.kinds.is_empty() { continue }
+      if safety.depends_on(group, assignments, need, vehicle, station) { return true }
+    }
+  }
+
+  false
 }
 
 // The positions of as many vehicles as their own brigades can crew at once.

@@ -4,7 +4,7 @@ import ./model
 import ./samples { add_brigade, add_town, empty_group, few_crews, tiny_group, with_further_needs }
 
 fn cover_in(group: Group) -> List<Int> {
-  cover_before(group, Roster(group), crewed_at_home(Roster(group))).map(count => Int(count))
+  confirmed_start(group, Roster(group)).before.map(count => Int(count))
 }
 
 test "a vehicle with no crew of its own isn't cover" {
@@ -44,15 +44,15 @@ test "a further need's is the most that the needs ahead of it leave it" {
       with_further_needs(tiny_group(u64(seed)), u64(seed))
     }
 
-    before = find_start(Roster(group)).before
-    expect (seed, before.map(count => Int(count))) == (seed, model.best_cover_at_home(group))
+    before = cover_in(group)
+    expect (seed, before) == (seed, model.best_cover_at_home(group))
 
     var undemanding = copy group
     for edit town in undemanding.towns {
       for edit need in town.also_needs { need.vehicles = 0 }
     }
 
-    if find_start(Roster(undemanding)).before != before { outbid += 1 }
+    if cover_in(undemanding) != before { outbid += 1 }
   }
 
   expect outbid > 50

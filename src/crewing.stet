@@ -6,7 +6,7 @@ import ./lineups { Lineup }
 import ./needs { TownNeed, served_by }
 
 // `serves` lists a need once for each of the lineup's vehicles that counts for it.
-data Option { lineup: Lineup, serves: List<Size> }
+data Option { lineup: Lineup, merit: (Int, Int), serves: List<Size> }
 
 fn Option.count_for(self, need: Size) -> Int { @serves.count(each => each == need) }
 
@@ -28,7 +28,11 @@ pub fn Crewing.new(roster: Roster, needs: [TownNeed], duties: [Duty]) -> Crewing
     moved = fleet.filter(at => duties[at] is :moved(_))
     others =
       lineups.worth_trying(roster, fleet, moved, serves).filter(each => each.sorted() != crewed)
-    ([crewed] + others).map(lineup => Option { lineup, serves: lineup.flat_map(at => serves[at]) })
+    ([crewed] + others).map(lineup => Option {
+      lineup,
+      merit: lineups.merit(group, lineup),
+      serves: lineup.flat_map(at => serves[at]),
+    })
   })
 
   Crewing { needs: needs.size, brigades }
@@ -56,6 +60,17 @@ pub fn Crewing.find_most(edit self, need: Size, take floors: List<Int>) -> Int {
     floors[need] = most + 1
     if not @try_for(floors) { return most }
   }
+}
+
+// Lineups that keep the floors, in which this brigade has more merit and no other has less.
+pub fn Crewing.better_for(self, brigade: Size, floors: [Int]) -> Crewing? {
+  better = @brigades[brigade].filter(option => option.merit > @brigades[brigade][0].merit)
+  if better.is_empty() { return none }
+
+  brigades = @brigades.map(options => options.filter(option => option.merit >= options[0].merit))
+  var trial = Crewing { needs: @needs, brigades }
+  trial.brigades[brigade] = better
+  if trial.try_for(floors) { trial } else { none }
 }
 
 // Changes to lineups that give each need its floor, or returns false if there are none.

@@ -4,7 +4,11 @@ import random
 fn crewing_of(needs: Size, brigades: [List<List<Size>>]) -> Crewing {
   Crewing {
     needs,
-    brigades: brigades.map(options => options.map(serves => Option { lineup: [], serves })),
+    brigades: brigades.map(options => options.map(serves => Option {
+      lineup: [],
+      merit: (0, 0),
+      serves,
+    })),
   }
 }
 

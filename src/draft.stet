@@ -1,12 +1,12 @@
 // The draft deployment that the group officer is asked to approve.
 import json { Json }
-import ./group { Amount, Name }
+import ./group { Amount, Name, label_of }
 
 pub data Draft {
   met: List<Name>,                // the requests that are met, in order of rank
   unmet: List<Unmet>,             // the others, in order of rank
   assignments: List<Assignment>,  // one for each vehicle, in the group's order
-  cover: List<Cover>,             // one for each town, in the group's order
+  cover: List<Cover>,             // for each town in turn, its basic need and then any others
 }
 
 pub Draft is Json
@@ -25,16 +25,17 @@ pub type Obstacle = too_few_vehicles(VehicleShortage) | blocked(Blockers)
 pub data VehicleShortage { wanted: Int, suitable: Int }
 
 // The request could be met if its seats for these skills were filled from elsewhere, and these
-// towns went without their cover.
+// needs went without their cover. `towns` has their labels, in the order of the draft's cover.
 pub data Blockers { skills: List<Name>, towns: List<Name> }
 
 pub data Assignment {
   vehicle: Name,
   duty: Duty,
   crew: List<Member>,
-  // If it's lent, the towns that would be short but for the moves, and that can't spare this team.
+  // If it's lent, the labels of the needs that would be short but for the moves, and that can't
+  // spare this team.
   exposes: List<Name> = [],
-  // If it stays, the towns that it covers and that couldn't spare it.
+  // If it stays, the labels of the needs that it counts for and that couldn't spare it.
   needed_by: List<Name> = [],
   // If it's uncrewed, the skills that it needs from elsewhere, with the other crews as they are.
   missing_skills: List<Name> = [],
@@ -46,9 +47,10 @@ pub data Member { volunteer: Name, role: Role }
 // Each member of a crew has one role. A specialist's is named by the skill that it needs.
 pub type Role = leader | driver | specialist(Name) | firefighter
 
-// The crewed vehicles within reach of a town, before the draft and under it.
+// The crewed vehicles that count for one of a town's needs, before the draft and under it.
 pub data Cover {
   town: Name,
+  need: Name? = none,  // a further need's name, or none for the town's basic need
   required: Amount,
   before: Amount,
   after: Amount,
@@ -65,6 +67,7 @@ pub fn Cover.new(
   before: Amount,
   after: Amount,
   gave_up: Bool = false,
+  need: Name? = none,
 ) -> Cover {
   status: Status = if after < required {
     :gap
@@ -74,5 +77,16 @@ pub fn Cover.new(
     :covered
   }
 
-  Cover { town, required, before, after, status, is_gap_certain: status is not :gap or not gave_up }
+  Cover {
+    town,
+    need,
+    required,
+    before,
+    after,
+    status,
+    is_gap_certain: status is not :gap or not gave_up,
+  }
 }
+
+// Such as "Ash" for a basic need, or "Ash (tanker)" for a further one.
+pub fn Cover.label(self) -> Name { label_of(@town, @need) }

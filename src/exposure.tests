@@ -23,7 +23,7 @@ fn assigned(duties: [Duty]) -> List<Assignment> {
 
 test "a departure exposes the town that a moved vehicle then covers" {
   var assignments = assigned([:lent("North"), :home, :moved("A")])
-  name_towns(edit assignments, sample(), [1, 1], met: ["North"])
+  name_needs(edit assignments, sample(), [1, 1], met: ["North"])
   expect assignments.map(each => each.exposes.join(" ")) == ["Ash", "", ""]
   expect assignments.map(each => each.needed_by.join(" ")) == ["", "Box", "Ash"]
 }
@@ -31,7 +31,7 @@ test "a departure exposes the town that a moved vehicle then covers" {
 test "a team exposes the town of a brigade that it borrows from" {
   var assignments = assigned([:uncrewed, :moved("A"), :lent("North")])
   assignments[2].crew = [Member { volunteer: "a1", role: :leader }]
-  name_towns(edit assignments, sample(), [1, 0], met: ["North"])
+  name_needs(edit assignments, sample(), [1, 0], met: ["North"])
   expect assignments[2].exposes == ["Ash"]
 }
 
@@ -41,7 +41,7 @@ test "but not if that brigade still crews all that it did" {
   group.towns[0].minutes_from["D"] = 5
   var assignments = assigned([:lent("North"), :moved("A"), :lent("South")])
   assignments[2].crew = [Member { volunteer: "d1", role: :leader }]
-  name_towns(edit assignments, group, [1, 0], met: ["North", "South"])
+  name_needs(edit assignments, group, [1, 0], met: ["North", "South"])
   expect assignments.map(each => each.exposes.join(" ")) == ["Ash", "", ""]
 }
 
@@ -49,7 +49,7 @@ test "if a town could spare either of two teams but not both, the lower rank exp
   var group = sample()
   group.towns[0].minutes_from["B"] = 5
   var assignments = assigned([:lent("North"), :lent("South"), :moved("A")])
-  name_towns(edit assignments, group, [1, 0], met: ["South", "North"])
+  name_needs(edit assignments, group, [1, 0], met: ["South", "North"])
   expect assignments.map(each => each.exposes.join(" ")) == ["Ash", "", ""]
 }
 

@@ -204,7 +204,3 @@ pub fn Station.travel_minutes(self, to: Station) -> Amount? {
   if @name == to.name { return 0 }
   @minutes_to.get(to.name) else to.minutes_to.get(@name)
 }
-
-pub fn Town.is_reached_from(self, station: Str) -> Bool {
-  @minutes_from.get(station) is some(minutes) and minutes <= @within_minutes
-}

@@ -167,10 +167,3 @@ test "a travel time holds both ways, unless each way has its own" {
   expect vale.travel_minutes(hill) == 25 and hill.travel_minutes(vale) == 10
   expect hill.travel_minutes(Station { name: "Far" }) is none
 }
-
-test "a town is reached up to its limit, and only from the stations that it lists" {
-  var town = copy sample().towns[0]
-  expect town.is_reached_from("A") and not town.is_reached_from("B")
-  town.minutes_from["A"] = 21
-  expect not town.is_reached_from("A")
-}

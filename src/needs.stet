@@ -1,6 +1,7 @@
 // The towns' basic and further needs, in one form. Any list that's "by need" is in this order.
 import ./draft { Duty }
 import ./group { Amount, Group, Name, Town, Vehicle, label_of }
+import ./promises
 
 pub data TownNeed {
   town: Name,
@@ -12,9 +13,15 @@ pub data TownNeed {
 }
 
 // Each town's basic need and then its further ones, which is the cover table's order.
-pub fn needs_of(group: Group) -> List<TownNeed> { group.towns.flat_map(needs_in) }
+pub fn needs_of(group: Group) -> List<TownNeed> {
+  claim identical(result, promises.needs_of(group))
+
+  group.towns.flat_map(needs_in)
+}
 
 fn needs_in(town: Town) -> List<TownNeed> {
+  claim identical(result, promises.needs_in(town))
+
   basic = TownNeed {
     town: town.name,
     name: none,

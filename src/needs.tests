@@ -27,3 +27,10 @@ test "a vehicle counts for every need whose kinds and time it fits" {
   group.towns[0].also_needs[1].kinds = []
   expect served_by(needs_of(group), tanker, :home) == [0, 2]
 }
+
+test "a town is reached up to its limit, and only from the stations that it lists" {
+  var need = copy needs_of(sample())[0]
+  expect need.is_reached_from("A") and not need.is_reached_from("B")
+  need.minutes_from["A"] = 21
+  expect not need.is_reached_from("A")
+}

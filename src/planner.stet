@@ -1,11 +1,12 @@
 // Turns a Group into a Draft.
 import ./brigades
-import ./cover { cover_before }
+import ./cover { Start }
 import ./crews { Roster }
 import ./deployment
 import ./draft { Assignment, Cover, Draft, Unmet }
 import ./exposure
 import ./group { Amount, Group, Name, Request }
+import ./needs { by_priority, needs_of }
 import ./problem { Problem }
 import ./promises
 import ./refusals
@@ -22,13 +23,14 @@ pub fn plan(group: Group, effort: Amount = default_effort) -> Draft {
   claim if succeeds { promises.obstacles_are_complete(group, result) }
   claim if succeeds { promises.bystanders_keep_crews(group, result.assignments) }
 
-  // Whatever its figures say, a draft leaves no town short that could have done better without it.
+  // Whatever its figures say, a draft leaves no basic need short that could have done better
+  // without it. A further need may have to give way to those ahead of it.
   claim if succeeds {
-    every town in group.towns {
-      left = promises.vehicles_in_reach(group, result.assignments, town)
-      left >= town.vehicles or every instead: List<Assignment> {
+    every need in promises.needs_of(group) {
+      left = promises.vehicles_in_reach(group, result.assignments, need)
+      need.name is not none or left >= need.vehicles or every instead: List<Assignment> {
         if promises.stays_home(group, instead) {
-          left >= promises.vehicles_in_reach(group, instead, town)
+          left >= promises.vehicles_in_reach(group, instead, need)
         }
       }
     }
@@ -36,10 +38,9 @@ pub fn plan(group: Group, effort: Amount = default_effort) -> Draft {
 
   group.validate()
   roster = Roster(group)
-  crewed = cover.crewed_at_home(roster)
-  before = cover_before(group, roster, crewed)
-  Proposal { draft, ways_past } = propose(roster, crewed, before, effort)
-  if not safety.is_safe(group, before, draft) {
+  start = cover.confirmed_start(group, roster)
+  Proposal { draft, ways_past } = propose(roster, start, effort)
+  if not safety.is_safe(group, start.before, draft) {
     panic("the planner made a draft that breaks a promise")
   }
 
@@ -57,12 +58,11 @@ pub fn plan(group: Group, effort: Amount = default_effort) -> Draft {
 // A draft that isn't checked yet, with a way past each unmet request's obstacle.
 data Proposal { draft: Draft, ways_past: List<List<Assignment>> }
 
-fn propose(roster: Roster, crewed: [Size], before: [Amount], effort: Int) -> Proposal {
+fn propose(roster: Roster, start: Start, effort: Int) -> Proposal {
   group = roster.group
-  floors = List.filled_by(group.towns.size, at => Int(min(group.towns[at].vehicles, before[at])))
   ranked = group.requests.sorted_by(each => each.rank)
   var (verdicts, assignments, gave_up) =
-    decide(roster, Problem(roster, floors), crewed, ranked, effort)
+    decide(roster, Problem(roster, start.floors), start.crewed, ranked, effort)
 
   var met = List<Name>(), unmet = List<Unmet>(), ways_past = List<List<Assignment>>()
   for at, verdict in verdicts {
@@ -78,11 +78,12 @@ fn propose(roster: Roster, crewed: [Size], before: [Amount], effort: Int) -> Pro
   // The moves and the crews are settled before anything that describes them.
   settle(edit assignments, roster)
   brigades.name_missing_skills(edit assignments, roster)
-  exposure.name_towns(edit assignments, group, floors, met)
+  exposure.name_needs(edit assignments, group, start.floors, met)
   after = exposure.cover_under(group, exposure.duties_of(assignments))
   var covers = List<Cover>()
-  for at, town in group.towns {
-    covers.push(Cover(town.name, town.vehicles, before[at], after[at], gave_up[at]))
+  for at, need in needs_of(group) {
+    before = start.before[at]
+    covers.push(Cover(need.town, need.vehicles, before, after[at], gave_up[at], need.name))
   }
 
   Proposal { draft: Draft { met, unmet, assignments, cover: covers }, ways_past }
@@ -99,7 +100,7 @@ fn settle(edit assignments: [Assignment], roster: Roster) {
 }
 
 // Gives a verdict on each request, which is none if it's met, and the assignments that meet those.
-// Last, it says for each town whether a search gave up on narrowing its gap.
+// Last, it says for each need whether a search gave up on narrowing its gap.
 fn decide(
   roster: Roster,
   at_home: Problem,
@@ -149,12 +150,13 @@ fn find_passed_over(
   none
 }
 
-// Raises the cover of each town that's short, as far as the loans and the towns before it allow.
-// Returns, for each town, whether it stopped because the search gave up.
+// Raises the cover of each need that's short, as far as the loans and the needs ahead of it allow.
+// Returns, for each need, whether it stopped because the search gave up.
 fn narrow_gaps(edit solved: Solved, group: Group, effort: Int) -> List<Bool> {
-  var gave_up = List.filled(group.towns.size, false)
-  for at, town in group.towns {
-    while solved.problem.needs[at].count < town.vehicles {
+  town_needs = needs_of(group)
+  var gave_up = List.filled(town_needs.size, false)
+  for at in by_priority(town_needs) {
+    while solved.problem.needs[at].count < town_needs[at].vehicles {
       one_more = solved.problem.needs[at].count + 1
       outcome = solved.try_count(at, one_more, effort)
       gave_up[at] = outcome is :gave_up

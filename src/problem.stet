@@ -1,8 +1,9 @@
 // Planning, put as a puzzle: choose at most one duty for each vehicle, so that each need has enough
-// vehicles and all of their crews can be seated at once. A need is a town or a request.
+// vehicles and all of their crews can be seated at once. A need is a town's or a request's.
 import ./crews { Crew, Roster, suits }
 import ./draft { Duty }
-import ./group { Amount, Group, Request }
+import ./group { Amount, Request }
+import ./needs { TownNeed, needs_of }
 
 // One thing that a vehicle could do, and the needs that it would count toward.
 pub data Choice {
@@ -18,14 +19,15 @@ pub data Need { count: Int, choices: List<Size> = [] }
 pub data Problem {
   vehicles: Size,
   volunteers: Size,
-  needs: List<Need>,  // the towns in the group's order, and then the requests that were added
+  // the towns' in the cover table's order, and then the requests that were added
+  needs: List<Need>,
   choices: List<Choice> = [],
   max_moves: Size? = none,
 }
 
 pub fn Choice.is_move(self) -> Bool { @duty is :moved(_) }
 
-// The problem of giving each town its number of vehicles in `floors`, with nothing lent.
+// The problem of giving each town's need its number of vehicles in `floors`, with nothing lent.
 pub fn Problem.new(roster: Roster, floors: [Int]) -> Problem {
   group = roster.group
   var problem = Problem {
@@ -34,7 +36,8 @@ pub fn Problem.new(roster: Roster, floors: [Int]) -> Problem {
     needs: floors.map(count => Need { count }),
   }
 
-  reached = group.stations.map(station => towns_reached_from(group, station.name))
+  town_needs = needs_of(group)
+  reached = group.stations.map(station => needs_reached_from(town_needs, station.name))
   for at, vehicle in group.vehicles {
     crew = roster.home_crew(vehicle)
     home = group.stations.first_where(station => station.name == vehicle.station)
@@ -43,20 +46,21 @@ pub fn Problem.new(roster: Roster, floors: [Int]) -> Problem {
       move_minutes = home.travel_minutes(station) else continue
       if move_minutes > group.rules.max_move_minutes { continue }
       duty: Duty = if station.name == home.name { :home } else { :moved(station.name) }
-      problem.add(Choice { vehicle: at, duty, crew, serves: reached[place], move_minutes })
+      serves = reached[place].filter(need => town_needs[need].accepts(vehicle))
+      problem.add(Choice { vehicle: at, duty, crew, serves, move_minutes })
     }
   }
 
   problem
 }
 
-fn towns_reached_from(group: Group, station: Str) -> List<Size> {
-  var towns = List<Size>()
-  for at, town in group.towns {
-    if town.is_reached_from(station) { towns.push(at) }
+fn needs_reached_from(town_needs: [TownNeed], station: Str) -> List<Size> {
+  var reached = List<Size>()
+  for at, need in town_needs {
+    if need.is_reached_from(station) { reached.push(at) }
   }
 
-  towns
+  reached
 }
 
 pub fn Problem.with_request(take self, roster: Roster, request: Request) -> Problem {

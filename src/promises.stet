@@ -1,8 +1,9 @@
 // What every draft promises, in the terms of SPEC.md. None of this runs: safety.stet, baseline.stet
 // and refusals.stet are proved to test these. They call nothing else, so that they can't share a
 // slip with the code.
-import ./draft { Assignment, Blockers, Draft, Duty, Member, Unmet }
+import ./draft { Assignment, Blockers, Cover, Draft, Duty, Member, Unmet }
 import ./group { Amount, Group, Name, Request, Station, Town, Vehicle, Volunteer }
+import ./needs { TownNeed }
 
 pub spec fn all_kept(group: Group, draft: Draft) -> Bool {
   is_workable(group, draft.assignments)
@@ -11,7 +12,7 @@ pub spec fn all_kept(group: Group, draft: Draft) -> Bool {
     and is_in_rank_order(group, draft.unmet.map(unmet => unmet.request))
     and ranks_are_respected(group, draft)
     and obstacles_are_named(group, draft)
-    and towns_keep_cover(group, draft)
+    and needs_keep_cover(group, draft)
     and moves_are_needed(group, draft)
 }
 
@@ -187,7 +188,7 @@ pub spec fn obstacles_are_named(group: Group, draft: Draft) -> Bool {
 
 // A shortage has the right figures, and the loans ranked above account for it: if it's certain, by
 // taking the very vehicles that would do. Any other obstacle names at least one skill that the
-// request calls for or town that has cover to lose, each once.
+// request calls for or need that has cover to lose, each once.
 pub spec fn could_stop(group: Group, draft: Draft, unmet: Unmet, request: Request) -> Bool {
   require draft.assignments.size == group.vehicles.size
 
@@ -204,11 +205,11 @@ pub spec fn could_stop(group: Group, draft: Draft, unmet: Unmet, request: Reques
     }
     :blocked(blockers) => blockers.skills.size + blockers.towns.size > 0
       and blockers.skills.all_distinct(skill => skill)
-      and blockers.towns.all_distinct(town => town)
+      and blockers.towns.all_distinct(label => label)
       and (every skill in blockers.skills { calls_for(group, request, skill) })
-      and every town in blockers.towns {
+      and every label in blockers.towns {
         any cover in draft.cover {
-          cover.town == town and cover.required > 0 and cover.before > 0
+          has_label(cover, label) and cover.required > 0 and cover.before > 0
         }
       }
   }
@@ -238,7 +239,7 @@ pub spec fn calls_for(group: Group, request: Request, skill: Name) -> Bool {
     or any vehicle in group.vehicles { suits(vehicle, request) and vehicle.licence == skill }
 }
 
-// Nothing stands in a request's way but the skills and towns that its refusal names.
+// Nothing stands in a request's way but the skills and needs that its refusal names.
 pub spec fn obstacles_are_complete(group: Group, draft: Draft) -> Bool {
   every unmet in draft.unmet {
     if unmet.obstacle is :blocked(blockers) {
@@ -313,80 +314,130 @@ pub spec fn meets_down_to(group: Group, draft: Draft, refused: Name, way: [Assig
 pub spec fn keeps_cover_but_for(
   group: Group,
   draft: Draft,
-  towns: [Name],
+  labels: [Name],
   way: [Assignment],
 ) -> Bool {
   way.size == group.vehicles.size
-    and draft.cover.size == group.towns.size
-    and every at, town in group.towns {
-      towns.has(town.name)
-        or vehicles_in_reach(group, way, town) >= min(town.vehicles, draft.cover[at].before)
+    and draft.cover.size == needs_of(group).size
+    and every at, need in needs_of(group) {
+      (any label in labels { has_label(draft.cover[at], label) })
+        or vehicles_in_reach(group, way, need) >= min(need.vehicles, draft.cover[at].before)
     }
 }
 
-// Each town has the cover that it requires, or has a gap that's reported and is no worse than
-// before. Only a gap can be in doubt.
-pub spec fn towns_keep_cover(group: Group, draft: Draft) -> Bool {
+pub spec fn has_label(cover: Cover, label: Str) -> Bool {
+  if cover.need is some(name) {
+    label == cover.town + " (" + name + ")"
+  } else {
+    label == cover.town
+  }
+}
+
+// Each town's basic need, which any kind meets, and then its further needs as they're listed.
+pub spec fn needs_of(group: Group) -> [TownNeed] { group.towns.flat_map(town => needs_in(town)) }
+
+pub spec fn needs_in(town: Town) -> [TownNeed] {
+  basic = TownNeed {
+    town: town.name,
+    name: none,
+    vehicles: town.vehicles,
+    within_minutes: town.within_minutes,
+    kinds: [],
+    minutes_from: town.minutes_from,
+  }
+
+  [basic] + town.also_needs.map(further => TownNeed {
+    town: town.name,
+    name: further.name,
+    vehicles: further.vehicles,
+    within_minutes: further.within_minutes,
+    kinds: further.kinds,
+    minutes_from: town.minutes_from,
+  })
+}
+
+// Each need has the cover that it requires, or has a gap that's reported and is no worse than
+// before. Only a gap can be in doubt. Nothing here says that a further need's Before is right.
+pub spec fn needs_keep_cover(group: Group, draft: Draft) -> Bool {
   draft.assignments.size == group.vehicles.size
-    and draft.cover.size == group.towns.size
-    and every at, town in group.towns {
+    and draft.cover.size == needs_of(group).size
+    and every at, need in needs_of(group) {
       cover = draft.cover[at]
-      cover.town == town.name
-        and cover.required == town.vehicles
-        and is_cover_before(group, town, cover.before)
-        and cover.after == vehicles_in_reach(group, draft.assignments, town)
-        and (cover.after >= town.vehicles or cover.after >= cover.before)
-        and (cover.status is :gap) == (cover.after < town.vehicles)
-        and (cover.status is :covered) == (cover.before >= town.vehicles)
-        and (cover.is_gap_certain or cover.after < town.vehicles)
+      cover.town == need.town
+        and cover.need == need.name
+        and cover.required == need.vehicles
+        and (need.name is not none or is_cover_before(group, need, cover.before))
+        and cover.after == vehicles_in_reach(group, draft.assignments, need)
+        and (cover.after >= need.vehicles or cover.after >= cover.before)
+        and (cover.status is :gap) == (cover.after < need.vehicles)
+        and (cover.status is :covered) == (cover.before >= need.vehicles)
+        and (cover.is_gap_certain or cover.after < need.vehicles)
     }
 }
 
-// Each moved vehicle counts for a town that has none to spare, and wouldn't if it stayed home.
+// Each moved vehicle counts for a need that has none to spare, and wouldn't if it stayed home.
 pub spec fn moves_are_needed(group: Group, draft: Draft) -> Bool {
-  draft.assignments.size == group.vehicles.size
-    and draft.cover.size == group.towns.size
-    and every at, vehicle in group.vehicles {
-      if draft.assignments[at].duty is :moved(station) {
-        any row, town in group.towns {
-          draft.cover[row].after <= town.vehicles
-            and is_in_reach(town, station)
-            and not is_in_reach(town, vehicle.station)
-        }
+  draft.assignments.size == group.vehicles.size and every at, vehicle in group.vehicles {
+    if draft.assignments[at].duty is :moved(station) {
+      any need in needs_of(group) {
+        depends_on(group, draft.assignments, need, vehicle, station)
+          and not is_in_reach(need, vehicle.station)
       }
     }
+  }
 }
 
-pub spec fn vehicles_in_reach(group: Group, assignments: [Assignment], town: Town) -> Int {
+// Whether the need would be short, or shorter, without this vehicle that stands at this station.
+pub spec fn depends_on(
+  group: Group,
+  assignments: [Assignment],
+  need: TownNeed,
+  vehicle: Vehicle,
+  station: Str,
+) -> Bool {
+  require assignments.size == group.vehicles.size
+
+  is_right_kind(need, vehicle)
+    and is_in_reach(need, station)
+    and vehicles_in_reach(group, assignments, need) <= need.vehicles
+}
+
+pub spec fn vehicles_in_reach(group: Group, assignments: [Assignment], need: TownNeed) -> Int {
   require assignments.size == group.vehicles.size
 
   range_list(0, group.vehicles.size).count(at => {
-    match assignments[at].duty {
-      :home => is_in_reach(town, group.vehicles[at].station)
-      :moved(station) => is_in_reach(town, station)
+    is_right_kind(need, group.vehicles[at]) and match assignments[at].duty {
+      :home => is_in_reach(need, group.vehicles[at].station)
+      :moved(station) => is_in_reach(need, station)
       :lent(_) | :uncrewed => false
     }
   })
 }
 
-pub spec fn is_in_reach(town: Town, station: Str) -> Bool {
-  town.minutes_from.has(station) and town.minutes_from[station] <= town.within_minutes
+pub spec fn is_right_kind(need: TownNeed, vehicle: Vehicle) -> Bool {
+  need.kinds.size == 0 or need.kinds.has(vehicle.kind)
 }
 
-// Whether this is the most cover that the town can have with nothing lent or moved.
-pub spec fn is_cover_before(group: Group, town: Town, count: Int) -> Bool {
+pub spec fn is_in_reach(need: TownNeed, station: Str) -> Bool {
+  need.minutes_from.has(station) and need.minutes_from[station] <= need.within_minutes
+}
+
+// Whether this is the most cover that the need can have with nothing lent or moved.
+pub spec fn is_cover_before(group: Group, need: TownNeed, count: Int) -> Bool {
   is_possible = any best: List<Assignment> {
-    stays_home(group, best) and vehicles_in_reach(group, best, town) == count
+    stays_home(group, best) and vehicles_in_reach(group, best, need) == count
   }
 
   is_possible and every rival: List<Assignment> {
-    if stays_home(group, rival) { vehicles_in_reach(group, rival, town) <= count }
+    if stays_home(group, rival) { vehicles_in_reach(group, rival, need) <= count }
   }
 }
 
+// Whether there's a figure for each need, and each basic need's is right.
 pub spec fn lists_cover_before(group: Group, before: [Amount]) -> Bool {
-  before.size == group.towns.size
-    and every at, town in group.towns { is_cover_before(group, town, before[at]) }
+  before.size == needs_of(group).size and every at, need in needs_of(group) {
+    if need.name is none { is_cover_before(group, need, before[at]) }
+  }
 }
 
 // A way for the brigades to crew their own vehicles, with nothing lent or moved.
@@ -403,10 +454,11 @@ pub spec fn crewed_at(group: Group, assignments: [Assignment], station: Str) -> 
 }
 
 // A brigade that lends no vehicle and no person, and has no vehicle moved, keeps as many crews as
-// it could make before the draft.
+// it could make before the draft, unless a need for certain kinds depends on one of its vehicles.
 pub spec fn bystanders_keep_crews(group: Group, assignments: [Assignment]) -> Bool {
   assignments.size == group.vehicles.size and every station in group.stations {
-    if is_bystander(group, assignments, station.name) {
+    if is_bystander(group, assignments, station.name)
+        and not is_tied_down(group, assignments, station.name) {
       crews_the_most(group, assignments, station.name)
     }
   }
@@ -423,6 +475,14 @@ pub spec fn is_bystander(group: Group, assignments: [Assignment], station: Str) 
           person.name != member.volunteer or person.station != station
         }
       }
+    }
+  }
+}
+
+pub spec fn is_tied_down(group: Group, assignments: [Assignment], station: Str) -> Bool {
+  assignments.size == group.vehicles.size and any at, vehicle in group.vehicles {
+    vehicle.station == station and assignments[at].duty is :home and any need in needs_of(group) {
+      need.kinds.size > 0 and depends_on(group, assignments, need, vehicle, station)
     }
   }
 }

@@ -3,6 +3,7 @@
 import ./crews { suits }
 import ./draft { Assignment, Blockers, Draft, Member }
 import ./group { Group, Name, Request, Vehicle, basic_skill, leader_skill }
+import ./needs { needs_of }
 import ./promises
 import ./safety
 
@@ -100,14 +101,15 @@ fn meets_down_to(group: Group, draft: Draft, refused: Name, way: [Assignment]) -
   true
 }
 
-fn keeps_cover_but_for(group: Group, draft: Draft, towns: [Name], way: [Assignment]) -> Bool {
+fn keeps_cover_but_for(group: Group, draft: Draft, labels: [Name], way: [Assignment]) -> Bool {
   require way.size == group.vehicles.size
-  claim result == promises.keeps_cover_but_for(group, draft, towns, way)
+  claim result == promises.keeps_cover_but_for(group, draft, labels, way)
 
-  if draft.cover.size != group.towns.size { return false }
-  for at, town in group.towns {
-    if towns.has(town.name) { continue }
-    if safety.count_cover(group, way, town) < min(town.vehicles, draft.cover[at].before) {
+  needs = needs_of(group)
+  if draft.cover.size != needs.size { return false }
+  for at, need in needs {
+    if labels.has(draft.cover[at].label()) { continue }
+    if safety.count_cover(group, way, need) < min(need.vehicles, draft.cover[at].before) {
       return false
     }
   }

@@ -8,7 +8,8 @@ pub fn text(draft: Draft) -> Text {
   uncrewed = draft.assignments.filter(each => each.duty is :uncrewed)
   requests = (draft.met.size + draft.unmet.size).with_noun("request", "requests")
   moves = moved.size.with_noun("move", "moves")
-  gaps = draft.cover.count(cover => cover.status is :gap).with_noun("town", "towns")
+  short = draft.cover.filter(cover => cover.status is :gap)
+  gaps = Set.of(short.map(cover => cover.town)).size.with_noun("town", "towns")
 
   var report = "DRAFT DEPLOYMENT, for the group officer's approval\n"
   report += "{draft.met.size} of {requests} met, {moves}, {gaps} short of cover\n"
@@ -87,7 +88,7 @@ fn obstacle_lines(obstacle: Obstacle) -> List<Text> {
 fn cover_lines(covers: [Cover]) -> List<Text> {
   var rows: List<List<Text>> = [["Town", "Required", "Before", "After"]]
   for cover in covers {
-    var row: List<Text> = [cover.town, "{cover.required}", "{cover.before}", "{cover.after}"]
+    var row: List<Text> = [cover.label(), "{cover.required}", "{cover.before}", "{cover.after}"]
     match cover.status {
       :covered => {}
       :gap_closed => row.push("existing gap, now closed")

@@ -2,8 +2,9 @@
 import ./crews { Roster, seat_crew }
 import ./deployment
 import ./draft { Assignment, Blockers, Obstacle, Unmet, VehicleShortage }
-import ./group { Name, Request, Town, basic_skill }
+import ./group { Name, Request, basic_skill }
 import ./matching { Matching }
+import ./needs { TownNeed, by_priority, needs_of }
 import ./problem { Need, Problem }
 import ./search { Outcome, Solved }
 
@@ -16,7 +17,7 @@ pub fn consider(edit agreed: Solved, roster: Roster, request: Request, effort: I
   full = agreed.problem.with_request(roster, request)
   var inquiry = Inquiry { solved: agreed, effort }
   if not inquiry.can_solve(full)
-      and inquiry.find_obstacle(full, roster.group.towns) is some(obstacle) {
+      and inquiry.find_obstacle(full, needs_of(roster.group)) is some(obstacle) {
     unmet = Unmet {
       request: request.name,
       obstacle,
@@ -70,9 +71,9 @@ fn Inquiry.note(edit self, outcome: Outcome) -> Bool {
 // Drops the towns' cover and the last request's crews, and puts them back a piece at a time. What
 // won't go back is the obstacle. If it all does, this has solved a problem that the search gave up
 // on.
-fn Inquiry.find_obstacle(edit self, full: Problem, towns: [Town]) -> Obstacle? {
+fn Inquiry.find_obstacle(edit self, full: Problem, town_needs: [TownNeed]) -> Obstacle? {
   var townless = full
-  for edit need in townless.needs[..towns.size] { need.count = 0 }
+  for edit need in townless.needs[..town_needs.size] { need.count = 0 }
 
   skills = skills_needed(full)
   crewless = without_seats(townless, skills)
@@ -89,12 +90,11 @@ fn Inquiry.find_obstacle(edit self, full: Problem, towns: [Town]) -> Obstacle? {
     if @can_solve(without_seats(townless, others)) { blockers.skills = others }
   }
 
-  for at, town in towns {
-    outcome = @solved.try_count(at, full.needs[at].count, @effort)
-    if not @note(outcome) { blockers.towns.push(town.name) }
+  for at in by_priority(town_needs) {
+    _ = @note(@solved.try_count(at, full.needs[at].count, @effort))
   }
 
-  @clear_needless_blame(edit blockers, full, towns)
+  @settle_blame(edit blockers, full, town_needs)
   if blockers.skills.is_empty() and blockers.towns.is_empty() { none } else { :blocked(blockers) }
 }
 
@@ -111,8 +111,9 @@ fn Inquiry.can_use_unlent_vehicles(edit self, crewless: Problem) -> Bool {
   true
 }
 
-// A search may give up on a skill or a town that a later solution happens to provide for.
-fn Inquiry.clear_needless_blame(edit self, edit blockers: Blockers, full: Problem, towns: [Town]) {
+// A search may give up on a skill or a need that a later solution happens to provide for, so only
+// what the last solution lacks is blamed.
+fn Inquiry.settle_blame(edit self, edit blockers: Blockers, full: Problem, town_needs: [TownNeed]) {
   for skill in copy blockers.skills {
     others = blockers.skills.filter(other => other != skill)
     choices = without_seats(full, others).choices
@@ -123,10 +124,12 @@ fn Inquiry.clear_needless_blame(edit self, edit blockers: Blockers, full: Proble
     }
   }
 
-  for at, town in towns {
-    if @solved.serving(at) < full.needs[at].count { continue }
-    @solved.problem.needs[at].count = full.needs[at].count
-    blockers.towns.retain(name => name != town.name)
+  for at, need in town_needs {
+    if @solved.serving(at) < full.needs[at].count {
+      blockers.towns.push(need.label())
+    } else {
+      @solved.problem.needs[at].count = full.needs[at].count
+    }
   }
 }
 

@@ -2,7 +2,8 @@
 // this is ever returned.
 import ./crews { suits }
 import ./draft { Assignment, Blockers, Cover, Draft, Member, Obstacle, Role, Unmet }
-import ./group { Amount, Group, Name, Request, Town, Vehicle, Volunteer, basic_skill, leader_skill }
+import ./group { Amount, Group, Name, Request, Vehicle, Volunteer, basic_skill, leader_skill }
+import ./needs { TownNeed, needs_of }
 import ./promises
 
 pub fn is_safe(group: Group, before: [Amount], draft: Draft) -> Bool {
@@ -244,8 +245,8 @@ fn could_stop(group: Group, draft: Draft, unmet: Unmet, request: Request) -> Boo
       if has_repeats(skills) or has_repeats(towns) { return false }
       if not skills.all(skill => calls_for(group, request, skill)) { return false }
       towns.all(
-        town => draft.cover.any(
-          cover => cover.town == town and cover.required > 0 and cover.before > 0
+        label => draft.cover.any(
+          cover => cover.label() == label and cover.required > 0 and cover.before > 0
         )
       )
     }
@@ -285,14 +286,16 @@ fn calls_for(group: Group, request: Request, skill: Name) -> Bool {
 fn keeps_cover(group: Group, before: [Amount], draft: Draft) -> Bool {
   require draft.assignments.size == group.vehicles.size
   proved require promises.lists_cover_before(group, before)
-  claim result == promises.towns_keep_cover(group, draft)
+  claim result == promises.needs_keep_cover(group, draft)
 
-  if draft.cover.size != group.towns.size { return false }
-  for at, town in group.towns {
-    after = count_cover(group, draft.assignments, town)
-    if after < min(town.vehicles, before[at]) { return false }
+  needs = needs_of(group)
+  if draft.cover.size != needs.size { return false }
+  for at, need in needs {
+    had = if need.name is none { before[at] } else { draft.cover[at].before }
+    after = count_cover(group, draft.assignments, need)
+    if after < min(need.vehicles, had) { return false }
     gave_up = not draft.cover[at].is_gap_certain
-    if draft.cover[at] != Cover(town.name, town.vehicles, before[at], after, gave_up) {
+    if draft.cover[at] != Cover(need.town, need.vehicles, had, after, gave_up, need.name) {
       return false
     }
   }
@@ -301,39 +304,45 @@ fn keeps_cover(group: Group, before: [Amount], draft: Draft) -> Bool {
 }
 
 fn needs_each_move(group: Group, draft: Draft) -> Bool {
-  require draft.assignments.size == group.vehicles.size, draft.cover.size == group.towns.size
+  require draft.assignments.size == group.vehicles.size
   claim result == promises.moves_are_needed(group, draft)
 
+  needs = needs_of(group)
   for at, vehicle in group.vehicles {
     :moved(station) = draft.assignments[at].duty else continue
-    if not is_needed_at(group.towns, draft.cover, vehicle, station) { return false }
+    is_needed = needs.any(need => {
+      depends_on(group, draft.assignments, need, vehicle, station)
+        and not need.is_reached_from(vehicle.station)
+    })
+
+    if not is_needed { return false }
   }
 
   true
 }
 
-fn is_needed_at(towns: [Town], cover: [Cover], vehicle: Vehicle, station: Str) -> Bool {
-  for row, town in towns {
-    if cover[row].after > town.vehicles { continue }
-    if town.is_reached_from(station) and not town.is_reached_from(vehicle.station) { return true }
-  }
+pub fn depends_on(
+  group: Group,
+  assignments: [Assignment],
+  need: TownNeed,
+  vehicle: Vehicle,
+  station: Str,
+) -> Bool {
+  require assignments.size == group.vehicles.size
+  claim result == promises.depends_on(group, assignments, need, vehicle, station)
 
-  false
+  need.accepts(vehicle)
+    and need.is_reached_from(station)
+    and count_cover(group, assignments, need) <= need.vehicles
 }
 
-pub fn count_cover(group: Group, assignments: [Assignment], town: Town) -> Size {
+pub fn count_cover(group: Group, assignments: [Assignment], need: TownNeed) -> Size {
   require assignments.size == group.vehicles.size
-  claim result == promises.vehicles_in_reach(group, assignments, town)
+  claim result == promises.vehicles_in_reach(group, assignments, need)
 
   var count = 0
   for at, vehicle in group.vehicles {
-    station = match assignments[at].duty {
-      :home => vehicle.station
-      :moved(other) => other
-      :lent(_) | :uncrewed => continue
-    }
-
-    if town.is_reached_from(station) { count += 1 }
+    if need.is_served_by(vehicle, assignments[at].duty) { count += 1 }
   }
 
   count

@@ -5,8 +5,7 @@ import ./draft { Obstacle, Unmet, VehicleShortage }
 import ./samples { add_brigade, add_request, add_town, empty_group }
 
 fn accepts(group: Group, draft: Draft) -> Bool {
-  roster = Roster(group)
-  is_safe(group, cover.cover_before(group, roster, cover.crewed_at_home(roster)), draft)
+  is_safe(group, cover.confirmed_start(group, Roster(group)).before, draft)
 }
 
 fn sample_group() -> Group {
