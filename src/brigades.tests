@@ -3,7 +3,8 @@ import ./group { Group, Name, Request, Vehicle }
 import ./model { Job, Leeway }
 import ./planner { plan }
 import ./samples {
-  add_brigade, add_town, add_volunteers, assorted_groups, empty_group, mixed_fleets, tiny_group,
+  add_brigade, add_need, add_town, add_volunteers, assorted_groups, demanding_group, empty_group,
+  few_crews, mixed_fleets, tiny_group, with_further_needs,
 }
 
 // Ash's only driver for Heavy is one of its two leaders. Birch can meet the request by itself.
@@ -66,6 +67,76 @@ test "each brigade makes the most crews that the loans and moves allow, and then
   }
 
   expect held_back_by_moves > 0
+}
+
+// Every way for the brigades to crew what they have left, with the same moves. Each has a list of
+// vehicles for each station.
+fn other_crewings(group: Group, assignments: [Assignment]) -> List<List<List<Vehicle>>> {
+  left = model.left_by(group, assignments.filter(each => each.duty is :lent(_)))
+  duties = Map.of(assignments, each => (each.vehicle, each.duty))
+  var crewings: List<List<List<Vehicle>>> = [[]]
+  for at, station in group.stations {
+    own = left.vehicles.filter(vehicle => vehicle.station == station.name)
+    moved = own.filter(vehicle => duties[vehicle.name] is :moved(_))
+    fleets = model.crewable_fleets(left, at).filter(fleet => moved.all(each => fleet.has(each)))
+    crewings = crewings.flat_map(start => fleets.map(fleet => start + [fleet]))
+  }
+
+  crewings
+}
+
+// Returns whether some brigade could have done better, but for the needs.
+fn check_crews_given_up(group: Group, effort: Int) -> Bool {
+  draft = plan(group, effort)
+  jobs = model.jobs_in(group, draft)
+  cover = draft.cover.map(row => Int(row.after))
+  staying =
+    model.left_by(group, draft.assignments.filter(each => each.duty is :lent(_) | :uncrewed))
+  merits = group.stations.map(
+    station => merit(staying.vehicles.filter(vehicle => vehicle.station == station.name))
+  )
+
+  var is_held_back = false
+  for fleets in other_crewings(group, draft.assignments) {
+    rival = fleets.map(fleet => merit(fleet))
+    if rival == merits or any at, each in rival { each < merits[at] } { continue }
+    instead = List.filled_by(jobs.size, at => {
+      home = model.station_at(group, group.vehicles[at].station)
+      if not fleets[home].has(group.vehicles[at]) { return Job.idle }
+      if jobs[at] is :idle { Job.stand(home) } else { jobs[at] }
+    })
+
+    expect model.harmed_needs(group, cover, instead).size > 0
+    is_held_back = true
+  }
+
+  is_held_back
+}
+
+test "with further needs, a brigade could only do better at a cost to a need or another brigade" {
+  set_time_limit(120s)
+  effort = each(0, 200)
+  groups = List.filled_by(500, seed => demanding_group(u64(seed)))
+    + List.filled_by(500, seed => few_crews(u64(seed)))
+    + List.filled_by(200, seed => with_further_needs(mixed_fleets(u64(seed)), u64(seed)))
+  var held_back = 0
+  for group in groups {
+    if check_crews_given_up(group, effort) { held_back += 1 }
+  }
+
+  expect held_back > 100
+}
+
+test "a brigade keeps two light units if another can take out a tanker and lose no crew" {
+  var group = empty_group()
+  add_brigade(edit group, "A", [2, 2, 3], ["leader", "leader", "driver", "driver"])
+  add_brigade(edit group, "B", [3, 3], ["leader", "driver", ""])
+  for at in [0, 1, 3] { group.vehicles[at].kind = "light" }
+  add_town(edit group, "Ash", 1, ["A", "B"])
+  add_need(edit group.towns[0], "tanker")
+  if each(true, false) { group.stations.reverse() }
+  expect plan(group).assignments.map(each => each.duty)
+    == [:home, :home, :uncrewed, :uncrewed, :home]
 }
 
 test "making the crews changes no lent team and no move" {

@@ -1,7 +1,7 @@
 import random
 import ./draft { Member }
 import ./model
-import ./samples { add_brigade, add_town, empty_group, few_crews, tiny_group, with_further_needs }
+import ./samples { add_brigade, add_town, demanding_group, empty_group, few_crews, tiny_group }
 
 fn cover_in(group: Group) -> List<Int> {
   confirmed_start(group, Roster(group)).before.map(count => Int(count))
@@ -38,11 +38,7 @@ test "the cover is the most that any choice of crews gives" {
 test "a further need's is the most that the needs ahead of it leave it" {
   var outbid = 0
   for seed in 0..1300 {
-    group = if seed < 300 {
-      few_crews(u64(seed))
-    } else {
-      with_further_needs(tiny_group(u64(seed)), u64(seed))
-    }
+    group = if seed < 300 { few_crews(u64(seed)) } else { demanding_group(u64(seed)) }
 
     before = cover_in(group)
     expect (seed, before) == (seed, model.best_cover_at_home(group))

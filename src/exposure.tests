@@ -2,7 +2,9 @@ import ./draft { Member }
 import ./group { Volunteer }
 import ./model
 import ./planner { default_effort, plan }
-import ./samples { add_brigade, add_request, add_town, assorted_groups, empty_group, mixed_fleets }
+import ./samples {
+  add_brigade, add_request, add_town, assorted_groups, demanding_groups, empty_group, mixed_fleets,
+}
 
 // Each of three stations has a vehicle, and the first two have a town.
 fn sample() -> Group {
@@ -81,10 +83,11 @@ test "a chain of moves that the towns need is kept" {
   expect duties_of(assignments) == duties
 }
 
-test "a vehicle is needed by just the towns that losing it would leave short, or shorter" {
+test "a vehicle is needed by just the needs that losing it would leave short, or shorter" {
+  set_time_limit(120s)
   effort = each(0, 200)
   var listed = 0
-  for group in assorted_groups() {
+  for group in assorted_groups() + demanding_groups() {
     draft = plan(group, effort)
     jobs = model.jobs_in(group, draft)
     cover = model.needs_in(group).map(need => model.cover_of(group, need, jobs))
@@ -128,13 +131,16 @@ fn is_exposed_by(group: Group, need: model.Need, floor: Int, teams: [Assignment]
   most < floor
 }
 
-test "the teams that don't list a town can all leave it covered, and none that lists it can too" {
+test "the teams that don't list a need can all leave it covered, and none that lists it can too" {
+  set_time_limit(120s)
   effort = each(0, 200)
   var listed = 0
-  for group in assorted_groups() {
+  for group in assorted_groups() + demanding_groups() {
     draft = plan(group, effort)
     teams = draft.assignments.filter(each => each.duty is :lent(_))
     expect draft.assignments.all(each => each.duty is :lent(_) or each.exposes.is_empty())
+    labels = model.needs_in(group).map(need => need.label)
+    expect teams.all(team => team.exposes == labels.filter(label => team.exposes.has(label)))
     for at, need in model.needs_in(group) {
       floor = min(need.wants.vehicles, draft.cover[at].before)
       harmless = teams.filter(team => not team.exposes.has(need.label))

@@ -6,7 +6,8 @@ import ./model { Leeway }
 import ./planner { default_effort, plan }
 import ./report
 import ./samples {
-  add_town, add_volunteers, contested_group, empty_group, joined, tiny_group, valleys,
+  add_town, add_volunteers, contested_group, demanding_group, empty_group, joined, tiny_group,
+  valleys,
 }
 
 // The one vehicle can cover both towns, but only from Mid.
@@ -62,9 +63,10 @@ fn Tally.check(edit self, parts: [Group], effort: Int) {
   draft = plan(joined(parts), effort)
   met = draft.met.map(name => "{name}")
   var least_cover = Map<Text, Int>()
-  for cover in draft.cover {
+  for at in model.rows_by_priority(joined(parts)) {
+    cover = draft.cover[at]
     if cover.after < cover.required {
-      least_cover[cover.town] = cover.after + 1
+      least_cover[cover.label()] = cover.after + 1
       if model.could_meet_between(parts, met, Leeway {}, least_cover) {
         expect has_warning(cover)
         @narrowable += 1
@@ -73,14 +75,21 @@ fn Tally.check(edit self, parts: [Group], effort: Int) {
       if not has_warning(cover) { @unwarned += 1 }
     }
 
-    // A later town may not gain at this one's cost.
-    least_cover[cover.town] = min(cover.after, cover.required)
+    // A later need may not gain at this one's cost.
+    least_cover[cover.label()] = min(cover.after, cover.required)
   }
 }
 
 test "no deployment of a tiny group narrows a gap that has no warning" {
   var tally = Tally {}
   for seed in 0..3000 { tally.check([tiny_group(u64(seed))], 0) }
+  expect tally.narrowable >= 1 and tally.unwarned >= 1000
+}
+
+test "nor of one that has further needs" {
+  set_time_limit(120s)
+  var tally = Tally {}
+  for seed in 0..2000 { tally.check([demanding_group(u64(seed))], 0) }
   expect tally.narrowable >= 1 and tally.unwarned >= 1000
 }
 

@@ -1,7 +1,9 @@
 import ./draft { Blockers, Obstacle, VehicleShortage }
 import ./group { Request }
 import ./model { Leeway }
-import ./samples { add_brigade, add_request, add_town, contested_group, empty_group, tiny_group }
+import ./samples {
+  add_brigade, add_request, add_town, contested_group, demanding_group, empty_group, tiny_group,
+}
 
 const pair: [Str] = ["leader", "driver"]
 
@@ -212,7 +214,7 @@ fn with_those_before(group: Group, draft: Draft, unmet: Unmet) -> List<Text> {
 // Lifting the obstacle has to be enough, and lifting any less of it mustn't be.
 fn check_obstacle(group: Group, names: [Text], unmet: Unmet) {
   request = unmet.request
-  towns = group.towns.map(town => town.name)
+  towns = model.needs_in(group).map(need => need.label)
   crewless = Leeway { request, towns, skills: ["leader", "driver", "heavy", "saw", "firefighter"] }
   match unmet.obstacle {
     :too_few_vehicles(_) => expect not model.could_meet(group, names, crewless)
@@ -224,6 +226,15 @@ fn check_obstacle(group: Group, names: [Text], unmet: Unmet) {
         less.skills.retain(skill => skill != name)
         less.towns.retain(town => town != name)
         expect not model.could_meet(group, names, less)
+      }
+
+      // They're in the table's order, and no need is named where those behind it would have done.
+      expect blockers.towns == towns.filter(label => blockers.towns.has(label))
+      ranked = model.rows_by_priority(group).map(row => towns[row])
+      for at, label in ranked {
+        if not blockers.towns.has(label) { continue }
+        instead = blockers.towns.filter(other => other != label) + ranked[at + 1..]
+        expect not model.could_meet(group, names, Leeway { ..enough, towns: instead })
       }
     }
   }
@@ -256,6 +267,23 @@ fn compare_with_model(group: Group) {
 
 test "a draft is as good as the best of all deployments" {
   compare_with_model(tiny_group(u64(each(0..1000))))
+}
+
+test "and so is one for towns that have further needs" {
+  compare_with_model(demanding_group(u64(each(0..1000))))
+}
+
+test "a further need's numbers may be as large as an Int" (seed: u64) {
+  var group = demanding_group(seed)
+  for edit town in group.towns {
+    for edit need in town.also_needs {
+      need.vehicles = Int.max_value()
+      need.within_minutes = Int.max_value()
+    }
+  }
+
+  for edit vehicle in group.vehicles[..each(0, 2)] { vehicle.crew = Int.max_value() }
+  expect plan(group).cover.all(row => row.need is none or row.status is :gap)
 }
 
 test "the tiny groups reach each kind of result" {

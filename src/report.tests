@@ -1,6 +1,7 @@
 // main.tests compares a whole report. These cover what its example doesn't have.
+import ./model
 import ./planner { plan }
-import ./samples { assorted_groups }
+import ./samples { assorted_groups, demanding_groups }
 
 expect obstacle_lines(:too_few_vehicles(VehicleShortage { wanted: 2, suitable: 1 }))
   == ["  missing vehicles: it asks for 2, and the group has 1 suitable"]
@@ -34,7 +35,7 @@ fn items(lines: [Text], label: Str) -> Text {
 }
 
 test "each town and skill is printed under the vehicle or the request that it belongs to" {
-  for group in assorted_groups() {
+  for group in assorted_groups() + demanding_groups() {
     draft = plan(group, effort: 0)
     lines = text(draft).lines().map(line => copy line)
     for assignment in draft.assignments {
@@ -62,10 +63,17 @@ test "each town and skill is printed under the vehicle or the request that it be
       expect items(shown, "would leave short of cover") == towns.join(", ")
     }
 
-    for cover in draft.cover {
-      rows = under(lines, "Cover, in crewed vehicles within reach")
-      row = rows.filter(each => each.starts_with(cover.town)).join("").words().list().join(" ")
-      expect row.starts_with("{cover.town} {cover.required} {cover.before} {cover.after}")
+    short = group.towns.count(
+      town => draft.cover.any(cover => cover.town == town.name and cover.after < cover.required)
+    )
+    expect lines[1].contains(", {short} town")
+
+    rows = under(lines, "Cover, in crewed vehicles within reach")
+    expect rows.size == 1 + draft.cover.size
+    for at, need in model.needs_in(group) {
+      cover = draft.cover[at]
+      row = rows[1 + at].words().list().join(" ")
+      expect row.starts_with("{need.label} {cover.required} {cover.before} {cover.after}")
       expect row.ends_with("EXISTING GAP")
         == (cover.after < cover.required and cover.is_gap_certain)
       expect row.ends_with("EXISTING GAP, more effort might narrow it") != cover.is_gap_certain

@@ -5,7 +5,7 @@ import ./group { Group }
 import ./model { Leeway }
 import ./planner { default_effort, plan }
 import ./report
-import ./samples { contested_group, joined, tiny_group, valleys }
+import ./samples { contested_group, demanding_group, joined, tiny_group, valleys }
 
 // A refusal is overstated if lifting less than it names would have been enough.
 type Tally { refusals: Int = 0, uncertain: Int = 0, overstated: Int = 0 }
@@ -52,7 +52,7 @@ fn lesser_leeways(group: Group, unmet: Unmet) -> List<Leeway> {
   request = unmet.request
   match unmet.obstacle {
     :too_few_vehicles(_) => {
-      towns = group.towns.map(town => town.name)
+      towns = model.needs_in(group).map(need => need.label)
       [Leeway { request, towns, skills: ["leader", "driver", "heavy", "saw", "firefighter"] }]
     }
     :blocked(Blockers { skills, towns }) => (skills + towns).map(kept => Leeway {
@@ -82,6 +82,13 @@ test "so it is on a tiny group, where it's seldom more than enough" {
   var tally = Tally {}
   for seed in 0..2000 { tally.check([tiny_group(u64(seed))], 0) }
   expect tally.uncertain >= 100 and tally.overstated * 50 < tally.refusals
+}
+
+test "and on one that has further needs" {
+  set_time_limit(120s)
+  var tally = Tally {}
+  for seed in 0..1000 { tally.check([demanding_group(u64(seed))], 0) }
+  expect tally.uncertain >= 50 and tally.overstated * 50 < tally.refusals
 }
 
 test "a town that isn't in the way isn't blamed without a warning" {

@@ -278,3 +278,12 @@ pub fn assorted_groups() -> List<Group> {
   List.filled_by(1000, seed => tiny_group(u64(seed)))
     + List.filled_by(25, seed => ordinary_group(u64(seed)))
 }
+
+pub fn demanding_group(seed: u64) -> Group { with_further_needs(tiny_group(seed), seed) }
+
+// Like the assorted groups, but with further needs.
+pub fn demanding_groups() -> List<Group> {
+  List.filled_by(1000, seed => demanding_group(u64(seed)))
+    + List.filled_by(300, seed => few_crews(u64(seed)))
+    + List.filled_by(15, seed => with_further_needs(ordinary_group(u64(seed)), u64(seed)))
+}
