@@ -44,9 +44,9 @@ Add it to a Stet project with `stet add DIR local/tankers`, where DIR is this fo
 
     import local/tankers { Group }
 
-    pub fn towns_with_gaps(source: Str) -> List<Text> {
+    pub fn needs_with_gaps(source: Str) -> List<Text> {
       draft = tankers.plan(Group.from_json(source))
-      draft.cover.filter(cover => cover.status is :gap).map(cover => "{cover.town}")
+      draft.cover.filter(cover => cover.status is :gap).map(cover => "{cover.label()}")
     }
 
 ## How hard it searches

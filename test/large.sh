@@ -7,9 +7,10 @@ scratch=$(mktemp -d)
 trap 'rm -rf "$scratch"' EXIT
 cd "$scratch"
 
-# Takes the number of stations, the number of requests and a seed.
+# Takes the number of stations, the number of requests, a seed, and 1 for further needs.
 plan() {
-  awk -v stations="$1" -v requests="$2" -v seed="$3" -f "$make_group" > group.json
+  awk -v stations="$1" -v requests="$2" -v seed="$3" -v further="${4:-0}" \
+    -f "$make_group" > group.json
   "$PROGRAM" group.json > draft
 }
 
@@ -22,3 +23,10 @@ if grep 'not certain' draft; then exit 1; fi
 # A whole region, with some 800 vehicles and 5,000 volunteers.
 plan 400 20 1
 grep -q '^20 of 20 requests met' draft
+
+# The same two, where each town also needs a tanker and a second vehicle.
+plan 20 15 1 1
+grep -q 'would leave short of cover: .*(tanker)' draft
+plan 400 20 1 1
+grep -q '^20 of 20 requests met' draft
+test "$(grep -c '^  Town [0-9]* (backup) ' draft)" = 400

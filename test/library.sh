@@ -13,9 +13,9 @@ stet add "$package" local/tankers
 cat > src/user.stet <<'END'
 import local/tankers { Group }
 
-pub fn towns_with_gaps(source: Str) -> List<Text> {
+pub fn needs_with_gaps(source: Str) -> List<Text> {
   draft = tankers.plan(Group.from_json(source))
-  draft.cover.filter(cover => cover.status is :gap).map(cover => "{cover.town}")
+  draft.cover.filter(cover => cover.status is :gap).map(cover => "{cover.label()}")
 }
 END
 
@@ -24,12 +24,12 @@ cat > src/user.tests <<'END'
 import json
 import local/tankers { Assignment, Blockers, Cover, Draft, Duty, Member, Obstacle, Role, Status }
 import local/tankers { Mistake, Request, Rules, Station, Town, Unmet, Vehicle, Volunteer }
-import local/tankers { VehicleShortage }
+import local/tankers { FurtherNeed, VehicleShortage }
 
 const example: Str = embed "weekend.json"
 const example_report: Str = embed "weekend.txt"
 
-expect towns_with_gaps(example) == ["Stony Creek"]
+expect needs_with_gaps(example) == ["Stony Creek"]
 expect tankers.report(tankers.plan(Group.from_json(example))) == example_report
 
 fn one_brigade() -> Group {
@@ -64,6 +64,15 @@ test "a user can build a group, and name each part of its draft" {
   expect truck.duty == Duty.home and cover.status == Status.covered
   expect truck.crew[0] == Member { volunteer: "Ava", role: Role.leader }
   expect json.decode<Draft>(json.encode(draft)) == draft
+}
+
+test "a user can give a town a further need" {
+  var group = one_brigade()
+  group.towns[0].also_needs =
+    [FurtherNeed { name: "pumper", vehicles: 1, within_minutes: 9, kinds: ["pumper"] }]
+  cover = tankers.plan(group).cover
+  expect cover[0].need is none and cover[1].town == "Ash" and cover[1].need == "pumper"
+  expect cover[1].label() == "Ash (pumper)" and cover[1].status == Status.gap
 }
 
 test "a user can tell what was wrong with a group" {

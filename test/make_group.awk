@@ -1,5 +1,6 @@
 # Prints a made-up group: brigades on a rough grid, each with its town, and more requests than they
-# can meet. Run it with -v stations=N -v requests=N -v seed=N.
+# can meet. Run it with -v stations=N -v requests=N -v seed=N. With -v further=1, each town also
+# needs a tanker and a second vehicle.
 
 # awk's own rand() differs between versions.
 function below(n) { seed = (seed * 16807) % 2147483647; return int(seed / 7) % n }
@@ -36,10 +37,13 @@ BEGIN {
   for (s = 0; s < stations; s++) record("\"name\": \"S" s "\", \"minutes_to\": " times_from(s))
   printf "]"
 
+  tanker = "\"name\": \"tanker\", \"vehicles\": 1, \"within_minutes\": 20, \"kinds\": [\"tanker\"]"
+  backup = "\"name\": \"backup\", \"vehicles\": 2, \"within_minutes\": 25"
   begin_list("towns")
   for (s = 0; s < stations; s++) {
     need = "\"vehicles\": " (chance(20) ? 2 : 1)
     need = add(need, "\"within_minutes\": " (chance(30) ? 15 : 20))
+    if (further) need = add(need, "\"also_needs\": [{" tanker "}, {" backup "}]")
     record("\"name\": \"Town " s "\", " need ", \"minutes_from\": " times_from(s))
   }
   printf "]"

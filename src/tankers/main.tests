@@ -35,6 +35,69 @@ test "a mistake in the input exits with 1, and says where it is" with scenarios 
   })
 }
 
+const tanker = `{"name": "tanker", "vehicles": 1, "within_minutes": 15, "kinds": ["tanker"]}`
+
+// Ash has a tanker and a light unit, and needs the tanker. North asks for one vehicle.
+fn last_tanker() -> Text {
+  people = List.filled_by(5, at => {
+    skill = if at < 2 { "leader" } else { "driver" }
+    """
+      \{"name": "P{at}", "station": "Ash", "rest_hours": 12, "skills": ["{skill}"]}
+      """
+  })
+
+  """
+    \{"rules": \{"min_rest_hours": 10, "max_move_minutes": 30, "max_muster_minutes": 0},
+     "stations": [\{"name": "Ash"}],
+     "towns": [\{"name": "Ash", "vehicles": 1, "within_minutes": 15, "minutes_from": \{"Ash": 5},
+                "also_needs": [{tanker}]}],
+     "vehicles": [\{"name": "Tanker", "station": "Ash", "crew": 3},
+                  \{"name": "Light", "station": "Ash", "crew": 2, "kind": "light"}],
+     "volunteers": [{people.join(", ")}],
+     "requests": [\{"name": "North", "rank": 1, "vehicles": 1}]}
+    """
+}
+
+fn with_town(name: Str, needs: Str) -> Text {
+  town = """
+    \{"name": "{name}", "vehicles": 1, "within_minutes": 15, "minutes_from": \{},
+     "also_needs": [{needs}]}
+    """
+  last_tanker().replace(`"towns": [`, `"towns": [` + town + ", ")
+}
+
+fn with_need(start: Str) -> Text {
+  last_tanker().replace(`"name": "tanker", "vehicles": 1`, start)
+}
+
+test "a mistake in a further need exits with 1" with scenarios {
+  twins = tanker + ", " + tanker.replace(`"name": "tanker"`, `"name": "Tanker"`)
+  (input, message) = each(
+    (last_tanker().replace(tanker, twins), `the need "Ash (Tanker)" is listed twice`),
+    (with_town("Ash (tanker)", ""), `the need "Ash (tanker)" is listed twice`),
+    (last_tanker().replace(`["tanker"]`, `["Tanker"]`), `"tanker" is also spelled "Tanker"`),
+    (last_tanker().replace(`"kinds"`, `"kind"`), "kind isn't allowed here"),
+    (with_need(`"name": " ", "vehicles": 1`), "towns[0].also_needs[0].name"),
+    (with_need(`"name": "tanker", "vehicles": -1`), "towns[0].also_needs[0].vehicles"),
+  )
+  with_tool(() => {
+    result = run_command("-", input: input)
+    expect result.exit_code == 1 and result.stdout == "" and result.stderr.contains(message)
+  })
+}
+
+test "two towns may each need a tanker, and a need may be for no vehicles" with scenarios {
+  (input, headline) = each(
+    (last_tanker(), "0 of 1 request met, 0 moves, 0 towns short of cover"),
+    (with_town("Birch", tanker), "0 of 1 request met, 0 moves, 1 town short of cover"),
+    (with_need(`"name": "tanker", "vehicles": 0`), "1 of 1 request met, 0 moves, 0 towns short"),
+  )
+  with_tool(() => {
+    result = run_command("-", input: input)
+    expect result.exit_code == 0 and result.stdout.contains(headline)
+  })
+}
+
 // One vehicle, and two volunteers who could each lead or drive it.
 fn crew_of_two(first: Str, second: Str) -> Text {
   rest = `"station": "Ash", "rest_hours": 12, "skills": ["leader", "driver"]`
