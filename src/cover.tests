@@ -1,7 +1,9 @@
 import random
 import ./draft { Member }
 import ./model
-import ./samples { add_brigade, add_town, demanding_group, empty_group, few_crews, tiny_group }
+import ./samples {
+  add_brigade, add_need, add_town, demanding_group, empty_group, few_crews, tiny_group,
+}
 
 fn cover_in(group: Group) -> List<Int> {
   confirmed_start(group, Roster(group)).before.map(count => Int(count))
@@ -72,6 +74,20 @@ test "only a brigade that lends a vehicle or a person, or moves one, may be a cr
   }
 
   expect bystanders_keep_crews(group, Roster(group), assignments)
+}
+
+test "or one that crews a vehicle that a need for its kind can't spare" {
+  var group = empty_group()
+  add_brigade(edit group, "A", [3, 2, 2], ["leader", "leader", "driver", "driver"])
+  for edit vehicle in group.vehicles[1..] { vehicle.kind = "light" }
+  add_town(edit group, "Ash", 1, ["A"])
+  (kind, vehicles) = (each("tanker", "light"), each(0, 1))
+  add_need(edit group.towns[0], kind, vehicles)
+  var assignments =
+    group.vehicles.map(vehicle => Assignment { vehicle: vehicle.name, duty: :uncrewed, crew: [] })
+  assignments[0].duty = :home
+  expect bystanders_keep_crews(group, Roster(group), assignments)
+    == (kind == "tanker" and vehicles == 1)
 }
 
 fn large_brigade(seed: u64) -> Group {

@@ -139,6 +139,8 @@ fn Search.can_make_up(edit self, shortfall: List<Int>, turns: [Turn]) -> Bool {
   for option, gives in turn.gives {
     left = less(shortfall, gives)
     if less(left, turn.most_after).any(count => count > 0) { continue }
+
+    // allow(may-not-terminate): each level takes one brigade's turn, so it ends when all have.
     if @can_make_up(left, turns[1..]) {
       @picks[turn.brigade] = option
       return true

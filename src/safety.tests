@@ -2,7 +2,7 @@
 import ./cover
 import ./crews { Roster }
 import ./draft { Obstacle, Unmet, VehicleShortage }
-import ./samples { add_brigade, add_request, add_town, empty_group }
+import ./samples { add_brigade, add_need, add_request, add_town, empty_group }
 
 fn accepts(group: Group, draft: Draft) -> Bool {
   is_safe(group, cover.confirmed_start(group, Roster(group)).before, draft)
@@ -168,6 +168,24 @@ test "only a town with a gap may be in doubt" {
   at = each(0, 1)
   draft.cover[at].is_gap_certain = false
   expect accepts(sample_group(), draft) == (draft.cover[at].town == "Box")
+}
+
+test "a further need has to keep its cover, from the right kind and within its own time" {
+  var group = sample_group(), draft = sample_draft()
+  add_need(edit group.towns[0], "tanker")
+  draft.cover.insert(1, Cover("Ash", 1, 1, 1, need: "tanker"))
+  expect accepts(group, draft)
+
+  match each(0..4) {
+    0 => group.vehicles[1].kind = "light"
+    1 => group.towns[0].also_needs[0].within_minutes = 19
+    2 => draft.cover[1].need = none
+    else => draft.cover.swap(1, 2)
+  }
+
+  expect not accepts(group, draft)
+  draft.cover[1] = Cover("Ash", 1, 1, 0, need: "tanker")
+  expect not accepts(group, draft)
 }
 
 // After North, South and East tie. Each wants a vehicle with three seats, which only "A 1" has.
