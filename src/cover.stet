@@ -133,7 +133,7 @@ pub fn most_crewed(roster: Roster, fleet: [Size], required: [Size]) -> List<Size
 }
 
 // The position and the crew of each of these vehicles, smallest first.
-fn home_crews(roster: Roster, fleet: [Size]) -> List<(Size, Crew)> {
+pub fn home_crews(roster: Roster, fleet: [Size]) -> List<(Size, Crew)> {
   vehicles = roster.group.vehicles
   fleet.sorted_by(at => vehicles[at].crew).map(at => (at, roster.home_crew(vehicles[at])))
 }
@@ -143,7 +143,7 @@ fn home_crews(roster: Roster, fleet: [Size]) -> List<(Size, Crew)> {
 //
 // Every crew needs the same kind of leader, and just one driver. So taking each one for which a
 // driver can still be found gives the set that needs the fewest people.
-fn fill(crews: [(Size, Crew)], wanted: Int, volunteers: Size) -> List<Size>? {
+pub fn fill(crews: [(Size, Crew)], wanted: Int, volunteers: Size) -> List<Size>? {
   [(_, [leaders, _, everyone]), ..] = crews else return none
   var matching = Matching(volunteers)
   if not matching.add(leaders.pool, wanted) { return none }

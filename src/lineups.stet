@@ -1,8 +1,7 @@
 // A brigade's choices, when it can't crew all its vehicles and they serve different needs.
 import ./cover
-import ./crews { Roster, seat_crew }
+import ./crews { Roster }
 import ./group { Group, Name }
-import ./matching { Matching }
 
 // The positions of some vehicles that one brigade can crew at once.
 pub type Lineup = List<Size>
@@ -53,22 +52,26 @@ fn crewable_lineups(
   sorts: Map<Size, Int>,
 ) -> List<Lineup> {
   group = roster.group
+  vehicles = group.vehicles
+  crews = cover.home_crews(roster, required + optional)
+  by_size = optional.sorted_by(at => vehicles[at].crew)
   var smallest = Map<(List<Int>, List<Name>), Lineup>()
   smallest[([], [])] = required
-  for vehicle in optional {
+  for _, alike in by_size.group_by(at => (sorts[at], vehicles[at].licence)) {
     for lineup in smallest.values() {
-      larger = lineup + [vehicle]
-      if not can_crew(roster, larger) { continue }
-      licences = larger.map(at => group.vehicles[at].licence).sorted()
-      edit rival = smallest.get_or_insert((larger.map(at => sorts[at]).sorted(), licences), larger)
-      if merit(group, larger) > merit(group, rival) { rival = larger }
+      // Of vehicles that differ only in size, there's no reason to pass over a smaller one.
+      var larger = copy lineup
+      for vehicle in alike {
+        larger.push(vehicle)
+        wanted = crews.filter(((at, _)) => larger.has(at))
+        if cover.fill(wanted, larger.size, group.volunteers.size) is none { break }
+        licences = larger.map(at => vehicles[at].licence).sorted()
+        edit rival =
+          smallest.get_or_insert((larger.map(at => sorts[at]).sorted(), licences), larger)
+        if merit(group, larger) > merit(group, rival) { rival = copy larger }
+      }
     }
   }
 
   smallest.values()
-}
-
-fn can_crew(roster: Roster, lineup: [Size]) -> Bool {
-  var seating = Matching(roster.group.volunteers.size)
-  lineup.all(at => seat_crew(edit seating, roster.home_crew(roster.group.vehicles[at])))
 }
