@@ -1,7 +1,8 @@
 # Notes
 
 ## Open questions for the owner
-- **If either of two brigades could give up a crew to take out the tanker that a need calls for, which one does?** For now, whichever the search comes to. No brigade goes without a crew that it could have at no cost to a need or to another brigade, but one brigade's loss isn't weighed against another's.
+- **Should a truck go without its own driver if a town's cover depends on that driver?** The ticket makes an exception only for filling the lent teams, but rules 1 and 9 outrank it. So for now it does, and is marked, if no other crews or moves would keep every need from being short, or shorter.
+- **Is an own driver worth an extra move?** For now, yes. The ticket fixes the loans and not the moves, so a vehicle is moved if that's what frees the driver.
 
 ## Rules that must always hold
 A need is a town's basic need, or one of its further needs.
@@ -18,6 +19,8 @@ A need is a town's basic need, or one of its further needs.
 10. A brigade that lends no vehicle and no person, and has no vehicle moved, keeps as many crews as it had before the draft, unless a need would then be short, or shorter.
 11. Finding people for just the skills listed gets an uncrewed vehicle on the road, with no other crew changed.
 12. Every move is one that some need depends on. At any effort, no draft moves a vehicle that could stay home, with the same crew, and leave no need short or shorter.
+13. A lent team is marked exactly when none of its drivers is from its vehicle's brigade. No other vehicle is marked.
+14. No request is refused, or sent another vehicle, for want of an own driver.
 
 ## Other rules
 ### Decided by the owner
@@ -31,6 +34,9 @@ A need is a town's basic need, or one of its further needs.
 - **Is a quick draft better than the best one?** Yes. Each search stops at a limit, so now and then a request that could be met is refused, or an existing gap is left wider than it has to be. The draft marks both. A gap is marked only if a search gave up on narrowing it.
 - **Does cover beyond what a need requires matter?** Yes, but it comes last. Given the lent teams as drafted, and the moves, each brigade crews as many of its remaining vehicles as its remaining people can, with every moved vehicle among them. Where the count ties, it prefers smaller crews. It does neither by leaving a need short, or shorter, so it may crew one tanker in place of two light units. This changes neither which requests are met, nor which vehicles are lent.
 - **Should a move be called off if a brigade's extra crew makes it needless?** Yes.
+- **If either of two brigades could give up a crew to take out the tanker that a need calls for, which one does?** Either will do, so long as the same input always gives the same draft.
+- **Who drives a lent vehicle?** One of its driver's seats goes to an own driver, who is from its brigade, is rested, holds its licence and may leave the group. Riding in another seat doesn't count. The other seats may change hands to allow it, and a vehicle at home may lose its crew.
+- **What if the lent teams can't all have an own driver?** They're taken in order of rank, and then as their vehicles are listed. Each gets one if every lent team can still be filled, with those before it keeping theirs. A team with none, for whatever reason, is marked "no driver from its own brigade".
 - **Are two names that only look alike the same person?** Only if they differ in no more than case, spacing, invisible characters, or the kind of apostrophe or dash. The apostrophes U+0027, U+2018, U+2019 and U+02BC count as one character, and so do the dashes U+002D, U+2010 to U+2015, and U+2212.
 
 ### The rest
@@ -39,7 +45,8 @@ A need is a town's basic need, or one of its further needs.
 - A crewed vehicle counts for every need whose kinds and time it fits.
 - Taking the needs by priority, a need's Before is the most that it can get with nothing lent or moved, while each need ahead of it keeps the lesser of its Required and its Before. It's exact at any effort. For a basic need, that's what it has when every brigade crews as many of its own vehicles as it can.
 - A vehicle that stays needs its full crew too, with a leader and one driver.
-- After the loans, gaps are narrowed by moves, in order of priority. Then the plan with the fewest moves is chosen. A station holds any number of vehicles.
+- After the loans, gaps are narrowed by moves, in order of priority. Then the plan with the fewest moves is chosen, which settles the vehicles that are lent. Own drivers come next, with as few extra moves as they take. A station holds any number of vehicles.
+- A search for other crews or moves that would free an own driver stops at the same limit as the rest. The team is then marked like any other that has none.
 - The teams are taken in order of rank, and then as their vehicles are listed. One leaves a need exposed if the brigades within reach couldn't keep rule 1 for that need alone from home without it, and without those before it that don't expose that need.
 - A vehicle is needed by each need that it counts for and that has no cover to spare.
 - Refusals, "leaves exposed" and "needed by" give needs by their labels, in the cover table's order. There, a town's further needs follow its own row, as listed. The headline counts a town as short once if any of its needs has a gap.
