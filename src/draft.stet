@@ -39,6 +39,8 @@ pub data Assignment {
   needed_by: List<Name> = [],
   // If it's uncrewed, the skills that it needs from elsewhere, with the other crews as they are.
   missing_skills: List<Name> = [],
+  // True if it's lent, and none of its drivers is from its own brigade.
+  lacks_own_driver: Bool = false,
 }
 
 pub type Duty = lent(request: Name) | home | moved(station: Name) | uncrewed

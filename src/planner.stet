@@ -7,6 +7,7 @@ import ./draft { Assignment, Cover, Draft, Unmet }
 import ./exposure
 import ./group { Amount, Group, Name, Request }
 import ./needs { by_priority, needs_of }
+import ./own_drivers
 import ./problem { Problem }
 import ./promises
 import ./refusals
@@ -77,6 +78,7 @@ fn propose(roster: Roster, start: Start, effort: Int) -> Proposal {
 
   // The moves and the crews are settled before anything that describes them.
   settle(edit assignments, roster)
+  own_drivers.mark_teams(edit assignments, group)
   brigades.name_missing_skills(edit assignments, roster)
   exposure.name_needs(edit assignments, group, start.floors, met)
   after = exposure.cover_under(group, exposure.duties_of(assignments))

@@ -14,6 +14,7 @@ pub spec fn all_kept(group: Group, draft: Draft) -> Bool {
     and obstacles_are_named(group, draft)
     and needs_keep_cover(group, draft)
     and moves_are_needed(group, draft)
+    and own_drivers_are_reported(group, draft.assignments)
 }
 
 // Whether the group could carry out these assignments, whatever they'd do to the towns.
@@ -114,6 +115,22 @@ spec fn is_qualified(person: Volunteer, member: Member, vehicle: Vehicle) -> Boo
     :driver => person.skills.has(vehicle.licence)
     :specialist(skill) => person.skills.has(skill)
     :firefighter => true
+  }
+}
+
+// A vehicle is marked exactly when it's lent, and none of its drivers is from its own brigade.
+pub spec fn own_drivers_are_reported(group: Group, assignments: [Assignment]) -> Bool {
+  assignments.size == group.vehicles.size and every at, team in assignments {
+    team.lacks_own_driver
+      == (team.duty is :lent(_) and not has_own_driver(group, group.vehicles[at], team.crew))
+  }
+}
+
+pub spec fn has_own_driver(group: Group, vehicle: Vehicle, crew: [Member]) -> Bool {
+  any member in crew {
+    member.role is :driver and any person in group.volunteers {
+      person.name == member.volunteer and person.station == vehicle.station
+    }
   }
 }
 

@@ -43,6 +43,7 @@ fn vehicle_lines(assignment: Assignment) -> List<Text> {
 
   var lines: List<Text> = [heading]
   lines += listed("crew", assignment.crew.map(describe_member))
+  if assignment.lacks_own_driver { lines.push("  no driver from its own brigade") }
   lines += listed("missing skill", assignment.missing_skills)
   lines += listed("without the moves, leaves exposed", assignment.exposes)
   lines + listed("needed by", assignment.needed_by)

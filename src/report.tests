@@ -51,6 +51,8 @@ test "each town and skill is printed under the vehicle or the request that it be
       expect items(shown, "without the moves, leaves exposed") == assignment.exposes.join(", ")
       expect items(shown, "needed by") == assignment.needed_by.join(", ")
       expect items(shown, "missing skill") == assignment.missing_skills.join(", ")
+      expect shown.find_where(line => line == "no driver from its own brigade")
+        == (if assignment.lacks_own_driver { 1 } else { none })
     }
 
     for unmet in draft.unmet {

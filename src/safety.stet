@@ -18,6 +18,7 @@ pub fn is_safe(group: Group, before: [Amount], draft: Draft) -> Bool {
     and names_obstacles(group, draft)
     and keeps_cover(group, before, draft)
     and needs_each_move(group, draft)
+    and reports_own_drivers(group, draft.assignments)
 }
 
 pub fn is_workable(group: Group, assignments: [Assignment]) -> Bool {
@@ -141,6 +142,29 @@ fn can_take(person: Volunteer, role: Role, vehicle: Vehicle) -> Bool {
   }
 
   person.skills.any(skill => skill == needed)
+}
+
+fn reports_own_drivers(group: Group, assignments: [Assignment]) -> Bool {
+  require assignments.size == group.vehicles.size
+  claim result == promises.own_drivers_are_reported(group, assignments)
+
+  for at, team in assignments {
+    is_lacking = team.duty is :lent(_) and not has_own_driver(group, group.vehicles[at], team.crew)
+    if team.lacks_own_driver != is_lacking { return false }
+  }
+
+  true
+}
+
+pub fn has_own_driver(group: Group, vehicle: Vehicle, crew: [Member]) -> Bool {
+  claim result == promises.has_own_driver(group, vehicle, crew)
+
+  crew.any(member => {
+    member.role is :driver
+      and group.volunteers.any(
+        person => person.name == member.volunteer and person.station == vehicle.station
+      )
+  })
 }
 
 fn answers_each_request(group: Group, draft: Draft) -> Bool {

@@ -127,6 +127,23 @@ test "a volunteer only joins a team that they can get to in time" {
   expect accepts(group, sample_draft()) == is_allowed
 }
 
+test "a team has to be marked if its driver is a stranger, whoever else is aboard" {
+  var group = sample_group(), draft = sample_draft()
+  add_brigade(edit group, "C", [], [])
+  group.stations[2].minutes_to["A"] = 15
+  stranger = each(0..3)
+  group.volunteers[stranger].station = "C"
+  is_marked = each(true, false)
+  draft.assignments[0].lacks_own_driver = is_marked
+  expect accepts(group, draft) == (is_marked == (stranger == 1))
+}
+
+test "a vehicle that isn't lent can't be marked" {
+  var draft = sample_draft()
+  draft.assignments[1].lacks_own_driver = true
+  expect not accepts(sample_group(), draft)
+}
+
 test "a move is to another of the group's stations" {
   group = sample_group()
   move = Assignment { ..sample_draft().assignments[1], duty: :moved(each("B", "Z")) }

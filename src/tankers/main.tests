@@ -23,6 +23,12 @@ test "--json prints the library's draft" with scenarios {
   })
 }
 
+test "--json says of every vehicle in the example that it doesn't lack a driver" with scenarios {
+  with_tool(() => {
+    expect run_command("in --json").stdout.count(`"lacks_own_driver": false`) == 5
+  })
+}
+
 test "a mistake in the input exits with 1, and says where it is" with scenarios {
   (good, bad, message) = each(
     (`"crew": 4`, `"crew": 1`, `"vehicles[2].crew": must be at least 2, for a leader and a driver`),
