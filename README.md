@@ -89,6 +89,6 @@ The proofs start at the `Group` and stop at the `Draft`, and know each vehicle a
 - Against the model, on 1,000 tiny groups, 25 of ten connected brigades and some 1,300 with further needs: the needs that each team leaves exposed, and those that each vehicle is needed by. On the same groups, the report prints each of those, each uncrewed vehicle's skills, each gap and each refusal's needs and skills, in its place, and counts each town that's short once.
 - Against the model, on 3,000 tiny groups and 2,000 with further needs at no effort, and 300 in separate valleys at three efforts: that every gap that could be narrowed has a warning.
 - Against the model, on 1,000 tiny groups, 25 of ten connected brigades and 1,000 whose licences are scarce: that each brigade makes the most crews that the loans and moves allow, and of those the smallest, and that an uncrewed vehicle lacks just the skills that it lists, with the other crews as they're printed.
-- Against the model, on 300 groups whose brigades have to choose among kinds: each further need's Before. On 1,200 groups with further needs: that no brigade could make more crews, or smaller, except at a cost to a need or to another brigade.
+- Against the model, on 300 groups whose brigades have to choose among kinds: each further need's Before. On 1,300 groups with further needs: that no brigade could make more crews, or smaller, except at a cost to a need or to another brigade.
 - On 300 groups of ten connected brigades with eight requests, at low effort: that no request is refused while a harder one below it is met. On 600: that more effort narrows a gap that has no warning only at the cost of a request or an earlier town.
 - By examples: reading and validating the input, such as refusing one person who's listed twice, the rest of the report, the command, and using the library from another project.

@@ -117,7 +117,7 @@ test "with further needs, a brigade could only do better at a cost to a need or 
   set_time_limit(120s)
   effort = each(0, 200)
   groups = List.filled_by(500, seed => demanding_group(u64(seed)))
-    + List.filled_by(500, seed => few_crews(u64(seed)))
+    + List.filled_by(600, seed => few_crews(u64(seed)))
     + List.filled_by(200, seed => with_further_needs(mixed_fleets(u64(seed)), u64(seed)))
   var held_back = 0
   for group in groups {

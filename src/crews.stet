@@ -115,6 +115,18 @@ pub fn Roster.loan_crew(self, vehicle: Vehicle, request: Request) -> Crew {
   crew
 }
 
+// A loan's crew, with one of its driver's seats kept for the vehicle's own brigade.
+pub fn Roster.with_own_driver(self, vehicle: Vehicle, crew: Crew) -> Crew {
+  [leader, drivers, ..] = crew else panic("a crew begins with its leader and drivers")
+  own = Frozen.of(drivers.pool.filter(at => @group.volunteers[at].station == vehicle.station))
+  first: Crew = [
+    leader,
+    Seats { ..drivers, pool: own, count: 1 },
+    Seats { ..drivers, count: drivers.count - 1 },
+  ]
+  first + crew[2..]
+}
+
 // Adds all of a crew's seats, or returns false and adds none.
 pub fn seat_crew(edit matching: Matching, crew: [Seats]) -> Bool {
   size_before = matching.seats.size

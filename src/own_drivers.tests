@@ -1,8 +1,9 @@
 import json
 import ./draft { Draft }
+import ./group { Vehicle }
 import ./planner { plan }
 import ./report
-import ./samples { add_brigade, add_request, add_volunteers, empty_group }
+import ./samples { add_brigade, add_request, add_town, add_volunteers, empty_group }
 
 // Ash and Birch are 10 minutes apart. North asks for one vehicle, and there's only "Ash 1".
 fn ash_and_birch(at_ash: [(Str, Str)], at_birch: [(Str, Str)]) -> Group {
@@ -18,12 +19,130 @@ fn ash_and_birch(at_ash: [(Str, Str)], at_birch: [(Str, Str)]) -> Group {
   group
 }
 
+// Each vehicle's crew as it's printed, with a star if it's marked.
+fn crews_in(draft: Draft) -> List<Text> {
+  draft.assignments.map(each => {
+    lines =
+      report.text(Draft { ..draft, assignments: [each] }).lines().map(line => copy line.trim())
+    crew = lines.filter_map(line => line.strip_prefix("crew: ")).join("")
+    expect lines.has("no driver from its own brigade") == each.lacks_own_driver
+    if each.lacks_own_driver { "{crew} *" } else { crew }
+  })
+}
+
+// Where no town is at stake, own drivers take no search.
+fn crews_for(group: Group) -> List<Text> {
+  draft = plan(group)
+  expect draft.unmet.is_empty() and plan(group, effort: 0) == draft
+  crews_in(draft)
+}
+
+test "an own driver gives up the lead, and one is enough for a team with two drivers" {
+  var group =
+    ash_and_birch([("Ann", "leader driver")], [("Bob", "leader driver"), ("Cy", "driver")])
+  group.vehicles[0].crew = 3
+  group.requests[0].drivers = 2
+  expect crews_for(group) == ["Bob (leader), Ann (driver), Cy (driver)"]
+}
+
 test "a team whose own driver has to lead is marked, straight after its crew" {
   draft = plan(ash_and_birch([("Ann", "leader driver")], [("Bob", "driver")]))
   expect draft.assignments[0].lacks_own_driver
   expect report.text(draft)
     .contains("\n      crew: Ann (leader), Bob (driver)\n      no driver from its own brigade\n")
   expect json.encode(draft).contains(`"lacks_own_driver":true`)
+}
+
+test "an own driver has to be rested, licensed and free to leave the group" {
+  var group =
+    ash_and_birch([("Ann", "leader driver")], [("Bob", "leader driver"), ("Cy", "driver")])
+  group.volunteers[0].rest_hours = 10
+  expect crews_for(group) == ["Bob (leader), Ann (driver)"]
+
+  match each(0..3) {
+    0 => group.volunteers[0].rest_hours = 9
+    1 => group.volunteers[0].stays_in_group = true
+    else => {
+      group.volunteers[0].skills = ["leader"]
+      expect crews_for(group) == ["Ann (leader), Bob (driver) *"]
+      return
+    }
+  }
+
+  expect crews_for(group) == ["Bob (leader), Cy (driver) *"]
+}
+
+test "an own driver leaves a specialist's seat only if someone else can take it" {
+  var group =
+    ash_and_birch([("Ann", "driver chainsaw")], [("Bob", "leader"), ("Cy", "driver"), ("Di", "")])
+  group.vehicles[0].crew = 3
+  group.requests[0].specialists = ["chainsaw"]
+  expect crews_for(group) == ["Bob (leader), Cy (driver), Ann (chainsaw) *"]
+  group.volunteers[3].skills = ["chainsaw"]
+  expect crews_for(group) == ["Bob (leader), Ann (driver), Di (chainsaw)"]
+}
+
+fn one_driver_for_two() -> Group {
+  var group =
+    ash_and_birch([("Ann", "driver")], [("Bob", "leader"), ("Cy", "leader"), ("Di", "driver")])
+  group.vehicles.push(Vehicle { name: "Ash 2", station: "Ash", crew: 2, kind: "light" })
+  group
+}
+
+test "a brigade's one driver goes to the higher rank" {
+  var group = one_driver_for_two()
+  add_request(edit group, "South", 1)
+  group.requests[0].kinds = ["light"]
+  group.requests[1].kinds = ["tanker"]
+  if each(true, false) { group.requests.reverse() }
+  [first, second] = crews_for(group) else panic("there are two")
+  expect first.ends_with("Di (driver) *") and second.ends_with("Ann (driver)")
+}
+
+test "and within a request, to the vehicle that's listed first" {
+  var group = one_driver_for_two()
+  group.requests[0].vehicles = 2
+  [first, second] = crews_for(group) else panic("there are two")
+  expect first.ends_with("Ann (driver)") and second.ends_with("Di (driver) *")
+}
+
+test "two brigades don't drive each other's trucks" {
+  var group = ash_and_birch(
+    [("Ann", "leader driver"), ("Di", "leader")],
+    [("Bob", "leader driver"), ("Cy", "leader")],
+  )
+  group.vehicles.push(Vehicle { name: "Birch 1", station: "Birch", crew: 2 })
+  group.requests[0].vehicles = 2
+  [ash, birch] = crews_for(group) else panic("there are two")
+  expect ash.ends_with("Ann (driver)") and birch.ends_with("Bob (driver)")
+}
+
+// Ann could drive "Ash 1" on its loan, or "Ash 2" at home.
+fn wanted_at_home() -> Group {
+  var group =
+    ash_and_birch([("Ann", "driver"), ("Eve", "leader")], [("Bob", "leader"), ("Cy", "driver")])
+  group.vehicles.push(Vehicle { name: "Ash 2", station: "Ash", crew: 2, stays_in_group: true })
+  group.volunteers[1].stays_in_group = true
+  group
+}
+
+test "an own driver comes before a crew at home that no town needs" {
+  expect crews_for(wanted_at_home()) == ["Bob (leader), Ann (driver)", ""]
+  left = plan(wanted_at_home()).assignments[1]
+  expect left.duty == :uncrewed and left.missing_skills == ["driver"]
+}
+
+test "but not before a town's cover, even if it's short already" {
+  var group = wanted_at_home()
+  add_town(edit group, "Ash", each(1, 2), ["Ash"])
+  expect crews_for(group) == ["Bob (leader), Cy (driver) *", "Eve (leader), Ann (driver)"]
+}
+
+test "nor before a move that closes a gap" {
+  var group = wanted_at_home()
+  add_town(edit group, "Birch", 1, ["Birch"])
+  expect crews_for(group) == ["Bob (leader), Cy (driver) *", "Eve (leader), Ann (driver)"]
+  expect plan(group).cover[0].status == :gap_closed
 }
 
 test "a draft that was saved before there was a mark still opens" {

@@ -62,8 +62,8 @@ data Proposal { draft: Draft, ways_past: List<List<Assignment>> }
 fn propose(roster: Roster, start: Start, effort: Int) -> Proposal {
   group = roster.group
   ranked = group.requests.sorted_by(each => each.rank)
-  var (verdicts, assignments, gave_up) =
-    decide(roster, Problem(roster, start.floors), start.crewed, ranked, effort)
+  at_home = Problem(roster, start.floors)
+  var (verdicts, assignments, gave_up) = decide(roster, at_home, start.crewed, ranked, effort)
 
   var met = List<Name>(), unmet = List<Unmet>(), ways_past = List<List<Assignment>>()
   for at, verdict in verdicts {
@@ -78,6 +78,11 @@ fn propose(roster: Roster, start: Start, effort: Int) -> Proposal {
 
   // The moves and the crews are settled before anything that describes them.
   settle(edit assignments, roster)
+  if own_drivers.redeploy(roster, at_home, ranked, assignments) is some(redeployed) {
+    assignments = redeployed
+    settle(edit assignments, roster)
+  }
+
   own_drivers.mark_teams(edit assignments, group)
   brigades.name_missing_skills(edit assignments, roster)
   exposure.name_needs(edit assignments, group, start.floors, met)
