@@ -8,6 +8,7 @@ import ./matching { Matching }
 import ./needs { needs_of }
 import ./problem { Choice, Problem }
 import ./safety
+import ./search
 
 // Lends the same vehicles as `drafted`, and gives each team in turn an own driver, if those before
 // it can keep theirs and no need is left short, or shorter. Returns none if nothing has to change.
@@ -16,9 +17,11 @@ pub fn redeploy(
   at_home: Problem,
   ranked: [Request],
   drafted: [Assignment],
+  effort: Int,
 ) -> List<Assignment>? {
   group = roster.group
   floors = cover_to_keep(group, drafted)
+  var unlent = at_home.narrowed(floors, choice => drafted[choice.vehicle].duty is not :lent(_))
   var teams = lent_teams(roster, ranked, drafted), assignments = copy drafted
   for turn in 0..teams.size {
     at = teams[turn].vehicle
@@ -26,13 +29,26 @@ pub fn redeploy(
     teams[turn].crew = roster.with_own_driver(group.vehicles[at], open_crew)
     if safety.has_own_driver(group, group.vehicles[at], assignments[at].crew) { continue }
     staying = at_home.choices.filter(choice => choice.duty == assignments[choice.vehicle].duty)
-    match make_way(group, teams, staying, floors) {
+    unlent.reserved = teams.flat_map(team => team.crew)
+    match make_way(unlent, staying, effort) {
       some(others) => assignments = deployment.assign(roster, teams + others)
       none => teams[turn].crew = open_crew
     }
   }
 
+  // Each turn only looked at the needs that it put at stake, so fewer moves may do for them all.
+  unlent.reserved = teams.flat_map(team => team.crew)
+  while count_moves(assignments) > count_moves(drafted) {
+    unlent.max_moves = count_moves(assignments) - 1
+    others = search.find_choices(unlent, effort) else break
+    assignments = deployment.assign(roster, teams + others)
+  }
+
   if assignments == drafted { none } else { assignments }
+}
+
+fn count_moves(assignments: [Assignment]) -> Size {
+  assignments.count(each => each.duty is :moved(_))
 }
 
 fn cover_to_keep(group: Group, drafted: [Assignment]) -> List<Int> {
@@ -55,20 +71,45 @@ fn lent_teams(roster: Roster, ranked: [Request], drafted: [Assignment]) -> List<
   teams
 }
 
-// Those that are `staying` and can still be crewed along with the teams, if they keep the floors.
-fn make_way(group: Group, teams: [Choice], staying: [Choice], floors: [Int]) -> List<Choice>? {
-  var seating = Matching(group.volunteers.size), shortfall = copy floors, kept = List<Choice>()
-  for team in teams {
-    if not seat_crew(edit seating, team.crew) { return none }
-  }
+// Solves the problem with little change to the vehicles that are `staying`.
+//
+// One driver seldom matters to more than a few needs, so the search only hears of a need once it
+// has been left short. If those few can't all be met, then nor can the whole list.
+fn make_way(problem: Problem, staying: [Choice], effort: Int) -> List<Choice>? {
+  var at_stake = List.filled(problem.needs.size, 0), chosen = List<Choice>()
+  loop {
+    kept = try add_crews(problem, chosen, staying)
+    var shortfall = problem.needs.map(need => need.count)
+    for choice in kept {
+      for need in choice.serves { shortfall[need] -= 1 }
+    }
 
-  for choice in staying {
-    if not seat_crew(edit seating, choice.crew) { continue }
-    for need in choice.serves { shortfall[need] -= 1 }
+    // This ends, since each pass puts another need at stake.
+    if shortfall.all(count => count <= 0) { return kept }
+    for at, need in problem.needs {
+      if shortfall[at] > 0 { at_stake[at] = need.count }
+    }
+
+    same_moves = problem.narrowed(at_stake, choice => not choice.is_move() or staying.has(choice))
+    chosen = search.find_choices(same_moves, effort)
+      else search.find_choices(problem.narrowed(at_stake, _ => true), effort)
+      else return none
+  }
+}
+
+// Adds to `chosen` each of the other vehicles that can still be crewed. Returns none if not even
+// the reserved seats can be filled.
+fn add_crews(problem: Problem, chosen: [Choice], staying: [Choice]) -> List<Choice>? {
+  var seating = Matching(problem.volunteers), kept = List<Choice>()
+  if not seat_crew(edit seating, problem.reserved) { return none }
+  var is_busy = List.filled(problem.vehicles, false)
+  for choice in chosen + staying {
+    if is_busy[choice.vehicle] or not seat_crew(edit seating, choice.crew) { continue }
+    is_busy[choice.vehicle] = true
     kept.push(choice)
   }
 
-  if shortfall.any(count => count > 0) { none } else { kept }
+  kept
 }
 
 // Fills in each assignment's `lacks_own_driver`. No crew may change after this.

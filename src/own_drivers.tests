@@ -145,6 +145,27 @@ test "nor before a move that closes a gap" {
   expect plan(group).cover[0].status == :gap_closed
 }
 
+test "an own driver is freed if another vehicle at home can cover the town" {
+  var group = wanted_at_home()
+  add_town(edit group, "Ash", 1, ["Ash"])
+  group.vehicles.push(Vehicle { name: "Ash 3", station: "Ash", crew: 2, licence: "MR" })
+  group.vehicles[2].stays_in_group = true
+  add_volunteers(edit group, "Ash", [("Flo", "MR")])
+  expect crews_in(plan(group)) == ["Bob (leader), Ann (driver)", "", "Eve (leader), Flo (driver)"]
+}
+
+test "or if one can be moved there" {
+  var group = wanted_at_home()
+  add_town(edit group, "Ash", 1, ["Ash"])
+  add_brigade(edit group, "Cove", [2], ["leader", "driver"])
+  group.vehicles[2].stays_in_group = true
+  is_near = each(true, false)
+  group.stations[2].minutes_to["Ash"] = if is_near { 30 } else { 31 }
+  [lent, _, spare] = plan(group).assignments else panic("there are three")
+  expect lent.duty == :lent("North") and lent.lacks_own_driver != is_near
+  expect spare.duty == (if is_near { :moved("Ash") } else { :home })
+}
+
 test "a draft that was saved before there was a mark still opens" {
   draft = plan(ash_and_birch([("Ann", "driver")], [("Bob", "leader")]))
   saved = json.encode(draft).replace(`,"lacks_own_driver":false`, "")

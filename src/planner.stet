@@ -78,7 +78,7 @@ fn propose(roster: Roster, start: Start, effort: Int) -> Proposal {
 
   // The moves and the crews are settled before anything that describes them.
   settle(edit assignments, roster)
-  if own_drivers.redeploy(roster, at_home, ranked, assignments) is some(redeployed) {
+  if own_drivers.redeploy(roster, at_home, ranked, assignments, effort) is some(redeployed) {
     assignments = redeployed
     settle(edit assignments, roster)
   }

@@ -23,6 +23,7 @@ pub data Problem {
   needs: List<Need>,
   choices: List<Choice> = [],
   max_moves: Size? = none,
+  reserved: Crew = [],  // seats that have to be filled as well, whatever is chosen
 }
 
 pub fn Choice.is_move(self) -> Bool { @duty is :moved(_) }
@@ -73,6 +74,22 @@ pub fn Problem.with_request(take self, roster: Roster, request: Request) -> Prob
   }
 
   self
+}
+
+// The problem with other counts for its needs, and just the open choices that help toward those.
+pub fn Problem.narrowed(self, counts: [Int], is_open: fn(Choice) -> Bool) -> Problem {
+  var problem = Problem {
+    vehicles: @vehicles,
+    volunteers: @volunteers,
+    needs: counts.map(count => Need { count }),
+    reserved: @reserved,
+  }
+
+  for choice in @choices {
+    if choice.serves.any(need => counts[need] > 0) and is_open(choice) { problem.add(choice) }
+  }
+
+  problem
 }
 
 // The choices that keep these vehicles at their own stations.

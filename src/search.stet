@@ -37,6 +37,12 @@ pub fn Solved.try_count(edit self, need: Size, count: Int, effort: Int) -> Outco
   @try_instead(changed, effort)
 }
 
+// The choices of a solution, for a caller that doesn't mind why none was found.
+pub fn find_choices(problem: Problem, effort: Int) -> List<Choice>? {
+  :found(chosen) = solve(problem, effort) else return none
+  chosen.map(at => problem.choices[at])
+}
+
 type Search {
   problem: read Problem,
   bound: Bound,
@@ -69,11 +75,14 @@ fn solve(problem: Problem, effort: Int) -> Outcome {
 }
 
 fn Search.new(problem: Problem) -> Search {
-  // A choice that can't be crewed even by itself is never open.
   var seating = Matching(problem.volunteers), is_banned = List<Bool>()
+  if not seat_crew(edit seating, problem.reserved) { panic("only seats that fit are reserved") }
+  reserved = seating.seats.size
+
+  // A choice that can't be crewed even by itself is never open.
   for choice in problem.choices {
     is_banned.push(not seat_crew(edit seating, choice.crew))
-    seating.truncate(0)
+    seating.truncate(reserved)
   }
 
   Search {
