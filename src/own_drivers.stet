@@ -11,14 +11,14 @@ import ./safety
 import ./search
 
 // Lends the same vehicles as `drafted`, and gives each team in turn an own driver, if those before
-// it can keep theirs and no need is left short, or shorter. Returns none if nothing has to change.
+// it can keep theirs and no need is left short, or shorter.
 pub fn redeploy(
   roster: Roster,
   at_home: Problem,
   ranked: [Request],
   drafted: [Assignment],
   effort: Int,
-) -> List<Assignment>? {
+) -> List<Assignment> {
   group = roster.group
   floors = cover_to_keep(group, drafted)
   var unlent = at_home.narrowed(floors, choice => drafted[choice.vehicle].duty is not :lent(_))
@@ -28,9 +28,8 @@ pub fn redeploy(
     open_crew = copy teams[turn].crew
     teams[turn].crew = roster.with_own_driver(group.vehicles[at], open_crew)
     if safety.has_own_driver(group, group.vehicles[at], assignments[at].crew) { continue }
-    staying = at_home.choices.filter(choice => choice.duty == assignments[choice.vehicle].duty)
     unlent.reserved = teams.flat_map(team => team.crew)
-    match make_way(unlent, staying, effort) {
+    match make_way(unlent, choices_in_use(at_home, assignments), effort) {
       some(others) => assignments = deployment.assign(roster, teams + others)
       none => teams[turn].crew = open_crew
     }
@@ -40,11 +39,16 @@ pub fn redeploy(
   unlent.reserved = teams.flat_map(team => team.crew)
   while count_moves(assignments) > count_moves(drafted) {
     unlent.max_moves = count_moves(assignments) - 1
-    others = search.find_choices(unlent, effort) else break
+    unmoved = choices_in_use(at_home, assignments).filter(choice => not choice.is_move())
+    others = make_way(unlent, unmoved, effort) else break
     assignments = deployment.assign(roster, teams + others)
   }
 
-  if assignments == drafted { none } else { assignments }
+  assignments
+}
+
+fn choices_in_use(problem: Problem, assignments: [Assignment]) -> List<Choice> {
+  problem.choices.filter(choice => choice.duty == assignments[choice.vehicle].duty)
 }
 
 fn count_moves(assignments: [Assignment]) -> Size {

@@ -76,13 +76,12 @@ fn propose(roster: Roster, start: Start, effort: Int) -> Proposal {
     }
   }
 
+  // Settling may narrow a gap that a search gave up on, and no own driver is to take that cover.
+  if gave_up.has(true) { settle(edit assignments, roster) }
+  assignments = own_drivers.redeploy(roster, at_home, ranked, assignments, effort)
+
   // The moves and the crews are settled before anything that describes them.
   settle(edit assignments, roster)
-  if own_drivers.redeploy(roster, at_home, ranked, assignments, effort) is some(redeployed) {
-    assignments = redeployed
-    settle(edit assignments, roster)
-  }
-
   own_drivers.mark_teams(edit assignments, group)
   brigades.name_missing_skills(edit assignments, roster)
   exposure.name_needs(edit assignments, group, start.floors, met)

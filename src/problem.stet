@@ -82,6 +82,7 @@ pub fn Problem.narrowed(self, counts: [Int], is_open: fn(Choice) -> Bool) -> Pro
     vehicles: @vehicles,
     volunteers: @volunteers,
     needs: counts.map(count => Need { count }),
+    max_moves: @max_moves,
     reserved: @reserved,
   }
 
