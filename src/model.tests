@@ -102,9 +102,23 @@ fn fill(seat: Int, seats: [List<Int>], edit seat_of: Map<Int, Int>, edit asked: 
   false
 }
 
-pub fn can_crew(group: Group, jobs: [Job], leeway: Leeway = Leeway {}) -> Bool {
+// The vehicles at the positions in `own_driven` each need a driver from their own brigade.
+pub fn can_crew(
+  group: Group,
+  jobs: [Job],
+  leeway: Leeway = Leeway {},
+  own_driven: List<Size> = [],
+) -> Bool {
   var seats = List<List<Int>>(), seat_of = Map<Int, Int>()
-  for at, job in jobs { seats += seats_for(group, group.vehicles[at], job, leeway) }
+  for at, vehicle in group.vehicles {
+    var crew = seats_for(group, vehicle, jobs[at], leeway)
+    if own_driven.has(at) {
+      crew[1].retain(person => group.volunteers[person].station == vehicle.station)
+    }
+
+    seats += crew
+  }
+
   for seat in 0..seats.size {
     var asked = Set<Int>()
     if not fill(seat, seats, edit seat_of, edit asked) { return false }
@@ -336,7 +350,42 @@ pub fn best_requests(group: Group, harmless: [List<Job>]) -> List<Text> {
   names
 }
 
-fn moves_in(group: Group, jobs: [Job]) -> Int {
+// Every deployment that can be crewed, and lends the same vehicles to the same requests as `jobs`.
+pub fn with_same_loans(group: Group, jobs: [Job]) -> List<List<Job>> {
+  choices = List.filled_by(jobs.size, at => {
+    jobs_for(group, group.vehicles[at])
+      .filter(job => if jobs[at] is :lend(_) { job == jobs[at] } else { job is not :lend(_) })
+  })
+
+  combinations(choices).filter(each => can_crew(group, each))
+}
+
+// Takes the teams by rank and then as listed, and gives each an own driver if one of `rivals`,
+// which all have the same loans, still allows it. Returns the positions of the vehicles that go
+// without, and the rivals that allow it for all the others.
+pub fn share_own_drivers(
+  group: Group,
+  take rivals: List<List<Job>>,
+) -> (List<Size>, List<List<Job>>) {
+  var own_driven = List<Size>(), without = List<Size>()
+  jobs = copy rivals[0]
+  for request in group.requests.sorted_by(each => each.rank) {
+    for at, job in jobs {
+      if not (job is :lend(to) and group.requests[to].name == request.name) { continue }
+      left = rivals.filter(each => can_crew(group, each, own_driven: own_driven + [at]))
+      if left.is_empty() {
+        without.push(at)
+      } else {
+        own_driven.push(at)
+        rivals = left
+      }
+    }
+  }
+
+  (without.sorted(), rivals)
+}
+
+pub fn moves_in(group: Group, jobs: [Job]) -> Int {
   var moves = 0
   for at, vehicle in group.vehicles {
     if jobs[at] is :stand(place) and group.stations[place].name != vehicle.station { moves += 1 }
@@ -345,10 +394,14 @@ fn moves_in(group: Group, jobs: [Job]) -> Int {
   moves
 }
 
-// Less is better: each need's gap by priority, and then the moves.
-pub fn drawbacks(group: Group, jobs: [Job]) -> List<Int> {
+// Each need's gap, by priority.
+pub fn gaps_in(group: Group, jobs: [Job]) -> List<Int> {
   needs = needs_in(group)
   rows_by_priority(group)
-      .map(row => max(needs[row].wants.vehicles - cover_of(group, needs[row], jobs), 0))
-    + [moves_in(group, jobs)]
+    .map(row => max(needs[row].wants.vehicles - cover_of(group, needs[row], jobs), 0))
+}
+
+// Less is better: the gaps, and then the moves.
+pub fn drawbacks(group: Group, jobs: [Job]) -> List<Int> {
+  gaps_in(group, jobs) + [moves_in(group, jobs)]
 }

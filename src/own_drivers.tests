@@ -1,9 +1,13 @@
 import json
 import ./draft { Draft }
 import ./group { Vehicle }
+import ./model
 import ./planner { plan }
 import ./report
-import ./samples { add_brigade, add_request, add_town, add_volunteers, empty_group }
+import ./samples {
+  add_brigade, add_request, add_town, add_volunteers, contested_group, empty_group, few_drivers,
+  with_further_needs,
+}
 
 // Ash and Birch are 10 minutes apart. North asks for one vehicle, and there's only "Ash 1".
 fn ash_and_birch(at_ash: [(Str, Str)], at_birch: [(Str, Str)]) -> Group {
@@ -170,4 +174,45 @@ test "a draft that was saved before there was a mark still opens" {
   draft = plan(ash_and_birch([("Ann", "driver")], [("Bob", "leader")]))
   saved = json.encode(draft).replace(`,"lacks_own_driver":false`, "")
   expect not saved.contains("lacks_own_driver") and json.decode<Draft>(saved) == draft
+}
+
+// The positions of the vehicles that are marked.
+fn marked_in(draft: Draft) -> List<Size> {
+  List
+    .filled_by(draft.assignments.size, at => Size(at))
+    .filter(at => draft.assignments[at].lacks_own_driver)
+}
+
+test "a team goes without only if no deployment frees its driver, and no move is made in vain" {
+  set_time_limit(120s)
+  has_further_needs = each(false, true)
+  var for_a_seat = 0, for_a_need = 0, extra_moves = 0
+  for seed in 0..1500 {
+    var group = few_drivers(u64(seed))
+    if has_further_needs { group = with_further_needs(group, u64(seed)) }
+    draft = plan(group)
+    jobs = model.jobs_in(group, draft)
+    cover = draft.cover.map(row => Int(row.after))
+    same_loans = model.with_same_loans(group, jobs)
+    harmless = same_loans.filter(each => model.harmed_needs(group, cover, each).is_empty())
+    (without, rivals) = model.share_own_drivers(group, harmless)
+    moves = model.moves_in(group, jobs)
+    expect marked_in(draft) == without
+    expect rivals.map(each => model.moves_in(group, each)).min() == moves
+
+    (whatever_the_cover, _) = model.share_own_drivers(group, same_loans)
+    if whatever_the_cover.size > 0 { for_a_seat += 1 }
+    if whatever_the_cover != without { for_a_need += 1 }
+    if harmless.any(each => model.moves_in(group, each) < moves) { extra_moves += 1 }
+  }
+
+  expect for_a_seat > 300 and for_a_need > 30 and extra_moves > 10
+}
+
+test "with no towns, ten brigades' teams get own drivers in turn, even at no effort" {
+  var group = contested_group(u64(each(0..100)))
+  group.towns.clear()
+  draft = plan(group, effort: 0)
+  loans = model.jobs_in(group, draft).map(job => if job is :lend(_) { job } else { model.Job.idle })
+  expect marked_in(draft) == model.share_own_drivers(group, [loans]).0
 }

@@ -1,8 +1,9 @@
-import ./draft { Blockers, Obstacle, VehicleShortage }
+import ./draft { Blockers, Duty, Obstacle, VehicleShortage }
 import ./group { Request }
 import ./model { Leeway }
 import ./samples {
-  add_brigade, add_request, add_town, contested_group, demanding_group, empty_group, tiny_group,
+  add_brigade, add_request, add_town, contested_group, demanding_group, empty_group, few_drivers,
+  mixed_fleets, ordinary_group, tiny_group, with_further_needs,
 }
 
 const pair: [Str] = ["leader", "driver"]
@@ -249,7 +250,16 @@ fn compare_with_model(group: Group) {
   met = model.best_requests(group, harmless)
   expect harmless.has(jobs) and model.meets_just(group, met, jobs)
   rivals = harmless.filter(each => model.meets_just(group, met, each))
-  expect rivals.map(each => model.drawbacks(group, each)).min() == model.drawbacks(group, jobs)
+
+  // The loans are those of a best deployment, whoever drives. Own drivers may then take more moves.
+  best = rivals.map(each => model.drawbacks(group, each)).min()
+  gaps = model.gaps_in(group, jobs)
+  alike = model.with_same_loans(group, jobs)
+    .filter(each => harmless.has(each) and model.gaps_in(group, each) == gaps)
+  expect alike.map(each => model.drawbacks(group, each)).min() == best
+  (_, own_driven) = model.share_own_drivers(group, alike)
+  expect own_driven.map(each => model.moves_in(group, each)).min() == model.moves_in(group, jobs)
+
   expect draft.cover.map(each => Int(each.before)) == before
   expect draft.cover.all(each => each.is_gap_certain)
   for unmet in draft.unmet {
@@ -271,6 +281,45 @@ test "a draft is as good as the best of all deployments" {
 
 test "and so is one for towns that have further needs" {
   compare_with_model(demanding_group(u64(each(0..1000))))
+}
+
+test "and one for brigades that are short of drivers" {
+  compare_with_model(few_drivers(u64(each(0..100))))
+}
+
+fn loans_in(assignments: [Assignment]) -> List<(Name, Duty)> {
+  assignments.filter(each => each.duty is :lent(_)).map(each => (each.vehicle, each.duty))
+}
+
+fn compare_with_any_drivers(group: Group, effort: Int) {
+  roster = Roster(group)
+  start = cover.confirmed_start(group, roster)
+  ranked = group.requests.sorted_by(each => each.rank)
+  var (verdicts, anyone_drives, _) =
+    decide(roster, Problem(roster, start.floors), start.crewed, ranked, effort)
+  settle(edit anyone_drives, roster)
+
+  draft = plan(group, effort)
+  expect draft.unmet == verdicts.filter_map(verdict => verdict?.unmet)
+  expect loans_in(draft.assignments) == loans_in(anyone_drives)
+  had = exposure.cover_under(group, exposure.duties_of(anyone_drives))
+  for at, row in draft.cover { expect row.after >= min(row.required, had[at]) }
+}
+
+test "own drivers change no verdict and no loan, and leave no need shorter" {
+  set_time_limit(120s)
+  effort = each(0, 20)
+  groups = List.filled_by(1000, seed => few_drivers(u64(seed)))
+    + List.filled_by(100, seed => contested_group(u64(seed)))
+    + List.filled_by(50, seed => with_further_needs(ordinary_group(u64(seed)), u64(seed)))
+  for group in groups { compare_with_any_drivers(group, effort) }
+}
+
+test "not even a need whose cover a search missed, and a brigade's extra crew gave" {
+  var group = mixed_fleets(each(13797, 23461, 27063))
+  for edit town in group.towns { town.vehicles = 3 }
+  group.rules.max_muster_minutes = 30
+  compare_with_any_drivers(group, 0)
 }
 
 test "a further need's numbers may be as large as an Int" (seed: u64) {

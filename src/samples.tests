@@ -242,6 +242,54 @@ pub fn mixed_fleets(seed: u64) -> Group {
   group
 }
 
+// Three brigades that can join each other's teams, with few drivers, most of whom are wanted for
+// another seat as well. The requests aren't listed in order of rank.
+pub fn few_drivers(seed: u64) -> Group {
+  var rng = random.new(seed), group = empty_group()
+  stations: [Str] = ["A", "B", "C"]
+  shares: [(Str, F64)] = [("leader", 0.6), ("driver", 0.45), ("heavy", 0.3), ("saw", 0.3)]
+  for name in stations {
+    people = List.filled_by(rng.between(2, 6), _ => {
+      shares.filter(((_, share)) => rng.chance(share)).map(((skill, _)) => skill).join(" ")
+    })
+
+    crews = List.filled_by(if name == "C" { 1 } else { 2 }, _ => rng.between(2, 3))
+    add_brigade(edit group, name, crews, people.map(words => words[..]))
+    for edit other in group.stations { other.minutes_to[name] = [0, 15, 15, 15, 30][rng.below(5)] }
+    if rng.chance(0.6) {
+      add_town(
+        edit group,
+        "Town {name}",
+        1,
+        stations.filter(each => each == name or rng.chance(0.2)),
+      )
+    }
+  }
+
+  for edit vehicle in group.vehicles {
+    if rng.chance(0.25) { vehicle.licence = "heavy" }
+    vehicle.stays_in_group = rng.chance(0.25)
+  }
+
+  for edit person in group.volunteers {
+    person.rest_hours = rng.between(9, 20)
+    person.stays_in_group = rng.chance(0.15)
+  }
+
+  for at in 0..2 {
+    add_request(edit group, "Request {at}", rng.between(1, 2))
+    edit request = group.requests[at]
+    request.rank = rng.between(1, 2)
+    if rng.chance(0.2) {
+      request.drivers = 2
+    } else if rng.chance(0.2) {
+      request.specialists = ["saw"]
+    }
+  }
+
+  group
+}
+
 // Gives the vehicles three kinds, and each town up to two further needs.
 pub fn with_further_needs(take group: Group, seed: u64) -> Group {
   var rng = random.new(seed ^ 0xffff)
