@@ -24,6 +24,16 @@ if grep 'not certain' draft; then exit 1; fi
 plan 400 20 1
 grep -q '^20 of 20 requests met' draft
 
+# Of its teams, just those that are marked have no driver whose name is numbered as their truck's.
+awk '
+  /^Loans/ { is_lent = 1 }
+  /^$/ { is_lent = 0 }
+  is_lent && $1 == "Truck" { split($2, number, "-"); own = "Person " number[1] "-[0-9]+ .driver" }
+  ($0 == "      no driver from its own brigade") != is_lacking { exit 1 }
+  { is_lacking = is_lent && $1 == "crew:" && $0 !~ own }
+' draft
+test "$(grep -c 'no driver from its own brigade' draft)" = 1
+
 # The same two, where each town also needs a tanker and a second vehicle.
 plan 20 15 1 1
 grep -q 'would leave short of cover: .*(tanker)' draft

@@ -62,6 +62,7 @@ test "a user can build a group, and name each part of its draft" {
   truck: Assignment = draft.assignments[0]
   cover: Cover = draft.cover[0]
   expect truck.duty == Duty.home and cover.status == Status.covered
+  expect not truck.lacks_own_driver
   expect truck.crew[0] == Member { volunteer: "Ava", role: Role.leader }
   expect json.decode<Draft>(json.encode(draft)) == draft
 }
