@@ -23,6 +23,8 @@ Part of that draft:
     Moves, to make before the teams leave
       Ironbark 1 to Wattle Flat
 
+A lent vehicle goes with a driver from its own brigade, if one is rested, holds its licence and may leave the group. Other seats change hands to allow it, and a vehicle at home may lose its crew or be moved. But it never changes which requests are met or which vehicles go, and never leaves a town's need short, or shorter. If the teams can't all have one, they're taken in order of rank, and then as their vehicles are listed. A team with none, for whatever reason, has the line **no driver from its own brigade** after its crew, and its `lacks_own_driver` is true.
+
 It exits with 0 when it prints a draft, even one with gaps or unmet requests, 1 for a mistake in the input, 2 for a bad option or an unreadable file, and 3 if output was lost. A closed pipe ends it with SIGPIPE.
 
 ## The input
@@ -59,7 +61,7 @@ Add it to a Stet project with `stet add DIR local/tankers`, where DIR is this fo
     }
 
 ## How hard it searches
-Each search stops after `--effort` dead ends (2,000). If that leaves a request neither met nor ruled out, the draft marks it **not certain**. If the refusal stands but might name a need, a skill or a shortage that isn't in the way, it's marked **may be overstated**. If it gives up on narrowing a need's gap, that row ends **more effort might narrow it**, and its `is_gap_certain` is false. Any other gap can only be narrowed by giving up a request that's met, taking a need below the cover that it has to keep, or widening the gap of a need ahead of it. A search that stops can also leave more moves than the best plan would, and the draft doesn't mark that. The rules below hold at any effort.
+Each search stops after `--effort` dead ends (2,000). If that leaves a request neither met nor ruled out, the draft marks it **not certain**. If the refusal stands but might name a need, a skill or a shortage that isn't in the way, it's marked **may be overstated**. If it gives up on narrowing a need's gap, that row ends **more effort might narrow it**, and its `is_gap_certain` is false. Any other gap can only be narrowed by giving up a request that's met, taking a need below the cover that it has to keep, or widening the gap of a need ahead of it. A search that stops can also leave more moves than the best plan would, and the draft doesn't mark that. If a need depends on an own driver, it takes a search to free them, and if that stops, the team is marked like any other that has none. The rules below hold at any effort.
 
 On made-up groups that were asked for more than they had, 20 brigades took 1 to 3 seconds, and 40 took about 10. A hundred took over 100 seconds, so lower the effort there. With up to 20 brigades, from 5% to 40% of refusals weren't certain, most where crews were scarce, though 15 times the effort met only one more request in 100 such groups. In 300 groups of 12 brigades, about one refusal in six was marked as perhaps overstated, and 20 times the effort changed which requests were met in two groups, and narrowed a gap in one.
 
@@ -72,6 +74,7 @@ With two further needs for each town, 20 brigades took up to 6 seconds, or 11 wh
 - A brigade that lends no vehicle and no person, and has no vehicle moved, keeps as many crews as it could make before, unless a need for certain kinds can't spare one of its vehicles. That it then gives up no more than it has to is only tested.
 - No vehicle or volunteer has two assignments.
 - Every team, and every vehicle counted as cover, has its full count of rested crew, with a qualified leader and drivers, and any specialists that were asked for. Nothing that has to stay in the group is lent.
+- A vehicle's `lacks_own_driver` is true exactly when it's lent and none of its drivers is from its brigade. Finding it such a driver is only tested.
 - No vehicle is moved, and no volunteer joins a team, from further away than the rules allow.
 - Every move is one that some need depends on. If the vehicle stayed home, that need would be short, or shorter.
 - Each request is listed once, in order of rank, and nothing else is. It's met and gets all of its vehicles, or is unmet and gets none.
@@ -84,11 +87,13 @@ With two further needs for each town, 20 brigades took up to 6 seconds, or 11 wh
 The proofs start at the `Group` and stop at the `Draft`, and know each vehicle and person by their exact name. The search isn't proved, so it's only tested that `plan` finds a draft and its evidence, and doesn't panic. Nor would the checks stop a planner that refused every request and blamed too much, or that was wrong to call a refusal or a gap certain.
 
 **Only tested:**
-- Against a model that tries every deployment of 1,000 tiny groups, with and without further needs: that each Before is right, that no request is refused needlessly or for one that's ranked below it, that a refusal names no more than it has to, and the last by priority of needs that would do, that a shortage couldn't be avoided by giving earlier requests other vehicles, and that gaps and moves are as few as they can be.
+- Against a model that tries every deployment of 1,000 tiny groups, with and without further needs: that each Before is right, that no request is refused needlessly or for one that's ranked below it, that a refusal names no more than it has to, and the last by priority of needs that would do, that a shortage couldn't be avoided by giving earlier requests other vehicles, that gaps are as few as they can be, and that so are moves, but for those that own drivers take. The same holds on 100 groups that are short of drivers.
 - Against the same model, on 400 groups of about ten brigades in separate valleys, asked for 5, 2 and 1 vehicles: that a certain refusal is right, and that at the default effort none names more than it has to, though at least 20 aren't certain. At low effort some do name more, and each of those is marked. The model is too slow for ten brigades that can all reach each other.
-- Against the model, on 1,000 tiny groups, 25 of ten connected brigades and some 1,300 with further needs: the needs that each team leaves exposed, and those that each vehicle is needed by. On the same groups, the report prints each of those, each uncrewed vehicle's skills, each gap and each refusal's needs and skills, in its place, and counts each town that's short once.
+- Against the model, on 1,000 tiny groups, 25 of ten connected brigades and some 1,300 with further needs: the needs that each team leaves exposed, and those that each vehicle is needed by. On the same groups, the report prints each of those, each uncrewed vehicle's skills, each team that lacks an own driver, each gap and each refusal's needs and skills, in its place, and counts each town that's short once.
 - Against the model, on 3,000 tiny groups and 2,000 with further needs at no effort, and 300 in separate valleys at three efforts: that every gap that could be narrowed has a warning.
 - Against the model, on 1,000 tiny groups, 25 of ten connected brigades and 1,000 whose licences are scarce: that each brigade makes the most crews that the loans and moves allow, and of those the smallest, and that an uncrewed vehicle lacks just the skills that it lists, with the other crews as they're printed.
 - Against the model, on 300 groups whose brigades have to choose among kinds: each further need's Before. On 1,300 groups with further needs: that no brigade could make more crews, or smaller, except at a cost to a need or to another brigade.
+- Against the model, on 1,500 groups that are short of drivers, with and without further needs: that the teams get own drivers in turn, unless no crews and moves could keep the cover, and with the fewest moves. On 100 groups of ten connected brigades with no towns: that they get them in turn at no effort.
+- On 1,150 groups at low effort, against the draft as it stands before own drivers are seated: that no request is refused or sent another vehicle for want of one, and no need is left short, or shorter.
 - On 300 groups of ten connected brigades with eight requests, at low effort: that no request is refused while a harder one below it is met. On 600: that more effort narrows a gap that has no warning only at the cost of a request or an earlier town.
 - By examples: reading and validating the input, such as refusing one person who's listed twice, the rest of the report, the command, and using the library from another project.
