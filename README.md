@@ -61,7 +61,7 @@ Add it to a Stet project with `stet add DIR local/tankers`, where DIR is this fo
     }
 
 ## How hard it searches
-Each search stops after `--effort` dead ends (2,000). If that leaves a request neither met nor ruled out, the draft marks it **not certain**. If the refusal stands but might name a need, a skill or a shortage that isn't in the way, it's marked **may be overstated**. If it gives up on narrowing a need's gap, that row ends **more effort might narrow it**, and its `is_gap_certain` is false. Any other gap can only be narrowed by giving up a request that's met, taking a need below the cover that it has to keep, or widening the gap of a need ahead of it. A search that stops can also leave more moves than the best plan would, and the draft doesn't mark that. If a need depends on an own driver, it takes a search to free them, and if that stops, the team is marked like any other that has none. The rules below hold at any effort.
+Each search stops after `--effort` dead ends (2,000). If that leaves a request neither met nor ruled out, the draft marks it **not certain**. If the refusal stands but might name a need, a skill or a shortage that isn't in the way, it's marked **may be overstated**. If it gives up on narrowing a need's gap, that row ends **more effort might narrow it**, and its `is_gap_certain` is false. Any other gap can only be narrowed by giving up a request that's met, taking a need below the cover that it has to keep, or widening the gap of a need ahead of it. A search that stops can also leave more moves than the best plan would, and the draft doesn't mark that. If a need depends on an own driver, it takes a search to free them, and if that stops, the team is marked like any other that has none. The rules that are checked on every call, below, hold at any effort.
 
 On made-up groups that were asked for more than they had, 20 brigades took 1 to 3 seconds, and 40 took about 10. A hundred took over 100 seconds, so lower the effort there. With up to 20 brigades, from 5% to 40% of refusals weren't certain, most where crews were scarce, though 15 times the effort met only one more request in 100 such groups. In 300 groups of 12 brigades, about one refusal in six was marked as perhaps overstated, and 20 times the effort changed which requests were met in two groups, and narrowed a gap in one.
 
@@ -69,22 +69,28 @@ With two further needs for each town, 20 brigades took up to 6 seconds, or 11 wh
 
 ## What's checked, proved and tested
 **Checked on every call,** at any effort. The planner panics rather than return a draft that breaks one of these:
-- Each need keeps its required cover, or the Before that its row shows if that's less. Only vehicles of the right kind, within the need's own time, count. Every gap is reported, and only a need with a gap is marked as in doubt.
-- A basic need's Before is the most that it can get from brigades that crew their own vehicles at their own stations. Working out a further need's Before is only tested.
+- Each need keeps its required cover, or the Before that its row shows if that's less. Only vehicles of the right kind, within the need's own time, count.
+- Every gap is reported, and only a gap is marked "more effort might narrow it".
+- A basic need's Before is the most that it can get with nothing lent or moved.
 - A brigade that lends no vehicle and no person, and has no vehicle moved, keeps as many crews as it could make before, unless a need for certain kinds can't spare one of its vehicles. That it then gives up no more than it has to is only tested.
 - No vehicle or volunteer has two assignments.
 - Every team, and every vehicle counted as cover, has its full count of rested crew, with a qualified leader and drivers, and any specialists that were asked for. Nothing that has to stay in the group is lent.
-- A vehicle's `lacks_own_driver` is true exactly when it's lent and none of its drivers is from its brigade. Finding it such a driver is only tested.
+- A vehicle's `lacks_own_driver` is true exactly when it's lent and none of its drivers is from its brigade. Finding it such a driver, without changing which vehicles are lent, is only tested.
 - No vehicle is moved, and no volunteer joins a team, from further away than the rules allow.
-- Every move is one that some need depends on. If the vehicle stayed home, that need would be short, or shorter.
-- Each request is listed once, in order of rank, and nothing else is. It's met and gets all of its vehicles, or is unmet and gets none.
+- Every move is one that some need depends on. If that vehicle alone stayed home, the need would be short, or shorter.
+- Each request is listed once, as met or as unmet, and each list is in order of rank. A met request gets all of its vehicles, and an unmet one gets none.
 - No request is refused while enough teams that would do for it, crewed as they are, go to requests ranked below it.
-- An unmet request names at least one need or skill, or else a shortage of vehicles. A need that's named has cover to lose, and a skill is one that its crews could call for. With just those lifted, the request could be met along with those that were met above it. That holds for a refusal that isn't certain too.
-- A shortage has the right figures, and there are fewer suitable vehicles than the request and the loans above it add up to. Unless it's marked as in doubt, too few are left that suit it and aren't lent to a higher rank.
+- An unmet request names a need that has cover to lose, a skill that its crews could call for, or a shortage of vehicles.
+- If it names needs or skills, nothing else is in its way, even if it's marked "not certain". Were those needs left uncovered, and all its seats for those skills filled from elsewhere, it could be met along with the requests met above it. Loans ranked below it might have to go.
+- A shortage gives the right counts of vehicles wanted and suitable, and there are fewer suitable ones than this request and the loans above it add up to. If the refusal has neither warning, too few suitable ones are left after those loans.
 
-**Proved.** The checks let through no draft that breaks those rules, as src/promises.stet states them, and `plan` returns no draft that hasn't passed them. Three of the rules would take a search to check, so the planner supplies evidence, which is proved to be enough: for a basic need's Before, a crewing that reaches it and a bound that rules out more (src/baseline.stet), for a brigade that gave nothing up, the same kind of bound (src/cover.stet), and for a refusal, the deployment that would get past it (src/refusals.stet).
+**Proved.** The checks let through no draft that breaks those rules, as src/promises.stet states them, and `plan` returns no draft that hasn't passed them. Three rules would take a search to check, so the planner supplies evidence, which is proved to be enough. They are a basic need's Before (src/baseline.stet), the crews of a brigade that gave nothing up (src/cover.stet), and what's in a request's way (src/refusals.stet).
 
-The proofs start at the `Group` and stop at the `Draft`, and know each vehicle and person by their exact name. The search isn't proved, so it's only tested that `plan` finds a draft and its evidence, and doesn't panic. Nor would the checks stop a planner that refused every request and blamed too much, or that was wrong to call a refusal or a gap certain.
+**What the proofs leave out:**
+- The search. It's only tested that `plan` doesn't panic, meets the requests that it can, blames no more than it has to, and is right to call a refusal or a gap certain. A planner that refused every request could pass the checks.
+- A further need's Before. The checks trust that figure, so if it were too low, a loan could take real cover and the draft would show an existing gap.
+- The lines "leaves exposed" and "needed by", and an uncrewed vehicle's missing skills.
+- Reading the input and printing the draft. The proofs know each vehicle and person by their exact name, so someone who is accepted under two spellings counts as two people, and can get two seats.
 
 **Only tested:**
 - Against a model that tries every deployment of 1,000 tiny groups, with and without further needs: that each Before is right, that no request is refused needlessly or for one that's ranked below it, that a refusal names no more than it has to, and the last by priority of needs that would do, that a shortage couldn't be avoided by giving earlier requests other vehicles, that gaps are as few as they can be, and that so are moves, but for those that own drivers take. The same holds on 100 groups that are short of drivers.
