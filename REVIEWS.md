@@ -55,3 +55,27 @@ README.md or NOTES.md names each of these, so I don't count them as bugs.
 - 30,000 tiny groups, at the default effort and at 0, against a brute-force model of my own. It compared each Before, certain refusals and what they blame, certain gaps and missing skills, and at the default effort, own drivers in turn and the fewest moves. The groups had times and rest at each limit, tied ranks, different times each way, and licences named "leader" or "firefighter".
 - 3,800 connected groups of 10 and 20 brigades, against the build from before own drivers. The loans and refusals were the same, no need was shorter, no draft was much slower, and no marked team could get an own driver by swapping seats. Another 3,000 ran at four efforts with no panic.
 - Input that's empty, cut short, doubled, nested, in UTF-16, or the program's own output. A byte order mark, repeated keys, nulls, fractions, control characters and empty lists. Each number in the example set to 0, -1, and up to 2^63. A full disk.
+
+## 2027-01-08, at 6f86790
+A second look, where the review above didn't go. The code hasn't changed since, so its two bugs stand. I found one more, which is narrow, and no wrong loan, refusal or cover.
+
+### Bug 3. A Turkish name and its capitals are accepted as two people
+Input: Bug 1's, with "Yılmaz" (whose ı is U+0131) in place of "J. Smith", and "YILMAZ" in place of "J.Smith".
+
+**The right answer** is exit code 1 and "is listed twice". README.md and NOTES.md say that names which differ only in case are refused, and "YILMAZ" is how "Yılmaz" is written in capitals, as on many rosters.
+
+**The program** exits with 0. Yılmaz leads the lent truck, YILMAZ leads the town's only cover, and the draft says "0 towns short of cover". It also accepts "Aylin" with its Turkish capitals, "AYLİN". It refused each of the other 3,015 default case mappings that I tried, which is all that Python knows.
+
+### For the owner to decide
+README.md or NOTES.md names each of these, so I don't count them as bugs.
+- **Should a team say what it exposes when two needs are left to share one crew?** It says nothing, since each need is judged alone. Give Ash a tanker, a pumper, a light unit and two crews, and have its town need a tanker and a pumper. Birch, 25 minutes away, has a crewed tanker. Lend the light unit, and Birch's tanker moves to Ash, only because of that loan. Yet the team has no "leaves exposed" line. An officer who approves the loan and strikes out the move leaves Ash without a tanker. Only the move's "needed by" warns him.
+- **Should the draft warn of a need for a kind that no vehicle has?** In that group, write the need's kind as "pumpers", and ask for a "pumper". The town's only pumper is lent, and its row says "EXISTING GAP", with no hint of the cause.
+- **Is a minute or two acceptable for 100 brigades, even at `--effort 0`?** README.md says to lower the effort there, but that only goes so far. test/make_group.awk with 100 stations, 70 requests and seed 1 took about a minute at effort 0, or two with further needs. At the default, I stopped it after 500 seconds. Sixty brigades took under 10 seconds at effort 0. Also, one group of 20 brigades with 200 needs and 80 gaps took over 100 seconds at the default, and under one at effort 0.
+- **On the last review's question about more effort:** an own driver can be lost at the default too. In 3 of 874 groups of 20 brigades with scarce drivers, 30 times the effort gave one to a team that was marked, with the same vehicles lent and each need as well met. In another, it cut ten moves to six. None of the drafts said that it might.
+
+### What else I tried, and found right
+- 42,800 connected groups of up to 14 brigades, some with eight vehicles at a station, five kinds and three licences. Each ran at three efforts, with its stations, vehicles and volunteers shuffled. None panicked, and no run contradicted another's Before, certain refusal or certain gap. "Leaves exposed", "needed by" and missing skills all matched a model of my own.
+- 3,000 groups built from a known deployment that meets every request and need with nobody to spare. The program did as well in 2,996, and warned of its doubt in the other four.
+- The library, from another project: 500 groups, planned in eight tasks at a time. Groups and drafts came back the same from JSON, and each report matched the command's.
+- 1,750 groups of 20 and 40 brigades with scarce drivers, timed against the build from before own drivers. The largest ratio was from 0.04 seconds to 1.2.
+- Accents typed two ways, ligatures, wide characters, emoji and direction marks in names. Keys repeated by way of an escape. A link, a loop of links, a folder, a file name that isn't UTF-8, a slow pipe, and closed input and output.
