@@ -134,6 +134,57 @@ test "without its apostrophe it's another volunteer, and both print as written" 
   })
 }
 
+// Ash has two vehicles and two crews, and North asks for one of this kind, which is Ash 2's.
+fn two_crews(
+  first: Str = "Ann",
+  second: Str = "Cy",
+  kind: Str = "tanker",
+  needs: Str = "",
+) -> Text {
+  rest = `"station": "Ash", "rest_hours": 12`
+  """
+    \{"rules": \{"min_rest_hours": 10, "max_move_minutes": 30, "max_muster_minutes": 20},
+     "stations": [\{"name": "Ash"}],
+     "towns": [\{"name": "Ash", "vehicles": 1, "within_minutes": 15, "minutes_from": \{"Ash": 5},
+                "also_needs": [{needs}]}],
+     "vehicles": [\{"name": "Ash 1", "station": "Ash", "crew": 2},
+                  \{"name": "Ash 2", "station": "Ash", "crew": 2, "kind": "{kind}"}],
+     "volunteers": [\{"name": "{first}", {rest}, "skills": ["leader"]},
+                    \{"name": "{second}", {rest}, "skills": ["leader"]},
+                    \{"name": "Bob", {rest}, "skills": ["driver"]},
+                    \{"name": "Di", {rest}, "skills": ["driver"]}],
+     "requests": [\{"name": "North", "rank": 1, "vehicles": 1, "drivers": 1, "kinds": ["{kind}"]}]}
+    """
+}
+
+fn need_for(name: Str, kinds: Str, vehicles: Int = 1) -> Text {
+  """
+    \{"name": "{name}", "vehicles": {vehicles}, "within_minutes": 15, "kinds": [{kinds}]}
+    """
+}
+
+fn expect_refusal(input: Str, message: Str) {
+  with_tool(() => {
+    expect run_command("-", input: input)
+      == CommandResult { exit_code: 1, stderr: "tankers: {message}\n" }
+  })
+}
+
+test "a missing space doesn't give one person two seats" with scenarios {
+  (first, second) = each(
+    ("J. Smith", "J.Smith"),
+    ("Pat McKay", "Pat Mc Kay"),
+    ("Jo Lee-Ng", "Jo Lee - Ng"),
+    ("Ann Lee", "AnnLee"),
+  )
+  expect_refusal(two_crews(first, second), "the volunteer \"{second}\" is listed twice")
+}
+
+test "nor does it make a second kind" with scenarios {
+  input = two_crews(kind: "Cat 1", needs: need_for("heavy", `"Cat1"`))
+  expect_refusal(input, `"Cat 1" is also spelled "Cat1"`)
+}
+
 test "a file that can't be read exits with 2" with scenarios {
   with_tool(() => {
     expect run_command("x")
