@@ -1,3 +1,4 @@
+import random
 import ./samples { add_brigade, add_need, add_request, add_town, empty_group }
 
 const source = """
@@ -90,6 +91,50 @@ test "no space or invisible character makes a second name, a second skill or a n
 }
 
 expect check_unique("volunteer", ["Ann Lee", "AnnLee", "Ann-Lee", "Ann Lée", "Lee Ann"]) succeeds
+
+// A group for each sort of name, which has these two as names of that sort.
+fn groups_naming(first: Name, second: Name) -> List<Group> {
+  List.filled_by(8, sort => {
+    var group = sample()
+    for name in [first, second] {
+      match sort {
+        0 => group.stations.push(Station { name })
+        1 => add_town(edit group, name, 1, [])
+        2 => add_need(edit group.towns[0], name)
+        3 => group.vehicles.push(Vehicle { name, station: "A", crew: 2 })
+        4 => group.volunteers.push(Volunteer { name, station: "A", rest_hours: 10 })
+        5 => add_request(edit group, name, 1)
+        6 => group.volunteers[0].skills.push(name)
+        else => group.requests[0].kinds.push(name)
+      }
+    }
+
+    for edit need in group.towns[0].also_needs { need.kinds = [] }
+    group
+  })
+}
+
+fn spaced_anyhow(letters: [Char], edit rng: random.Rng) -> Name {
+  gaps: [Str] = ["", "", "", " ", "  ", "\u{a0}", "\u{2009}", "\u{3000}"]
+  var name = ""
+  for letter in letters { name += "{gaps[rng.below(gaps.size)]}{letter}" }
+  name + gaps[rng.below(gaps.size)]
+}
+
+test "however they're spaced, two names of any sort are twins just if their letters are alike" {
+  alphabet = "eiLé7.-'(李\u{301}".char_list()
+  for seed in 0..200 {
+    var rng = random.new(u64(seed))
+    letters = List.filled_by(rng.between(2, 6), _ => alphabet[rng.below(alphabet.size)])
+    name = spaced_anyhow(letters, edit rng)
+    twin = spaced_anyhow(letters, edit rng)
+    if twin == name { continue }
+    for group in groups_naming(name, twin) { expect group.validate() fails }
+    for group in groups_naming(name, spaced_anyhow(letters[1..], edit rng)) {
+      expect group.validate() succeeds
+    }
+  }
+}
 
 const apostrophes = "'\u{2018}\u{2019}\u{2bc}"
 const dashes = "-\u{2010}\u{2011}\u{2012}\u{2013}\u{2014}\u{2015}\u{2212}"
