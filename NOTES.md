@@ -21,6 +21,7 @@ A need is a town's basic need, or one of its further needs.
 12. Every move is one that some need depends on. At any effort, no draft moves a vehicle that could stay home, with the same crew, and leave no need short or shorter.
 13. A lent team is marked exactly when none of its drivers is from its vehicle's brigade. No other vehicle is marked.
 14. No request is refused, or sent another vehicle, for want of an own driver.
+15. No two accepted names of one sort differ only in spaces or capitals.
 
 ## Other rules
 ### Decided by the owner
@@ -37,7 +38,7 @@ A need is a town's basic need, or one of its further needs.
 - **If either of two brigades could give up a crew to take out the tanker that a need calls for, which one does?** Either will do, so long as the same input always gives the same draft.
 - **Who drives a lent vehicle?** One of its driver's seats goes to an own driver, who is from its brigade, is rested, holds its licence and may leave the group. Riding in another seat doesn't count. The other seats may change hands to allow it, and a vehicle at home may lose its crew.
 - **What if the lent teams can't all have an own driver?** They're taken in order of rank, and then as their vehicles are listed. Each gets one if every lent team can still be filled, with those before it keeping theirs. A team with none, for whatever reason, is marked "no driver from its own brigade".
-- **Are two names that only look alike the same person?** Only if they differ in no more than case, spacing, invisible characters, or the kind of apostrophe or dash. The apostrophes U+0027, U+2018, U+2019 and U+02BC count as one character, and so do the dashes U+002D, U+2010 to U+2015, and U+2212.
+- **Are two names that only look alike the same person?** Only if they differ in no more than case, spaces, invisible characters, or the kind of apostrophe or dash. Spaces don't count at all, so "AnnLee" is "Ann Lee". The apostrophes U+0027, U+2018, U+2019 and U+02BC count as one character, and so do the dashes U+002D, U+2010 to U+2015, and U+2212.
 
 ### The rest
 - A draft is for one period, such as a weekend. Everything in it happens at once, so nothing is lent twice in turn, and moves are made before the teams leave.
@@ -55,4 +56,4 @@ A need is a town's basic need, or one of its further needs.
 - Limits are inclusive: exactly the minimum rest is rested, and exactly the time allowed is within reach.
 - A journey that isn't listed can't be made, and journeys aren't joined up. A time between two stations holds both ways, unless each way has its own.
 - An unmet request names skills and needs such that it could be met if those seats were filled from elsewhere and those needs went without cover. An ordinary seat's skill is "firefighter". If one of several needs would do, it names the last by priority. If there are too few suitable vehicles even then, it says that instead.
-- Input is refused if it has an unknown field or station, two records of a kind whose names differ only in case, spacing, invisible characters or the kind of apostrophe or dash, or a skill or a vehicle kind that's spelled in two such ways. Two needs are twins if their labels differ only so, or their names do in one town. A need may ask for a kind that no vehicle has, or for no vehicles.
+- Input is refused if it has an unknown field or station, two records of a kind whose names differ only in case, spaces, invisible characters or the kind of apostrophe or dash, or a skill or a vehicle kind that's spelled in two such ways. Two needs are twins if their labels differ only so. A need may ask for a kind that no vehicle has, or for no vehicles.

@@ -100,22 +100,23 @@ pub fn label_of(town: Name, need: Name?) -> Name {
 }
 
 fn is_name(text: Str) -> Bool {
-  text.chars.any(char => not char.is_space() and not unicode.is_default_ignorable(char))
-    and not text.chars.any(char => char.is_unsafe_to_print())
+  text.chars.any(is_visible) and not text.chars.any(char => char.is_unsafe_to_print())
 }
 
-// What a reader takes in from a name, which isn't its case, its spacing, what doesn't show, or
+fn is_visible(char: Char) -> Bool {
+  not char.is_space() and not unicode.is_default_ignorable(char)
+}
+
+// What a reader takes in from a name, which isn't its case, its spaces, what doesn't show, or
 // which apostrophe or dash was typed.
 fn as_read(name: Str) -> Text {
   var visible = ""
   for char in name.chars {
-    if not unicode.is_default_ignorable(char) { visible.push_char(char) }
+    if is_visible(char) { visible.push_char(char) }
   }
 
   var key = ""
-  for char in unicode.name_key(unicode.words(visible).join(" ")).chars {
-    key.push_char(plain_form(char))
-  }
+  for char in unicode.name_key(visible).chars { key.push_char(plain_form(char)) }
 
   key
 }
@@ -171,9 +172,6 @@ fn check_labels(towns: [Town]) {
   }
 
   check_unique("need", labels)
-
-  // A stray space at the end of a name is inside its label's brackets, where it would count.
-  for town in towns { check_unique("need", town.also_needs.map(need => need.name)) }
 }
 
 // "Ann Lee" and "ann lee" are probably one person, who mustn't be given two seats.

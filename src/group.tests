@@ -90,7 +90,7 @@ test "no space or invisible character makes a second name, a second skill or a n
   }
 }
 
-expect check_unique("volunteer", ["Ann Lee", "AnnLee", "Ann-Lee", "Ann Lée", "Lee Ann"]) succeeds
+expect check_unique("volunteer", ["Ann Lee", "Ann-Lee", "Ann Lée", "Lee Ann"]) succeeds
 
 // A group for each sort of name, which has these two as names of that sort.
 fn groups_naming(first: Name, second: Name) -> List<Group> {
