@@ -185,6 +185,20 @@ test "nor does it make a second kind" with scenarios {
   expect_refusal(input, `"Cat 1" is also spelled "Cat1"`)
 }
 
+test "a Turkish name and its capitals don't get a seat each" with scenarios {
+  (first, second) = each(("Yılmaz", "YILMAZ"), ("Aylin", "AYLİN"), ("Yılmaz", "Yilmaz"))
+  expect_refusal(two_crews(first, second), "the volunteer \"{second}\" is listed twice")
+}
+
+test "a full stop or another accent makes two people, who print as written" with scenarios {
+  (first, second) = each(("J. Smith", "J Smith"), ("René", "Rene"), ("Işık", "Isık"))
+  with_tool(() => {
+    result = run_command("-", input: two_crews(first, second))
+    expect result.exit_code == 0
+    expect [first, second].all(name => result.stdout.contains("crew: {name} (leader)"))
+  })
+}
+
 test "a file that can't be read exits with 2" with scenarios {
   with_tool(() => {
     expect run_command("x")
