@@ -136,6 +136,43 @@ test "however they're spaced, two names of any sort are twins just if their lett
   }
 }
 
+fn are_twins(first: Name, second: Name) -> Bool {
+  check_unique("volunteer", [first, second]) catch _ { return true }
+  false
+}
+
+test "every letter is the twin of its capital and its small form, in Turkish too" {
+  letters = chars_that_are("Cased")
+  expect letters.size > 4000
+  for letter in letters {
+    name = "Jo{letter}n"
+    parts = unicode.nfd(name)
+    for twin in [name, parts.replace("i", "İ"), parts.replace("I\u{307}", "i").replace("I", "ı")] {
+      expect are_twins(name, unicode.upper(twin)) and are_twins(name, unicode.lower(twin))
+    }
+  }
+}
+
+test "I, i, ı and İ are one letter in every sort of name, and under any accent" {
+  first = each("I", "i", "ı", "İ")
+  second = each("i", "ı", "İ", "I\u{307}", "i\u{307}")
+  if first == second { return }
+  for group in groups_naming("Al{first}", "Al{second}") { expect group.validate() fails }
+  for accent in chars_that_are("Diacritic") {
+    expect are_twins("Al{first}{accent}", unicode.nfc("Al{second}{accent}"))
+  }
+}
+
+test "every accent makes another name, but for the dot on an i" {
+  for code in 0x300..0x340 {
+    accent = Char.of(u32(code)) else panic("it's valid")
+    for letter in "IiıİíïeZjl".chars {
+      expect are_twins("Ali{letter}", "Ali{letter}{accent}")
+        == (accent == '\u{307}' and "Iiıİ".contains("{letter}"))
+    }
+  }
+}
+
 const apostrophes = "'\u{2018}\u{2019}\u{2bc}"
 const dashes = "-\u{2010}\u{2011}\u{2012}\u{2013}\u{2014}\u{2015}\u{2212}"
 
