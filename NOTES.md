@@ -38,7 +38,7 @@ A need is a town's basic need, or one of its further needs.
 - **If either of two brigades could give up a crew to take out the tanker that a need calls for, which one does?** Either will do, so long as the same input always gives the same draft.
 - **Who drives a lent vehicle?** One of its driver's seats goes to an own driver, who is from its brigade, is rested, holds its licence and may leave the group. Riding in another seat doesn't count. The other seats may change hands to allow it, and a vehicle at home may lose its crew.
 - **What if the lent teams can't all have an own driver?** They're taken in order of rank, and then as their vehicles are listed. Each gets one if every lent team can still be filled, with those before it keeping theirs. A team with none, for whatever reason, is marked "no driver from its own brigade".
-- **Are two names that only look alike the same person?** Only if they differ in no more than case, spaces, invisible characters, or the kind of apostrophe or dash. Spaces don't count at all, so "AnnLee" is "Ann Lee". The apostrophes U+0027, U+2018, U+2019 and U+02BC count as one character, and so do the dashes U+002D, U+2010 to U+2015, and U+2212.
+- **Are two names that only look alike the same person?** Only if they differ in no more than case, spaces, invisible characters, or the kind of apostrophe or dash. Spaces don't count at all, so "AnnLee" is "Ann Lee". I, i, ı (U+0131) and İ (U+0130) are one letter, even if the dot is typed as an accent (U+0307). The apostrophes U+0027, U+2018, U+2019 and U+02BC count as one character, and so do the dashes U+002D, U+2010 to U+2015, and U+2212.
 
 ### The rest
 - A draft is for one period, such as a weekend. Everything in it happens at once, so nothing is lent twice in turn, and moves are made before the teams leave.

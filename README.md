@@ -48,7 +48,7 @@ A town's own `vehicles` and `within_minutes` are its basic need, which any kind 
 
 The draft labels those needs "Ash", "Ash (tanker)" and "Ash (backup)", and gives each a row of cover. All basic needs have priority, in the towns' order, and then the further needs, by town and as listed. A need's Before is the most that it can get with nothing lent or moved, while each need ahead of it keeps the lesser of its Required and its Before.
 
-Two names or labels that differ only in case, spaces, invisible characters, or the kind of apostrophe or dash, such as O'Brien and O’Brien, are refused as one that's listed twice. So are two such spellings of a skill or a kind. Spaces don't count at all, so AnnLee is Ann Lee. NOTES.md lists the characters. Names that differ otherwise, such as OBrien and O'Brien, are two people. Every name prints as it's written.
+Two names or labels that differ only in case, spaces, invisible characters, or the kind of apostrophe or dash, such as O'Brien and O’Brien, are refused as one that's listed twice. So are two such spellings of a skill or a kind. Spaces don't count at all, so AnnLee is Ann Lee. I, i and the Turkish ı and İ are one letter. NOTES.md lists the characters. Names that differ by a full stop or another accent are two people, such as J. Smith and J Smith, or René and Rene. So are those that differ in any other way, such as OBrien and O'Brien. Every name prints as it's written.
 
 ## The library
 Add it to a Stet project with `stet add DIR local/tankers`, where DIR is this folder. tankers.stet lists all that it offers. You can build a `Group` directly, from the types in src/group.stet. src/draft.stet describes the result, and `tankers.report(draft)` formats it. A row of cover has its `town`, and a further need's name in `need`, which `--json` leaves out of a basic row. A refusal's `towns`, and a vehicle's `exposes` and `needed_by`, hold labels.

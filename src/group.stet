@@ -107,8 +107,8 @@ fn is_visible(char: Char) -> Bool {
   not char.is_space() and not unicode.is_default_ignorable(char)
 }
 
-// What a reader takes in from a name, which isn't its case, its spaces, what doesn't show, or
-// which apostrophe or dash was typed.
+// What a reader takes in from a name, which isn't its case, its spaces, what doesn't show, the
+// dot on an i, or which apostrophe or dash was typed.
 fn as_read(name: Str) -> Text {
   var visible = ""
   for char in name.chars {
@@ -116,13 +116,24 @@ fn as_read(name: Str) -> Text {
   }
 
   var key = ""
-  for char in unicode.name_key(visible).chars { key.push_char(plain_form(char)) }
+  for char in unicode.nfd(unicode.name_key(visible)).chars {
+    if not is_dot_of_i(key, char) { key.push_char(plain_form(char)) }
+  }
 
   key
 }
 
+// An İ comes apart as an i and a dot. Only accents that sit elsewhere, such as below the letter,
+// may come between them, and those mean the same before the dot as after it.
+fn is_dot_of_i(before: Str, char: Char) -> Bool {
+  if char != '\u{307}' { return false }
+  between = before.cut_last('i').1 else return false
+  unicode.nfd("{between}{char}") == unicode.nfd("{char}{between}")
+}
+
 fn plain_form(char: Char) -> Char {
   match char {
+    'ı' => 'i'
     '\u{2018}' | '\u{2019}' | '\u{2bc}' => '\''
     '\u{2010}'..='\u{2015}' | '\u{2212}' => '-'
     else => char
