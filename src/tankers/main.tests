@@ -199,6 +199,46 @@ test "a full stop or another accent makes two people, who print as written" with
   })
 }
 
+test "a misspelled kind is accepted, with a warning" with scenarios {
+  misspelled = two_crews(kind: "pumper", needs: need_for("pumper", `"pumpers"`))
+  with_tool(() => {
+    result = run_command("-", input: misspelled)
+    expect result.exit_code == 0
+    expect result.stdout.lines()[..4] == [
+      "DRAFT DEPLOYMENT, for the group officer's approval",
+      "1 of 1 request met, 0 moves, 1 town short of cover",
+      `WARNING: no vehicle is of kind "pumpers", named by: Ash (pumper)`,
+      "",
+    ]
+    expect unknown_kinds_in(misspelled) == ["[]", `["pumpers"]`]
+
+    corrected = run_command("-", input: misspelled.replace("pumpers", "pumper")).stdout
+    expect not corrected.contains("WARNING")
+    expect corrected.contains("North\n    would leave short of cover: Ash (pumper)\n")
+  })
+}
+
+// Each row's `unknown_kinds`, as --json prints it but with no spaces.
+fn unknown_kinds_in(input: Str) -> List<Text> {
+  printed = run_command("- --json", input: input).stdout.words().list().join("")
+  printed.split_text(`"unknown_kinds":`).list()[1..].map(rest => "{rest.cut(']').0}]")
+}
+
+test "each unknown kind of a need has one warning, and a request's has none" with scenarios {
+  heavy = need_for("heavy", `"rescue", "tanker", "bulk", "rescue"`)
+  water = need_for("water", `"bulk"`, vehicles: 0)
+  input = two_crews(needs: "{heavy}, {water}").replace(`["tanker"]`, `["boat"]`)
+  with_tool(() => {
+    expect run_command("-", input: input).stdout.lines()[1..5] == [
+      "0 of 1 request met, 0 moves, 0 towns short of cover",
+      `WARNING: no vehicle is of kind "rescue", named by: Ash (heavy)`,
+      `WARNING: no vehicle is of kind "bulk", named by: Ash (heavy), Ash (water)`,
+      "",
+    ]
+    expect unknown_kinds_in(input) == ["[]", `["rescue","bulk"]`, `["bulk"]`]
+  })
+}
+
 test "a file that can't be read exits with 2" with scenarios {
   with_tool(() => {
     expect run_command("x")
