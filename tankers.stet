@@ -46,6 +46,7 @@ pub fn plan(group: Group, effort: Amount = default_effort) -> Draft fails Mistak
   claim if succeeds { promises.all_kept(group, result) }
   claim if succeeds { promises.obstacles_are_complete(group, result) }
   claim if succeeds { promises.bystanders_keep_crews(group, result.assignments) }
+  claim if succeeds { promises.unknown_kinds_are_reported(group, result.cover) }
 
   planner.plan(group, effort)
 }

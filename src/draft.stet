@@ -59,6 +59,8 @@ pub data Cover {
   status: Status,
   // False if it has a gap that a search gave up on narrowing. JSON without it vouches for nothing.
   is_gap_certain: Bool = false,
+  // The need's kinds that no vehicle in the group has, as listed and without repeats.
+  unknown_kinds: List<Name> = [],
 }
 
 pub type Status = covered | gap_closed | gap

@@ -23,6 +23,7 @@ pub fn plan(group: Group, effort: Amount = default_effort) -> Draft {
   claim if succeeds { promises.all_kept(group, result) }
   claim if succeeds { promises.obstacles_are_complete(group, result) }
   claim if succeeds { promises.bystanders_keep_crews(group, result.assignments) }
+  claim if succeeds { promises.unknown_kinds_are_reported(group, result.cover) }
 
   // Whatever its figures say, a draft leaves no basic need short that could have done better
   // without it. A further need may have to give way to those ahead of it.

@@ -392,6 +392,18 @@ pub spec fn needs_keep_cover(group: Group, draft: Draft) -> Bool {
     }
 }
 
+// Each row lists exactly the kinds that its need names and no vehicle has.
+pub spec fn unknown_kinds_are_reported(group: Group, rows: [Cover]) -> Bool {
+  rows.size == needs_of(group).size
+    and every at, need in needs_of(group) { are_unknown_kinds(group, need, rows[at].unknown_kinds) }
+}
+
+pub spec fn are_unknown_kinds(group: Group, need: TownNeed, listed: [Name]) -> Bool {
+  (every kind in listed { need.kinds.has(kind) }) and every kind in need.kinds {
+    listed.has(kind) == (every vehicle in group.vehicles { vehicle.kind != kind })
+  }
+}
+
 // Each moved vehicle counts for a need that has none to spare, and wouldn't if it stayed home.
 pub spec fn moves_are_needed(group: Group, draft: Draft) -> Bool {
   draft.assignments.size == group.vehicles.size and every at, vehicle in group.vehicles {

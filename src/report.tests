@@ -82,3 +82,22 @@ test "each town and skill is printed under the vehicle or the request that it be
     }
   }
 }
+
+test "the warnings are for just the kinds that a need names and no vehicle has, in order" {
+  var warned = 0
+  for group in demanding_groups() {
+    needs = model.needs_in(group)
+    var expected = List<Text>()
+    for kind in needs.flat_map(need => need.wants.kinds) {
+      if group.vehicles.any(vehicle => vehicle.kind == kind) { continue }
+      labels = needs.filter(need => need.wants.kinds.has(kind)).map(need => need.label).join(", ")
+      expected.push_unique("WARNING: no vehicle is of kind \"{kind}\", named by: {labels}")
+    }
+
+    printed = text(plan(group, effort: 0))
+    expect printed.cut_text("\n\n").0.lines()[2..].join("\n") == expected.join("\n")
+    warned += expected.size
+  }
+
+  expect warned > 300
+}
