@@ -22,6 +22,7 @@ A need is a town's basic need, or one of its further needs.
 13. A lent team is marked exactly when none of its drivers is from its vehicle's brigade. No other vehicle is marked.
 14. No request is refused, or sent another vehicle, for want of an own driver.
 15. No two accepted names of one sort differ only in spaces or capitals.
+16. A draft warns of exactly the kinds that a need names and no vehicle has.
 
 ## Other rules
 ### Decided by the owner

@@ -48,6 +48,12 @@ A town's own `vehicles` and `within_minutes` are its basic need, which any kind 
 
 The draft labels those needs "Ash", "Ash (tanker)" and "Ash (backup)", and gives each a row of cover. All basic needs have priority, in the towns' order, and then the further needs, by town and as listed. A need's Before is the most that it can get with nothing lent or moved, while each need ahead of it keeps the lesser of its Required and its Before.
 
+A need may name a kind that no vehicle in the group has, since that vehicle may be under repair. But it may be misspelled, so a line like this follows the count of requests met:
+
+    WARNING: no vehicle is of kind "pumpers", named by: Ash (pumper), Birch (pumper)
+
+There's one for each such kind, in the order that the cover table's needs first name them, even if a need is for no vehicles. Every row of cover has its own need's in `unknown_kinds`, as listed and without repeats. A request's kinds get no warning.
+
 Two names or labels that differ only in case, spaces, invisible characters, or the kind of apostrophe or dash, such as O'Brien and O’Brien, are refused as one that's listed twice. So are two such spellings of a skill or a kind. Spaces don't count at all, so AnnLee is Ann Lee. I, i and the Turkish ı and İ are one letter. NOTES.md lists the characters. Names that differ by a full stop or another accent are two people, such as J. Smith and J Smith, or René and Rene. So are those that differ in any other way, such as OBrien and O'Brien. Every name prints as it's written.
 
 ## The library

@@ -72,6 +72,7 @@ pub fn Cover.new(
   after: Amount,
   gave_up: Bool = false,
   need: Name? = none,
+  unknown_kinds: List<Name> = [],
 ) -> Cover {
   status: Status = if after < required {
     :gap
@@ -89,6 +90,7 @@ pub fn Cover.new(
     after,
     status,
     is_gap_certain: status is not :gap or not gave_up,
+    unknown_kinds,
   }
 }
 

@@ -51,6 +51,18 @@ pub fn TownNeed.accepts(self, vehicle: Vehicle) -> Bool {
   @kinds.is_empty() or @kinds.has(vehicle.kind)
 }
 
+// Its kinds that no vehicle has, as listed and without repeats. One may be misspelled.
+pub fn TownNeed.unknown_kinds(self, group: Group) -> List<Name> {
+  claim promises.are_unknown_kinds(group, self, result)
+
+  var unknown = List<Name>()
+  for kind in @kinds {
+    if not group.vehicles.any(vehicle => vehicle.kind == kind) { unknown.push_unique(kind) }
+  }
+
+  unknown
+}
+
 pub fn TownNeed.is_reached_from(self, station: Str) -> Bool {
   @minutes_from.get(station) is some(minutes) and minutes <= @within_minutes
 }

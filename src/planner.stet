@@ -61,6 +61,8 @@ pub fn plan(group: Group, effort: Amount = default_effort) -> Draft {
 data Proposal { draft: Draft, ways_past: List<List<Assignment>> }
 
 fn propose(roster: Roster, start: Start, effort: Int) -> Proposal {
+  claim promises.unknown_kinds_are_reported(roster.group, result.draft.cover)
+
   group = roster.group
   ranked = group.requests.sorted_by(each => each.rank)
   at_home = Problem(roster, start.floors)
@@ -86,14 +88,28 @@ fn propose(roster: Roster, start: Start, effort: Int) -> Proposal {
   own_drivers.mark_teams(edit assignments, group)
   brigades.name_missing_skills(edit assignments, roster)
   exposure.name_needs(edit assignments, group, start.floors, met)
+  rows = cover_rows(group, start.before, assignments, gave_up)
+  Proposal { draft: Draft { met, unmet, assignments, cover: rows }, ways_past }
+}
+
+fn cover_rows(
+  group: Group,
+  before: [Amount],
+  assignments: [Assignment],
+  gave_up: [Bool],
+) -> List<Cover> {
+  claim promises.unknown_kinds_are_reported(group, result)
+
   after = exposure.cover_under(group, exposure.duties_of(assignments))
-  var covers = List<Cover>()
+  var rows = List<Cover>()
   for at, need in needs_of(group) {
-    before = start.before[at]
-    covers.push(Cover(need.town, need.vehicles, before, after[at], gave_up[at], need.name))
+    unknown = need.unknown_kinds(group)
+    rows.push(
+      Cover(need.town, need.vehicles, before[at], after[at], gave_up[at], need.name, unknown)
+    )
   }
 
-  Proposal { draft: Draft { met, unmet, assignments, cover: covers }, ways_past }
+  rows
 }
 
 // An extra crew can make a move needless, and a brigade whose move is called off may then make more

@@ -13,12 +13,24 @@ pub fn text(draft: Draft) -> Text {
 
   var report = "DRAFT DEPLOYMENT, for the group officer's approval\n"
   report += "{draft.met.size} of {requests} met, {moves}, {gaps} short of cover\n"
+  report += warnings(draft.cover)
   report += section("Loans", draft.met.flat_map(request => loan_lines(draft, request)))
   report += section("Unmet requests", draft.unmet.flat_map(unmet_lines))
   report += section("Moves, to make before the teams leave", moved.flat_map(vehicle_lines))
   report += section("At home", at_home.flat_map(vehicle_lines))
   report += section("Without a crew", uncrewed.flat_map(vehicle_lines))
   report + section("Cover, in crewed vehicles within reach", cover_lines(draft.cover))
+}
+
+// A line for each unknown kind, in the order that the needs first name them.
+fn warnings(covers: [Cover]) -> Text {
+  var lines = ""
+  for kind in Set.of(covers.flat_map(cover => cover.unknown_kinds)) {
+    labels = covers.filter(cover => cover.unknown_kinds.has(kind)).map(cover => cover.label())
+    lines += "WARNING: no vehicle is of kind \"{kind}\", named by: {labels.join(", ")}\n"
+  }
+
+  lines
 }
 
 fn section(title: Str, lines: [Text]) -> Text {

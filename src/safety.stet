@@ -315,11 +315,12 @@ fn keeps_cover(group: Group, before: [Amount], draft: Draft) -> Bool {
   needs = needs_of(group)
   if draft.cover.size != needs.size { return false }
   for at, need in needs {
-    had = if need.name is none { before[at] } else { draft.cover[at].before }
+    row = draft.cover[at]
+    had = if need.name is none { before[at] } else { row.before }
     after = count_cover(group, draft.assignments, need)
     if after < min(need.vehicles, had) { return false }
-    gave_up = not draft.cover[at].is_gap_certain
-    if draft.cover[at] != Cover(need.town, need.vehicles, had, after, gave_up, need.name) {
+    gave_up = not row.is_gap_certain
+    if row != Cover(need.town, need.vehicles, had, after, gave_up, need.name, row.unknown_kinds) {
       return false
     }
   }

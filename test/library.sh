@@ -74,6 +74,7 @@ test "a user can give a town a further need" {
   cover = tankers.plan(group).cover
   expect cover[0].need is none and cover[1].town == "Ash" and cover[1].need == "pumper"
   expect cover[1].label() == "Ash (pumper)" and cover[1].status == Status.gap
+  expect cover[0].unknown_kinds == [] and cover[1].unknown_kinds == ["pumper"]
 }
 
 test "a user can tell what was wrong with a group" {
