@@ -4,11 +4,10 @@ import ./crews { Roster }
 import ./draft { Duty }
 import ./lineups { Lineup }
 import ./needs { TownNeed, served_by }
+import ./picking { Offer, Search, Turn, less }
 
 // `serves` lists a need once for each of the lineup's vehicles that counts for it.
 data Option { lineup: Lineup, merit: (Int, Int), serves: List<Size> }
-
-fn Option.count_for(self, need: Size) -> Int { @serves.count(each => each == need) }
 
 pub type Crewing {
   needs: Size,
@@ -42,9 +41,11 @@ pub fn Crewing.new(roster: Roster, needs: [TownNeed], duties: [Duty]) -> Crewing
 pub fn Crewing.in_use(self) -> List<Lineup> { @brigades.map(options => options[0].lineup) }
 
 // For each need, the crewed vehicles that count for it.
-pub fn Crewing.cover(self) -> List<Int> { @cover_with(List.filled(@brigades.size, 0)) }
+pub fn Crewing.cover(self) -> List<Int> { @cover_with(@picks_in_use()) }
 
-fn Crewing.cover_with(self, picks: [Int]) -> List<Int> {
+fn Crewing.picks_in_use(self) -> List<Size> { List.filled(@brigades.size, 0) }
+
+fn Crewing.cover_with(self, picks: [Size]) -> List<Int> {
   var cover = List.filled(@needs, 0)
   for at, options in @brigades {
     for need in options[picks[at]].serves { cover[need] += 1 }
@@ -58,7 +59,7 @@ pub fn Crewing.find_most(edit self, need: Size, take floors: List<Int>) -> Int {
   loop {
     most = @cover()[need]
     floors[need] = most + 1
-    if not @try_for(floors) { return most }
+    @adopt(@find_picks(@picks_in_use(), floors) else return most)
   }
 }
 
@@ -73,113 +74,76 @@ pub fn Crewing.better_for(self, brigade: Size, floors: [Int]) -> Crewing? {
   if trial.try_for(floors) { trial } else { none }
 }
 
-// Changes to lineups that give each need its floor, or returns false if there are none.
-//
-// A change seldom matters to more than a few needs, so the search only hears of a need once one of
-// its answers has left it short. If those few can't all be met, then nor can the whole list.
+// Changes to lineups that give each need its floor, or returns false if there are none. Each
+// brigade in turn has its first option that allows it, so a draft doesn't depend on how the search
+// went.
 pub fn Crewing.try_for(edit self, floors: [Int]) -> Bool {
-  var picks = List.filled(@brigades.size, 0), at_stake = List<Size>()
-  loop {
-    cover = @cover_with(picks)
-    short = List.filled_by(@needs, at => cover[at] < floors[at]).find(true) else break
-    at_stake.push(short)
-    picks = @find_picks(at_stake, floors) else return false
+  var picks = @find_picks(@picks_in_use(), floors) else return false
+  var settled = copy self, firsts = List<Size>()
+  for brigade, options in @brigades {
+    known = replace(edit picks[brigade], 0)
+    for at, option in options {
+      settled.brigades[brigade] = [option]
+      if at < known { picks = settled.find_picks(picks, floors) else continue }
+      firsts.push(at)
+      break
+    }
   }
 
-  for at, edit options in @brigades { options.swap(0, picks[at]) }
+  @adopt(firsts)
   true
 }
 
-// An option for each brigade, such that at least these needs have their floors.
-fn Crewing.find_picks(self, at_stake: [Size], floors: [Int]) -> List<Int>? {
+fn Crewing.adopt(edit self, picks: [Size]) {
+  for at, edit options in @brigades { options.swap(0, picks[at]) }
+}
+
+// An option for each brigade, such that each need has its floor. It tries those in `start` first.
+//
+// A change seldom matters to more than a few needs, so the search only hears of a need once one of
+// its answers has left it short. If those few can't all be met, then nor can the whole list.
+fn Crewing.find_picks(self, start: [Size], floors: [Int]) -> List<Size>? {
+  var search = Search(start), at_stake = List<Size>()
+  loop {
+    heard_of = at_stake.size
+    for need, count in @cover_with(search.picks) {
+      if count < floors[need] { at_stake.push(need) }
+    }
+
+    if at_stake.size == heard_of { return search.picks }
+    (shortfall, turns) = @turns_for(at_stake, floors, search.picks)
+    if not search.make_up(shortfall, turns) { return none }
+  }
+}
+
+// What these needs lack after the brigades whose choice is nothing to them, and a turn for each of
+// the other brigades, with its pick first.
+fn Crewing.turns_for(
+  self,
+  at_stake: [Size],
+  floors: [Int],
+  picks: [Size],
+) -> (List<Int>, List<Turn>) {
+  var places: List<Size?> = List.filled(@needs, none)
+  for at, need in at_stake { places[need] = at }
+
   var shortfall = at_stake.map(need => floors[need]), turns = List<Turn>()
   for brigade, options in @brigades {
-    gives = options.map(option => at_stake.map(need => option.count_for(need)))
-    if gives.all(each => each == gives[0]) {
-      shortfall = less(shortfall, gives[0])
+    var offers = List.filled_by(options.size, option => {
+      serves = options[option].serves.filter_map(need => places[need])
+      var counts = List.filled(at_stake.size, 0)
+      for need in serves { counts[need] += 1 }
+      Frozen.of(Offer { option, serves, counts })
+    })
+
+    if offers.all(offer => offer.counts == offers[0].counts) {
+      shortfall = less(shortfall, offers[0].counts)
     } else {
-      turns.push(Turn { brigade, gives })
+      offers.swap(0, picks[brigade])
+      needs = Set.of(offers.flat_map(offer => offer.serves)).keys()
+      turns.push(Turn { brigade, needs: Frozen.of(needs), offers })
     }
   }
 
-  var most_after = List.filled(at_stake.size, 0)
-  for edit turn in reverse turns {
-    turn.most_after = most_after
-    for at, count in turn.most() { most_after[at] += count }
-  }
-
-  var search = Search {
-    picks: List.filled(@brigades.size, 0),
-    weights: List.filled(at_stake.size, 1),
-  }
-
-  if search.can_make_up(shortfall, turns) { search.picks } else { none }
-}
-
-// A brigade whose choice matters. Each list of counts has one for each need that's at stake.
-data Turn {
-  brigade: Size,
-  gives: List<List<Int>>,      // by option
-  most_after: List<Int> = [],  // the most that the later turns could give
-}
-
-fn Turn.most(self) -> List<Int> {
-  List.filled_by(@gives[0].size, at => {
-    @gives.map(counts => counts[at]).max() else panic("one option is in use")
-  })
-}
-
-// Many choices leave the same shortfall for the same turns, and that's only tried once.
-type Search { picks: List<Int>, weights: List<Int>, tried: Set<(List<Int>, Size)> = Set() }
-
-fn Search.can_make_up(edit self, shortfall: List<Int>, turns: [Turn]) -> Bool {
-  if shortfall.all(count => count == 0) { return true }
-  turn = turns.first() else return false
-  if not @tried.add((shortfall, turns.size)) or @is_outweighed(shortfall, turns) { return false }
-  for option, gives in turn.gives {
-    left = less(shortfall, gives)
-    if less(left, turn.most_after).any(count => count > 0) { continue }
-
-    // allow(may-not-terminate): each level takes one brigade's turn, so it ends when all have.
-    if @can_make_up(left, turns[1..]) {
-      @picks[turn.brigade] = option
-      return true
-    }
-  }
-
-  false
-}
-
-// Any number gives the same answers. More of them rule out more, and take longer.
-const weighings = 10
-
-// Returns true only if the turns can't make up the shortfall. That's so if the needs can be given
-// weights by which it's more than each turn's heaviest option, all added up. Without this, needs
-// that compete for the same crews would find that out only by trying every way to share them.
-fn Search.is_outweighed(edit self, shortfall: [Int], turns: [Turn]) -> Bool {
-  for _ in 0..weighings {
-    var lack = copy shortfall
-    for turn in turns {
-      heaviest = turn.gives.max_by(counts => @weigh(counts)) else panic("one option is in use")
-      for at, count in heaviest { lack[at] -= count }
-    }
-
-    if @weigh(lack) > 0 { return true }
-
-    // The needs that were left short count for more next time.
-    for at, edit weight in @weights { weight = max(weight + lack[at], 0) }
-  }
-
-  false
-}
-
-fn Search.weigh(self, counts: [Int]) -> Int {
-  var total = 0
-  for at, count in counts { total += count * @weights[at] }
-  total
-}
-
-// What's left of a shortfall. A surplus is worth nothing, so it counts as 0.
-fn less(shortfall: [Int], given: [Int]) -> List<Int> {
-  List.filled_by(shortfall.size, at => max(shortfall[at] - given[at], 0))
+  (shortfall, turns)
 }

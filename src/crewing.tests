@@ -30,7 +30,7 @@ fn reaches(cover: [Int], floors: [Int]) -> Bool {
   every at, floor in floors { cover[at] >= floor }
 }
 
-test "the floors are reached if any choice of options reaches them, or else nothing changes" {
+test "the first choice of options that reaches the floors is taken, or else nothing changes" {
   var reached = 0
   for seed in 0..2000 {
     var rng = random.new(u64(seed))
@@ -40,9 +40,10 @@ test "the floors are reached if any choice of options reaches them, or else noth
 
     floors = List.filled_by(5, _ => rng.between(1, 4))
     original = copy crewing
-    is_possible = every_cover(crewing).any(cover => reaches(cover, floors))
+    first = every_cover(crewing).first_where(cover => reaches(cover, floors))
+    is_possible = first is not none
     expect (seed, crewing.try_for(floors)) == (seed, is_possible)
-    expect if is_possible { reaches(crewing.cover(), floors) } else { crewing == original }
+    expect if is_possible { crewing.cover() == first } else { crewing == original }
     if is_possible { reached += 1 }
   }
 
