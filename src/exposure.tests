@@ -2,8 +2,10 @@ import ./draft { Member }
 import ./group { Volunteer }
 import ./model
 import ./planner { default_effort, plan }
+import ./report
 import ./samples {
-  add_brigade, add_request, add_town, assorted_groups, demanding_groups, empty_group, mixed_fleets,
+  add_brigade, add_need, add_request, add_town, assorted_groups, demanding_groups, empty_group,
+  mixed_fleets,
 }
 
 // Each of three stations has a vehicle, and the first two have a town.
@@ -68,6 +70,46 @@ test "a team that only borrows a spare hand doesn't expose the town that another
   assignments = plan(group).assignments
   expect assignments[2].crew.map(member => member.volunteer) == ["c1", "c2", "Spare"]
   expect assignments.map(each => each.exposes.join(" ")) == ["Ash", "", ""]
+}
+
+// Ash needs a tanker and a pumper. It has one crew for those, and one for each of its light units,
+// which these requests ask for. Birch's tanker can move in.
+fn short_of_crews(requests: [Str]) -> Group {
+  var group = empty_group()
+  group.rules.max_muster_minutes = 20
+  lights = requests.size
+  add_brigade(edit group, "Ash", [2; 4][..2 + lights], ["leader driver"; 6][..2 + 2 * lights])
+  add_brigade(edit group, "Birch", [2], ["leader driver"; 2])
+  group.stations[0].minutes_to["Birch"] = 25
+  group.vehicles[1].kind = "pumper"
+  add_town(edit group, "Ash", 1, ["Ash"])
+  for kind in ["tanker", "pumper"] { add_need(edit group.towns[0], kind) }
+  for at, name in requests {
+    group.vehicles[2 + at].kind = "light"
+    add_request(edit group, name, 1)
+    group.requests[at].kinds = ["light"]
+  }
+
+  group
+}
+
+test "a team exposes a need that it leaves to share one crew with another" {
+  draft = plan(short_of_crews(["North"]), each(0, default_effort))
+  expect duties_of(draft.assignments) == [:uncrewed, :home, :lent("North"), :moved("Ash")]
+  expect draft.assignments.map(each => each.exposes.join(" ")) == ["", "", "Ash (tanker)", ""]
+  expect report.text(draft).contains("without the moves, leaves exposed: Ash (tanker)\n")
+}
+
+test "if the two needs could spare one team, only the second exposes anything" {
+  var group = short_of_crews(["North", "South"])
+  both = plan(group).assignments
+  expect duties_of(both)[2..] == [:lent("North"), :lent("South"), :moved("Ash")]
+  expect both.map(each => each.exposes.join(" ")) == ["", "", "", "Ash (tanker)", ""]
+
+  group.requests.truncate(1)
+  draft = plan(group)
+  expect draft.met == ["North"]
+  expect draft.assignments.all(each => each.duty is not :moved(_) and each.exposes.is_empty())
 }
 
 test "a move that only covered for a needless one is canceled too" {
