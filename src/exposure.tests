@@ -1,11 +1,11 @@
-import ./draft { Member }
+import ./draft { Draft, Member }
 import ./group { Volunteer }
 import ./model
 import ./planner { default_effort, plan }
 import ./report
 import ./samples {
   add_brigade, add_need, add_request, add_town, assorted_groups, demanding_groups, empty_group,
-  mixed_fleets,
+  mixed_fleets, shared_crews,
 }
 
 // Each of three stations has a vehicle, and the first two have a town.
@@ -173,26 +173,61 @@ fn is_exposed_by(group: Group, need: model.Need, floor: Int, teams: [Assignment]
   most < floor
 }
 
-test "the teams that don't list a need can all leave it covered, and none that lists it can too" {
+// Checks the teams that list one need, and returns whether it had to be judged alone. If a search
+// may have stopped, more teams may list it than have to.
+fn check_exposure(group: Group, draft: Draft, row: Size, may_have_stopped: Bool) -> Bool {
+  needs = model.needs_in(group)
+  need = needs[row]
+  teams = draft.met.flat_map(name => draft.assignments.filter(each => each.duty == :lent(name)))
+  jobs = model.unmoved(group, model.jobs_in(group, draft))
+  floors = draft.cover.map(cover => Int(min(cover.required, cover.before)))
+  var least =
+    List.filled_by(needs.size, at => min(floors[at], model.cover_of(group, needs[at], jobs)))
+  if least[row] == floors[row] {
+    expect teams.all(team => not team.exposes.has(need.label))
+    expect not is_exposed_by(group, need, floors[row], teams)
+    return false
+  }
+
+  least[row] = floors[row]
+  has_further_needs = needs.size > group.towns.size
+  is_alone = not has_further_needs or not model.can_keep_without(group, [], need, jobs, least)
+  var gone = List<Assignment>()
+  for team in teams {
+    can_spare = if is_alone {
+      not is_exposed_by(group, need, floors[row], gone + [team])
+    } else {
+      model.can_keep_without(group, gone + [team], need, jobs, least)
+    }
+
+    if team.exposes.has(need.label) {
+      expect not can_spare or (may_have_stopped and has_further_needs)
+    } else {
+      expect can_spare
+      gone.push(team)
+    }
+  }
+
+  expect not is_exposed_by(group, need, floors[row], gone)
+  is_alone and has_further_needs
+}
+
+test "a team lists each need that can't spare it, or only at the cost of another need" {
   set_time_limit(120s)
   effort = each(0, 200)
-  var listed = 0
-  for group in assorted_groups() + demanding_groups() {
+  var listed = 0, judged_alone = 0
+  sharing = List.filled_by(500, seed => shared_crews(u64(seed)))
+  for group in assorted_groups() + demanding_groups() + sharing {
     draft = plan(group, effort)
     teams = draft.assignments.filter(each => each.duty is :lent(_))
     expect draft.assignments.all(each => each.duty is :lent(_) or each.exposes.is_empty())
     labels = model.needs_in(group).map(need => need.label)
     expect teams.all(team => team.exposes == labels.filter(label => team.exposes.has(label)))
-    for at, need in model.needs_in(group) {
-      floor = min(need.wants.vehicles, draft.cover[at].before)
-      harmless = teams.filter(team => not team.exposes.has(need.label))
-      expect not is_exposed_by(group, need, floor, harmless)
-      for team in teams.filter(each => each.exposes.has(need.label)) {
-        expect is_exposed_by(group, need, floor, harmless + [team])
-        listed += 1
-      }
+    listed += teams.sum(team => team.exposes.size)
+    for row in 0..labels.size {
+      if check_exposure(group, draft, row, may_have_stopped: effort == 0) { judged_alone += 1 }
     }
   }
 
-  expect listed > 30
+  expect listed > 200 and judged_alone > 3
 }

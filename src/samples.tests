@@ -322,6 +322,35 @@ pub fn few_crews(seed: u64) -> Group {
   with_further_needs(group, seed)
 }
 
+// Five brigades along a road, with more vehicles than crews, whose towns need two kinds each. Any
+// vehicle can move, so a loan often goes ahead though it takes a crew that two needs were sharing.
+pub fn shared_crews(seed: u64) -> Group {
+  var rng = random.new(seed), group = empty_group()
+  stations: [Str] = ["A", "B", "C", "D", "E"]
+  kinds: [Str] = ["tanker", "light", "pumper"]
+  for at, name in stations {
+    crews = List.filled_by(rng.between(2, 3), _ => rng.between(2, 3))
+    add_brigade(edit group, name, crews, ["leader driver"; 6][..rng.between(3, 6)])
+    for edit other in group.stations { other.minutes_to[name] = [15, 30, 30][rng.below(3)] }
+    if at > 2 { continue }
+    add_town(edit group, "Town {name}", 1, stations[at..at + rng.between(1, 2)])
+    first = rng.below(3)
+    for step in 0..2 { add_need(edit group.towns[at], kinds[(first + step) % 3]) }
+  }
+
+  for edit vehicle in group.vehicles {
+    vehicle.kind = kinds[rng.below(3)]
+    vehicle.stays_in_group = vehicle.station == "D" or vehicle.station == "E"
+  }
+
+  for at in 0..2 {
+    add_request(edit group, "Request {at}", rng.between(1, 2))
+    group.requests[at].rank = rng.between(1, 2)
+  }
+
+  group
+}
+
 pub fn assorted_groups() -> List<Group> {
   List.filled_by(1000, seed => tiny_group(u64(seed)))
     + List.filled_by(25, seed => ordinary_group(u64(seed)))
