@@ -1,6 +1,7 @@
 # Notes
 
 ## Open questions for the owner
+- **When a need's exposure is judged, should a lent vehicle from beyond its reach count for other needs until its team leaves?** For now, no. The ticket says that other brigades' vehicles stay as drafted, so it's taken to be away throughout. Counting it would have fewer needs judged alone.
 - **Should a truck go without its own driver if a town's cover depends on that driver?** The ticket makes an exception only for filling the lent teams, but rules 1 and 9 outrank it. So for now it does, and is marked, if no other crews or moves would keep every need from being short, or shorter.
 - **Is an own driver worth an extra move?** For now, yes. The ticket fixes the loans and not the moves, so a vehicle is moved if that's what frees the driver.
 
@@ -23,6 +24,7 @@ A need is a town's basic need, or one of its further needs.
 14. No request is refused, or sent another vehicle, for want of an own driver.
 15. No two accepted names of one sort differ only in spaces or capitals.
 16. A draft warns of exactly the kinds that a need names and no vehicle has.
+17. Holding back the teams that list a need covers it from home, at no other need's cost unless it was judged alone.
 
 ## Other rules
 ### Decided by the owner
@@ -32,7 +34,7 @@ A need is a town's basic need, or one of its further needs.
 - **May one person fill two roles?** No. The leader, each driver and each specialist are different people, so a leader with a chainsaw ticket doesn't count as the team's chainsaw operator.
 - **Does a request for several vehicles need a strike team leader too?** No. A team is one vehicle and its crew, and each has its own leader.
 - **May brigades mix?** Only in a team that's lent. A vehicle that covers the home towns is crewed by its own brigade, who go with it if it's moved.
-- **If a need could spare either of two teams but not both, which of them exposes it?** The one for the lower rank. Holding back the teams that list a need is enough to cover it, taken by itself, with no move.
+- **If a need could spare either of two teams but not both, which of them exposes it?** The one for the lower rank.
 - **Is a quick draft better than the best one?** Yes. Each search stops at a limit, so now and then a request that could be met is refused, or an existing gap is left wider than it has to be. The draft marks both. A gap is marked only if a search gave up on narrowing it.
 - **Does cover beyond what a need requires matter?** Yes, but it comes last. Given the lent teams as drafted, and the moves, each brigade crews as many of its remaining vehicles as its remaining people can, with every moved vehicle among them. Where the count ties, it prefers smaller crews. It does neither by leaving a need short, or shorter, so it may crew one tanker in place of two light units. This changes neither which requests are met, nor which vehicles are lent.
 - **Should a move be called off if a brigade's extra crew makes it needless?** Yes.
@@ -49,7 +51,7 @@ A need is a town's basic need, or one of its further needs.
 - A vehicle that stays needs its full crew too, with a leader and one driver.
 - After the loans, gaps are narrowed by moves, in order of priority. Then the plan with the fewest moves is chosen, which settles the vehicles that are lent. Own drivers come next, with as few extra moves as they take. A station holds any number of vehicles.
 - A search for other crews or moves that would free an own driver stops at the same limit as the rest. The team is then marked like any other that has none.
-- The teams are taken in order of rank, and then as their vehicles are listed. One leaves a need exposed if the brigades within reach couldn't keep rule 1 for that need alone from home without it, and without those before it that don't expose that need.
+- A team that takes no vehicle and no person from the brigades within a need's reach never lists it as exposed, even if a search stops.
 - A vehicle is needed by each need that it counts for and that has no cover to spare.
 - Refusals, "leaves exposed" and "needed by" give needs by their labels, in the cover table's order. There, a town's further needs follow its own row, as listed. The headline counts a town as short once if any of its needs has a gap.
 - An uncrewed vehicle lists skills such that, if their seats were filled from elsewhere, its brigade's rested volunteers who have no assignment could fill the others. No skill could be dropped from the list, and the order is leader, licence, firefighter. Each vehicle is judged by itself, so two may count on the same volunteer.

@@ -23,6 +23,8 @@ Part of that draft:
     Moves, to make before the teams leave
       Ironbark 1 to Wattle Flat
 
+A team **leaves exposed** only a need that would be below the cover it must keep if the moves were struck out. The teams leave in order of rank, and then as their vehicles are listed. Each one that the need can't spare is held back, and lists it. It can spare a team if the brigades within its reach could still cover it from home, while every other need keeps what it has with the moves struck out, up to the cover it must keep. Other brigades' vehicles stay as drafted. If that can't be done even before any team leaves, the need is judged alone. If a search stops at its limit, the team is held back and lists the need.
+
 A lent vehicle goes with a driver from its own brigade, if one is rested, holds its licence and may leave the group. Other seats change hands to allow it, and a vehicle at home may lose its crew or be moved. But it never changes which requests are met or which vehicles go, and never leaves a town's need short, or shorter. If the teams can't all have one, they're taken in order of rank, and then as their vehicles are listed. A team with none, for whatever reason, has the line **no driver from its own brigade** after its crew, and its `lacks_own_driver` is true.
 
 It exits with 0 when it prints a draft, even one with gaps or unmet requests, 1 for a mistake in the input, 2 for a bad option or an unreadable file, and 3 if output was lost. A closed pipe ends it with SIGPIPE.

@@ -25,9 +25,13 @@ fn assigned(duties: [Duty]) -> List<Assignment> {
   })
 }
 
+fn name_with_floors(edit assignments: [Assignment], group: Group, floors: [Int], met: [Name]) {
+  name_needs(edit assignments, group, Problem(Roster(group), floors), met, default_effort)
+}
+
 test "a departure exposes the town that a moved vehicle then covers" {
   var assignments = assigned([:lent("North"), :home, :moved("A")])
-  name_needs(edit assignments, sample(), [1, 1], met: ["North"])
+  name_with_floors(edit assignments, sample(), [1, 1], met: ["North"])
   expect assignments.map(each => each.exposes.join(" ")) == ["Ash", "", ""]
   expect assignments.map(each => each.needed_by.join(" ")) == ["", "Box", "Ash"]
 }
@@ -35,7 +39,7 @@ test "a departure exposes the town that a moved vehicle then covers" {
 test "a team exposes the town of a brigade that it borrows from" {
   var assignments = assigned([:uncrewed, :moved("A"), :lent("North")])
   assignments[2].crew = [Member { volunteer: "a1", role: :leader }]
-  name_needs(edit assignments, sample(), [1, 0], met: ["North"])
+  name_with_floors(edit assignments, sample(), [1, 0], met: ["North"])
   expect assignments[2].exposes == ["Ash"]
 }
 
@@ -45,7 +49,7 @@ test "but not if that brigade still crews all that it did" {
   group.towns[0].minutes_from["D"] = 5
   var assignments = assigned([:lent("North"), :moved("A"), :lent("South")])
   assignments[2].crew = [Member { volunteer: "d1", role: :leader }]
-  name_needs(edit assignments, group, [1, 0], met: ["North", "South"])
+  name_with_floors(edit assignments, group, [1, 0], met: ["North", "South"])
   expect assignments.map(each => each.exposes.join(" ")) == ["Ash", "", ""]
 }
 
@@ -53,7 +57,7 @@ test "if a town could spare either of two teams but not both, the lower rank exp
   var group = sample()
   group.towns[0].minutes_from["B"] = 5
   var assignments = assigned([:lent("North"), :lent("South"), :moved("A")])
-  name_needs(edit assignments, group, [1, 0], met: ["South", "North"])
+  name_with_floors(edit assignments, group, [1, 0], met: ["South", "North"])
   expect assignments.map(each => each.exposes.join(" ")) == ["Ash", "", ""]
 }
 
@@ -110,6 +114,40 @@ test "if the two needs could spare one team, only the second exposes anything" {
   draft = plan(group)
   expect draft.met == ["North"]
   expect draft.assignments.all(each => each.duty is not :moved(_) and each.exposes.is_empty())
+}
+
+test "if a search stops, each team that draws on the need's brigades is held back" {
+  var group = empty_group()
+  add_brigade(edit group, "A", [2; 5], ["leader driver"; 4])
+  for station in ["B", "C", "D"] { add_brigade(edit group, station, [2], ["leader driver"; 2]) }
+  for at in [1, 2, 6] { group.vehicles[at].kind = "pumper" }
+  for at in [3, 4] { group.vehicles[at].kind = "light" }
+  add_town(edit group, "Ash", 1, ["A", "B"])
+  for kind in ["tanker", "pumper"] { add_need(edit group.towns[0], kind) }
+
+  var assignments =
+    group.vehicles.map(each => Assignment { vehicle: each.name, duty: :uncrewed, crew: [] })
+  assignments[5].duty = :home
+  assignments[6].duty = :moved("A")
+  teams: [(Int, Str, Str, Str)] = [
+    (3, "North", "a1", "a2"),
+    (4, "South", "a3", "a4"),
+    (7, "West", "d1", "d2"),
+  ]
+  for (at, request, leader, driver) in teams {
+    assignments[at].duty = :lent(request)
+    assignments[at].crew = [
+      Member { volunteer: leader, role: :leader },
+      Member { volunteer: driver, role: :driver },
+    ]
+  }
+
+  // Once North has left, giving A's last crew to its tanker is a dead end.
+  (effort, by_north) = each((0, "Ash (pumper)"), (default_effort, ""))
+  at_home = Problem(Roster(group), [1, 1, 1])
+  name_needs(edit assignments, group, at_home, ["North", "South", "West"], effort)
+  expect assignments[3..].map(each => each.exposes.join(" "))
+    == [by_north, "Ash (pumper)", "", "", ""]
 }
 
 test "a move that only covered for a needless one is canceled too" {

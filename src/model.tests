@@ -236,24 +236,45 @@ pub fn left_by(group: Group, teams: [Assignment]) -> Group {
 // The same deployment with its moves struck out.
 pub fn unmoved(group: Group, jobs: [Job]) -> List<Job> {
   List.filled_by(jobs.size, at => {
-    if jobs[at] is :stand(_) { Job.stand(station_at(group, group.vehicles[at].station)) } else { jobs[at] }
+    if jobs[at] is :stand(_) {
+      Job.stand(station_at(group, group.vehicles[at].station))
+    } else {
+      jobs[at]
+    }
   })
 }
 
 // Whether each need can have its `least` cover once these teams have gone, if the brigades near one
 // need crew what they like at home, and the others do their `jobs`.
-pub fn can_keep_without(group: Group, teams: [Assignment], near: Need, jobs: [Job], least: [Int]) -> Bool {
+pub fn can_keep_without(
+  group: Group,
+  teams: [Assignment],
+  near: Need,
+  jobs: [Job],
+  least: [Int],
+) -> Bool {
   needs = needs_in(group)
   left = left_by(group, teams)
-  elsewhere = List.filled_by(jobs.size, at => if near.is_near(group.vehicles[at].station) { Job.idle } else { jobs[at] })
+  elsewhere = List.filled_by(jobs.size, at => if near.is_near(group.vehicles[at].station) {
+    Job.idle
+  } else {
+    jobs[at]
+  })
+
   var lacks = Set<List<Int>>()
-  lacks.add(List.filled_by(needs.size, row => max(least[row] - cover_of(group, needs[row], elsewhere), 0)))
+  lacks.add(
+    List.filled_by(needs.size, row => max(least[row] - cover_of(group, needs[row], elsewhere), 0))
+  )
   for at, station in group.stations {
     if not near.is_near(station.name) { continue }
     var next = Set<List<Int>>()
     for fleet in crewable_fleets(left, at) {
-      gives = needs.map(need => fleet.count(vehicle => need.takes(vehicle) and need.is_near(station.name)))
-      for lack in lacks { next.add(List.filled_by(needs.size, row => max(lack[row] - gives[row], 0))) }
+      gives = needs.map(
+        need => fleet.count(vehicle => need.takes(vehicle) and need.is_near(station.name))
+      )
+      for lack in lacks {
+        next.add(List.filled_by(needs.size, row => max(lack[row] - gives[row], 0)))
+      }
     }
 
     lacks = next

@@ -62,7 +62,7 @@ const first_round_effort = 16
 
 // Gives up after `effort` dead ends. One bad choice early on can use up any amount of effort, so it
 // starts again now and then, and begins with the needs that have given the most trouble.
-fn solve(problem: Problem, effort: Int) -> Outcome {
+pub fn solve(problem: Problem, effort: Int) -> Outcome {
   var search = Search(problem), spent = 0
   loop {
     allowed = min(first_round_effort + spent / 2, effort - spent)
