@@ -75,8 +75,7 @@ pub fn Crewing.better_for(self, brigade: Size, floors: [Int]) -> Crewing? {
 }
 
 // Changes to lineups that give each need its floor, or returns false if there are none. Each
-// brigade in turn has its first option that allows it, so a draft doesn't depend on how the search
-// went.
+// brigade in turn has its first option that allows it, whichever the search happened to find.
 pub fn Crewing.try_for(edit self, floors: [Int]) -> Bool {
   var picks = @find_picks(@picks_in_use(), floors) else return false
   var settled = copy self, firsts = List<Size>()
@@ -140,8 +139,7 @@ fn Crewing.turns_for(
       shortfall = less(shortfall, offers[0].counts)
     } else {
       offers.swap(0, picks[brigade])
-      needs = Set.of(offers.flat_map(offer => offer.serves)).keys()
-      turns.push(Turn { brigade, needs: Frozen.of(needs), offers })
+      turns.push(Turn(brigade, offers))
     }
   }
 

@@ -5,14 +5,23 @@
 // `counts` says the same by need.
 pub data Offer { option: Size, serves: List<Size>, counts: List<Int> }
 
-// A brigade whose choice matters, the needs that it could serve, and the offers that are still
-// open.
-pub data Turn { brigade: Size, needs: Frozen<List<Size>>, offers: List<Frozen<Offer>> }
+// A brigade whose choice matters.
+pub type Turn {
+  brigade: Size,
+  offers: Frozen<List<Frozen<Offer>>>,  // those that are still open
+  most: Frozen<Map<Size, Int>>,  // the most that one of them gives to each need that they serve
+}
 
-fn Turn.most_for(self, need: Size) -> Int {
-  var most = 0
-  for offer in @offers { most = max(most, offer.counts[need]) }
-  most
+pub fn Turn.new(brigade: Size, take offers: List<Frozen<Offer>>) -> Turn {
+  var most = Map<Size, Int>()
+  for offer in offers {
+    for need in offer.serves {
+      edit count = most.get_or_insert(need, 0)
+      count = max(count, offer.counts[need])
+    }
+  }
+
+  Turn { brigade, offers: Frozen.of(offers), most: Frozen.of(most) }
 }
 
 pub type Search {
@@ -71,7 +80,7 @@ fn Search.is_dead_end(edit self, shortfall: [Int], spare: [Int], turns: [Turn]) 
 // Taken as they're listed, a clash in one corner would be found again for every choice elsewhere.
 fn Search.urgency(self, turn: Turn, shortfall: [Int], spare: [Int]) -> (Bool, F64) {
   var strain = 0.0
-  for need in turn.needs {
+  for need, _ in turn.most {
     if shortfall[need] > 0 { strain += @blame[need] / F64(spare[need] + 1) }
   }
 
@@ -84,20 +93,29 @@ fn close_offers(edit turns: [Turn], shortfall: [Int]) -> List<Int> {
   loop {
     var spare = shortfall.map(count => -count)
     for turn in turns {
-      for need in turn.needs { spare[need] += turn.most_for(need) }
+      for need, most in turn.most { spare[need] += most }
     }
 
     if spare.any(count => count < 0) { return spare }
     open = turns.sum(turn => turn.offers.size)
     for edit turn in turns {
-      for need in turn.needs {
-        least = turn.most_for(need) - spare[need]
-        if least > 0 { turn.offers.retain(offer => offer.counts[need] >= least) }
-      }
+      if turn.narrowed(spare) is some(narrower) { turn = narrower }
     }
 
     if turns.sum(turn => turn.offers.size) == open { return spare }
   }
+}
+
+// Finds a need that some offers would leave short, and returns the turn without those.
+fn Turn.narrowed(self, spare: [Int]) -> Turn? {
+  for need, most in @most {
+    least = most - spare[need]
+    if least > 0 and @offers.any(offer => offer.counts[need] < least) {
+      return Turn(@brigade, @offers.filter(offer => offer.counts[need] >= least))
+    }
+  }
+
+  none
 }
 
 // Any numbers give the same answers. More weighings rule out more, and take longer.
