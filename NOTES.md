@@ -2,8 +2,6 @@
 
 ## Open questions for the owner
 - **When a need's exposure is judged, should a lent vehicle from beyond its reach count for other needs until its team leaves?** For now, no. The ticket says that other brigades' vehicles stay as drafted, so it's taken to be away throughout. Counting it would have fewer needs judged alone.
-- **Should a truck go without its own driver if a town's cover depends on that driver?** The ticket makes an exception only for filling the lent teams, but rules 1 and 9 outrank it. So for now it does, and is marked, if no other crews or moves would keep every need from being short, or shorter.
-- **Is an own driver worth an extra move?** For now, yes. The ticket fixes the loans and not the moves, so a vehicle is moved if that's what frees the driver.
 
 ## Rules that must always hold
 A need is a town's basic need, or one of its further needs.
@@ -41,6 +39,10 @@ A need is a town's basic need, or one of its further needs.
 - **If either of two brigades could give up a crew to take out the tanker that a need calls for, which one does?** Either will do, so long as the same input always gives the same draft.
 - **Who drives a lent vehicle?** One of its driver's seats goes to an own driver, who is from its brigade, is rested, holds its licence and may leave the group. Riding in another seat doesn't count. The other seats may change hands to allow it, and a vehicle at home may lose its crew.
 - **What if the lent teams can't all have an own driver?** They're taken in order of rank, and then as their vehicles are listed. Each gets one if every lent team can still be filled, with those before it keeping theirs. A team with none, for whatever reason, is marked "no driver from its own brigade".
+- **Should a truck go without its own driver if a town's cover depends on that driver?** Yes, a town's cover outranks an own driver. The truck goes without, and is marked, if no other crews or moves would keep every need from being short, or shorter.
+- **How many moves are own drivers worth?** Any number.
+- **Should the draft say when more effort might save a move or free an own driver?** It needn't. README.md says that it might.
+- **How long may 100 brigades with 70 requests take?** A minute or two at `--effort 0` will do.
 - **Are two names that only look alike the same person?** Only if they differ in no more than case, spaces, invisible characters, or the kind of apostrophe or dash. Spaces don't count at all, so "AnnLee" is "Ann Lee". I, i, ı (U+0131) and İ (U+0130) are one letter, even if the dot is typed as an accent (U+0307). The apostrophes U+0027, U+2018, U+2019 and U+02BC count as one character, and so do the dashes U+002D, U+2010 to U+2015, and U+2212.
 
 ### The rest

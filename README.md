@@ -69,9 +69,9 @@ Add it to a Stet project with `stet add DIR local/tankers`, where DIR is this fo
     }
 
 ## How hard it searches
-Each search stops after `--effort` dead ends (2,000). If that leaves a request neither met nor ruled out, the draft marks it **not certain**. If the refusal stands but might name a need, a skill or a shortage that isn't in the way, it's marked **may be overstated**. If it gives up on narrowing a need's gap, that row ends **more effort might narrow it**, and its `is_gap_certain` is false. Any other gap can only be narrowed by giving up a request that's met, taking a need below the cover that it has to keep, or widening the gap of a need ahead of it. A search that stops can also leave more moves than the best plan would, and the draft doesn't mark that. If a need depends on an own driver, it takes a search to free them, and if that stops, the team is marked like any other that has none. The rules that are checked on every call, below, hold at any effort.
+Each search stops after `--effort` dead ends (2,000). If that leaves a request neither met nor ruled out, the draft marks it **not certain**. If the refusal stands but might name a need, a skill or a shortage that isn't in the way, it's marked **may be overstated**. If it gives up on narrowing a need's gap, that row ends **more effort might narrow it**, and its `is_gap_certain` is false. Any other gap can only be narrowed by giving up a request that's met, taking a need below the cover that it has to keep, or widening the gap of a need ahead of it. More effort might also save a move or free an own driver, even beyond the default, and the draft doesn't say when. If a need depends on an own driver, it takes a search to free them, and if that stops, the team is marked like any other that has none. The rules that are checked on every call, below, hold at any effort.
 
-On made-up groups that were asked for more than they had, 20 brigades took 1 to 3 seconds, and 40 took about 10. A hundred took over 100 seconds, so lower the effort there. With up to 20 brigades, from 5% to 40% of refusals weren't certain, most where crews were scarce, though 15 times the effort met only one more request in 100 such groups. In 300 groups of 12 brigades, about one refusal in six was marked as perhaps overstated, and 20 times the effort changed which requests were met in two groups, and narrowed a gap in one.
+On made-up groups that were asked for more than they had, 20 brigades took 1 to 3 seconds, and 40 took about 10. For 100 brigades with 70 requests, allow a minute or two at `--effort 0`. At the default, that took over eight minutes. With up to 20 brigades, from 5% to 40% of refusals weren't certain, most where crews were scarce, though 15 times the effort met only one more request in 100 such groups. In 300 groups of 12 brigades, about one refusal in six was marked as perhaps overstated, and 20 times the effort changed which requests were met in two groups, and narrowed a gap in one.
 
 With two further needs for each town, 20 brigades took up to 6 seconds, or 11 where crews were very scarce, and 40 took about 40. Each need's Before, and the last choice of which vehicles each brigade crews, are exact, so `--effort` doesn't limit them. For 20 ordinary brigades, Before takes about a tenth of a second at most. But both grow steeply at a station with many different vehicles and crews for only some. One with 20 needed kinds took 4 seconds, and one with 40 vehicles of four kinds and three licences took 17.
 
