@@ -69,11 +69,13 @@ Add it to a Stet project with `stet add DIR local/tankers`, where DIR is this fo
     }
 
 ## How hard it searches
-Each search stops after `--effort` dead ends (2,000). If that leaves a request neither met nor ruled out, the draft marks it **not certain**. If the refusal stands but might name a need, a skill or a shortage that isn't in the way, it's marked **may be overstated**. If it gives up on narrowing a need's gap, that row ends **more effort might narrow it**, and its `is_gap_certain` is false. Any other gap can only be narrowed by giving up a request that's met, taking a need below the cover that it has to keep, or widening the gap of a need ahead of it. More effort might also save a move or free an own driver, even beyond the default, and the draft doesn't say when. If a need depends on an own driver, it takes a search to free them, and if that stops, the team is marked like any other that has none. The rules that are checked on every call, below, hold at any effort.
+Each search stops after `--effort` dead ends (2,000). If that leaves a request neither met nor ruled out, the draft marks it **not certain**. If the refusal stands but might name a need, a skill or a shortage that isn't in the way, it's marked **may be overstated**. If it gives up on narrowing a need's gap, that row ends **more effort might narrow it**, and its `is_gap_certain` is false. Any other gap can only be narrowed by giving up a request that's met, taking a need below the cover that it has to keep, or widening the gap of a need ahead of it. More effort might also save a move or free an own driver, even beyond the default, and the draft doesn't say when. If a need depends on an own driver, it takes a search to free them, and if that stops, the team is marked like any other that has none. Nor is there a mark on a need that a team lists as exposed only because a search stopped. The rules that are checked on every call, below, hold at any effort.
 
 On made-up groups that were asked for more than they had, 20 brigades took 1 to 3 seconds, and 40 took about 10. For 100 brigades with 70 requests, allow a minute or two at `--effort 0`. At the default, that took over eight minutes. With up to 20 brigades, from 5% to 40% of refusals weren't certain, most where crews were scarce, though 15 times the effort met only one more request in 100 such groups. In 300 groups of 12 brigades, about one refusal in six was marked as perhaps overstated, and 20 times the effort changed which requests were met in two groups, and narrowed a gap in one.
 
 With two further needs for each town, 20 brigades took up to 6 seconds, or 11 where crews were very scarce, and 40 took about 40. Each need's Before, and the last choice of which vehicles each brigade crews, are exact, so `--effort` doesn't limit them. For 20 ordinary brigades, Before takes about a tenth of a second at most. But both grow steeply at a station with many different vehicles and crews for only some. One with 20 needed kinds took 4 seconds, and one with 40 vehicles of four kinds and three licences took 17.
+
+They also take longer when many brigades each have to choose among kinds, in whatever order the stations are listed. Sixty brigades, each with one crew for three kinds and a town that needs two of each, took up to 2 seconds, or 5 with four kinds. A hundred took up to 2 seconds, or 20 with four kinds. Twenty brigades, each with two crews for eight kinds that every town needs, took from 2 to 35. These are timings of made-up groups and not bounds, since an exact answer can take far longer for an unlucky one.
 
 ## What's checked, proved and tested
 **Checked on every call,** at any effort. The planner panics rather than return a draft that breaks one of these:
@@ -94,6 +96,8 @@ With two further needs for each town, 20 brigades took up to 6 seconds, or 11 wh
 
 **Proved.** The checks let through no draft that breaks those rules, as src/promises.stet states them, and `plan` returns no draft that hasn't passed them. Three rules would take a search to check, so the planner supplies evidence, which is proved to be enough. They are a basic need's Before (src/baseline.stet), the crews of a brigade that gave nothing up (src/cover.stet), and what's in a request's way (src/refusals.stet).
 
+It's also proved that each row's `unknown_kinds` has exactly the kinds that its need names and no vehicle has. Their order, that none is repeated, and the warnings printed from them are only tested.
+
 **What the proofs leave out:**
 - The search. It's only tested that `plan` doesn't panic, meets the requests that it can, blames no more than it has to, and is right to call a refusal or a gap certain. A planner that refused every request could pass the checks.
 - A further need's Before. The checks trust that figure, so if it were too low, a loan could take real cover and the draft would show an existing gap.
@@ -103,11 +107,14 @@ With two further needs for each town, 20 brigades took up to 6 seconds, or 11 wh
 **Only tested:**
 - Against a model that tries every deployment of 1,000 tiny groups, with and without further needs: that each Before is right, that no request is refused needlessly or for one that's ranked below it, that a refusal names no more than it has to, and the last by priority of needs that would do, that a shortage couldn't be avoided by giving earlier requests other vehicles, that gaps are as few as they can be, and that so are moves, but for those that own drivers take. The same holds on 100 groups that are short of drivers.
 - Against the same model, on 400 groups of about ten brigades in separate valleys, asked for 5, 2 and 1 vehicles: that a certain refusal is right, and that at the default effort none names more than it has to, though at least 20 aren't certain. At low effort some do name more, and each of those is marked. The model is too slow for ten brigades that can all reach each other.
-- Against the model, on 1,000 tiny groups, 25 of ten connected brigades and some 1,300 with further needs: the needs that each team leaves exposed, and those that each vehicle is needed by. On the same groups, the report prints each of those, each uncrewed vehicle's skills, each team that lacks an own driver, each gap and each refusal's needs and skills, in its place, and counts each town that's short once.
+- Against the model, on 1,000 tiny groups, 25 of ten connected brigades and some 1,300 with further needs: the needs that each team leaves exposed, and those that each vehicle is needed by. On the same groups, the report prints each of those, each uncrewed vehicle's skills, each team that lacks an own driver, each gap and each refusal's needs and skills, in its place, and counts each town that's short once. On those with further needs, it warns of just the unknown kinds, in order.
+- Against the model, on those groups and 500 whose needs share crews: that holding back the teams that list a need covers it from home, at no other need's cost unless it was judged alone, even at no effort.
+- On 16 groups of 60 small brigades, with their stations in three orders: that each draft takes under 10 seconds at no effort, and that the order changes no Before.
 - Against the model, on 3,000 tiny groups and 2,000 with further needs at no effort, and 300 in separate valleys at three efforts: that every gap that could be narrowed has a warning.
 - Against the model, on 1,000 tiny groups, 25 of ten connected brigades and 1,000 whose licences are scarce: that each brigade makes the most crews that the loans and moves allow, and of those the smallest, and that an uncrewed vehicle lacks just the skills that it lists, with the other crews as they're printed.
 - Against the model, on 300 groups whose brigades have to choose among kinds: each further need's Before. On 1,300 groups with further needs: that no brigade could make more crews, or smaller, except at a cost to a need or to another brigade.
 - Against the model, on 1,500 groups that are short of drivers, with and without further needs: that the teams get own drivers in turn, unless no crews and moves could keep the cover, and with the fewest moves. On 100 groups of ten connected brigades with no towns: that they get them in turn at no effort.
 - On 1,150 groups at low effort, against the draft as it stands before own drivers are seated: that no request is refused or sent another vehicle for want of one, and no need is left short, or shorter.
 - On 300 groups of ten connected brigades with eight requests, at low effort: that no request is refused while a harder one below it is met. On 600: that more effort narrows a gap that has no warning only at the cost of a request or an earlier town.
-- By examples: reading and validating the input, such as refusing one person who's listed twice, the rest of the report, the command, and using the library from another project.
+- On names with spaces drawn at random, and on every letter that has a case: that two which differ only in spaces or capitals are refused.
+- By examples: the rest of reading and validating the input, the rest of the report, the command, and using the library from another project.
