@@ -69,7 +69,7 @@ Add it to a Stet project with `stet add DIR local/tankers`, where DIR is this fo
     }
 
 ## How hard it searches
-Each search stops after `--effort` dead ends (2,000). If that leaves a request neither met nor ruled out, the draft marks it **not certain**. If the refusal stands but might name a need, a skill or a shortage that isn't in the way, it's marked **may be overstated**. If it gives up on narrowing a need's gap, that row ends **more effort might narrow it**, and its `is_gap_certain` is false. Any other gap can only be narrowed by giving up a request that's met, taking a need below the cover that it has to keep, or widening the gap of a need ahead of it. More effort might also save a move or free an own driver, even beyond the default, and the draft doesn't say when. If a need depends on an own driver, it takes a search to free them, and if that stops, the team is marked like any other that has none. Nor is there a mark on a need that a team lists as exposed only because a search stopped. The rules that are checked on every call, below, hold at any effort.
+Each search stops after `--effort` dead ends (2,000). If that leaves a request neither met nor ruled out, the draft marks it **not certain**. If the refusal stands but might name a need, a skill or a shortage that isn't in the way, it's marked **may be overstated**. If it gives up on narrowing a need's gap, that row ends **more effort might narrow it**, and its `is_gap_certain` is false. Any other gap can only be narrowed by giving up a request that's met, taking a need below the cover that it has to keep, or widening the gap of a need ahead of it. More effort might also save a move or free an own driver, even beyond the default, and the draft doesn't say when. If a need depends on an own driver, it takes a search to free them, and if that stops, the team is marked like any other that has none. A search that stops can also make a team list a need that could have spared it. The rules that are checked on every call, below, hold at any effort.
 
 On made-up groups that were asked for more than they had, 20 brigades took 1 to 3 seconds, and 40 took about 10. For 100 brigades with 70 requests, allow a minute or two at `--effort 0`. At the default, that took over eight minutes. With up to 20 brigades, from 5% to 40% of refusals weren't certain, most where crews were scarce, though 15 times the effort met only one more request in 100 such groups. In 300 groups of 12 brigades, about one refusal in six was marked as perhaps overstated, and 20 times the effort changed which requests were met in two groups, and narrowed a gap in one.
 
