@@ -1,8 +1,5 @@
 # Notes
 
-## Open questions for the owner
-- **When a need's exposure is judged, should a lent vehicle from beyond its reach count for other needs until its team leaves?** For now, no. The ticket says that other brigades' vehicles stay as drafted, so it's taken to be away throughout. Counting it would have fewer needs judged alone.
-
 ## Rules that must always hold
 A need is a town's basic need, or one of its further needs.
 
@@ -53,6 +50,7 @@ A need is a town's basic need, or one of its further needs.
 - A vehicle that stays needs its full crew too, with a leader and one driver.
 - After the loans, gaps are narrowed by moves, in order of priority. Then the plan with the fewest moves is chosen, which settles the vehicles that are lent. Own drivers come next, with as few extra moves as they take. A station holds any number of vehicles.
 - A search for other crews or moves that would free an own driver stops at the same limit as the rest. The team is then marked like any other that has none.
+- When a need's exposure is judged, a lent vehicle from beyond its reach is away throughout, even before its team's turn to leave.
 - A team that takes no vehicle and no person from the brigades within a need's reach never lists it as exposed, even if a search stops.
 - A vehicle is needed by each need that it counts for and that has no cover to spare.
 - Refusals, "leaves exposed" and "needed by" give needs by their labels, in the cover table's order. There, a town's further needs follow its own row, as listed. The headline counts a town as short once if any of its needs has a gap.
