@@ -1,11 +1,11 @@
 import ./draft { Cover }
+import ./drawn_groups {
+  assorted_groups, demanding_group, few_crews, mixed_fleets, tiny_group, with_further_needs,
+}
 import ./group { Group, Name, Request, Vehicle }
 import ./model { Job, Leeway }
 import ./planner { plan }
-import ./samples {
-  add_brigade, add_need, add_town, add_volunteers, assorted_groups, demanding_group, empty_group,
-  few_crews, mixed_fleets, tiny_group, with_further_needs,
-}
+import ./samples { add_brigade, add_need, add_town, add_volunteers, empty_group }
 
 // Ash's only driver for Heavy is one of its two leaders. Birch can meet the request by itself.
 fn ash_and_birch() -> Group {

@@ -1,9 +1,7 @@
-import random
 import ./draft { Member }
+import ./drawn_groups { demanding_group, few_crews, large_brigade, odd_brigade, tiny_group }
 import ./model
-import ./samples {
-  add_brigade, add_need, add_town, demanding_group, empty_group, few_crews, tiny_group,
-}
+import ./samples { add_brigade, add_need, add_town, empty_group }
 
 fn cover_in(group: Group) -> List<Int> {
   confirmed_start(group, Roster(group)).before.map(count => Int(count))
@@ -90,41 +88,9 @@ test "or one that crews a vehicle that a need for its kind can't spare" {
     == (kind == "tanker" and vehicles == 1)
 }
 
-fn large_brigade(seed: u64) -> Group {
-  var rng = random.new(seed), group = empty_group()
-  skills: [Str] = ["leader", "light", "medium", "heavy"]
-  people = List.filled_by(rng.between(4, 16), _ => skills.filter(_ => rng.chance(0.3)).join(" "))
-  crews = List.filled_by(7, _ => rng.between(2, 5))
-  add_brigade(edit group, "A", crews, people.map(words => words[..]))
-  for edit vehicle in group.vehicles { vehicle.licence = skills[rng.between(1, 3)] }
-  add_town(edit group, "Ash", 1, ["A"])
-  group
-}
-
 test "so it is for one large brigade, whose vehicles need different licences" {
   group = large_brigade(u64(each(0..300)))
   expect cover_in(group) == model.best_cover_at_home(group)
-}
-
-// Any share of it may have each skill, and a vehicle's licence may even be the leader's skill.
-fn odd_brigade(seed: u64) -> Group {
-  var rng = random.new(seed), group = empty_group()
-  skills: [Str] = ["leader", "light", "medium", "heavy"]
-  add_brigade(
-    edit group,
-    "A",
-    List.filled_by(rng.between(1, 12), _ => rng.between(2, 7)),
-    List.filled_by(rng.between(0, 30), _ => ""),
-  )
-  for edit vehicle in group.vehicles { vehicle.licence = skills[rng.below(4)] }
-  for skill in skills {
-    share = rng.float()
-    for edit person in group.volunteers {
-      if rng.chance(share) { person.skills.push(skill) }
-    }
-  }
-
-  group
 }
 
 test "a ceiling is always found for one crew more than was counted" {

@@ -1,12 +1,10 @@
 import ./draft { Draft, Member }
+import ./drawn_groups { assorted_groups, demanding_groups, mixed_fleets, shared_crews }
 import ./group { Volunteer }
 import ./model
 import ./planner { default_effort, plan }
 import ./report
-import ./samples {
-  add_brigade, add_need, add_request, add_town, assorted_groups, demanding_groups, empty_group,
-  mixed_fleets, shared_crews,
-}
+import ./samples { add_brigade, add_need, add_request, add_town, empty_group }
 
 // Each of three stations has a vehicle, and the first two have a town.
 fn sample() -> Group {

@@ -1,14 +1,12 @@
 // Whether a draft says which of its gaps a longer search might narrow.
 import json
 import ./draft { Cover, Draft }
+import ./drawn_groups { contested_group, demanding_group, joined, tiny_group, valleys }
 import ./group { Group, Station, Vehicle }
 import ./model { Leeway }
 import ./planner { default_effort, plan }
 import ./report
-import ./samples {
-  add_town, add_volunteers, contested_group, demanding_group, empty_group, joined, tiny_group,
-  valleys,
-}
+import ./samples { add_town, add_volunteers, empty_group }
 
 // The one vehicle can cover both towns, but only from Mid.
 fn two_towns(minutes_to_mid: Int) -> Group {

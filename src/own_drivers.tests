@@ -1,13 +1,11 @@
 import json
 import ./draft { Draft }
+import ./drawn_groups { contested_group, few_drivers, with_further_needs }
 import ./group { Vehicle }
 import ./model
 import ./planner { plan }
 import ./report
-import ./samples {
-  add_brigade, add_request, add_town, add_volunteers, contested_group, empty_group, few_drivers,
-  with_further_needs,
-}
+import ./samples { add_brigade, add_request, add_town, add_volunteers, empty_group }
 
 // Ash and Birch are 10 minutes apart. North asks for one vehicle, and there's only "Ash 1".
 fn ash_and_birch(at_ash: [(Str, Str)], at_birch: [(Str, Str)]) -> Group {

@@ -1,10 +1,11 @@
 import ./draft { Blockers, Duty, Obstacle, VehicleShortage }
+import ./drawn_groups {
+  contested_group, demanding_group, few_drivers, mixed_fleets, ordinary_group, tiny_group,
+  with_further_needs,
+}
 import ./group { Request }
 import ./model { Leeway }
-import ./samples {
-  add_brigade, add_request, add_town, contested_group, demanding_group, empty_group, few_drivers,
-  mixed_fleets, ordinary_group, tiny_group, with_further_needs,
-}
+import ./samples { add_brigade, add_request, add_town, empty_group }
 
 const pair: [Str] = ["leader", "driver"]
 

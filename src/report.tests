@@ -1,7 +1,7 @@
 // main.tests compares a whole report. These cover what its example doesn't have.
+import ./drawn_groups { assorted_groups, demanding_groups }
 import ./model
 import ./planner { plan }
-import ./samples { assorted_groups, demanding_groups }
 
 expect obstacle_lines(:too_few_vehicles(VehicleShortage { wanted: 2, suitable: 1 }))
   == ["  missing vehicles: it asks for 2, and the group has 1 suitable"]

@@ -1,11 +1,11 @@
 // Compares refusals with the model where the search gives up, as it often does on real groups.
 import ./cover
 import ./draft { Draft }
+import ./drawn_groups { contested_group, demanding_group, joined, tiny_group, valleys }
 import ./group { Group }
 import ./model { Leeway }
 import ./planner { default_effort, plan }
 import ./report
-import ./samples { contested_group, demanding_group, joined, tiny_group, valleys }
 
 // A refusal is overstated if lifting less than it names would have been enough.
 type Tally { refusals: Int = 0, uncertain: Int = 0, overstated: Int = 0 }
