@@ -8,7 +8,7 @@ import ./planner { plan }
 import ./samples { add_brigade, add_need, add_town, add_volunteers, empty_group }
 
 // Ash's only driver for Heavy is one of its two leaders. Birch can meet the request by itself.
-fn ash_and_birch() -> Group {
+fn one_heavy_driver() -> Group {
   var group = empty_group()
   group.vehicles.push(Vehicle { name: "Heavy", station: "Ash", crew: 3, licence: "MR" })
   add_brigade(edit group, "Ash", [3, 3], [])
@@ -23,7 +23,7 @@ fn ash_and_birch() -> Group {
 }
 
 test "a brigade that lends nothing keeps its second crew" {
-  draft = plan(ash_and_birch())
+  draft = plan(one_heavy_driver())
   expect draft.cover == [Cover("Ash", 1, 2, 2)]
   expect draft.assignments.map(each => each.duty) == [:uncrewed, :home, :home, :lent("North")]
   expect draft.assignments[0].missing_skills == ["leader", "MR", "firefighter"]
@@ -31,7 +31,7 @@ test "a brigade that lends nothing keeps its second crew" {
 }
 
 test "with one volunteer fewer it has just the one, which its town needs" {
-  var group = ash_and_birch()
+  var group = one_heavy_driver()
   edit flo = group.volunteers.first_where(each => each.name == "Flo") else panic("she's listed")
   flo.rest_hours = 9
   draft = plan(group)

@@ -1,45 +1,25 @@
 // Examples of towns that need the right kind of truck, or a second one behind the first.
 import json
 import ./draft { Blockers, Draft, Duty }
-import ./group { FurtherNeed, Group, Name, Request, Station, Town, Vehicle, Volunteer }
+import ./group { FurtherNeed, Group, Name, Request }
 import ./planner { default_effort, plan }
 import ./report
-import ./samples { add_need, empty_group }
+import ./samples { add_brigade, add_need, add_town, empty_group }
 
-fn add_station(edit group: Group, station: Str, vehicles: [Str], leaders: Int, drivers: Int) {
-  group.stations.push(Station { name: station })
-  for name in vehicles {
-    group.vehicles.push(match name {
-      "Light" | "Light 2" => Vehicle { name, station, crew: 2, kind: "light" }
-      "Pumper" => Vehicle { name, station, crew: 3, kind: "pumper" }
-      else => Vehicle { name, station, crew: 3, kind: "tanker" }
-    })
-  }
+const one_crew: [Str] = ["leader", "driver", "driver"]
 
-  for at in 0..leaders + drivers {
-    skills: List<Name> = [if at < leaders { "leader" } else { "driver" }]
-    group.volunteers.push(Volunteer {
-      name: "{station} person {at}",
-      station,
-      rest_hours: 12,
-      skills,
-    })
-  }
-}
-
-fn town(name: Str, kinds: [Str]) -> Town {
-  var made = Town { name, vehicles: 1, within_minutes: 15, minutes_from: Map() }
-  made.minutes_from[name] = 5
-  for kind in kinds { add_need(edit made, kind) }
-  made
-}
-
-fn ash(vehicles: [Str], leaders: Int, drivers: Int, also_needs: [Str]) -> Group {
+// One brigade, whose town needs a vehicle, and also one of each kind in `also_needs`.
+fn ash(crews: [Int], kinds: [Str], people: [Str], also_needs: [Str]) -> Group {
   var group = empty_group()
   group.rules.max_muster_minutes = 0
-  add_station(edit group, "Ash", vehicles, leaders, drivers)
-  group.towns.push(town("Ash", also_needs))
+  add_brigade(edit group, "Ash", crews, people, kinds)
+  add_town(edit group, "Ash", 1, ["Ash"])
+  for kind in also_needs { add_need(edit group.towns[0], kind) }
   group
+}
+
+fn tanker_and_light_unit() -> Group {
+  ash([3, 2], ["tanker", "light"], ["leader", "leader", "driver", "driver", "driver"], ["tanker"])
 }
 
 fn with_north(group: Group) -> Group {
@@ -59,7 +39,7 @@ fn expect_refusal_for(draft: Draft, label: Name) {
 }
 
 test "a light unit doesn't free a town's last tanker for a loan" {
-  var group = with_north(ash(["Tanker", "Light"], 2, 3, ["tanker"]))
+  var group = with_north(tanker_and_light_unit())
   draft = plan(group)
   expect_refusal_for(draft, "Ash (tanker)")
   expect rows(draft) == ["Ash 1 2 2", "Ash (tanker) 1 1 1"]
@@ -70,8 +50,8 @@ test "a light unit doesn't free a town's last tanker for a loan" {
 }
 
 test "but another tanker that moves in does" {
-  var group = with_north(ash(["Tanker", "Light"], 2, 3, ["tanker"]))
-  add_station(edit group, "Birch", ["Birch 1"], 1, 2)
+  var group = with_north(tanker_and_light_unit())
+  add_brigade(edit group, "Birch", [3], one_crew)
   group.stations[1].minutes_to["Ash"] = 20
   group.vehicles[2].stays_in_group = true
   draft = plan(group)
@@ -82,8 +62,8 @@ test "but another tanker that moves in does" {
 }
 
 test "a second vehicle is kept for a town, if it's within that need's own time" {
-  var group = with_north(ash(["Tanker"], 1, 2, []))
-  add_station(edit group, "Birch", ["Birch 1"], 1, 2)
+  var group = with_north(ash([3], ["tanker"], one_crew, also_needs: []))
+  add_brigade(edit group, "Birch", [3], one_crew)
   group.towns[0].also_needs = [FurtherNeed { name: "backup", vehicles: 2, within_minutes: 25 }]
   group.towns[0].minutes_from["Birch"] = 25
   expect_refusal_for(plan(group), "Ash (backup)")
@@ -95,7 +75,7 @@ test "a second vehicle is kept for a town, if it's within that need's own time" 
 }
 
 test "one crew goes to the need that's listed first, and the town is short just once" {
-  draft = plan(ash(["Tanker", "Pumper"], 1, 2, ["pumper", "tanker", "rescue"]))
+  draft = plan(ash([3, 3], ["tanker", "pumper"], one_crew, ["pumper", "tanker", "rescue"]))
   expect duties(draft) == [:uncrewed, :home]
   expect rows(draft) == [
     "Ash 1 1 1",
@@ -112,8 +92,8 @@ test "one crew goes to the need that's listed first, and the town is short just 
 }
 
 test "if either of two needs could give way, a refusal names the later" {
-  var group = with_north(ash(["Tanker", "Pumper"], 1, 2, ["tanker", "pumper"]))
-  add_station(edit group, "Birch", ["Birch 1"], 1, 2)
+  var group = with_north(ash([3, 3], ["tanker", "pumper"], one_crew, ["tanker", "pumper"]))
+  add_brigade(edit group, "Birch", [3], one_crew)
   group.towns[0].minutes_from["Birch"] = 5
   draft = plan(group, each(0, default_effort))
   expect_refusal_for(draft, "Ash (pumper)")
@@ -122,7 +102,8 @@ test "if either of two needs could give way, a refusal names the later" {
 }
 
 test "one tanker is crewed in place of two light units, unless the basic need is for two" {
-  var group = ash(["Light", "Light 2", "Tanker"], 2, 2, ["tanker"])
+  people: [Str] = ["leader", "leader", "driver", "driver"]
+  var group = ash([2, 2, 3], ["light", "light", "tanker"], people, also_needs: ["tanker"])
   expect duties(plan(group)) == [:uncrewed, :uncrewed, :home]
   expect rows(plan(group)) == ["Ash 1 2 1", "Ash (tanker) 1 1 1"]
 
@@ -132,11 +113,11 @@ test "one tanker is crewed in place of two light units, unless the basic need is
 }
 
 test "some truck for every town comes before the right truck for one" {
-  var group = ash(["Light"], 1, 1, ["tanker"])
-  add_station(edit group, "Birch", [], 0, 0)
-  add_station(edit group, "Depot", ["Tanker"], 1, 2)
+  var group = ash([2], ["light"], ["leader", "driver"], also_needs: ["tanker"])
+  add_brigade(edit group, "Birch", [], [])
+  add_brigade(edit group, "Depot", [3], one_crew)
   group.stations[2].minutes_to = Map.of_pairs([("Ash", 20), ("Birch", 20)])
-  group.towns.push(town("Birch", []))
+  add_town(edit group, "Birch", 1, ["Birch"])
   closed = "1 0 1 existing gap, now closed"
   expect duties(plan(group)) == [:home, :moved("Birch")]
   expect rows(plan(group)) == ["Ash 1 1 1", "Ash (tanker) 1 0 0 EXISTING GAP", "Birch {closed}"]

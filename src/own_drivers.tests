@@ -8,7 +8,7 @@ import ./report
 import ./samples { add_brigade, add_request, add_town, add_volunteers, empty_group }
 
 // Ash and Birch are 10 minutes apart. North asks for one vehicle, and there's only "Ash 1".
-fn ash_and_birch(at_ash: [(Str, Str)], at_birch: [(Str, Str)]) -> Group {
+fn one_to_lend(at_ash: [(Str, Str)], at_birch: [(Str, Str)]) -> Group {
   var group = empty_group()
   group.rules.max_muster_minutes = 20
   add_brigade(edit group, "Ash", [2], [])
@@ -40,15 +40,14 @@ fn crews_for(group: Group) -> List<Text> {
 }
 
 test "an own driver gives up the lead, and one is enough for a team with two drivers" {
-  var group =
-    ash_and_birch([("Ann", "leader driver")], [("Bob", "leader driver"), ("Cy", "driver")])
+  var group = one_to_lend([("Ann", "leader driver")], [("Bob", "leader driver"), ("Cy", "driver")])
   group.vehicles[0].crew = 3
   group.requests[0].drivers = 2
   expect crews_for(group) == ["Bob (leader), Ann (driver), Cy (driver)"]
 }
 
 test "a team whose own driver has to lead is marked, straight after its crew" {
-  draft = plan(ash_and_birch([("Ann", "leader driver")], [("Bob", "driver")]))
+  draft = plan(one_to_lend([("Ann", "leader driver")], [("Bob", "driver")]))
   expect draft.assignments[0].lacks_own_driver
   expect report.text(draft)
     .contains("\n      crew: Ann (leader), Bob (driver)\n      no driver from its own brigade\n")
@@ -56,8 +55,7 @@ test "a team whose own driver has to lead is marked, straight after its crew" {
 }
 
 test "an own driver has to be rested, licensed and free to leave the group" {
-  var group =
-    ash_and_birch([("Ann", "leader driver")], [("Bob", "leader driver"), ("Cy", "driver")])
+  var group = one_to_lend([("Ann", "leader driver")], [("Bob", "leader driver"), ("Cy", "driver")])
   group.volunteers[0].rest_hours = 10
   expect crews_for(group) == ["Bob (leader), Ann (driver)"]
 
@@ -76,7 +74,7 @@ test "an own driver has to be rested, licensed and free to leave the group" {
 
 test "an own driver leaves a specialist's seat only if someone else can take it" {
   var group =
-    ash_and_birch([("Ann", "driver chainsaw")], [("Bob", "leader"), ("Cy", "driver"), ("Di", "")])
+    one_to_lend([("Ann", "driver chainsaw")], [("Bob", "leader"), ("Cy", "driver"), ("Di", "")])
   group.vehicles[0].crew = 3
   group.requests[0].specialists = ["chainsaw"]
   expect crews_for(group) == ["Bob (leader), Cy (driver), Ann (chainsaw) *"]
@@ -86,7 +84,7 @@ test "an own driver leaves a specialist's seat only if someone else can take it"
 
 fn one_driver_for_two() -> Group {
   var group =
-    ash_and_birch([("Ann", "driver")], [("Bob", "leader"), ("Cy", "leader"), ("Di", "driver")])
+    one_to_lend([("Ann", "driver")], [("Bob", "leader"), ("Cy", "leader"), ("Di", "driver")])
   group.vehicles.push(Vehicle { name: "Ash 2", station: "Ash", crew: 2, kind: "light" })
   group
 }
@@ -109,7 +107,7 @@ test "and within a request, to the vehicle that's listed first" {
 }
 
 test "two brigades don't drive each other's trucks" {
-  var group = ash_and_birch(
+  var group = one_to_lend(
     [("Ann", "leader driver"), ("Di", "leader")],
     [("Bob", "leader driver"), ("Cy", "leader")],
   )
@@ -122,7 +120,7 @@ test "two brigades don't drive each other's trucks" {
 // Ann could drive "Ash 1" on its loan, or "Ash 2" at home.
 fn wanted_at_home() -> Group {
   var group =
-    ash_and_birch([("Ann", "driver"), ("Eve", "leader")], [("Bob", "leader"), ("Cy", "driver")])
+    one_to_lend([("Ann", "driver"), ("Eve", "leader")], [("Bob", "leader"), ("Cy", "driver")])
   group.vehicles.push(Vehicle { name: "Ash 2", station: "Ash", crew: 2, stays_in_group: true })
   group.volunteers[1].stays_in_group = true
   group
@@ -169,7 +167,7 @@ test "or if one can be moved there" {
 }
 
 test "a draft that was saved before there was a mark still opens" {
-  draft = plan(ash_and_birch([("Ann", "driver")], [("Bob", "leader")]))
+  draft = plan(one_to_lend([("Ann", "driver")], [("Bob", "leader")]))
   saved = json.encode(draft).replace(`,"lacks_own_driver":false`, "")
   expect not saved.contains("lacks_own_driver") and json.decode<Draft>(saved) == draft
 }

@@ -7,11 +7,20 @@ pub fn empty_group() -> Group {
 }
 
 // Adds a station, with a vehicle for each crew size and a rested volunteer for each list of skills.
-// At station A, the vehicles are "A 1", "A 2" and so on, and the volunteers are "a1", "a2".
-pub fn add_brigade(edit group: Group, station: Str, crews: [Int], people: [Str]) {
+// At station A, the vehicles are "A 1", "A 2" and so on, and the volunteers are "a1", "a2". The
+// vehicles are tankers, unless `kinds` has a kind for each.
+pub fn add_brigade(
+  edit group: Group,
+  station: Str,
+  crews: [Int],
+  people: [Str],
+  kinds: [Str] = [],
+) {
   group.stations.push(Station { name: station })
   for at, crew in crews {
-    group.vehicles.push(Vehicle { name: "{station} {at + 1}", station, crew })
+    var vehicle = Vehicle { name: "{station} {at + 1}", station, crew }
+    if not kinds.is_empty() { vehicle.kind = kinds[at] }
+    group.vehicles.push(vehicle)
   }
 
   for at, words in people {
