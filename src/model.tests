@@ -1,6 +1,6 @@
 // A slow model of the rules, which tries every deployment. It uses only types from the real code,
 // so that a slip there isn't repeated here.
-import ./draft { Assignment, Draft }
+import ./draft { Assignment, Blockers, Draft, Unmet }
 import ./group { FurtherNeed, Group, Name, Town, Vehicle, Volunteer }
 
 // What a vehicle does, with the position of a station or a request.
@@ -12,6 +12,22 @@ pub data Leeway {
   request: Text = "",
   vehicle: Text = "",
   skills: List<Name> = [],
+}
+
+// Each of these lifts as much as it can without lifting all of the obstacle.
+pub fn lesser_leeways(group: Group, unmet: Unmet) -> List<Leeway> {
+  request = unmet.request
+  match unmet.obstacle {
+    :too_few_vehicles(_) => {
+      towns = needs_in(group).map(need => need.label)
+      [Leeway { request, towns, skills: ["leader", "driver", "heavy", "saw", "firefighter"] }]
+    }
+    :blocked(Blockers { skills, towns }) => (skills + towns).map(kept => Leeway {
+      request,
+      skills: skills.filter(skill => skill != kept),
+      towns: towns.filter(town => town != kept),
+    })
+  }
 }
 
 // Every way to pick one job for each vehicle.

@@ -215,30 +215,19 @@ fn with_those_before(group: Group, draft: Draft, unmet: Unmet) -> List<Text> {
 
 // Lifting the obstacle has to be enough, and lifting any less of it mustn't be.
 fn check_obstacle(group: Group, names: [Text], unmet: Unmet) {
-  request = unmet.request
-  towns = model.needs_in(group).map(need => need.label)
-  crewless = Leeway { request, towns, skills: ["leader", "driver", "heavy", "saw", "firefighter"] }
-  match unmet.obstacle {
-    :too_few_vehicles(_) => expect not model.could_meet(group, names, crewless)
-    :blocked(blockers) => {
-      enough = Leeway { request, skills: blockers.skills, towns: blockers.towns }
-      expect model.could_meet(group, names, enough)
-      for name in blockers.skills + blockers.towns {
-        var less = copy enough
-        less.skills.retain(skill => skill != name)
-        less.towns.retain(town => town != name)
-        expect not model.could_meet(group, names, less)
-      }
+  for less in model.lesser_leeways(group, unmet) { expect not model.could_meet(group, names, less) }
+  :blocked(Blockers { skills, towns }) = unmet.obstacle else return
+  enough = Leeway { request: unmet.request, skills, towns }
+  expect model.could_meet(group, names, enough)
 
-      // They're in the table's order, and no need is named where those behind it would have done.
-      expect blockers.towns == towns.filter(label => blockers.towns.has(label))
-      ranked = model.rows_by_priority(group).map(row => towns[row])
-      for at, label in ranked {
-        if not blockers.towns.has(label) { continue }
-        instead = blockers.towns.filter(other => other != label) + ranked[at + 1..]
-        expect not model.could_meet(group, names, Leeway { ..enough, towns: instead })
-      }
-    }
+  // They're in the table's order, and no need is named where those behind it would have done.
+  labels = model.needs_in(group).map(need => need.label)
+  expect towns == labels.filter(label => towns.has(label))
+  ranked = model.rows_by_priority(group).map(row => labels[row])
+  for at, label in ranked {
+    if not towns.has(label) { continue }
+    instead = towns.filter(other => other != label) + ranked[at + 1..]
+    expect not model.could_meet(group, names, Leeway { ..enough, towns: instead })
   }
 }
 

@@ -33,7 +33,8 @@ fn Tally.check(edit self, parts: [Group], effort: Int) {
       })
     }
 
-    if lesser_leeways(group, unmet).any(less => model.could_meet_between(parts, granted, less)) {
+    lesser = model.lesser_leeways(group, unmet)
+    if lesser.any(less => model.could_meet_between(parts, granted, less)) {
       expect has_warning(unmet) and not unmet.is_obstacle_certain
       @overstated += 1
     }
@@ -45,22 +46,6 @@ fn Tally.check(edit self, parts: [Group], effort: Int) {
 // Whether the officer is told that a longer search might say otherwise.
 fn has_warning(unmet: Unmet) -> Bool {
   report.text(Draft { met: [], unmet: [unmet], assignments: [], cover: [] }).contains("more effort")
-}
-
-// Each of these lifts as much as it can without lifting all of the obstacle.
-fn lesser_leeways(group: Group, unmet: Unmet) -> List<Leeway> {
-  request = unmet.request
-  match unmet.obstacle {
-    :too_few_vehicles(_) => {
-      towns = model.needs_in(group).map(need => need.label)
-      [Leeway { request, towns, skills: ["leader", "driver", "heavy", "saw", "firefighter"] }]
-    }
-    :blocked(Blockers { skills, towns }) => (skills + towns).map(kept => Leeway {
-      request,
-      skills: skills.filter(skill => skill != kept),
-      towns: towns.filter(town => town != kept),
-    })
-  }
 }
 
 test "on some ten brigades, just the real obstacle is named, even if the refusal isn't certain" {
