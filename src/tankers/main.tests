@@ -1,12 +1,20 @@
 // These tests run the real main on a simulated machine.
 import tankers { Draft }
 import server/scenarios { CommandResult, run_command }
+import ./inputs { group_of, need, north, people, town, vehicle }
 
 const example: Str = embed "../../examples/weekend.json"
 const example_report: Str = embed "../../examples/weekend.txt"
 
 fn with_tool(scene: fn()) {
   scenarios.run(main, autostart: false, files: [("in", example)], scene)
+}
+
+fn expect_refusal(input: Str, message: Str) {
+  with_tool(() => {
+    expect run_command("-", input: input)
+      == CommandResult { exit_code: 1, stderr: "tankers: {message}\n" }
+  })
 }
 
 test "the example is read from a file or from standard input" with scenarios {
@@ -35,56 +43,35 @@ test "a mistake in the input exits with 1, and says where it is" with scenarios 
     (`"Ben"`, `"ava"`, `the volunteer "ava" is listed twice`),
     (`"rules":`, `"rules"`, `must be JSON, but has a syntax error at line 2, column 11`),
   )
-  with_tool(() => {
-    expect run_command("-", input: example.replace(good, bad))
-      == CommandResult { exit_code: 1, stderr: "tankers: {message}\n" }
-  })
+  expect_refusal(example.replace(good, bad), message)
 }
 
-const tanker = `{"name": "tanker", "vehicles": 1, "within_minutes": 15, "kinds": ["tanker"]}`
+const tanker: Text = need("tanker", `"tanker"`)
 
 // Ash has a tanker and a light unit, and needs the tanker. North asks for one vehicle.
-fn last_tanker() -> Text {
-  people = List.filled_by(5, at => {
-    skill = if at < 2 { "leader" } else { "driver" }
-    """
-      \{"name": "P{at}", "station": "Ash", "rest_hours": 12, "skills": ["{skill}"]}
-      """
-  })
-
-  """
-    \{"rules": \{"min_rest_hours": 10, "max_move_minutes": 30, "max_muster_minutes": 0},
-     "stations": [\{"name": "Ash"}],
-     "towns": [\{"name": "Ash", "vehicles": 1, "within_minutes": 15, "minutes_from": \{"Ash": 5},
-                "also_needs": [{tanker}]}],
-     "vehicles": [\{"name": "Tanker", "station": "Ash", "crew": 3},
-                  \{"name": "Light", "station": "Ash", "crew": 2, "kind": "light"}],
-     "volunteers": [{people.join(", ")}],
-     "requests": [\{"name": "North", "rank": 1, "vehicles": 1}]}
-    """
+fn last_tanker(needs: Str = tanker, other_towns: List<Text> = []) -> Text {
+  group_of(
+    [vehicle("Tanker", crew: 3), vehicle("Light", more: `"kind": "light"`)],
+    people(["Ann", "Bob"], `"leader"`) + people(["Cy", "Di", "Ed"], `"driver"`),
+    other_towns + [town("Ash", needs)],
+    north(),
+  )
 }
 
+// The same, with a town that no station reaches.
 fn with_town(name: Str, needs: Str) -> Text {
-  town = """
-    \{"name": "{name}", "vehicles": 1, "within_minutes": 15, "minutes_from": \{},
-     "also_needs": [{needs}]}
-    """
-  last_tanker().replace(`"towns": [`, `"towns": [` + town + ", ")
-}
-
-fn with_need(start: Str) -> Text {
-  last_tanker().replace(`"name": "tanker", "vehicles": 1`, start)
+  last_tanker(other_towns: [town(name, needs, minutes_from: `{}`)])
 }
 
 test "a mistake in a further need exits with 1" with scenarios {
-  twins = tanker + ", " + tanker.replace(`"name": "tanker"`, `"name": "Tanker"`)
+  twins = tanker + ", " + need("Tanker", `"tanker"`)
   (input, message) = each(
-    (last_tanker().replace(tanker, twins), `the need "Ash (Tanker)" is listed twice`),
+    (last_tanker(twins), `the need "Ash (Tanker)" is listed twice`),
     (with_town("Ash (tanker)", ""), `the need "Ash (tanker)" is listed twice`),
-    (last_tanker().replace(`["tanker"]`, `["Tanker"]`), `"tanker" is also spelled "Tanker"`),
-    (last_tanker().replace(`"kinds"`, `"kind"`), "kind isn't allowed here"),
-    (with_need(`"name": " ", "vehicles": 1`), "towns[0].also_needs[0].name"),
-    (with_need(`"name": "tanker", "vehicles": -1`), "towns[0].also_needs[0].vehicles"),
+    (last_tanker(need("tanker", `"Tanker"`)), `"tanker" is also spelled "Tanker"`),
+    (last_tanker(tanker.replace(`"kinds"`, `"kind"`)), "kind isn't allowed here"),
+    (last_tanker(need(" ", `"tanker"`)), "towns[0].also_needs[0].name"),
+    (last_tanker(need("tanker", `"tanker"`, vehicles: -1)), "towns[0].also_needs[0].vehicles"),
   )
   with_tool(() => {
     result = run_command("-", input: input)
@@ -93,10 +80,11 @@ test "a mistake in a further need exits with 1" with scenarios {
 }
 
 test "two towns may each need a tanker, and a need may be for no vehicles" with scenarios {
+  no_tanker = need("tanker", `"tanker"`, vehicles: 0)
   (input, headline) = each(
     (last_tanker(), "0 of 1 request met, 0 moves, 0 towns short of cover"),
     (with_town("Birch", tanker), "0 of 1 request met, 0 moves, 1 town short of cover"),
-    (with_need(`"name": "tanker", "vehicles": 0`), "1 of 1 request met, 0 moves, 0 towns short"),
+    (last_tanker(no_tanker), "1 of 1 request met, 0 moves, 0 towns short"),
   )
   with_tool(() => {
     result = run_command("-", input: input)
@@ -106,24 +94,12 @@ test "two towns may each need a tanker, and a need may be for no vehicles" with 
 
 // One vehicle, and two volunteers who could each lead or drive it.
 fn crew_of_two(first: Str, second: Str) -> Text {
-  rest = `"station": "Ash", "rest_hours": 12, "skills": ["leader", "driver"]`
-  """
-    \{"rules": \{"min_rest_hours": 10, "max_move_minutes": 30, "max_muster_minutes": 0},
-     "stations": [\{"name": "Ash"}],
-     "towns": [\{"name": "Ash", "vehicles": 1, "within_minutes": 15, "minutes_from": \{"Ash": 5}}],
-     "vehicles": [\{"name": "Light", "station": "Ash", "crew": 2}],
-     "volunteers": [\{"name": "{first}", {rest}}, \{"name": "{second}", {rest}}],
-     "requests": []}
-    """
+  group_of([vehicle("Light")], people([first, second]), [town("Ash")])
 }
 
 test "a name that's typed again on a phone is one volunteer, listed twice" with scenarios {
   (first, second) = each(("Pat O'Brien", "Pat O\u{2019}Brien"), ("Jo Lee-Ng", "Jo Lee\u{2013}Ng"))
-  with_tool(() => {
-    stderr = "tankers: the volunteer \"{second}\" is listed twice\n"
-    expect run_command("-", input: crew_of_two(first, second))
-      == CommandResult { exit_code: 1, stderr }
-  })
+  expect_refusal(crew_of_two(first, second), "the volunteer \"{second}\" is listed twice")
 }
 
 test "without its apostrophe it's another volunteer, and both print as written" with scenarios {
@@ -141,33 +117,12 @@ fn two_crews(
   kind: Str = "tanker",
   needs: Str = "",
 ) -> Text {
-  rest = `"station": "Ash", "rest_hours": 12`
-  """
-    \{"rules": \{"min_rest_hours": 10, "max_move_minutes": 30, "max_muster_minutes": 20},
-     "stations": [\{"name": "Ash"}],
-     "towns": [\{"name": "Ash", "vehicles": 1, "within_minutes": 15, "minutes_from": \{"Ash": 5},
-                "also_needs": [{needs}]}],
-     "vehicles": [\{"name": "Ash 1", "station": "Ash", "crew": 2},
-                  \{"name": "Ash 2", "station": "Ash", "crew": 2, "kind": "{kind}"}],
-     "volunteers": [\{"name": "{first}", {rest}, "skills": ["leader"]},
-                    \{"name": "{second}", {rest}, "skills": ["leader"]},
-                    \{"name": "Bob", {rest}, "skills": ["driver"]},
-                    \{"name": "Di", {rest}, "skills": ["driver"]}],
-     "requests": [\{"name": "North", "rank": 1, "vehicles": 1, "drivers": 1, "kinds": ["{kind}"]}]}
-    """
-}
-
-fn need_for(name: Str, kinds: Str, vehicles: Int = 1) -> Text {
-  """
-    \{"name": "{name}", "vehicles": {vehicles}, "within_minutes": 15, "kinds": [{kinds}]}
-    """
-}
-
-fn expect_refusal(input: Str, message: Str) {
-  with_tool(() => {
-    expect run_command("-", input: input)
-      == CommandResult { exit_code: 1, stderr: "tankers: {message}\n" }
-  })
+  group_of(
+    [vehicle("Ash 1"), vehicle("Ash 2", more: "\"kind\": \"{kind}\"")],
+    people([first, second], `"leader"`) + people(["Bob", "Di"], `"driver"`),
+    [town("Ash", needs)],
+    north("\"drivers\": 1, \"kinds\": [\"{kind}\"]"),
+  )
 }
 
 test "a missing space doesn't give one person two seats" with scenarios {
@@ -181,7 +136,7 @@ test "a missing space doesn't give one person two seats" with scenarios {
 }
 
 test "nor does it make a second kind" with scenarios {
-  input = two_crews(kind: "Cat 1", needs: need_for("heavy", `"Cat1"`))
+  input = two_crews(kind: "Cat 1", needs: need("heavy", `"Cat1"`))
   expect_refusal(input, `"Cat 1" is also spelled "Cat1"`)
 }
 
@@ -200,7 +155,7 @@ test "a full stop or another accent makes two people, who print as written" with
 }
 
 test "a misspelled kind is accepted, with a warning" with scenarios {
-  misspelled = two_crews(kind: "pumper", needs: need_for("pumper", `"pumpers"`))
+  misspelled = two_crews(kind: "pumper", needs: need("pumper", `"pumpers"`))
   with_tool(() => {
     result = run_command("-", input: misspelled)
     expect result.exit_code == 0
@@ -225,8 +180,8 @@ fn unknown_kinds_in(input: Str) -> List<Text> {
 }
 
 test "each unknown kind of a need has one warning, and a request's has none" with scenarios {
-  heavy = need_for("heavy", `"rescue", "tanker", "bulk", "rescue"`)
-  water = need_for("water", `"bulk"`, vehicles: 0)
+  heavy = need("heavy", `"rescue", "tanker", "bulk", "rescue"`)
+  water = need("water", `"bulk"`, vehicles: 0)
   input = two_crews(needs: "{heavy}, {water}").replace(`["tanker"]`, `["boat"]`)
   with_tool(() => {
     expect run_command("-", input: input).stdout.lines()[1..5] == [
