@@ -17,6 +17,13 @@ fn expect_refusal(input: Str, message: Str) {
   })
 }
 
+// The report for an input that's accepted. Call it inside `with_tool`.
+fn draft_for(input: Str) -> Text {
+  result = run_command("-", input: input)
+  expect result.exit_code == 0
+  result.stdout
+}
+
 test "the example is read from a file or from standard input" with scenarios {
   with_tool(() => {
     expect run_command("in") == CommandResult { stdout: example_report }
@@ -86,10 +93,7 @@ test "two towns may each need a tanker, and a need may be for no vehicles" with 
     (with_town("Birch", tanker), "0 of 1 request met, 0 moves, 1 town short of cover"),
     (last_tanker(no_tanker), "1 of 1 request met, 0 moves, 0 towns short"),
   )
-  with_tool(() => {
-    result = run_command("-", input: input)
-    expect result.exit_code == 0 and result.stdout.contains(headline)
-  })
+  with_tool(() => { expect draft_for(input).contains(headline) })
 }
 
 // One vehicle, and two volunteers who could each lead or drive it.
@@ -104,9 +108,8 @@ test "a name that's typed again on a phone is one volunteer, listed twice" with 
 
 test "without its apostrophe it's another volunteer, and both print as written" with scenarios {
   with_tool(() => {
-    result = run_command("-", input: crew_of_two("Pat O\u{2019}Brien", "Pat OBrien"))
-    expect result.exit_code == 0
-    expect result.stdout.contains("crew: Pat O\u{2019}Brien (leader), Pat OBrien (driver)\n")
+    draft = draft_for(crew_of_two("Pat O\u{2019}Brien", "Pat OBrien"))
+    expect draft.contains("crew: Pat O\u{2019}Brien (leader), Pat OBrien (driver)\n")
   })
 }
 
@@ -148,18 +151,15 @@ test "a Turkish name and its capitals don't get a seat each" with scenarios {
 test "a full stop or another accent makes two people, who print as written" with scenarios {
   (first, second) = each(("J. Smith", "J Smith"), ("René", "Rene"), ("Işık", "Isık"))
   with_tool(() => {
-    result = run_command("-", input: two_crews(first, second))
-    expect result.exit_code == 0
-    expect [first, second].all(name => result.stdout.contains("crew: {name} (leader)"))
+    draft = draft_for(two_crews(first, second))
+    expect [first, second].all(name => draft.contains("crew: {name} (leader)"))
   })
 }
 
 test "a misspelled kind is accepted, with a warning" with scenarios {
   misspelled = two_crews(kind: "pumper", needs: need("pumper", `"pumpers"`))
   with_tool(() => {
-    result = run_command("-", input: misspelled)
-    expect result.exit_code == 0
-    expect result.stdout.lines()[..4] == [
+    expect draft_for(misspelled).lines()[..4] == [
       "DRAFT DEPLOYMENT, for the group officer's approval",
       "1 of 1 request met, 0 moves, 1 town short of cover",
       `WARNING: no vehicle is of kind "pumpers", named by: Ash (pumper)`,
@@ -167,7 +167,7 @@ test "a misspelled kind is accepted, with a warning" with scenarios {
     ]
     expect unknown_kinds_in(misspelled) == ["[]", `["pumpers"]`]
 
-    corrected = run_command("-", input: misspelled.replace("pumpers", "pumper")).stdout
+    corrected = draft_for(misspelled.replace("pumpers", "pumper"))
     expect not corrected.contains("WARNING")
     expect corrected.contains("North\n    would leave short of cover: Ash (pumper)\n")
   })
@@ -184,7 +184,7 @@ test "each unknown kind of a need has one warning, and a request's has none" wit
   water = need("water", `"bulk"`, vehicles: 0)
   input = two_crews(needs: "{heavy}, {water}").replace(`["tanker"]`, `["boat"]`)
   with_tool(() => {
-    expect run_command("-", input: input).stdout.lines()[1..5] == [
+    expect draft_for(input).lines()[1..5] == [
       "0 of 1 request met, 0 moves, 0 towns short of cover",
       `WARNING: no vehicle is of kind "rescue", named by: Ash (heavy)`,
       `WARNING: no vehicle is of kind "bulk", named by: Ash (heavy), Ash (water)`,
@@ -198,5 +198,119 @@ test "a file that can't be read exits with 2" with scenarios {
   with_tool(() => {
     expect run_command("x")
       == CommandResult { exit_code: 2, stderr: "tankers: \"x\": no such file or folder\n" }
+  })
+}
+
+test "a bad option exits with 2, and is named" with scenarios {
+  option = each("--effort -1", "--effort lots", "--fast")
+  with_tool(() => {
+    result = run_command("in {option}")
+    expect result.exit_code == 2 and result.stdout == ""
+    expect result.stderr.contains(option.cut(' ').0)
+  })
+}
+
+test "the command exits with 2 if it has no arguments" with scenarios {
+  with_tool(() => { expect run_command("").exit_code == 2 })
+}
+
+// Ash is 10 minutes from Birch, which is 10 from Cove, where the only vehicle is.
+fn by_way_of_birch(from_cove: Str) -> Text {
+  stations = """
+    \{"name": "Ash"},
+    \{"name": "Birch", "minutes_to": \{"Ash": 10}},
+    \{"name": "Cove", "minutes_to": {from_cove}}
+    """
+  crew = people(["Ann", "Bob"], station: "Cove")
+  group_of([vehicle("Cove 1", "Cove")], crew, [town("Ash")], stations: stations)
+}
+
+test "two journeys aren't joined up to make a move" with scenarios {
+  with_tool(() => {
+    stays = draft_for(by_way_of_birch(`{"Birch": 10}`))
+    expect stays.contains("At home\n  Cove 1\n")
+    expect stays.ends_with("  Ash          1       0      0  EXISTING GAP\n")
+
+    moves = draft_for(by_way_of_birch(`{"Birch": 10, "Ash": 20}`))
+    expect moves.contains("\n  Cove 1 to Ash\n")
+    expect moves.ends_with("  Ash          1       0      1  existing gap, now closed\n")
+  })
+}
+
+test "what stays in the group may still move, and a station holds any number" with scenarios {
+  names: [Str] = ["Birch 1", "Birch 2", "Birch 3"]
+  stays = `"stays_in_group": true`
+  input = group_of(
+    names.map(name => vehicle(name, "Birch", more: stays)),
+    people(["Ann", "Bob", "Cy", "Di", "Ed", "Flo"], station: "Birch", more: stays),
+    [town("Ash", vehicles: 3)],
+    stations: `{"name": "Ash"}, {"name": "Birch", "minutes_to": {"Ash": 10}}`,
+  )
+  with_tool(() => {
+    draft = draft_for(input)
+    expect draft.lines()[1] == "0 of 0 requests met, 3 moves, 0 towns short of cover"
+    expect names.all(name => draft.contains("\n  {name} to Ash\n"))
+    expect draft.count("    needed by: Ash\n") == 3
+  })
+}
+
+// Ann is a leader, and the only one who can use the chainsaw that North asks for.
+fn one_sawyer(skills_of_cy: Str) -> Text {
+  group_of(
+    [vehicle("Ash 1", crew: 3)],
+    people(["Ann"], `"leader", "chainsaw"`)
+      + people(["Bob"], `"driver"`)
+      + people(["Cy"], skills_of_cy),
+    towns: [],
+    requests: north(`"drivers": 1, "specialists": ["chainsaw"]`),
+  )
+}
+
+test "one person doesn't fill two roles" with scenarios {
+  with_tool(() => {
+    expect draft_for(one_sawyer(""))
+      .contains("Unmet requests\n  North\n    missing skill: chainsaw\n\n")
+    expect draft_for(one_sawyer(`"leader"`)).contains(
+      "Loans\n  North\n    Ash 1\n      crew: Cy (leader), Bob (driver), Ann (chainsaw)\n"
+    )
+  })
+}
+
+test "two uncrewed vehicles may count on one volunteer" with scenarios {
+  input = group_of([vehicle("Ash 1"), vehicle("Ash 2")], people(["Ann"], `"leader"`), [town("Ash")])
+  lacks = "    missing skill: driver\n"
+  with_tool(() => {
+    expect draft_for(input).contains("Without a crew\n  Ash 1\n{lacks}  Ash 2\n{lacks}\n")
+  })
+}
+
+// Ash needs a tanker and a pumper, and has one crew for the two. Cove's pumper is near enough to
+// count, and Birch's tanker is near enough to move in. North asks for a pumper.
+fn one_crew_for_two_needs() -> Text {
+  pumper = `"kind": "pumper"`
+  needs = need("tanker", `"tanker"`) + ", " + need("pumper", `"pumper"`, within: 25)
+  group_of(
+    [
+      vehicle("Ash Tanker"),
+      vehicle("Ash Pumper", more: pumper + `, "stays_in_group": true`),
+      vehicle("Birch Tanker", "Birch"),
+      vehicle("Cove Pumper", "Cove", more: pumper),
+    ],
+    people(["Ann", "Bob"])
+      + people(["Cy", "Di"], station: "Birch")
+      + people(["Ed", "Flo"], station: "Cove"),
+    [town("Ash", needs, minutes_from: `{"Ash": 5, "Cove": 20}`)],
+    north(`"drivers": 1, "kinds": ["pumper"]`),
+    stations: `{"name": "Ash"}, {"name": "Birch", "minutes_to": {"Ash": 25}}, {"name": "Cove"}`,
+  )
+}
+
+test "a need that's judged alone may depend on a move, though no team lists it" with scenarios {
+  with_tool(() => {
+    draft = json.decode<Draft>(run_command("- --json", input: one_crew_for_two_needs()).stdout)
+    expect draft.assignments.map(each => each.duty)
+      == [:uncrewed, :home, :moved("Ash"), :lent("North")]
+    expect draft.assignments[2].needed_by == ["Ash (tanker)"]
+    expect not draft_for(one_crew_for_two_needs()).contains("leaves exposed")
   })
 }
