@@ -30,7 +30,7 @@ test "a brigade that lends nothing keeps its second crew" {
   expect draft.assignments.all(each => each.needed_by.is_empty())
 }
 
-test "with one volunteer fewer it has just the one, which its town needs" {
+test "a brigade that's one person short of a second crew makes one, which its town needs" {
   var group = one_heavy_driver()
   edit flo = group.volunteers.first_where(each => each.name == "Flo") else panic("she's listed")
   flo.rest_hours = 9
@@ -176,7 +176,7 @@ test "a vehicle lacks a driver if its only one is on another crew" {
   expect heavy.missing_skills == ["leader", "MR"]
 }
 
-test "but not if a second one is free" {
+test "an uncrewed vehicle doesn't lack a driver if one with its licence is free" {
   [light, heavy] = plan(light_and_heavy("driver MR")).assignments else panic("there are two")
   expect light.duty == :home and heavy.missing_skills == ["leader"]
 }

@@ -28,14 +28,19 @@ test "two small crews are counted ahead of one large one" {
   expect cover_in(group) == [2]
 }
 
-test "the cover is the most that any choice of crews gives" {
+test "a basic need's Before is the most that any choice of crews gives" {
   for seed in 0..1000 {
     group = tiny_group(u64(seed))
     expect (seed, cover_in(group)) == (seed, model.best_cover_at_home(group))
   }
 }
 
-test "a further need's is the most that the needs ahead of it leave it" {
+test "Before is the most that a large brigade can crew, when its vehicles need different licences" {
+  group = large_brigade(u64(each(0..300)))
+  expect cover_in(group) == model.best_cover_at_home(group)
+}
+
+test "a further need's Before is the most that the needs ahead of it leave it" {
   var outbid = 0
   for seed in 0..1300 {
     group = if seed < 300 { few_crews(u64(seed)) } else { demanding_group(u64(seed)) }
@@ -74,7 +79,7 @@ test "only a brigade that lends a vehicle or a person, or moves one, may be a cr
   expect bystanders_keep_crews(group, Roster(group), assignments)
 }
 
-test "or one that crews a vehicle that a need for its kind can't spare" {
+test "a brigade may be a crew down if it crews a vehicle that a need for its kind can't spare" {
   var group = empty_group()
   add_brigade(edit group, "A", [3, 2, 2], ["leader", "leader", "driver", "driver"])
   for edit vehicle in group.vehicles[1..] { vehicle.kind = "light" }
@@ -86,11 +91,6 @@ test "or one that crews a vehicle that a need for its kind can't spare" {
   assignments[0].duty = :home
   expect bystanders_keep_crews(group, Roster(group), assignments)
     == (kind == "tanker" and vehicles == 1)
-}
-
-test "so it is for one large brigade, whose vehicles need different licences" {
-  group = large_brigade(u64(each(0..300)))
-  expect cover_in(group) == model.best_cover_at_home(group)
 }
 
 test "a ceiling is always found for one crew more than was counted" {

@@ -41,7 +41,7 @@ test "a team exposes the town of a brigade that it borrows from" {
   expect assignments[2].exposes == ["Ash"]
 }
 
-test "but not if that brigade still crews all that it did" {
+test "a team doesn't expose a town by borrowing from a brigade that still crews all that it did" {
   var group = sample()
   add_brigade(edit group, "D", [], ["leader"])
   group.towns[0].minutes_from["D"] = 5
@@ -102,7 +102,7 @@ test "a team exposes a need that it leaves to share one crew with another" {
   expect report.text(draft).contains("without the moves, leaves exposed: Ash (tanker)\n")
 }
 
-test "if the two needs could spare one team, only the second exposes anything" {
+test "if needs that share crews could spare one of two teams, only the second exposes anything" {
   var group = short_of_crews(["North", "South"])
   both = plan(group).assignments
   expect duties_of(both)[2..] == [:lent("North"), :lent("South"), :moved("Ash")]

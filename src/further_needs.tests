@@ -49,7 +49,7 @@ test "a light unit doesn't free a town's last tanker for a loan" {
   expect duties(plan(group)) == [:lent("North"), :home]
 }
 
-test "but another tanker that moves in does" {
+test "a tanker that moves in frees a town's last tanker for a loan" {
   var group = with_north(tanker_and_light_unit())
   add_brigade(edit group, "Birch", [3], one_crew)
   group.stations[1].minutes_to["Ash"] = 20

@@ -33,7 +33,7 @@ test "a gap that one move would close has a warning, if the search gives up on i
   expect row(birch).ends_with("EXISTING GAP, more effort might narrow it")
 }
 
-test "at the default effort, the move is made" {
+test "a gap that one move would close is closed at the default effort" {
   draft = plan(two_towns(20))
   expect draft.assignments[0].duty == :moved("Mid") and draft.cover[1].status == :gap_closed
   expect draft.cover.all(cover => cover.is_gap_certain)
@@ -84,14 +84,14 @@ test "no deployment of a tiny group narrows a gap that has no warning" {
   expect tally.narrowable >= 1 and tally.unwarned >= 1000
 }
 
-test "nor of one that has further needs" {
+test "no deployment of a tiny group with further needs narrows a gap that has no warning" {
   set_time_limit(120s)
   var tally = Tally {}
   for seed in 0..2000 { tally.check([demanding_group(u64(seed))], 0) }
   expect tally.narrowable >= 1 and tally.unwarned >= 1000
 }
 
-test "nor does any of some ten brigades, at any effort" {
+test "no deployment of some ten brigades narrows a gap that has no warning, at any effort" {
   set_time_limit(120s)
   var tally = Tally {}
   for seed in 0..300 {
@@ -101,7 +101,7 @@ test "nor does any of some ten brigades, at any effort" {
   expect tally.narrowable >= 10 and tally.unwarned >= 500
 }
 
-test "on ten connected brigades, more effort narrows such a gap only at another's cost" {
+test "on ten connected brigades, more effort narrows a gap with no warning only at another's cost" {
   set_time_limit(120s)
   var narrowed = 0
   for seed in 0..600 {

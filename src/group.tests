@@ -42,14 +42,14 @@ test "a volunteer can't be listed twice, however the name is typed" {
   expect group.validate() fails :listed_twice("volunteer", "A1 ")
 }
 
-test "even with a character that doesn't show, as when it's pasted from a spreadsheet" {
+test "a no-break space, as pasted from a spreadsheet, doesn't make a second volunteer" {
   var group = sample()
   group.volunteers[0].name = "Ann Lee"
   group.volunteers.push(Volunteer { name: "Ann\u{a0}Lee", station: "A", rest_hours: 10 })
   expect group.validate() fails :listed_twice("volunteer", _)
 }
 
-test "nor can anything else" {
+test "a station, a town, a vehicle or a request can't be listed twice" {
   var group = sample()
   what = each("station", "town", "vehicle", "request")
   match what {
@@ -235,7 +235,7 @@ test "two towns may each have a need of one name, for a kind that nobody has or 
   expect group.validate() succeeds
 }
 
-test "a need's kind has the one spelling too" {
+test "a need can't spell a kind differently from a vehicle" {
   var group = sample()
   add_need(edit group.towns[0], "Tanker")
   expect group.validate() fails :two_spellings("tanker", "Tanker")

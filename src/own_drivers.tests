@@ -99,7 +99,7 @@ test "a brigade's one driver goes to the higher rank" {
   expect first.ends_with("Di (driver) *") and second.ends_with("Ann (driver)")
 }
 
-test "and within a request, to the vehicle that's listed first" {
+test "within a request, a brigade's one driver goes to the vehicle that's listed first" {
   var group = one_driver_for_two()
   group.requests[0].vehicles = 2
   [first, second] = crews_for(group) else panic("there are two")
@@ -132,13 +132,13 @@ test "an own driver comes before a crew at home that no town needs" {
   expect left.duty == :uncrewed and left.missing_skills == ["driver"]
 }
 
-test "but not before a town's cover, even if it's short already" {
+test "a town's cover comes before an own driver, even if the town is short already" {
   var group = wanted_at_home()
   add_town(edit group, "Ash", each(1, 2), ["Ash"])
   expect crews_for(group) == ["Bob (leader), Cy (driver) *", "Eve (leader), Ann (driver)"]
 }
 
-test "nor before a move that closes a gap" {
+test "a move that closes a gap comes before an own driver" {
   var group = wanted_at_home()
   add_town(edit group, "Birch", 1, ["Birch"])
   expect crews_for(group) == ["Bob (leader), Cy (driver) *", "Eve (leader), Ann (driver)"]
@@ -154,7 +154,7 @@ test "an own driver is freed if another vehicle at home can cover the town" {
   expect crews_in(plan(group)) == ["Bob (leader), Ann (driver)", "", "Eve (leader), Flo (driver)"]
 }
 
-test "or if one can be moved there" {
+test "an own driver is freed if another vehicle can be moved to cover the town" {
   var group = wanted_at_home()
   add_town(edit group, "Ash", 1, ["Ash"])
   add_brigade(edit group, "Cove", [2], ["leader", "driver"])
@@ -166,7 +166,7 @@ test "or if one can be moved there" {
   expect spare.duty == (if is_near { :moved("Ash") } else { :home })
 }
 
-test "a draft that was saved before there was a mark still opens" {
+test "a draft that was saved without lacks_own_driver still opens" {
   draft = plan(one_to_lend([("Ann", "driver")], [("Bob", "leader")]))
   saved = json.encode(draft).replace(`,"lacks_own_driver":false`, "")
   expect not saved.contains("lacks_own_driver") and json.decode<Draft>(saved) == draft
@@ -179,7 +179,7 @@ fn marked_in(draft: Draft) -> List<Size> {
     .filter(at => draft.assignments[at].lacks_own_driver)
 }
 
-test "a team goes without only if no deployment frees its driver, and no move is made in vain" {
+test "a team lacks an own driver only if no deployment frees one, and no move is made in vain" {
   set_time_limit(120s)
   has_further_needs = each(false, true)
   var for_a_seat = 0, for_a_need = 0, extra_moves = 0

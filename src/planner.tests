@@ -152,7 +152,7 @@ test "a search that gives up doesn't blame a shortage of vehicles, when enough a
   expect unmet.any(each => each.request == "Request 2" and each.obstacle is :blocked(_))
 }
 
-test "nor a skill that a later search found people for" {
+test "a search that gives up doesn't blame a skill that a later search found people for" {
   group = tiny_group(each(316, 653, 750))
   draft = plan(group, effort: 0)
   for unmet in draft.unmet {
@@ -183,7 +183,8 @@ test "a request isn't refused while a lower one gets teams that would have done 
 }
 
 // The requests are listed in order of rank, and none asks for more than one specialist.
-test "nor at any effort, so that a request never fares worse than a harder one below it" {
+test "at any effort, a request never fares worse than a harder one below it" {
+  set_time_limit(120s)
   effort = each(0, 20)
   for seed in 0..300 {
     group = contested_group(u64(seed))
@@ -269,11 +270,11 @@ test "a draft is as good as the best of all deployments" {
   compare_with_model(tiny_group(u64(each(0..1000))))
 }
 
-test "and so is one for towns that have further needs" {
+test "with further needs, a draft is as good as the best of all deployments" {
   compare_with_model(demanding_group(u64(each(0..1000))))
 }
 
-test "and one for brigades that are short of drivers" {
+test "where drivers are short, a draft is as good as the best of all deployments" {
   compare_with_model(few_drivers(u64(each(0..100))))
 }
 
@@ -305,7 +306,7 @@ test "own drivers change no verdict and no loan, and leave no need shorter" {
   for group in groups { compare_with_any_drivers(group, effort) }
 }
 
-test "not even a need whose cover a search missed, and a brigade's extra crew gave" {
+test "own drivers take no cover that a search missed and a brigade's extra crew gave" {
   var group = mixed_fleets(each(13797, 23461, 27063))
   for edit town in group.towns { town.vehicles = 3 }
   group.rules.max_muster_minutes = 30

@@ -19,7 +19,7 @@ fn way_past(draft: Draft) -> List<Assignment> {
   way
 }
 
-test "a refusal has to name both the skill and the town" {
+test "a refusal has to name both a skill and a town, if both are in the way" {
   var draft = plan(sample())
   expect are_explained(sample(), draft, [way_past(draft)])
   draft.unmet[0].obstacle =
@@ -27,7 +27,7 @@ test "a refusal has to name both the skill and the town" {
   expect not are_explained(sample(), draft, [way_past(draft)])
 }
 
-test "the way past it has to keep every other rule" {
+test "the way past an obstacle has to keep every rule that the refusal doesn't name" {
   draft = plan(sample())
   var way = way_past(draft)
   match each(0..5) {

@@ -55,7 +55,7 @@ test "on some ten brigades, just the real obstacle is named, even if the refusal
   expect tally.uncertain >= 20 and tally.overstated == 0
 }
 
-test "with little or no effort, lifting what's named is enough, and any excess has a warning" {
+test "with little or no effort, a refusal names enough, and any excess has a warning" {
   set_time_limit(120s)
   var tally = Tally {}
   effort = each(0, 50)
@@ -63,13 +63,13 @@ test "with little or no effort, lifting what's named is enough, and any excess h
   expect tally.uncertain >= 20
 }
 
-test "so it is on a tiny group, where it's seldom more than enough" {
+test "with no effort, a tiny group's refusal names enough, and seldom more" {
   var tally = Tally {}
   for seed in 0..2000 { tally.check([tiny_group(u64(seed))], 0) }
   expect tally.uncertain >= 100 and tally.overstated * 50 < tally.refusals
 }
 
-test "and on one that has further needs" {
+test "with no effort and further needs, a tiny group's refusal names enough, and seldom more" {
   set_time_limit(120s)
   var tally = Tally {}
   for seed in 0..1000 { tally.check([demanding_group(u64(seed))], 0) }

@@ -106,7 +106,8 @@ test "a name that's typed again on a phone is one volunteer, listed twice" with 
   expect_refusal(crew_of_two(first, second), "the volunteer \"{second}\" is listed twice")
 }
 
-test "without its apostrophe it's another volunteer, and both print as written" with scenarios {
+test "a name without its apostrophe is another volunteer, and both print as written"
+    with scenarios {
   with_tool(() => {
     draft = draft_for(crew_of_two("Pat O\u{2019}Brien", "Pat OBrien"))
     expect draft.contains("crew: Pat O\u{2019}Brien (leader), Pat OBrien (driver)\n")
@@ -138,7 +139,7 @@ test "a missing space doesn't give one person two seats" with scenarios {
   expect_refusal(two_crews(first, second), "the volunteer \"{second}\" is listed twice")
 }
 
-test "nor does it make a second kind" with scenarios {
+test "a missing space doesn't make a second kind of vehicle" with scenarios {
   input = two_crews(kind: "Cat 1", needs: need("heavy", `"Cat1"`))
   expect_refusal(input, `"Cat 1" is also spelled "Cat1"`)
 }
