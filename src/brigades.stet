@@ -2,12 +2,11 @@
 // moves are settled.
 import ./crewing { Crewing }
 import ./crews { Roster, seat_crew }
-import ./deployment
+import ./deployment { Posting }
 import ./draft { Assignment, Duty }
 import ./group { Name, Vehicle }
 import ./matching { Matching }
 import ./needs { needs_of }
-import ./problem { Choice }
 
 // Crews a brigade's vehicles afresh if that makes more crews, or as many with fewer people, and
 // leaves no need short or shorter. Others may change vehicles to allow it, if they lose nothing.
@@ -38,16 +37,16 @@ pub fn make_most_crews(edit assignments: [Assignment], roster: Roster) {
 // Stands down all the crews of a brigade's `fleet`, and makes new ones for those that are `chosen`.
 fn crew_afresh(edit assignments: [Assignment], roster: Roster, fleet: [Size], chosen: [Size]) {
   group = roster.group
-  choices = chosen.map(at => {
+  postings = chosen.map(at => {
     duty = if assignments[at].duty is :uncrewed { Duty.home } else { assignments[at].duty }
-    Choice { vehicle: at, duty, crew: roster.home_crew(group.vehicles[at]), serves: [] }
+    Posting.unlent(roster, at, duty)
   })
 
   for at in fleet {
     assignments[at] = Assignment { vehicle: group.vehicles[at].name, duty: :uncrewed, crew: [] }
   }
 
-  deployment.name_crews(edit assignments, group, choices, deployment.seat_all(group, choices))
+  deployment.name_crews(edit assignments, group, postings, deployment.seat_all(group, postings))
 }
 
 // Fills in each uncrewed vehicle's `missing_skills`. No crew may change after this.

@@ -3,12 +3,11 @@ import ./baseline
 import ./ceiling { Ceiling }
 import ./crewing { Crewing }
 import ./crews { Crew, Roster }
-import ./deployment
+import ./deployment { Posting }
 import ./draft { Assignment, Duty }
 import ./group { Amount, Group }
 import ./matching { Matching }
 import ./needs { by_priority, needs_of }
-import ./problem { Choice }
 import ./promises
 import ./safety
 
@@ -22,14 +21,7 @@ pub fn confirmed_start(group: Group, roster: Roster) -> Start {
 
   most = crewed_at_home(roster)
   start = find_start(roster, most)
-  choices = most.map(at => Choice {
-    vehicle: at,
-    duty: :home,
-    crew: roster.home_crew(group.vehicles[at]),
-    serves: [],
-  })
-
-  best = deployment.assign(roster, choices)
+  best = deployment.assign(roster, most.map(at => Posting.unlent(roster, at, :home)))
   if not baseline.confirm(group, best, find_ceilings(roster, most), start.before) {
     panic("the cover before the draft was miscounted")
   }

@@ -1,6 +1,6 @@
 // A lent vehicle goes with a driver from its own brigade, or else its team is marked.
 import ./crews { Roster, seat_crew }
-import ./deployment
+import ./deployment { Posting }
 import ./draft { Assignment }
 import ./exposure
 import ./group { Group, Request }
@@ -62,13 +62,13 @@ fn cover_to_keep(group: Group, drafted: [Assignment]) -> List<Int> {
 }
 
 // In order of rank, and then as their vehicles are listed.
-fn lent_teams(roster: Roster, ranked: [Request], drafted: [Assignment]) -> List<Choice> {
-  var teams = List<Choice>()
+fn lent_teams(roster: Roster, ranked: [Request], drafted: [Assignment]) -> List<Posting> {
+  var teams = List<Posting>()
   for request in ranked {
     for at, team in drafted {
       if team.duty != :lent(request.name) { continue }
       crew = roster.loan_crew(roster.group.vehicles[at], request)
-      teams.push(Choice { vehicle: at, duty: team.duty, crew, serves: [] })
+      teams.push(Posting { vehicle: at, duty: team.duty, crew })
     }
   }
 
@@ -79,7 +79,7 @@ fn lent_teams(roster: Roster, ranked: [Request], drafted: [Assignment]) -> List<
 //
 // One driver seldom matters to more than a few needs, so the search only hears of a need once it
 // has been left short. If those few can't all be met, then nor can the whole list.
-fn make_way(problem: Problem, staying: [Choice], effort: Int) -> List<Choice>? {
+fn make_way(problem: Problem, staying: [Choice], effort: Int) -> List<Posting>? {
   var at_stake = List.filled(problem.needs.size, 0), chosen = List<Choice>()
   loop {
     kept = try add_crews(problem, chosen, staying)
@@ -89,7 +89,7 @@ fn make_way(problem: Problem, staying: [Choice], effort: Int) -> List<Choice>? {
     }
 
     // This ends, since each pass puts another need at stake.
-    if shortfall.all(count => count <= 0) { return kept }
+    if shortfall.all(count => count <= 0) { return kept.map(choice => choice.posting()) }
     for at, need in problem.needs {
       if shortfall[at] > 0 { at_stake[at] = need.count }
     }

@@ -140,7 +140,7 @@ fn decide(
 
     gave_up = narrow_gaps(edit solved, roster.group, effort)
     reduce_moves(edit solved, effort)
-    assignments = deployment.assign(roster, solved.choices())
+    assignments = deployment.assign(roster, solved.postings())
     (place, vehicles) = find_passed_over(roster.group, ranked, verdicts, assignments)
       else return (verdicts, assignments, gave_up)
 

@@ -1,6 +1,7 @@
 // Planning, put as a puzzle: choose at most one duty for each vehicle, so that each need has enough
 // vehicles and all of their crews can be seated at once. A need is a town's or a request's.
 import ./crews { Crew, Roster, suits }
+import ./deployment { Posting }
 import ./draft { Duty }
 import ./group { Amount, Request }
 import ./needs { TownNeed, needs_of }
@@ -27,6 +28,8 @@ pub data Problem {
 }
 
 pub fn Choice.is_move(self) -> Bool { @duty is :moved(_) }
+
+pub fn Choice.posting(self) -> Posting { Posting { vehicle: @vehicle, duty: @duty, crew: @crew } }
 
 // The problem of giving each town's need its number of vehicles in `floors`, with nothing lent.
 pub fn Problem.new(roster: Roster, floors: [Int]) -> Problem {

@@ -26,7 +26,7 @@ pub fn consider(edit agreed: Solved, roster: Roster, request: Request, effort: I
     }
 
     if obstacle is :too_few_vehicles(_) { return Refusal { unmet, way_past: [] } }
-    return Refusal { unmet, way_past: deployment.assign(roster, inquiry.solved.choices()) }
+    return Refusal { unmet, way_past: deployment.assign(roster, inquiry.solved.postings()) }
   }
 
   agreed = inquiry.solved

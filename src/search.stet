@@ -3,6 +3,7 @@
 import random
 import ./bound { Bound, Want }
 import ./crews { seat_crew }
+import ./deployment { Posting }
 import ./matching { Matching }
 import ./problem { Choice, Problem }
 
@@ -11,7 +12,7 @@ pub type Outcome = found(List<Size>) | impossible | gave_up
 
 pub data Solved { problem: Problem, chosen: List<Size> }
 
-pub fn Solved.choices(self) -> List<Choice> { @chosen.map(at => @problem.choices[at]) }
+pub fn Solved.postings(self) -> List<Posting> { @chosen.map(at => @problem.choices[at].posting()) }
 
 // How many of the chosen vehicles count toward a need.
 pub fn Solved.serving(self, need: Size) -> Size {
