@@ -4,16 +4,16 @@ import ./crews { Crew, seat_crew }
 import ./matching { Matching }
 import ./problem { Problem }
 
-// What's left of a need: how many more vehicles it must have, and the choices that are still open.
-pub data Want { need: Size, count: Int, open: List<Size> }
+// What's left of a quota: how many more vehicles it must have, and the choices that are still open.
+pub data Want { quota: Size, count: Int, open: List<Size> }
 
 pub type Bound {
   problem: read Problem,
-  easiest_crews: List<Crew>,  // by need
+  easiest_crews: List<Crew>,  // by quota
 }
 
 pub fn Bound.new(problem: Problem) -> Bound {
-  easiest_crews = problem.needs.map(need => easiest_crew(problem, need.choices))
+  easiest_crews = problem.quotas.map(quota => easiest_crew(problem, quota.choices))
   Bound { problem, easiest_crews }
 }
 
@@ -42,15 +42,15 @@ fn easiest_crew(problem: Problem, choices: [Size]) -> Crew {
 // It takes wants that have no choice in common, so that each must have vehicles, people and moves
 // of its own, and sees whether there are enough of each.
 pub fn Bound.allows(self, wants: [Want], edit seating: Matching, moves_left: Int) -> Bool {
-  var is_excused = List.filled(@problem.needs.size, false)
+  var is_excused = List.filled(@problem.quotas.size, false)
   var fleet = Matching(@problem.vehicles), moves = 0, is_allowed = true
   seats_before = seating.seats.size
   for want in wants {
-    if is_excused[want.need] { continue }
+    if is_excused[want.quota] { continue }
     var vehicles = List<Size>(), unmoved = 0
     for at in want.open {
       choice = @problem.choices[at]
-      for need in choice.serves { is_excused[need] = true }
+      for quota in choice.serves { is_excused[quota] = true }
       if not choice.is_move() { unmoved += 1 }
       vehicles.push(choice.vehicle)
     }
@@ -60,7 +60,7 @@ pub fn Bound.allows(self, wants: [Want], edit seating: Matching, moves_left: Int
     if not is_allowed { break }
     moves += max(want.count - unmoved, 0)
     is_allowed = moves <= moves_left
-      and @easiest_crews[want.need].all(seats => seating.add(seats.pool, seats.count * want.count))
+      and @easiest_crews[want.quota].all(seats => seating.add(seats.pool, seats.count * want.count))
     if not is_allowed { break }
   }
 

@@ -4,7 +4,7 @@ import ./crews { Roster }
 import ./draft { Duty }
 import ./lineups { Lineup }
 import ./needs { TownNeed, served_by }
-import ./picking { Offer, Search, Turn, less }
+import ./picking { Offer, Picker, Turn, less }
 
 // `serves` lists a need once for each of the lineup's vehicles that counts for it.
 data Option { lineup: Lineup, merit: (Int, Int), serves: List<Size> }
@@ -99,19 +99,19 @@ fn Crewing.adopt(edit self, picks: [Size]) {
 
 // An option for each brigade, such that each need has its floor. It tries those in `start` first.
 //
-// A change seldom matters to more than a few needs, so the search only hears of a need once one of
+// A change seldom matters to more than a few needs, so the picker only hears of a need once one of
 // its answers has left it short. If those few can't all be met, then nor can the whole list.
 fn Crewing.find_picks(self, start: [Size], floors: [Int]) -> List<Size>? {
-  var search = Search(start), at_stake = List<Size>()
+  var picker = Picker(start), at_stake = List<Size>()
   loop {
     heard_of = at_stake.size
-    for need, count in @cover_with(search.picks) {
+    for need, count in @cover_with(picker.picks) {
       if count < floors[need] { at_stake.push(need) }
     }
 
-    if at_stake.size == heard_of { return search.picks }
-    (shortfall, turns) = @turns_for(at_stake, floors, search.picks)
-    if not search.make_up(shortfall, turns) { return none }
+    if at_stake.size == heard_of { return picker.picks }
+    (shortfall, turns) = @turns_for(at_stake, floors, picker.picks)
+    if not picker.make_up(shortfall, turns) { return none }
   }
 }
 

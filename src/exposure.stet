@@ -69,7 +69,7 @@ pub fn name_needs(
 
   // Only a need that depends on a move can have been left exposed.
   unmoved = assignments.map(each => if each.duty is :moved(_) { Duty.home } else { each.duty })
-  floors = at_home.needs.map(need => need.count)
+  floors = at_home.quotas.map(quota => quota.count)
   cover = cover_under(group, unmoved)
   for at, need in needs_of(group) {
     if cover[at] >= floors[at] { continue }
@@ -146,7 +146,7 @@ fn without_team(problem: Problem, group: Group, vehicle: Size, crew: [Member]) -
   })
 
   var left =
-    problem.narrowed(problem.needs.map(need => need.count), choice => choice.vehicle != vehicle)
+    problem.narrowed(problem.quotas.map(quota => quota.count), choice => choice.vehicle != vehicle)
   left.reserved.push(Seats {
     role: :firefighter,
     skill: basic_skill,

@@ -80,18 +80,18 @@ fn lent_teams(roster: Roster, ranked: [Request], drafted: [Assignment]) -> List<
 // One driver seldom matters to more than a few needs, so the search only hears of a need once it
 // has been left short. If those few can't all be met, then nor can the whole list.
 fn make_way(problem: Problem, staying: [Choice], effort: Int) -> List<Posting>? {
-  var at_stake = List.filled(problem.needs.size, 0), chosen = List<Choice>()
+  var at_stake = List.filled(problem.quotas.size, 0), chosen = List<Choice>()
   loop {
     kept = try add_crews(problem, chosen, staying)
-    var shortfall = problem.needs.map(need => need.count)
+    var shortfall = problem.quotas.map(quota => quota.count)
     for choice in kept {
-      for need in choice.serves { shortfall[need] -= 1 }
+      for quota in choice.serves { shortfall[quota] -= 1 }
     }
 
     // This ends, since each pass puts another need at stake.
     if shortfall.all(count => count <= 0) { return kept.map(choice => choice.posting()) }
-    for at, need in problem.needs {
-      if shortfall[at] > 0 { at_stake[at] = need.count }
+    for at, quota in problem.quotas {
+      if shortfall[at] > 0 { at_stake[at] = quota.count }
     }
 
     same_moves = problem.narrowed(at_stake, choice => not choice.is_move() or staying.has(choice))

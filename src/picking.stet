@@ -24,25 +24,25 @@ pub fn Turn.new(brigade: Size, take offers: List<Frozen<Offer>>) -> Turn {
   Turn { brigade, offers: Frozen.of(offers), most: Frozen.of(most) }
 }
 
-pub type Search {
+pub type Picker {
   pub readonly picks: List<Size>,  // by brigade
   blame: List<F64> = [],           // by need: grows with its part in each dead end
   weights: List<Int> = [],         // by need
   tried: Set<(List<Int>, List<Size>)> = Set(),
 }
 
-pub fn Search.new(picks: [Size]) -> Search { Search { picks } }
+pub fn Picker.new(picks: [Size]) -> Picker { Picker { picks } }
 
 // Changes the picks so that they make up the shortfall, or returns false if none would. It may be
 // called again with more needs at the end, and goes by what it has learned of the others.
-pub fn Search.make_up(edit self, shortfall: [Int], take turns: List<Turn>) -> Bool {
+pub fn Picker.make_up(edit self, shortfall: [Int], take turns: List<Turn>) -> Bool {
   @blame.grow_to(shortfall.size, 1.0)
   @weights.grow_to(shortfall.size, first_weight)
   @tried = Set()
   @explore(shortfall, turns)
 }
 
-fn Search.explore(edit self, shortfall: [Int], take turns: List<Turn>) -> Bool {
+fn Picker.explore(edit self, shortfall: [Int], take turns: List<Turn>) -> Bool {
   if shortfall.all(count => count == 0) { return true }
 
   // Many choices leave the same shortfall for the same brigades, and that's only tried once.
@@ -65,7 +65,7 @@ fn Search.explore(edit self, shortfall: [Int], take turns: List<Turn>) -> Bool {
 }
 
 // If it is, the needs that make it so are blamed.
-fn Search.is_dead_end(edit self, shortfall: [Int], spare: [Int], turns: [Turn]) -> Bool {
+fn Picker.is_dead_end(edit self, shortfall: [Int], spare: [Int], turns: [Turn]) -> Bool {
   if spare.find_where(count => count < 0) is some(need) {
     @blame[need] += 1.0
     return true
@@ -78,7 +78,7 @@ fn Search.is_dead_end(edit self, shortfall: [Int], spare: [Int], turns: [Turn]) 
 
 // A brigade with no choice goes first, and then one whose needs are tight and have given trouble.
 // Taken as they're listed, a clash in one corner would be found again for every choice elsewhere.
-fn Search.urgency(self, turn: Turn, shortfall: [Int], spare: [Int]) -> (Bool, F64) {
+fn Picker.urgency(self, turn: Turn, shortfall: [Int], spare: [Int]) -> (Bool, F64) {
   var strain = 0.0
   for need, _ in turn.most {
     if shortfall[need] > 0 { strain += @blame[need] / F64(spare[need] + 1) }
@@ -126,7 +126,7 @@ const top_weight = 10_000
 // Returns true only if the turns can't make up the shortfall. That's so if the needs can be given
 // weights by which it's more than each turn's heaviest offer, all added up. Without this, needs
 // that compete for the same crews would find that out only by trying every way to share them.
-fn Search.is_outweighed(edit self, shortfall: [Int], turns: [Turn]) -> Bool {
+fn Picker.is_outweighed(edit self, shortfall: [Int], turns: [Turn]) -> Bool {
   for need, edit weight in @weights {
     if shortfall[need] == 0 { weight = 0 }
   }

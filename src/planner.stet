@@ -176,11 +176,11 @@ fn find_passed_over(
 // Raises the cover of each need that's short, as far as the loans and the needs ahead of it allow.
 // Returns, for each need, whether it stopped because the search gave up.
 fn narrow_gaps(edit solved: Solved, group: Group, effort: Int) -> List<Bool> {
-  town_needs = needs_of(group)
-  var gave_up = List.filled(town_needs.size, false)
-  for at in by_priority(town_needs) {
-    while solved.problem.needs[at].count < town_needs[at].vehicles {
-      one_more = solved.problem.needs[at].count + 1
+  needs = needs_of(group)
+  var gave_up = List.filled(needs.size, false)
+  for at in by_priority(needs) {
+    while solved.problem.quotas[at].count < needs[at].vehicles {
+      one_more = solved.problem.quotas[at].count + 1
       outcome = solved.try_count(at, one_more, effort)
       gave_up[at] = outcome is :gave_up
       if outcome is not :found(_) { break }

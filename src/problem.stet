@@ -1,12 +1,12 @@
-// Planning, put as a puzzle: choose at most one duty for each vehicle, so that each need has enough
-// vehicles and all of their crews can be seated at once. A need is a town's or a request's.
+// Planning, put as a puzzle: choose at most one duty for each vehicle, so that each quota is filled
+// and all of their crews can be seated at once.
 import ./crews { Crew, Roster, suits }
 import ./deployment { Posting }
 import ./draft { Duty }
 import ./group { Amount, Request }
 import ./needs { TownNeed, needs_of }
 
-// One thing that a vehicle could do, and the needs that it would count toward.
+// One thing that a vehicle could do, and the quotas that it would count toward.
 pub data Choice {
   vehicle: Size,
   duty: Duty,
@@ -15,13 +15,14 @@ pub data Choice {
   move_minutes: Amount = 0,
 }
 
-pub data Need { count: Int, choices: List<Size> = [] }
+// How many vehicles a town's need or a request has to get, and the choices that would count.
+pub data Quota { count: Int, choices: List<Size> = [] }
 
 pub data Problem {
   vehicles: Size,
   volunteers: Size,
-  // the towns' in the cover table's order, and then the requests that were added
-  needs: List<Need>,
+  // one for each need in the cover table's order, and then one for each request that was added
+  quotas: List<Quota>,
   choices: List<Choice> = [],
   max_moves: Size? = none,
   reserved: Crew = [],  // seats that have to be filled as well, whatever is chosen
@@ -37,11 +38,11 @@ pub fn Problem.new(roster: Roster, floors: [Int]) -> Problem {
   var problem = Problem {
     vehicles: group.vehicles.size,
     volunteers: group.volunteers.size,
-    needs: floors.map(count => Need { count }),
+    quotas: floors.map(count => Quota { count }),
   }
 
-  town_needs = needs_of(group)
-  reached = group.stations.map(station => needs_reached_from(town_needs, station.name))
+  needs = needs_of(group)
+  reached = group.stations.map(station => needs_reached_from(needs, station.name))
   for at, vehicle in group.vehicles {
     crew = roster.home_crew(vehicle)
     home = group.stations.first_where(station => station.name == vehicle.station)
@@ -50,7 +51,7 @@ pub fn Problem.new(roster: Roster, floors: [Int]) -> Problem {
       move_minutes = home.travel_minutes(station) else continue
       if move_minutes > group.rules.max_move_minutes { continue }
       duty: Duty = if station.name == home.name { :home } else { :moved(station.name) }
-      serves = reached[place].filter(need => town_needs[need].accepts(vehicle))
+      serves = reached[place].filter(need => needs[need].accepts(vehicle))
       problem.add(Choice { vehicle: at, duty, crew, serves, move_minutes })
     }
   }
@@ -58,9 +59,9 @@ pub fn Problem.new(roster: Roster, floors: [Int]) -> Problem {
   problem
 }
 
-fn needs_reached_from(town_needs: [TownNeed], station: Str) -> List<Size> {
+fn needs_reached_from(needs: [TownNeed], station: Str) -> List<Size> {
   var reached = List<Size>()
-  for at, need in town_needs {
+  for at, need in needs {
     if need.is_reached_from(station) { reached.push(at) }
   }
 
@@ -68,29 +69,29 @@ fn needs_reached_from(town_needs: [TownNeed], station: Str) -> List<Size> {
 }
 
 pub fn Problem.with_request(take self, roster: Roster, request: Request) -> Problem {
-  need = @needs.size
-  @needs.push(Need { count: request.vehicles })
+  quota = @quotas.size
+  @quotas.push(Quota { count: request.vehicles })
   for at, vehicle in roster.group.vehicles {
     if not suits(vehicle, request) { continue }
     crew = roster.loan_crew(vehicle, request)
-    @add(Choice { vehicle: at, duty: :lent(request.name), crew, serves: [need] })
+    @add(Choice { vehicle: at, duty: :lent(request.name), crew, serves: [quota] })
   }
 
   self
 }
 
-// The problem with other counts for its needs, and just the open choices that help toward those.
+// The problem with other counts for its quotas, and just the open choices that help toward those.
 pub fn Problem.narrowed(self, counts: [Int], is_open: fn(Choice) -> Bool) -> Problem {
   var problem = Problem {
     vehicles: @vehicles,
     volunteers: @volunteers,
-    needs: counts.map(count => Need { count }),
+    quotas: counts.map(count => Quota { count }),
     max_moves: @max_moves,
     reserved: @reserved,
   }
 
   for choice in @choices {
-    if choice.serves.any(need => counts[need] > 0) and is_open(choice) { problem.add(choice) }
+    if choice.serves.any(quota => counts[quota] > 0) and is_open(choice) { problem.add(choice) }
   }
 
   problem
@@ -107,6 +108,6 @@ pub fn Problem.staying_home(self, vehicles: [Size]) -> List<Size> {
 }
 
 fn Problem.add(edit self, take choice: Choice) {
-  for need in choice.serves { @needs[need].choices.push(@choices.size) }
+  for quota in choice.serves { @quotas[quota].choices.push(@choices.size) }
   @choices.push(choice)
 }

@@ -5,7 +5,7 @@ import ./draft { Assignment, Blockers, Obstacle, Unmet, VehicleShortage }
 import ./group { Name, Request, basic_skill }
 import ./matching { Matching }
 import ./needs { TownNeed, by_priority, needs_of }
-import ./problem { Need, Problem }
+import ./problem { Problem, Quota }
 import ./search { Outcome, Solved }
 
 // `way_past` is a deployment that would meet the request, if what blocks it were lifted.
@@ -71,16 +71,16 @@ fn Inquiry.note(edit self, outcome: Outcome) -> Bool {
 // Drops the towns' cover and the last request's crews, and puts them back a piece at a time. What
 // won't go back is the obstacle. If it all does, this has solved a problem that the search gave up
 // on.
-fn Inquiry.find_obstacle(edit self, full: Problem, town_needs: [TownNeed]) -> Obstacle? {
+fn Inquiry.find_obstacle(edit self, full: Problem, needs: [TownNeed]) -> Obstacle? {
   var townless = full
-  for edit need in townless.needs[..town_needs.size] { need.count = 0 }
+  for edit quota in townless.quotas[..needs.size] { quota.count = 0 }
 
   skills = skills_needed(full)
   crewless = without_seats(townless, skills)
   @has_doubts = false  // Giving up on the full problem blamed nothing.
   if not @can_solve(crewless) and not @can_use_unlent_vehicles(crewless) {
-    need = last_request(full)
-    return :too_few_vehicles(VehicleShortage { wanted: need.count, suitable: need.choices.size })
+    quota = last_request(full)
+    return :too_few_vehicles(VehicleShortage { wanted: quota.count, suitable: quota.choices.size })
   }
 
   @has_doubts = false  // Nor are the vehicles to blame.
@@ -90,11 +90,11 @@ fn Inquiry.find_obstacle(edit self, full: Problem, town_needs: [TownNeed]) -> Ob
     if @can_solve(without_seats(townless, others)) { blockers.skills = others }
   }
 
-  for at in by_priority(town_needs) {
-    _ = @note(@solved.try_count(at, full.needs[at].count, @effort))
+  for at in by_priority(needs) {
+    _ = @note(@solved.try_count(at, full.quotas[at].count, @effort))
   }
 
-  @settle_blame(edit blockers, full, town_needs)
+  @settle_blame(edit blockers, full, needs)
   if blockers.skills.is_empty() and blockers.towns.is_empty() { none } else { :blocked(blockers) }
 }
 
@@ -102,18 +102,18 @@ fn Inquiry.find_obstacle(edit self, full: Problem, town_needs: [TownNeed]) -> Ob
 // search that gave up may have missed them, and mustn't be taken to mean that there are none.
 fn Inquiry.can_use_unlent_vehicles(edit self, crewless: Problem) -> Bool {
   choices = crewless.choices
-  need = last_request(crewless)
+  quota = last_request(crewless)
   loans = @solved.chosen.filter(at => choices[at].duty is :lent(_))
   unlent =
-    need.choices.filter(at => loans.all(loan => choices[loan].vehicle != choices[at].vehicle))
-  if unlent.size < need.count { return false }
-  @solved = Solved { problem: crewless, chosen: loans + unlent[..need.count] }
+    quota.choices.filter(at => loans.all(loan => choices[loan].vehicle != choices[at].vehicle))
+  if unlent.size < quota.count { return false }
+  @solved = Solved { problem: crewless, chosen: loans + unlent[..quota.count] }
   true
 }
 
 // A search may give up on a skill or a need that a later solution happens to provide for, so only
 // what the last solution lacks is blamed.
-fn Inquiry.settle_blame(edit self, edit blockers: Blockers, full: Problem, town_needs: [TownNeed]) {
+fn Inquiry.settle_blame(edit self, edit blockers: Blockers, full: Problem, needs: [TownNeed]) {
   for skill in copy blockers.skills {
     others = blockers.skills.filter(other => other != skill)
     choices = without_seats(full, others).choices
@@ -124,16 +124,16 @@ fn Inquiry.settle_blame(edit self, edit blockers: Blockers, full: Problem, town_
     }
   }
 
-  for at, need in town_needs {
-    if @solved.serving(at) < full.needs[at].count {
+  for at, need in needs {
+    if @solved.serving(at) < full.quotas[at].count {
       blockers.towns.push(need.label())
     } else {
-      @solved.problem.needs[at].count = full.needs[at].count
+      @solved.problem.quotas[at].count = full.quotas[at].count
     }
   }
 }
 
-fn last_request(problem: Problem) -> read Need { problem.needs[problem.needs.size - 1] }
+fn last_request(problem: Problem) -> read Quota { problem.quotas[problem.quotas.size - 1] }
 
 // The basic skill comes last, so that a crew that's just one person short isn't said to lack more.
 fn skills_needed(problem: Problem) -> List<Name> {

@@ -14,9 +14,9 @@ pub data Solved { problem: Problem, chosen: List<Size> }
 
 pub fn Solved.postings(self) -> List<Posting> { @chosen.map(at => @problem.choices[at].posting()) }
 
-// How many of the chosen vehicles count toward a need.
-pub fn Solved.serving(self, need: Size) -> Size {
-  @chosen.count(at => @problem.choices[at].serves.has(need))
+// How many of the chosen vehicles count toward a quota.
+pub fn Solved.serving(self, quota: Size) -> Size {
+  @chosen.count(at => @problem.choices[at].serves.has(quota))
 }
 
 // Changes to another problem if a solution to it is found, and otherwise stays as it is.
@@ -26,15 +26,15 @@ pub fn Solved.try_instead(edit self, take problem: Problem, effort: Int) -> Outc
   outcome
 }
 
-// The same, for the problem in which one need has another count. The solution in hand often does.
-pub fn Solved.try_count(edit self, need: Size, count: Int, effort: Int) -> Outcome {
-  if @serving(need) >= count {
-    @problem.needs[need].count = count
+// The same, for the problem in which one quota has another count. The solution in hand often does.
+pub fn Solved.try_count(edit self, quota: Size, count: Int, effort: Int) -> Outcome {
+  if @serving(quota) >= count {
+    @problem.quotas[quota].count = count
     return :found(@chosen)
   }
 
   var changed = @problem
-  changed.needs[need].count = count
+  changed.quotas[quota].count = count
   @try_instead(changed, effort)
 }
 
@@ -54,15 +54,15 @@ type Search {
   seating: Matching,
   is_busy: List<Bool>,    // by vehicle
   is_banned: List<Bool>,  // by choice
-  shortfall: List<Int>,   // by need
-  blame: List<Int>,       // by need: the dead ends that were met while choosing for it
+  shortfall: List<Int>,   // by quota
+  blame: List<Int>,       // by quota: the dead ends that were met while choosing for it
   rng: random.Rng,
 }
 
 const first_round_effort = 16
 
 // Gives up after `effort` dead ends. One bad choice early on can use up any amount of effort, so it
-// starts again now and then, and begins with the needs that have given the most trouble.
+// starts again now and then, and begins with the quotas that have given the most trouble.
 pub fn solve(problem: Problem, effort: Int) -> Outcome {
   var search = Search(problem), spent = 0
   loop {
@@ -93,8 +93,8 @@ fn Search.new(problem: Problem) -> Search {
     seating,
     is_busy: List.filled(problem.vehicles, false),
     is_banned,
-    shortfall: problem.needs.map(need => need.count),
-    blame: List.filled(problem.needs.size, 0),
+    shortfall: problem.quotas.map(quota => quota.count),
+    blame: List.filled(problem.quotas.size, 0),
     rng: random.new(1),  // A fixed seed gives the same draft each time.
   }
 }
@@ -115,7 +115,7 @@ fn Search.branch(edit self, edit banned: List<Size>) -> Outcome {
     wants = @wants()
     want = wants.min_by(each => @ease(each)) else return :found(@taken)
     if want.open.size < want.count or not @bound.allows(wants, edit @seating, @moves_left) {
-      @blame[want.need] += 1
+      @blame[want.quota] += 1
       @dead_ends_left -= 1
       return if @dead_ends_left < 0 and not @taken.is_empty() { :gave_up } else { :impossible }
     }
@@ -138,14 +138,14 @@ fn Search.choose(edit self, choice: Size) {
   @taken.push(choice)
   if @problem.choices[choice].is_move() { @moves_left -= 1 }
   @is_busy[@problem.choices[choice].vehicle] = true
-  for need in @problem.choices[choice].serves { @shortfall[need] -= 1 }
+  for quota in @problem.choices[choice].serves { @shortfall[quota] -= 1 }
 }
 
 fn Search.undo(edit self, seats_before: Size) {
   choice = @taken.pop() else panic("a choice is undone only after it's taken")
   if @problem.choices[choice].is_move() { @moves_left += 1 }
   @is_busy[@problem.choices[choice].vehicle] = false
-  for need in @problem.choices[choice].serves { @shortfall[need] += 1 }
+  for quota in @problem.choices[choice].serves { @shortfall[quota] += 1 }
   @seating.truncate(seats_before)
 }
 
@@ -154,31 +154,35 @@ fn Search.is_open(self, choice: Size) -> Bool {
   not @is_banned[choice] and not @is_busy[@problem.choices[choice].vehicle]
 }
 
-// The needs that aren't met yet, with the fewest open choices for each vehicle wanted first.
+// The quotas that aren't met yet, with the fewest open choices for each vehicle wanted first.
 fn Search.wants(self) -> List<Want> {
   var wants = List<Want>()
-  for need, count in @shortfall {
+  for quota, count in @shortfall {
     if count <= 0 { continue }
-    wants.push(Want { need, count, open: @problem.needs[need].choices.filter(at => @is_open(at)) })
+    wants.push(Want {
+      quota,
+      count,
+      open: @problem.quotas[quota].choices.filter(at => @is_open(at)),
+    })
   }
 
   wants.sort_by(want => F64(want.open.size) / F64(want.count))
   wants
 }
 
-// The need with the least ease is settled first.
+// The quota with the least ease is settled first.
 fn Search.ease(self, want: Want) -> F64 {
-  F64(want.open.size - want.count + 1) / F64(@blame[want.need] + 1)
+  F64(want.open.size - want.count + 1) / F64(@blame[want.quota] + 1)
 }
 
-// Prefers a choice that helps more needs, then a small crew, and then a short move. Every other
+// Prefers a choice that helps more quotas, then a small crew, and then a short move. Every other
 // round, starting with the first, avoids moves above all.
 fn Search.best_choice(edit self, want: Want) -> Size {
   var open = copy want.open
   if @round > 0 { @rng.shuffle(edit open) }
   open.min_by(at => {
     choice = @problem.choices[at]
-    helped = choice.serves.count(need => @shortfall[need] > 0)
+    helped = choice.serves.count(quota => @shortfall[quota] > 0)
     people = choice.crew.sum(seats => seats.count)
     (choice.is_move() and @round % 2 == 0, -helped, people, choice.move_minutes)
   }) else panic("a want that can be met has an open choice")

@@ -1,12 +1,17 @@
-import ./problem { Choice, Need }
+import ./problem { Choice, Quota }
 
-// A problem with no crews. Each choice is a vehicle, and the needs that it serves as digits.
+// A problem with no crews. Each choice is a vehicle, and the quotas that it serves as digits.
 fn puzzle(counts: [Int], choices: [(Int, Str)]) -> Problem {
-  var problem = Problem { vehicles: 10, volunteers: 0, needs: counts.map(count => Need { count }) }
+  var problem = Problem {
+    vehicles: 10,
+    volunteers: 0,
+    quotas: counts.map(count => Quota { count }),
+  }
+
   for at, (vehicle, digits) in choices {
     var serves = List<Size>()
     for digit in digits.bytes { serves.push(digit - '0') }
-    for need in serves { problem.needs[need].choices.push(at) }
+    for quota in serves { problem.quotas[quota].choices.push(at) }
     problem.choices.push(Choice { vehicle, duty: :home, crew: [], serves })
   }
 
@@ -16,7 +21,7 @@ fn puzzle(counts: [Int], choices: [(Int, Str)]) -> Problem {
 expect solve(puzzle([0], []), 0) == :found([])
 expect solve(puzzle([Int.max_value()], [(0, "0")]), 0) == :impossible
 
-test "one duty can serve two needs, but one vehicle can't have two duties" {
+test "one duty can serve two quotas, but one vehicle can't have two duties" {
   expect solve(puzzle([1, 1], [(0, "01")]), 9) == :found([0])
   expect solve(puzzle([1, 1], [(0, "0"), (0, "1")]), 9) == :impossible
 }
