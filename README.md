@@ -94,7 +94,7 @@ They also take longer when many brigades each have to choose among kinds, in wha
 - If it names needs or skills, nothing else is in its way, even if it's marked "not certain". Were those needs left uncovered, and all its seats for those skills filled from elsewhere, it could be met along with the requests met above it. Loans ranked below it might have to go.
 - A shortage gives the right counts of vehicles wanted and suitable, and there are fewer suitable ones than this request and the loans above it add up to. If the refusal has neither warning, too few suitable ones are left after those loans.
 
-**Proved.** The checks let through no draft that breaks those rules, as src/promises.stet states them, and `plan` returns no draft that hasn't passed them. Three rules would take a search to check, so the planner supplies evidence, which is proved to be enough. They are a basic need's Before (src/baseline.stet), the crews of a brigade that gave nothing up (src/cover.stet), and what's in a request's way (src/refusals.stet).
+**Proved.** The checks let through no draft that breaks those rules, as src/promises.stet states them, and `plan` returns no draft that hasn't passed them. Three rules would take a search to check, so the planner supplies evidence, which is proved to be enough. They are a basic need's Before (src/checks/baseline.stet), the crews of a brigade that gave nothing up (src/checks/bystanders.stet), and what's in a request's way (src/checks/refusals.stet).
 
 It's also proved that each row's `unknown_kinds` has exactly the kinds that its need names and no vehicle has. Their order, that none is repeated, and the warnings printed from them are only tested.
 

@@ -1,7 +1,6 @@
-import ./draft { Member }
-import ./drawn_groups { demanding_group, few_crews, large_brigade, odd_brigade, tiny_group }
+import ./drawn_groups { demanding_group, few_crews, large_brigade, tiny_group }
 import ./model
-import ./samples { add_brigade, add_need, add_town, empty_group }
+import ./samples { add_brigade, add_town, empty_group }
 
 fn cover_in(group: Group) -> List<Int> {
   confirmed_start(group, Roster(group)).before.map(count => Int(count))
@@ -57,48 +56,4 @@ test "a further need's Before is the most that the needs ahead of it leave it" {
   }
 
   expect outbid > 50
-}
-
-test "only a brigade that lends a vehicle or a person, or moves one, may be a crew down" {
-  var group = empty_group()
-  add_brigade(edit group, "A", [2, 2], ["leader", "driver"])
-  add_brigade(edit group, "B", [2], ["leader"])
-  var assignments =
-    group.vehicles.map(vehicle => Assignment { vehicle: vehicle.name, duty: :uncrewed, crew: [] })
-  assignments[2].duty = :lent("North")
-  assignments[2].crew = [Member { volunteer: "b1", role: :leader }]
-  expect not bystanders_keep_crews(group, Roster(group), assignments)
-
-  match each(0..4) {
-    0 => assignments[0].duty = :home
-    1 => assignments[0].duty = :lent("North")
-    2 => assignments[0].duty = :moved("B")
-    else => assignments[2].crew.push(Member { volunteer: "a2", role: :driver })
-  }
-
-  expect bystanders_keep_crews(group, Roster(group), assignments)
-}
-
-test "a brigade may be a crew down if it crews a vehicle that a need for its kind can't spare" {
-  var group = empty_group()
-  add_brigade(edit group, "A", [3, 2, 2], ["leader", "leader", "driver", "driver"])
-  for edit vehicle in group.vehicles[1..] { vehicle.kind = "light" }
-  add_town(edit group, "Ash", 1, ["A"])
-  (kind, vehicles) = (each("tanker", "light"), each(0, 1))
-  add_need(edit group.towns[0], kind, vehicles)
-  var assignments =
-    group.vehicles.map(vehicle => Assignment { vehicle: vehicle.name, duty: :uncrewed, crew: [] })
-  assignments[0].duty = :home
-  expect bystanders_keep_crews(group, Roster(group), assignments)
-    == (kind == "tanker" and vehicles == 1)
-}
-
-test "a ceiling is always found for one crew more than was counted" {
-  for seed in 0..5000 {
-    group = if seed < 300 { large_brigade(u64(seed)) } else { odd_brigade(u64(seed)) }
-    roster = Roster(group)
-    one_more = crewed_at(roster, "A").size + 1
-    expect (seed, find_ceiling(roster, "A", one_more).rules_out(group, "A", one_more))
-      == (seed, true)
-  }
 }

@@ -90,6 +90,12 @@ pub fn Roster.home_crew(self, vehicle: Vehicle) -> Crew {
   ]
 }
 
+// The position and the crew of each of these vehicles, smallest first.
+pub fn Roster.home_crews(self, fleet: [Size]) -> List<(Size, Crew)> {
+  vehicles = @group.vehicles
+  fleet.sorted_by(at => vehicles[at].crew).map(at => (at, @home_crew(vehicles[at])))
+}
+
 // Whether the vehicle may be lent, is of the right kind and has a seat for each role.
 pub fn suits(vehicle: Vehicle, request: Request) -> Bool {
   claim result == promises.suits(vehicle, request)

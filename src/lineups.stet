@@ -53,7 +53,7 @@ fn crewable_lineups(
 ) -> List<Lineup> {
   group = roster.group
   vehicles = group.vehicles
-  crews = cover.home_crews(roster, required + optional)
+  crews = roster.home_crews(required + optional)
   by_size = optional.sorted_by(at => vehicles[at].crew)
   var smallest = Map<(List<Int>, List<Name>), Lineup>()
   smallest[([], [])] = required

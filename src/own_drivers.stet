@@ -1,4 +1,5 @@
 // A lent vehicle goes with a driver from its own brigade, or else its team is marked.
+import ./checks/safety
 import ./crews { Roster, seat_crew }
 import ./deployment { Posting }
 import ./draft { Assignment }
@@ -7,7 +8,6 @@ import ./group { Group, Request }
 import ./matching { Matching }
 import ./needs { needs_of }
 import ./problem { Choice, Problem }
-import ./safety
 import ./search
 
 // Lends the same vehicles as `drafted`, and gives each team in turn an own driver, if those before

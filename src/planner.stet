@@ -1,5 +1,8 @@
 // Turns a Group into a Draft.
 import ./brigades
+import ./checks/bystanders
+import ./checks/refusals
+import ./checks/safety
 import ./cover { Start }
 import ./crews { Roster }
 import ./deployment
@@ -10,9 +13,7 @@ import ./needs { by_priority, needs_of }
 import ./own_drivers
 import ./problem { Problem }
 import ./promises
-import ./refusals
 import ./requests { Refusal }
-import ./safety
 import ./search { Solved }
 
 pub const default_effort = 2000
@@ -50,7 +51,7 @@ pub fn plan(group: Group, effort: Amount = default_effort) -> Draft {
     panic("the planner left an obstacle out of a refusal")
   }
 
-  if not cover.bystanders_keep_crews(group, roster, draft.assignments) {
+  if not bystanders.keep_crews(group, roster, draft.assignments) {
     panic("the planner took a crew from a brigade that gave nothing up")
   }
 

@@ -1,6 +1,6 @@
-// What every draft promises, in the terms of SPEC.md. None of this runs: safety.stet, baseline.stet
-// and refusals.stet are proved to test these. They call nothing else, so that they can't share a
-// slip with the code.
+// What every draft promises, in the terms of SPEC.md. None of this runs. The modules in checks/ are
+// proved to test these, except that needs.stet and planner.stet are proved to list the unknown
+// kinds with no check. They call nothing else, so that they can't share a slip with the code.
 import ./draft { Assignment, Blockers, Cover, Draft, Duty, Member, Unmet }
 import ./group { Amount, Group, Name, Request, Station, Town, Vehicle, Volunteer }
 import ./needs { TownNeed }

@@ -1,5 +1,5 @@
-import ./planner { plan }
-import ./samples { add_brigade, add_request, add_town, empty_group }
+import ../planner { plan }
+import ../samples { add_brigade, add_request, add_town, empty_group }
 
 // South would take Ash's only vehicle, and nobody can use a saw. North can have the other vehicle.
 fn sample() -> Group {

@@ -1,5 +1,7 @@
 // The proof shows that a ceiling never rules out too much. These show that it rules out something.
-import ./samples { add_brigade, empty_group }
+import ../cover
+import ../drawn_groups { large_brigade, odd_brigade }
+import ../samples { add_brigade, empty_group }
 
 fn brigade_of(people: [Str]) -> Group {
   var group = empty_group()
@@ -23,4 +25,13 @@ test "a heavy driver shows that there are too few drivers" {
   ceiling = ceiling_of([1, 1, 2, 1], 3)
   expect ceiling.rules_out(brigade_of(["leader", "leader", "driver", ""]), "A", 2)
   expect not ceiling.rules_out(brigade_of(["leader", "leader", "driver", "driver"]), "A", 2)
+}
+
+test "a ceiling is always found for one crew more than was counted" {
+  for seed in 0..5000 {
+    group = if seed < 300 { large_brigade(u64(seed)) } else { odd_brigade(u64(seed)) }
+    roster = Roster(group)
+    one_more = cover.crewed_at_home(roster).size + 1
+    expect (seed, find(roster, "A", one_more).rules_out(group, "A", one_more)) == (seed, true)
+  }
 }

@@ -1,10 +1,10 @@
-// The last check on a draft. The planner's search is free to change, because nothing that fails
-// this is ever returned.
-import ./crews { suits }
-import ./draft { Assignment, Blockers, Cover, Draft, Member, Obstacle, Role, Unmet }
-import ./group { Amount, Group, Name, Request, Vehicle, Volunteer, basic_skill, leader_skill }
-import ./needs { TownNeed, needs_of }
-import ./promises
+// The check of each promise that can be read straight off a draft, given the Befores. Those that
+// take further evidence are checked by the other modules in this folder.
+import ../crews { suits }
+import ../draft { Assignment, Blockers, Cover, Draft, Member, Obstacle, Role, Unmet }
+import ../group { Amount, Group, Name, Request, Vehicle, Volunteer, basic_skill, leader_skill }
+import ../needs { TownNeed, needs_of }
+import ../promises
 
 pub fn is_safe(group: Group, before: [Amount], draft: Draft) -> Bool {
   proved require promises.lists_cover_before(group, before)

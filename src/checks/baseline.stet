@@ -1,11 +1,11 @@
 // The check on the cover that the towns had to begin with, which every draft is measured against.
 part proofs/baseline
 
+import ../draft { Assignment }
+import ../group { Amount, Group, Name }
+import ../needs { TownNeed, needs_of }
+import ../promises
 import ./ceiling { Ceiling }
-import ./draft { Assignment }
-import ./group { Amount, Group, Name }
-import ./needs { TownNeed, needs_of }
-import ./promises
 import ./safety
 
 // Whether `before` has each basic need's cover under `best`, and that crews as many vehicles at

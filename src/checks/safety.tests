@@ -1,8 +1,8 @@
 // The proofs show that the check matches the promises. These show that both refuse a bad draft.
-import ./cover
-import ./crews { Roster }
-import ./draft { Obstacle, Unmet, VehicleShortage }
-import ./samples { add_brigade, add_need, add_request, add_town, empty_group }
+import ../cover
+import ../crews { Roster }
+import ../draft { Obstacle, Unmet, VehicleShortage }
+import ../samples { add_brigade, add_need, add_request, add_town, empty_group }
 
 fn accepts(group: Group, draft: Draft) -> Bool {
   is_safe(group, cover.confirmed_start(group, Roster(group)).before, draft)

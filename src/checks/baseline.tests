@@ -1,5 +1,5 @@
-import ./draft { Member }
-import ./samples { add_brigade, add_request, add_town, empty_group }
+import ../draft { Member }
+import ../samples { add_brigade, add_request, add_town, empty_group }
 
 test "cover is confirmed only by a real crew at home, and a ceiling above it" {
   var group = empty_group()

@@ -1,10 +1,10 @@
 // The check that a refusal names all that's in the way. It doesn't matter whether the search gave
 // up, since each refusal comes with a deployment that would do if what it names were lifted.
-import ./crews { suits }
-import ./draft { Assignment, Blockers, Draft, Member }
-import ./group { Group, Name, Request, Vehicle, basic_skill, leader_skill }
-import ./needs { needs_of }
-import ./promises
+import ../crews { suits }
+import ../draft { Assignment, Blockers, Draft, Member }
+import ../group { Group, Name, Request, Vehicle, basic_skill, leader_skill }
+import ../needs { needs_of }
+import ../promises
 import ./safety
 
 // `ways_past` has a deployment for each unmet request. A shortage of vehicles doesn't use its own.
