@@ -1,10 +1,62 @@
-// Chooses a lineup for each brigade, with the loans and moves fixed, so that each need has a given
-// cover. Unlike the search for loans and moves, this one never gives up.
+// Chooses which of its vehicles each brigade crews, with the loans and moves fixed. That set is its
+// lineup. Unlike the search for loans and moves, this one never gives up.
+//
+// crewing/lineups.stet lists the lineups that one brigade could have, and crewing/picking.stet
+// searches for one from each that give the needs their cover. deployment.stet then seats people.
+import ./crewing/lineups { Lineup }
+import ./crewing/picking { Offer, Picker, Turn, less }
 import ./crews { Roster }
-import ./draft { Duty }
-import ./lineups { Lineup }
-import ./needs { TownNeed, served_by }
-import ./picking { Offer, Picker, Turn, less }
+import ./deployment { Posting }
+import ./draft { Assignment, Duty }
+import ./needs { TownNeed, needs_of, served_by }
+
+// The positions of as many vehicles as their own brigades can crew at once.
+pub fn most_at_home(roster: Roster) -> List<Size> {
+  roster.group.stations.flat_map(
+    station => lineups.most_crewed(roster, roster.fleet_at(station.name))
+  )
+}
+
+// Crews a brigade's vehicles afresh if that makes more crews, or as many with fewer people, and
+// leaves no need short or shorter. Others may change vehicles to allow it, if they lose nothing.
+pub fn make_most_crews(edit assignments: [Assignment], roster: Roster) {
+  group = roster.group
+  needs = needs_of(group)
+  unlent = roster.without(assignments.filter(each => each.duty is :lent(_)))
+  var crewing = Crewing(unlent, needs, assignments.map(each => each.duty))
+  drafted = crewing.in_use()
+
+  // One pass is enough, since no floor and no brigade's merit ever falls.
+  for brigade in 0..group.stations.size {
+    loop {
+      cover = crewing.cover()
+      floors = List.filled_by(needs.size, at => min(cover[at], needs[at].vehicles))
+      crewing = crewing.better_for(brigade, floors) else break
+    }
+  }
+
+  for brigade, lineup in crewing.in_use() {
+    if lineup == drafted[brigade] { continue }
+    fleet = roster.fleet_at(group.stations[brigade].name)
+    left = fleet.filter(at => assignments[at].duty is not :lent(_))
+    crew_afresh(edit assignments, unlent, left, lineup)
+  }
+}
+
+// Stands down all the crews of a brigade's `fleet`, and makes new ones for those that are `chosen`.
+fn crew_afresh(edit assignments: [Assignment], roster: Roster, fleet: [Size], chosen: [Size]) {
+  group = roster.group
+  postings = chosen.map(at => {
+    duty = if assignments[at].duty is :uncrewed { Duty.home } else { assignments[at].duty }
+    Posting.unlent(roster, at, duty)
+  })
+
+  for at in fleet {
+    assignments[at] = Assignment { vehicle: group.vehicles[at].name, duty: :uncrewed, crew: [] }
+  }
+
+  deployment.name_crews(edit assignments, group, postings, deployment.seat_all(group, postings))
+}
 
 // `serves` lists a need once for each of the lineup's vehicles that counts for it.
 data Option { lineup: Lineup, merit: (Int, Int), serves: List<Size> }
@@ -64,7 +116,7 @@ pub fn Crewing.find_most(edit self, need: Size, take floors: List<Int>) -> Int {
 }
 
 // Lineups that keep the floors, in which this brigade has more merit and no other has less.
-pub fn Crewing.better_for(self, brigade: Size, floors: [Int]) -> Crewing? {
+fn Crewing.better_for(self, brigade: Size, floors: [Int]) -> Crewing? {
   better = @brigades[brigade].filter(option => option.merit > @brigades[brigade][0].merit)
   if better.is_empty() { return none }
 

@@ -344,6 +344,11 @@ pub fn assorted_groups() -> List<Group> {
     + List.filled_by(25, seed => ordinary_group(u64(seed)))
 }
 
+// The assorted groups, and many more whose licences are scarce.
+pub fn varied_groups() -> List<Group> {
+  assorted_groups() + List.filled_by(1000, seed => mixed_fleets(u64(seed)))
+}
+
 pub fn demanding_group(seed: u64) -> Group { with_further_needs(tiny_group(seed), seed) }
 
 // Like the assorted groups, but with further needs.

@@ -1,10 +1,10 @@
 // What the assignments mean for the towns: the cover that's left, and which vehicles it depends on.
-import ./cover { crewed_at_home }
+import ./crewing
+import ./crewing/picking { less }
 import ./crews { Roster, Seats }
 import ./draft { Assignment, Duty, Member }
 import ./group { Group, Name, basic_skill }
 import ./needs { TownNeed, needs_of }
-import ./picking { less }
 import ./problem { Problem }
 import ./search
 
@@ -125,7 +125,7 @@ fn blame_teams(
       if not takes_people and not need.is_reached_from(group.vehicles[at].station) { continue }
 
       harder = sharing.map(problem => without_team(problem, group, at, team.crew))
-      if crewed_at_home(Roster(left)).size < floor
+      if crewing.most_at_home(Roster(left)).size < floor
           or (harder is some(problem) and search.solve(problem, effort) is not :found(_)) {
         team.exposes.push(need.label())
       } else {

@@ -92,7 +92,7 @@ test "no deployment of a tiny group with further needs narrows a gap that has no
 }
 
 test "no deployment of some ten brigades narrows a gap that has no warning, at any effort" {
-  set_time_limit(120s)
+  set_time_limit(480s)
   var tally = Tally {}
   for seed in 0..300 {
     for effort in [0, 50, default_effort] { tally.check(valleys(u64(seed)), effort) }

@@ -1,9 +1,9 @@
 // Turns a Group into a Draft.
-import ./brigades
+import ./before { Start, confirmed_start }
 import ./checks/bystanders
 import ./checks/refusals
 import ./checks/safety
-import ./cover { Start }
+import ./crewing
 import ./crews { Roster }
 import ./deployment
 import ./draft { Assignment, Cover, Draft, Unmet }
@@ -15,6 +15,7 @@ import ./problem { Problem }
 import ./promises
 import ./requests { Refusal }
 import ./search { Solved }
+import ./uncrewed
 
 pub const default_effort = 2000
 
@@ -41,7 +42,7 @@ pub fn plan(group: Group, effort: Amount = default_effort) -> Draft {
 
   group.validate()
   roster = Roster(group)
-  start = cover.confirmed_start(group, roster)
+  start = confirmed_start(group, roster)
   Proposal { draft, ways_past } = propose(roster, start, effort)
   if not safety.is_safe(group, start.before, draft) {
     panic("the planner made a draft that breaks a promise")
@@ -87,7 +88,7 @@ fn propose(roster: Roster, start: Start, effort: Int) -> Proposal {
   // The moves and the crews are settled before anything that describes them.
   settle(edit assignments, roster)
   own_drivers.mark_teams(edit assignments, group)
-  brigades.name_missing_skills(edit assignments, roster)
+  uncrewed.name_missing_skills(edit assignments, roster)
   exposure.name_needs(edit assignments, group, at_home, met, effort)
   rows = cover_rows(group, start.before, assignments, gave_up)
   Proposal { draft: Draft { met, unmet, assignments, cover: rows }, ways_past }
@@ -118,7 +119,7 @@ fn cover_rows(
 fn settle(edit assignments: [Assignment], roster: Roster) {
   loop {
     exposure.cancel_needless_moves(edit assignments, roster.group)
-    brigades.make_most_crews(edit assignments, roster)
+    crewing.make_most_crews(edit assignments, roster)
     if exposure.find_needless_move(assignments, roster.group) is none { return }
   }
 }

@@ -284,7 +284,7 @@ fn loans_in(assignments: [Assignment]) -> List<(Name, Duty)> {
 
 fn compare_with_any_drivers(group: Group, effort: Int) {
   roster = Roster(group)
-  start = cover.confirmed_start(group, roster)
+  start = confirmed_start(group, roster)
   ranked = group.requests.sorted_by(each => each.rank)
   var (verdicts, anyone_drives, _) =
     decide(roster, Problem(roster, start.floors), start.crewed, ranked, effort)

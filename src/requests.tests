@@ -1,5 +1,5 @@
 // Compares refusals with the model where the search gives up, as it often does on real groups.
-import ./cover
+import ./crewing
 import ./draft { Draft }
 import ./drawn_groups { contested_group, demanding_group, joined, tiny_group, valleys }
 import ./group { Group }
@@ -97,7 +97,7 @@ test "the rules that were lifted to find an obstacle are all back for the next r
     )
     var agreed = Solved {
       problem: at_home,
-      chosen: at_home.staying_home(cover.crewed_at_home(roster)),
+      chosen: at_home.staying_home(crewing.most_at_home(roster)),
     }
 
     for request in group.requests.sorted_by(each => each.rank) {

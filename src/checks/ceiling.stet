@@ -101,9 +101,9 @@ pub fn find_all(roster: Roster, crewed: [Size]) -> Map<Text, Ceiling> {
 
 // Finds weights that rule out `wanted` crews, for a brigade that can't make so many.
 //
-// It seats leaders and drivers as `fill` does. Each time that it has to go on to a larger crew,
-// those whom the seats so far depend on gain the difference in size, since it's for lack of more
-// like them that the smaller vehicles weren't enough.
+// It seats leaders and drivers as `lineups.fill` does. Each time that it has to go on to a larger
+// crew, those whom the seats so far depend on gain the difference in size, since it's for lack of
+// more like them that the smaller vehicles weren't enough.
 pub fn find(roster: Roster, station: Str, wanted: Size) -> Ceiling {
   crews = roster.home_crews(roster.fleet_at(station))
   [(_, [leaders, _, everyone]), ..] = crews else panic("the station has a vehicle")

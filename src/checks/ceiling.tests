@@ -1,5 +1,5 @@
 // The proof shows that a ceiling never rules out too much. These show that it rules out something.
-import ../cover
+import ../crewing
 import ../drawn_groups { large_brigade, odd_brigade }
 import ../samples { add_brigade, empty_group }
 
@@ -31,7 +31,7 @@ test "a ceiling is always found for one crew more than was counted" {
   for seed in 0..5000 {
     group = if seed < 300 { large_brigade(u64(seed)) } else { odd_brigade(u64(seed)) }
     roster = Roster(group)
-    one_more = cover.crewed_at_home(roster).size + 1
+    one_more = crewing.most_at_home(roster).size + 1
     expect (seed, find(roster, "A", one_more).rules_out(group, "A", one_more)) == (seed, true)
   }
 }

@@ -1,11 +1,11 @@
 // The proofs show that the check matches the promises. These show that both refuse a bad draft.
-import ../cover
+import ../before { confirmed_start }
 import ../crews { Roster }
 import ../draft { Obstacle, Unmet, VehicleShortage }
 import ../samples { add_brigade, add_need, add_request, add_town, empty_group }
 
 fn accepts(group: Group, draft: Draft) -> Bool {
-  is_safe(group, cover.confirmed_start(group, Roster(group)).before, draft)
+  is_safe(group, confirmed_start(group, Roster(group)).before, draft)
 }
 
 fn sample_group() -> Group {

@@ -1,12 +1,11 @@
 // The cover that each need has before anything is lent or moved, and the crews that give it.
 import ./checks/baseline
 import ./checks/ceiling
-import ./crewing { Crewing }
-import ./crews { Crew, Roster }
+import ./crewing { Crewing, most_at_home }
+import ./crews { Roster }
 import ./deployment { Posting }
 import ./draft { Duty }
 import ./group { Amount, Group }
-import ./matching { Matching }
 import ./needs { by_priority, needs_of }
 import ./promises
 
@@ -18,7 +17,7 @@ pub data Start { before: List<Amount>, floors: List<Int>, crewed: List<Size> }
 pub fn confirmed_start(group: Group, roster: Roster) -> Start {
   claim promises.lists_cover_before(group, result.before)
 
-  most = crewed_at_home(roster)
+  most = most_at_home(roster)
   start = find_start(roster, most)
   best = deployment.assign(roster, most.map(at => Posting.unlent(roster, at, :home)))
   if not baseline.confirm(group, best, ceiling.find_all(roster, most), start.before) {
@@ -50,48 +49,4 @@ fn find_start(roster: Roster, most: [Size]) -> Start {
     floors,
     crewed: crewing.in_use().flat_map(lineup => lineup),
   }
-}
-
-// The positions of as many vehicles as their own brigades can crew at once.
-pub fn crewed_at_home(roster: Roster) -> List<Size> {
-  roster.group.stations.flat_map(station => crewed_at(roster, station.name))
-}
-
-fn crewed_at(roster: Roster, station: Str) -> List<Size> {
-  most_crewed(roster, roster.fleet_at(station), required: [])
-}
-
-// As many of one brigade's `fleet` as it can crew at once, with the fewest people. They include
-// those that are `required`, which it has to be able to crew.
-pub fn most_crewed(roster: Roster, fleet: [Size], required: [Size]) -> List<Size> {
-  crews = roster.home_crews(fleet).sorted_by(((at, _)) => not required.has(at))
-  var most = copy required
-  loop {
-    more = fill(crews, most.size + 1, roster.group.volunteers.size) else return most
-    if not required.all(at => more.has(at)) { return most }
-    most = more
-  }
-}
-
-// Picks `wanted` vehicles that one brigade can crew. Any that are required come first in `crews`,
-// and the rest are smallest first.
-//
-// Every crew needs the same kind of leader, and just one driver. So taking each one for which a
-// driver can still be found gives the set that needs the fewest people.
-pub fn fill(crews: [(Size, Crew)], wanted: Int, volunteers: Size) -> List<Size>? {
-  [(_, [leaders, _, everyone]), ..] = crews else return none
-  var matching = Matching(volunteers)
-  if not matching.add(leaders.pool, wanted) { return none }
-
-  var filled = List<Size>(), people_left: Int = everyone.pool.size
-  for (vehicle, crew) in crews {
-    [_, drivers, _] = crew else panic("a home crew has three kinds of seat")
-    people = crew.sum(seats => seats.count)
-    if people > people_left or not matching.add(drivers.pool, 1) { continue }
-    people_left -= people
-    filled.push(vehicle)
-    if filled.size == wanted { return filled }
-  }
-
-  none
 }

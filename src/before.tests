@@ -2,7 +2,7 @@ import ./drawn_groups { demanding_group, few_crews, large_brigade, tiny_group }
 import ./model
 import ./samples { add_brigade, add_town, empty_group }
 
-fn cover_in(group: Group) -> List<Int> {
+fn befores_in(group: Group) -> List<Int> {
   confirmed_start(group, Roster(group)).before.map(count => Int(count))
 }
 
@@ -12,7 +12,7 @@ test "a vehicle with no crew of its own isn't cover" {
   add_brigade(edit group, "B", [2], ["leader driver", ""])
   add_town(edit group, "Ash", 2, ["A", "B"])
   add_town(edit group, "Box", 1, ["B"])
-  expect cover_in(group) == [1, 0]
+  expect befores_in(group) == [1, 0]
 }
 
 test "two small crews are counted ahead of one large one" {
@@ -24,19 +24,19 @@ test "two small crews are counted ahead of one large one" {
     ["leader driver", "leader", "driver", "leader"],
   )
   add_town(edit group, "Ash", 2, ["A"])
-  expect cover_in(group) == [2]
+  expect befores_in(group) == [2]
 }
 
 test "a basic need's Before is the most that any choice of crews gives" {
   for seed in 0..1000 {
     group = tiny_group(u64(seed))
-    expect (seed, cover_in(group)) == (seed, model.best_cover_at_home(group))
+    expect (seed, befores_in(group)) == (seed, model.best_cover_at_home(group))
   }
 }
 
 test "Before is the most that a large brigade can crew, when its vehicles need different licences" {
   group = large_brigade(u64(each(0..300)))
-  expect cover_in(group) == model.best_cover_at_home(group)
+  expect befores_in(group) == model.best_cover_at_home(group)
 }
 
 test "a further need's Before is the most that the needs ahead of it leave it" {
@@ -44,7 +44,7 @@ test "a further need's Before is the most that the needs ahead of it leave it" {
   for seed in 0..1300 {
     group = if seed < 300 { few_crews(u64(seed)) } else { demanding_group(u64(seed)) }
 
-    before = cover_in(group)
+    before = befores_in(group)
     expect (seed, before) == (seed, model.best_cover_at_home(group))
 
     var undemanding = copy group
@@ -52,7 +52,7 @@ test "a further need's Before is the most that the needs ahead of it leave it" {
       for edit need in town.also_needs { need.vehicles = 0 }
     }
 
-    if cover_in(undemanding) != before { outbid += 1 }
+    if befores_in(undemanding) != before { outbid += 1 }
   }
 
   expect outbid > 50

@@ -1,7 +1,7 @@
 import random
-import ./drawn_groups { mixed_fleets }
-import ./model
-import ./samples { add_brigade, empty_group }
+import ../drawn_groups { mixed_fleets }
+import ../model
+import ../samples { add_brigade, empty_group }
 
 test "four people can take out two light units or one tanker" {
   var group = empty_group()

@@ -1,7 +1,8 @@
-// A brigade's choices, when it can't crew all its vehicles and they serve different needs.
-import ./cover
-import ./crews { Roster }
-import ./group { Group, Name }
+// Which of its vehicles one brigade can crew at once: the most, and the other sets that are worth
+// trying when they serve different needs. ../crewing.stet chooses among these.
+import ../crews { Crew, Roster }
+import ../group { Group, Name }
+import ../matching { Matching }
 
 // The positions of some vehicles that one brigade can crew at once.
 pub type Lineup = List<Size>
@@ -9,6 +10,41 @@ pub type Lineup = List<Size>
 // More is better: the number of crews, and then the fewest people.
 pub fn merit(group: Group, lineup: [Size]) -> (Int, Int) {
   (lineup.size, -lineup.sum(at => Int(group.vehicles[at].crew)))
+}
+
+// As many of one brigade's `fleet` as it can crew at once, with the fewest people. They include
+// those that are `required`, which it has to be able to crew.
+pub fn most_crewed(roster: Roster, fleet: [Size], required: [Size] = []) -> Lineup {
+  crews = roster.home_crews(fleet).sorted_by(((at, _)) => not required.has(at))
+  var most = copy required
+  loop {
+    more = fill(crews, most.size + 1, roster.group.volunteers.size) else return most
+    if not required.all(at => more.has(at)) { return most }
+    most = more
+  }
+}
+
+// Picks `wanted` vehicles that one brigade can crew. Any that are required come first in `crews`,
+// and the rest are smallest first.
+//
+// Every crew needs the same kind of leader, and just one driver. So taking each one for which a
+// driver can still be found gives the set that needs the fewest people.
+fn fill(crews: [(Size, Crew)], wanted: Int, volunteers: Size) -> Lineup? {
+  [(_, [leaders, _, everyone]), ..] = crews else return none
+  var matching = Matching(volunteers)
+  if not matching.add(leaders.pool, wanted) { return none }
+
+  var filled = List<Size>(), people_left: Int = everyone.pool.size
+  for (vehicle, crew) in crews {
+    [_, drivers, _] = crew else panic("a home crew has three kinds of seat")
+    people = crew.sum(seats => seats.count)
+    if people > people_left or not matching.add(drivers.pool, 1) { continue }
+    people_left -= people
+    filled.push(vehicle)
+    if filled.size == wanted { return filled }
+  }
+
+  none
 }
 
 // The lineups from `fleet` that are worth trying, by merit. Each has the `required` vehicles, and
@@ -20,7 +56,7 @@ pub fn worth_trying(
   required: [Size],
   serves: [List<Size>],
 ) -> List<Lineup> {
-  best = cover.most_crewed(roster, fleet, required)
+  best = most_crewed(roster, fleet, required)
   optional = fleet.filter(at => not required.has(at))
   if best.size == fleet.size or optional.all(at => serves[at] == serves[optional[0]]) {
     return [best]
@@ -64,7 +100,7 @@ fn crewable_lineups(
       for vehicle in alike {
         larger.push(vehicle)
         wanted = crews.filter(((at, _)) => larger.has(at))
-        if cover.fill(wanted, larger.size, group.volunteers.size) is none { break }
+        if fill(wanted, larger.size, group.volunteers.size) is none { break }
         licences = larger.map(at => vehicles[at].licence).sorted()
         edit rival =
           smallest.get_or_insert((larger.map(at => sorts[at]).sorted(), licences), larger)

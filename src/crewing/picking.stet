@@ -1,5 +1,5 @@
-// Picks an option for each brigade, so that they make up each need's shortfall between them. Any
-// list that's "by need" has just the needs that are at stake.
+// The search behind ../crewing.stet. It picks an option for each brigade, so that they make up each
+// need's shortfall between them. Any list that's "by need" has just the needs that are at stake.
 
 // What one option would give. `serves` lists a need once for each vehicle that counts for it, and
 // `counts` says the same by need.
