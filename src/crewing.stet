@@ -3,11 +3,12 @@
 //
 // crewing/lineups.stet lists the lineups that one brigade could have, and crewing/picking.stet
 // searches for one from each that give the needs their cover. deployment.stet then seats people.
+import ./cover { secured_cover, shortfall_after }
 import ./crewing/lineups { Lineup }
-import ./crewing/picking { Offer, Picker, Turn, less }
+import ./crewing/picking { Offer, Picker, Turn }
 import ./crews { Roster }
 import ./deployment { Posting }
-import ./draft { Assignment, Duty }
+import ./draft { Assignment, Duty, duties_of }
 import ./needs { TownNeed, needs_of, served_by }
 
 // The positions of as many vehicles as their own brigades can crew at once.
@@ -23,15 +24,14 @@ pub fn make_most_crews(edit assignments: [Assignment], roster: Roster) {
   group = roster.group
   needs = needs_of(group)
   unlent = roster.without(assignments.filter(each => each.duty is :lent(_)))
-  var crewing = Crewing(unlent, needs, assignments.map(each => each.duty))
+  var crewing = Crewing(unlent, needs, duties_of(assignments))
   drafted = crewing.in_use()
 
-  // One pass is enough, since no floor and no brigade's merit ever falls.
+  // One pass is enough, since no secured cover and no brigade's merit ever falls.
   for brigade in 0..group.stations.size {
     loop {
-      cover = crewing.cover()
-      floors = List.filled_by(needs.size, at => min(cover[at], needs[at].vehicles))
-      crewing = crewing.better_for(brigade, floors) else break
+      secured = secured_cover(needs, crewing.cover())
+      crewing = crewing.better_for(brigade, secured) else break
     }
   }
 
@@ -61,6 +61,8 @@ fn crew_afresh(edit assignments: [Assignment], roster: Roster, fleet: [Size], ch
 // `serves` lists a need once for each of the lineup's vehicles that counts for it.
 data Option { lineup: Lineup, merit: (Int, Int), serves: List<Size> }
 
+// The lineups that each brigade could have. Its methods take `targets`, which is the cover that
+// each need has to get.
 pub type Crewing {
   needs: Size,
   brigades: List<List<Option>>,  // by station, with the option that's in use first
@@ -106,36 +108,36 @@ fn Crewing.cover_with(self, picks: [Size]) -> List<Int> {
   cover
 }
 
-// The most that one need can get while the others have their floors, which they must have already.
-pub fn Crewing.find_most(edit self, need: Size, take floors: List<Int>) -> Int {
+// The most that one need can get while the others have their targets, which they must have already.
+pub fn Crewing.find_most(edit self, need: Size, take targets: List<Int>) -> Int {
   loop {
     most = @cover()[need]
-    floors[need] = most + 1
-    @adopt(@find_picks(@picks_in_use(), floors) else return most)
+    targets[need] = most + 1
+    @adopt(@find_picks(@picks_in_use(), targets) else return most)
   }
 }
 
-// Lineups that keep the floors, in which this brigade has more merit and no other has less.
-fn Crewing.better_for(self, brigade: Size, floors: [Int]) -> Crewing? {
+// Lineups that keep the targets, in which this brigade has more merit and no other has less.
+fn Crewing.better_for(self, brigade: Size, targets: [Int]) -> Crewing? {
   better = @brigades[brigade].filter(option => option.merit > @brigades[brigade][0].merit)
   if better.is_empty() { return none }
 
   brigades = @brigades.map(options => options.filter(option => option.merit >= options[0].merit))
   var trial = Crewing { needs: @needs, brigades }
   trial.brigades[brigade] = better
-  if trial.try_for(floors) { trial } else { none }
+  if trial.try_for(targets) { trial } else { none }
 }
 
-// Changes to lineups that give each need its floor, or returns false if there are none. Each
+// Changes to lineups that give each need its target, or returns false if there are none. Each
 // brigade in turn has its first option that allows it, whichever the search happened to find.
-pub fn Crewing.try_for(edit self, floors: [Int]) -> Bool {
-  var picks = @find_picks(@picks_in_use(), floors) else return false
+pub fn Crewing.try_for(edit self, targets: [Int]) -> Bool {
+  var picks = @find_picks(@picks_in_use(), targets) else return false
   var settled = copy self, firsts = List<Size>()
   for brigade, options in @brigades {
     known = replace(edit picks[brigade], 0)
     for at, option in options {
       settled.brigades[brigade] = [option]
-      if at < known { picks = settled.find_picks(picks, floors) else continue }
+      if at < known { picks = settled.find_picks(picks, targets) else continue }
       firsts.push(at)
       break
     }
@@ -149,20 +151,20 @@ fn Crewing.adopt(edit self, picks: [Size]) {
   for at, edit options in @brigades { options.swap(0, picks[at]) }
 }
 
-// An option for each brigade, such that each need has its floor. It tries those in `start` first.
+// An option for each brigade, such that each need has its target. It tries those in `start` first.
 //
 // A change seldom matters to more than a few needs, so the picker only hears of a need once one of
 // its answers has left it short. If those few can't all be met, then nor can the whole list.
-fn Crewing.find_picks(self, start: [Size], floors: [Int]) -> List<Size>? {
+fn Crewing.find_picks(self, start: [Size], targets: [Int]) -> List<Size>? {
   var picker = Picker(start), at_stake = List<Size>()
   loop {
     heard_of = at_stake.size
     for need, count in @cover_with(picker.picks) {
-      if count < floors[need] { at_stake.push(need) }
+      if count < targets[need] { at_stake.push(need) }
     }
 
     if at_stake.size == heard_of { return picker.picks }
-    (shortfall, turns) = @turns_for(at_stake, floors, picker.picks)
+    (shortfall, turns) = @turns_for(at_stake, targets, picker.picks)
     if not picker.make_up(shortfall, turns) { return none }
   }
 }
@@ -172,13 +174,13 @@ fn Crewing.find_picks(self, start: [Size], floors: [Int]) -> List<Size>? {
 fn Crewing.turns_for(
   self,
   at_stake: [Size],
-  floors: [Int],
+  targets: [Int],
   picks: [Size],
 ) -> (List<Int>, List<Turn>) {
   var places: List<Size?> = List.filled(@needs, none)
   for at, need in at_stake { places[need] = at }
 
-  var shortfall = at_stake.map(need => floors[need]), turns = List<Turn>()
+  var shortfall = at_stake.map(need => targets[need]), turns = List<Turn>()
   for brigade, options in @brigades {
     var offers = List.filled_by(options.size, option => {
       serves = options[option].serves.filter_map(need => places[need])
@@ -188,7 +190,7 @@ fn Crewing.turns_for(
     })
 
     if offers.all(offer => offer.counts == offers[0].counts) {
-      shortfall = less(shortfall, offers[0].counts)
+      shortfall = shortfall_after(shortfall, offers[0].counts)
     } else {
       offers.swap(0, picks[brigade])
       turns.push(Turn(brigade, offers))

@@ -34,11 +34,11 @@ fn every_cover(crewing: Crewing) -> List<List<Int>> {
   covers
 }
 
-fn reaches(cover: [Int], floors: [Int]) -> Bool {
-  every at, floor in floors { cover[at] >= floor }
+fn reaches(cover: [Int], targets: [Int]) -> Bool {
+  every at, target in targets { cover[at] >= target }
 }
 
-test "the first choice of options that reaches the floors is taken, or else nothing changes" {
+test "the first choice of options that reaches the targets is taken, or else nothing changes" {
   var reached = 0
   for seed in 0..2000 {
     var rng = random.new(u64(seed))
@@ -46,11 +46,11 @@ test "the first choice of options that reaches the floors is taken, or else noth
       List.filled_by(rng.between(1, 4), _ => Size(rng.below(5)))
     })))
 
-    floors = List.filled_by(5, _ => rng.between(1, 4))
+    targets = List.filled_by(5, _ => rng.between(1, 4))
     original = copy crewing
-    first = every_cover(crewing).first_where(cover => reaches(cover, floors))
+    first = every_cover(crewing).first_where(cover => reaches(cover, targets))
     is_possible = first is not none
-    expect (seed, crewing.try_for(floors)) == (seed, is_possible)
+    expect (seed, crewing.try_for(targets)) == (seed, is_possible)
     expect if is_possible { crewing.cover() == first } else { crewing == original }
     if is_possible { reached += 1 }
   }

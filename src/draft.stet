@@ -49,6 +49,8 @@ pub data Member { volunteer: Name, role: Role }
 // Each member of a crew has one role. A specialist's is named by the skill that it needs.
 pub type Role = leader | driver | specialist(Name) | firefighter
 
+pub fn duties_of(assignments: [Assignment]) -> List<Duty> { assignments.map(each => each.duty) }
+
 // The crewed vehicles that count for one of a town's needs, before the draft and under it.
 pub data Cover {
   town: Name,

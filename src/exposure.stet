@@ -1,56 +1,13 @@
-// What the assignments mean for the towns: the cover that's left, and which vehicles it depends on.
+// Describes a finished deployment: which needs depend on each vehicle that stays, and which each
+// team leaves exposed. It changes no duty and no crew.
+import ./cover { cover_under, shortfall_after, stretched_needs }
 import ./crewing
-import ./crewing/picking { less }
 import ./crews { Roster, Seats }
 import ./draft { Assignment, Duty, Member }
 import ./group { Group, Name, basic_skill }
 import ./needs { TownNeed, needs_of }
 import ./problem { Problem }
 import ./search
-
-// For each need, the crewed vehicles that count for it.
-pub fn cover_under(group: Group, duties: [Duty]) -> List<Size> {
-  needs_of(group).map(need => {
-    var cover: Size = 0
-    for at, duty in duties {
-      if need.is_served_by(group.vehicles[at], duty) { cover += 1 }
-    }
-
-    cover
-  })
-}
-
-pub fn duties_of(assignments: [Assignment]) -> List<Duty> { assignments.map(each => each.duty) }
-
-// The needs that have no vehicle to spare.
-fn stretched_needs(group: Group, assignments: [Assignment]) -> List<TownNeed> {
-  cover = cover_under(group, duties_of(assignments))
-  var stretched = List<TownNeed>()
-  for at, need in needs_of(group) {
-    if cover[at] <= need.vehicles { stretched.push(need) }
-  }
-
-  stretched
-}
-
-// A search that ran out of effort can leave moves that no need gains by.
-pub fn cancel_needless_moves(edit assignments: [Assignment], group: Group) {
-  while find_needless_move(assignments, group) is some(at) { assignments[at].duty = :home }
-}
-
-pub fn find_needless_move(assignments: [Assignment], group: Group) -> Size? {
-  stretched = stretched_needs(group, assignments)
-  for at, vehicle in group.vehicles {
-    duty = assignments[at].duty
-    if duty is not :moved(_) { continue }
-    is_needed = stretched.any(
-      need => need.is_served_by(vehicle, duty) and not need.is_served_by(vehicle, :home)
-    )
-    if not is_needed { return at }
-  }
-
-  none
-}
 
 // Fills in each assignment's `needed_by` and `exposes`. `at_home` has the cover that each need has
 // to keep, and `met` is the requests that have teams, in order of rank.
@@ -93,7 +50,7 @@ fn sharing_problem(
 ) -> Problem? {
   is_near = group.vehicles.map(vehicle => need.is_reached_from(vehicle.station))
   others = List.filled_by(duties.size, at => if is_near[at] { Duty.uncrewed } else { duties[at] })
-  counts = less(to_keep, cover_under(group, others).map(count => Int(count)))
+  counts = shortfall_after(to_keep, cover_under(group, others))
 
   // If any kind will do, the most crews are best for every need at once, so they don't compete.
   needs = needs_of(group)

@@ -1,26 +1,11 @@
-import ./draft { Draft, Member }
-import ./drawn_groups { assorted_groups, demanding_groups, mixed_fleets, shared_crews }
+import ./draft { Draft, Member, duties_of }
+import ./drawn_groups { assorted_groups, demanding_groups, shared_crews }
 import ./group { Volunteer }
 import ./model
 import ./planner { default_effort, plan }
 import ./report
-import ./samples { add_brigade, add_need, add_request, add_town, empty_group }
-
-// Each of three stations has a vehicle, and the first two have a town.
-fn sample() -> Group {
-  var group = empty_group()
-  for station in ["A", "B", "C"] { add_brigade(edit group, station, [2], ["leader", "driver"]) }
-  add_town(edit group, "Ash", 1, ["A"])
-  add_town(edit group, "Box", 1, ["B"])
-  group
-}
-
-fn assigned(duties: [Duty]) -> List<Assignment> {
-  List.filled_by(duties.size, at => Assignment {
-    vehicle: sample().vehicles[at].name,
-    duty: duties[at],
-    crew: [],
-  })
+import ./samples {
+  add_brigade, add_need, add_request, add_town, assigned, empty_group, three_brigades,
 }
 
 fn name_with_floors(edit assignments: [Assignment], group: Group, floors: [Int], met: [Name]) {
@@ -28,39 +13,39 @@ fn name_with_floors(edit assignments: [Assignment], group: Group, floors: [Int],
 }
 
 test "a departure exposes the town that a moved vehicle then covers" {
-  var assignments = assigned([:lent("North"), :home, :moved("A")])
-  name_with_floors(edit assignments, sample(), [1, 1], met: ["North"])
+  var assignments = assigned(three_brigades(), [:lent("North"), :home, :moved("A")])
+  name_with_floors(edit assignments, three_brigades(), [1, 1], met: ["North"])
   expect assignments.map(each => each.exposes.join(" ")) == ["Ash", "", ""]
   expect assignments.map(each => each.needed_by.join(" ")) == ["", "Box", "Ash"]
 }
 
 test "a team exposes the town of a brigade that it borrows from" {
-  var assignments = assigned([:uncrewed, :moved("A"), :lent("North")])
+  var assignments = assigned(three_brigades(), [:uncrewed, :moved("A"), :lent("North")])
   assignments[2].crew = [Member { volunteer: "a1", role: :leader }]
-  name_with_floors(edit assignments, sample(), [1, 0], met: ["North"])
+  name_with_floors(edit assignments, three_brigades(), [1, 0], met: ["North"])
   expect assignments[2].exposes == ["Ash"]
 }
 
 test "a team doesn't expose a town by borrowing from a brigade that still crews all that it did" {
-  var group = sample()
+  var group = three_brigades()
   add_brigade(edit group, "D", [], ["leader"])
   group.towns[0].minutes_from["D"] = 5
-  var assignments = assigned([:lent("North"), :moved("A"), :lent("South")])
+  var assignments = assigned(group, [:lent("North"), :moved("A"), :lent("South")])
   assignments[2].crew = [Member { volunteer: "d1", role: :leader }]
   name_with_floors(edit assignments, group, [1, 0], met: ["North", "South"])
   expect assignments.map(each => each.exposes.join(" ")) == ["Ash", "", ""]
 }
 
 test "if a town could spare either of two teams but not both, the lower rank exposes it" {
-  var group = sample()
+  var group = three_brigades()
   group.towns[0].minutes_from["B"] = 5
-  var assignments = assigned([:lent("North"), :lent("South"), :moved("A")])
+  var assignments = assigned(group, [:lent("North"), :lent("South"), :moved("A")])
   name_with_floors(edit assignments, group, [1, 0], met: ["South", "North"])
   expect assignments.map(each => each.exposes.join(" ")) == ["Ash", "", ""]
 }
 
 test "a team that only borrows a spare hand doesn't expose the town that another team leaves" {
-  var group = sample()
+  var group = three_brigades()
   group.towns.truncate(1)
   group.stations[0].minutes_to = Map.of_pairs([("B", 30), ("C", 15)])
   group.volunteers.push(Volunteer { name: "Spare", station: "A", rest_hours: 10 })
@@ -123,8 +108,7 @@ test "if a search stops, each team that draws on the need's brigades is held bac
   add_town(edit group, "Ash", 1, ["A", "B"])
   for kind in ["tanker", "pumper"] { add_need(edit group.towns[0], kind) }
 
-  var assignments =
-    group.vehicles.map(each => Assignment { vehicle: each.name, duty: :uncrewed, crew: [] })
+  var assignments = assigned(group, [Duty.uncrewed; 8])
   assignments[5].duty = :home
   assignments[6].duty = :moved("A")
   teams: [(Int, Str, Str, Str)] = [
@@ -148,19 +132,6 @@ test "if a search stops, each team that draws on the need's brigades is held bac
     == [by_north, "Ash (pumper)", "", "", ""]
 }
 
-test "a move that only covered for a needless one is canceled too" {
-  var assignments = assigned([:home, :moved("C"), :moved("B")])
-  cancel_needless_moves(edit assignments, sample())
-  expect duties_of(assignments) == [:home, :home, :home]
-}
-
-test "a chain of moves that the towns need is kept" {
-  duties: List<Duty> = [:lent("North"), :moved("A"), :moved("B")]
-  var assignments = assigned(duties)
-  cancel_needless_moves(edit assignments, sample())
-  expect duties_of(assignments) == duties
-}
-
 test "a vehicle is needed by just the needs that losing it would leave short, or shorter" {
   set_time_limit(120s)
   effort = each(0, 200)
@@ -182,20 +153,6 @@ test "a vehicle is needed by just the needs that losing it would leave short, or
   }
 
   expect listed > 500
-}
-
-test "a move is called off if a brigade's extra crew makes it needless" {
-  var group = mixed_fleets(each(36, 115, 215, 513, 794, 949, 15664))
-  for edit town in group.towns { town.vehicles = 2 }
-  draft = plan(group, effort: each(0, 2))
-  jobs = model.jobs_in(group, draft)
-  cover = draft.cover.map(row => Int(row.after))
-  for at, assignment in draft.assignments {
-    if assignment.duty is not :moved(_) { continue }
-    var without = copy jobs
-    without[at] = :stand(model.station_at(group, group.vehicles[at].station))
-    expect model.harmed_needs(group, cover, without).size > 0
-  }
 }
 
 // Whether those who are left when these teams have gone can't cover the need from home.

@@ -1,9 +1,9 @@
 // A lent vehicle goes with a driver from its own brigade, or else its team is marked.
 import ./checks/safety
+import ./cover { drafted_cover, secured_cover }
 import ./crews { Roster, seat_crew }
 import ./deployment { Posting }
 import ./draft { Assignment }
-import ./exposure
 import ./group { Group, Request }
 import ./matching { Matching }
 import ./needs { needs_of }
@@ -20,8 +20,8 @@ pub fn redeploy(
   effort: Int,
 ) -> List<Assignment> {
   group = roster.group
-  floors = cover_to_keep(group, drafted)
-  var unlent = at_home.narrowed(floors, choice => drafted[choice.vehicle].duty is not :lent(_))
+  secured = secured_cover(needs_of(group), drafted_cover(group, drafted))
+  var unlent = at_home.narrowed(secured, choice => drafted[choice.vehicle].duty is not :lent(_))
   var teams = lent_teams(roster, ranked, drafted), assignments = copy drafted
   for turn in 0..teams.size {
     at = teams[turn].vehicle
@@ -53,12 +53,6 @@ fn choices_in_use(problem: Problem, assignments: [Assignment]) -> List<Choice> {
 
 fn count_moves(assignments: [Assignment]) -> Size {
   assignments.count(each => each.duty is :moved(_))
-}
-
-fn cover_to_keep(group: Group, drafted: [Assignment]) -> List<Int> {
-  cover = exposure.cover_under(group, exposure.duties_of(drafted))
-  needs = needs_of(group)
-  List.filled_by(needs.size, at => min(cover[at], needs[at].vehicles))
 }
 
 // In order of rank, and then as their vehicles are listed.

@@ -3,12 +3,14 @@ import ./before { Start, confirmed_start }
 import ./checks/bystanders
 import ./checks/refusals
 import ./checks/safety
+import ./cover { drafted_cover }
 import ./crewing
 import ./crews { Roster }
 import ./deployment
 import ./draft { Assignment, Cover, Draft, Unmet }
 import ./exposure
 import ./group { Amount, Group, Name, Request }
+import ./moves
 import ./needs { by_priority, needs_of }
 import ./own_drivers
 import ./problem { Problem }
@@ -102,7 +104,7 @@ fn cover_rows(
 ) -> List<Cover> {
   claim promises.unknown_kinds_are_reported(group, result)
 
-  after = exposure.cover_under(group, exposure.duties_of(assignments))
+  after = drafted_cover(group, assignments)
   var rows = List<Cover>()
   for at, need in needs_of(group) {
     unknown = need.unknown_kinds(group)
@@ -118,9 +120,9 @@ fn cover_rows(
 // crews. This ends, since each pass but the last calls off a move.
 fn settle(edit assignments: [Assignment], roster: Roster) {
   loop {
-    exposure.cancel_needless_moves(edit assignments, roster.group)
+    moves.cancel_needless(edit assignments, roster.group)
     crewing.make_most_crews(edit assignments, roster)
-    if exposure.find_needless_move(assignments, roster.group) is none { return }
+    if moves.find_needless(assignments, roster.group) is none { return }
   }
 }
 

@@ -293,7 +293,7 @@ fn compare_with_any_drivers(group: Group, effort: Int) {
   draft = plan(group, effort)
   expect draft.unmet == verdicts.filter_map(verdict => verdict?.unmet)
   expect loans_in(draft.assignments) == loans_in(anyone_drives)
-  had = exposure.cover_under(group, exposure.duties_of(anyone_drives))
+  had = drafted_cover(group, anyone_drives)
   for at, row in draft.cover { expect row.after >= min(row.required, had[at]) }
 }
 

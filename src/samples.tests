@@ -1,4 +1,5 @@
 // Short ways to build a group in a test.
+import ./draft { Assignment, Duty }
 import ./group { FurtherNeed, Group, Name, Request, Rules, Station, Town, Vehicle, Volunteer }
 
 pub fn empty_group() -> Group {
@@ -53,4 +54,22 @@ pub fn add_need(edit town: Town, kind: Str, vehicles: Int = 1) {
 // Adds a request for teams with one driver each, ranked below those that are there.
 pub fn add_request(edit group: Group, name: Str, vehicles: Int) {
   group.requests.push(Request { name, rank: group.requests.size + 1, vehicles, drivers: 1 })
+}
+
+// Each of three stations has a vehicle, and the first two have a town.
+pub fn three_brigades() -> Group {
+  var group = empty_group()
+  for station in ["A", "B", "C"] { add_brigade(edit group, station, [2], ["leader", "driver"]) }
+  add_town(edit group, "Ash", 1, ["A"])
+  add_town(edit group, "Box", 1, ["B"])
+  group
+}
+
+// Gives each vehicle a duty, and no crew.
+pub fn assigned(group: Group, duties: [Duty]) -> List<Assignment> {
+  List.filled_by(group.vehicles.size, at => Assignment {
+    vehicle: group.vehicles[at].name,
+    duty: duties[at],
+    crew: [],
+  })
 }

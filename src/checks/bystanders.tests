@@ -1,12 +1,11 @@
-import ../draft { Member }
-import ../samples { add_brigade, add_need, add_town, empty_group }
+import ../draft { Duty, Member }
+import ../samples { add_brigade, add_need, add_town, assigned, empty_group }
 
 test "only a brigade that lends a vehicle or a person, or moves one, may be a crew down" {
   var group = empty_group()
   add_brigade(edit group, "A", [2, 2], ["leader", "driver"])
   add_brigade(edit group, "B", [2], ["leader"])
-  var assignments =
-    group.vehicles.map(vehicle => Assignment { vehicle: vehicle.name, duty: :uncrewed, crew: [] })
+  var assignments = assigned(group, [Duty.uncrewed; 3])
   assignments[2].duty = :lent("North")
   assignments[2].crew = [Member { volunteer: "b1", role: :leader }]
   expect not keep_crews(group, Roster(group), assignments)
@@ -28,8 +27,7 @@ test "a brigade may be a crew down if it crews a vehicle that a need for its kin
   add_town(edit group, "Ash", 1, ["A"])
   (kind, vehicles) = (each("tanker", "light"), each(0, 1))
   add_need(edit group.towns[0], kind, vehicles)
-  var assignments =
-    group.vehicles.map(vehicle => Assignment { vehicle: vehicle.name, duty: :uncrewed, crew: [] })
+  var assignments = assigned(group, [Duty.uncrewed; 3])
   assignments[0].duty = :home
   expect keep_crews(group, Roster(group), assignments) == (kind == "tanker" and vehicles == 1)
 }

@@ -1,5 +1,6 @@
 // The search behind ../crewing.stet. It picks an option for each brigade, so that they make up each
 // need's shortfall between them. Any list that's "by need" has just the needs that are at stake.
+import ../cover { shortfall_after }
 
 // What one option would give. `serves` lists a need once for each vehicle that counts for it, and
 // `counts` says the same by need.
@@ -55,7 +56,7 @@ fn Picker.explore(edit self, shortfall: [Int], take turns: List<Turn>) -> Bool {
   turn = turns.remove(next)
   for offer in turn.offers {
     // allow(may-not-terminate): each level takes one brigade's turn, so it ends when all have.
-    if @explore(less(shortfall, offer.counts), copy turns) {
+    if @explore(shortfall_after(shortfall, offer.counts), copy turns) {
       @picks[turn.brigade] = offer.option
       return true
     }
@@ -167,9 +168,4 @@ fn shifted(weights: [Int], drift: [F64], gain: Int) -> List<Int>? {
   top = try moved.max()
   if top <= 0.0 { return none }
   moved.map(weight => (weight / top * F64(top_weight)).to_int_clamped(0, top_weight))
-}
-
-// What's left of a shortfall. A surplus is worth nothing, so it counts as 0.
-pub fn less(shortfall: [Int], given: [Int]) -> List<Int> {
-  List.filled_by(shortfall.size, at => max(shortfall[at] - given[at], 0))
 }
