@@ -8,8 +8,16 @@ import ./samples {
   add_brigade, add_need, add_request, add_town, assigned, empty_group, three_brigades,
 }
 
-fn name_with_floors(edit assignments: [Assignment], group: Group, floors: [Int], met: [Name]) {
-  name_needs(edit assignments, group, Problem(Roster(group), floors), met, default_effort)
+fn name_with_floors(
+  edit assignments: [Assignment],
+  group: Group,
+  floors: [Int],
+  met: [Name],
+  effort: Int = default_effort,
+) {
+  roster = Roster(group)
+  name_needed_by(edit assignments, group)
+  name_exposed(edit assignments, roster, Problem(roster, floors), met, effort)
 }
 
 test "a departure exposes the town that a moved vehicle then covers" {
@@ -126,8 +134,7 @@ test "if a search stops, each team that draws on the need's brigades is held bac
 
   // Once North has left, giving A's last crew to its tanker is a dead end.
   (effort, by_north) = each((0, "Ash (pumper)"), (default_effort, ""))
-  at_home = Problem(Roster(group), [1, 1, 1])
-  name_needs(edit assignments, group, at_home, ["North", "South", "West"], effort)
+  name_with_floors(edit assignments, group, [1, 1, 1], ["North", "South", "West"], effort)
   expect assignments[3..].map(each => each.exposes.join(" "))
     == [by_north, "Ash (pumper)", "", "", ""]
 }

@@ -77,7 +77,7 @@ fn make_way(problem: Problem, staying: [Choice], effort: Int) -> List<Posting>? 
   var at_stake = List.filled(problem.quotas.size, 0), chosen = List<Choice>()
   loop {
     kept = try add_crews(problem, chosen, staying)
-    var shortfall = problem.quotas.map(quota => quota.count)
+    var shortfall = problem.counts()
     for choice in kept {
       for quota in choice.serves { shortfall[quota] -= 1 }
     }

@@ -91,7 +91,8 @@ fn propose(roster: Roster, start: Start, effort: Int) -> Proposal {
   settle(edit assignments, roster)
   own_drivers.mark_teams(edit assignments, group)
   uncrewed.name_missing_skills(edit assignments, roster)
-  exposure.name_needs(edit assignments, group, at_home, met, effort)
+  exposure.name_needed_by(edit assignments, group)
+  exposure.name_exposed(edit assignments, roster, at_home, met, effort)
   rows = cover_rows(group, start.before, assignments, gave_up)
   Proposal { draft: Draft { met, unmet, assignments, cover: rows }, ways_past }
 }

@@ -80,6 +80,8 @@ pub fn Problem.with_request(take self, roster: Roster, request: Request) -> Prob
   self
 }
 
+pub fn Problem.counts(self) -> List<Int> { @quotas.map(quota => quota.count) }
+
 // The problem with other counts for its quotas, and just the open choices that help toward those.
 pub fn Problem.narrowed(self, counts: [Int], is_open: fn(Choice) -> Bool) -> Problem {
   var problem = Problem {

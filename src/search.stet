@@ -93,7 +93,7 @@ fn Search.new(problem: Problem) -> Search {
     seating,
     is_busy: List.filled(problem.vehicles, false),
     is_banned,
-    shortfall: problem.quotas.map(quota => quota.count),
+    shortfall: problem.counts(),
     blame: List.filled(problem.quotas.size, 0),
     rng: random.new(1),  // A fixed seed gives the same draft each time.
   }
