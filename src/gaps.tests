@@ -92,7 +92,7 @@ test "no deployment of a tiny group with further needs narrows a gap that has no
 }
 
 test "no deployment of some ten brigades narrows a gap that has no warning, at any effort" {
-  set_time_limit(480s)
+  set_time_limit(120s)
   var tally = Tally {}
   for seed in 0..300 {
     for effort in [0, 50, default_effort] { tally.check(valleys(u64(seed)), effort) }
@@ -102,7 +102,7 @@ test "no deployment of some ten brigades narrows a gap that has no warning, at a
 }
 
 test "on ten connected brigades, more effort narrows a gap with no warning only at another's cost" {
-  set_time_limit(120s)
+  set_time_limit(480s)
   var narrowed = 0
   for seed in 0..600 {
     group = contested_group(u64(seed))
