@@ -11,18 +11,18 @@ import ./problem { Choice, Problem }
 import ./search
 
 // Lends the same vehicles as `drafted`, and gives each team in turn an own driver, if those before
-// it can keep theirs and no need is left short, or shorter.
+// it can keep theirs and no need is left short, or shorter. `met` is in order of rank.
 pub fn redeploy(
   roster: Roster,
   at_home: Problem,
-  ranked: [Request],
+  met: [Request],
   drafted: [Assignment],
   effort: Int,
 ) -> List<Assignment> {
   group = roster.group
   secured = secured_cover(needs_of(group), drafted_cover(group, drafted))
   var unlent = at_home.narrowed(secured, choice => drafted[choice.vehicle].duty is not :lent(_))
-  var teams = lent_teams(roster, ranked, drafted), assignments = copy drafted
+  var teams = lent_teams(roster, met, drafted), assignments = copy drafted
   for turn in 0..teams.size {
     at = teams[turn].vehicle
     open_crew = copy teams[turn].crew
@@ -56,9 +56,9 @@ fn count_moves(assignments: [Assignment]) -> Size {
 }
 
 // In order of rank, and then as their vehicles are listed.
-fn lent_teams(roster: Roster, ranked: [Request], drafted: [Assignment]) -> List<Posting> {
+fn lent_teams(roster: Roster, met: [Request], drafted: [Assignment]) -> List<Posting> {
   var teams = List<Posting>()
-  for request in ranked {
+  for request in met {
     for at, team in drafted {
       if team.duty != :lent(request.name) { continue }
       crew = roster.loan_crew(roster.group.vehicles[at], request)

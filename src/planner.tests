@@ -1,4 +1,4 @@
-import ./draft { Blockers, Duty, Obstacle, VehicleShortage }
+import ./draft { Blockers, Duty, Obstacle, Unmet, VehicleShortage }
 import ./drawn_groups {
   contested_group, demanding_group, few_drivers, mixed_fleets, ordinary_group, tiny_group,
   with_further_needs,
@@ -285,13 +285,12 @@ fn loans_in(assignments: [Assignment]) -> List<(Name, Duty)> {
 fn compare_with_any_drivers(group: Group, effort: Int) {
   roster = Roster(group)
   start = confirmed_start(group, roster)
-  ranked = group.requests.sorted_by(each => each.rank)
-  var (verdicts, anyone_drives, _) =
-    decide(roster, Problem(roster, start.floors), start.crewed, ranked, effort)
+  decision = decide(roster, Problem(roster, start.floors), start.crewed, effort)
+  var anyone_drives = copy decision.assignments
   settle(edit anyone_drives, roster)
 
   draft = plan(group, effort)
-  expect draft.unmet == verdicts.filter_map(verdict => verdict?.unmet)
+  expect draft.unmet == decision.refusals.map(refusal => refusal.unmet)
   expect loans_in(draft.assignments) == loans_in(anyone_drives)
   had = drafted_cover(group, anyone_drives)
   for at, row in draft.cover { expect row.after >= min(row.required, had[at]) }

@@ -8,12 +8,14 @@ import ./needs { TownNeed, by_priority, needs_of }
 import ./problem { Problem, Quota }
 import ./search { Outcome, Solved }
 
+pub type Verdict = met | refused(Refusal)
+
 // `way_past` is a deployment that would meet the request, if what blocks it were lifted.
 pub data Refusal { unmet: Unmet, way_past: List<Assignment> }
 
 // Adds the request to `agreed`, or else says why not and leaves that as it was. The earlier
 // requests stay met, but may get other vehicles and crews.
-pub fn consider(edit agreed: Solved, roster: Roster, request: Request, effort: Int) -> Refusal? {
+pub fn consider(edit agreed: Solved, roster: Roster, request: Request, effort: Int) -> Verdict {
   full = agreed.problem.with_request(roster, request)
   var inquiry = Inquiry { solved: agreed, effort }
   if not inquiry.can_solve(full)
@@ -25,12 +27,13 @@ pub fn consider(edit agreed: Solved, roster: Roster, request: Request, effort: I
       is_obstacle_certain: not inquiry.has_doubts,
     }
 
-    if obstacle is :too_few_vehicles(_) { return Refusal { unmet, way_past: [] } }
-    return Refusal { unmet, way_past: deployment.assign(roster, inquiry.solved.postings()) }
+    if obstacle is :too_few_vehicles(_) { return :refused(Refusal { unmet, way_past: [] }) }
+    way_past = deployment.assign(roster, inquiry.solved.postings())
+    return :refused(Refusal { unmet, way_past })
   }
 
   agreed = inquiry.solved
-  none
+  :met
 }
 
 // Meets a request with vehicles that `later` lends to lower ranks, and calls off all of those

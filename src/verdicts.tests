@@ -102,7 +102,7 @@ test "the rules that were lifted to find an obstacle are all back for the next r
 
     for request in group.requests.sorted_by(each => each.rank) {
       earlier = agreed.problem
-      is_met = consider(edit agreed, roster, request, 0) is none
+      is_met = consider(edit agreed, roster, request, 0) is :met
       expect agreed.problem == if is_met { earlier.with_request(roster, request) } else { earlier }
     }
   }
