@@ -5,7 +5,7 @@
 // 4. `describe` and `cover_rows` say what that means for the officer.
 // 5. The modules in checks/ hold the draft to promises.stet.
 import ./before { Start, confirmed_start }
-import ./checks/bystanders
+import ./checks/bystanders { bystanders_keep_crews }
 import ./checks/refusals
 import ./checks/safety
 import ./cover { drafted_cover }
@@ -57,7 +57,7 @@ pub fn plan(group: Group, effort: Amount = default_effort) -> Draft {
     panic("the planner left an obstacle out of a refusal")
   }
 
-  if not bystanders.keep_crews(group, roster, draft.assignments) {
+  if not bystanders_keep_crews(group, roster, draft.assignments) {
     panic("the planner took a crew from a brigade that gave nothing up")
   }
 

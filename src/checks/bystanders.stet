@@ -9,7 +9,7 @@ import ./ceiling
 import ./safety
 
 // True only if no brigade has lost a crew without giving anything up, except for a need's sake.
-pub fn keep_crews(group: Group, roster: Roster, assignments: [Assignment]) -> Bool {
+pub fn bystanders_keep_crews(group: Group, roster: Roster, assignments: [Assignment]) -> Bool {
   require assignments.size == group.vehicles.size
   claim if result { promises.bystanders_keep_crews(group, assignments) }
 

@@ -8,7 +8,7 @@ test "only a brigade that lends a vehicle or a person, or moves one, may be a cr
   var assignments = assigned(group, [Duty.uncrewed; 3])
   assignments[2].duty = :lent("North")
   assignments[2].crew = [Member { volunteer: "b1", role: :leader }]
-  expect not keep_crews(group, Roster(group), assignments)
+  expect not bystanders_keep_crews(group, Roster(group), assignments)
 
   match each(0..4) {
     0 => assignments[0].duty = :home
@@ -17,7 +17,7 @@ test "only a brigade that lends a vehicle or a person, or moves one, may be a cr
     else => assignments[2].crew.push(Member { volunteer: "a2", role: :driver })
   }
 
-  expect keep_crews(group, Roster(group), assignments)
+  expect bystanders_keep_crews(group, Roster(group), assignments)
 }
 
 test "a brigade may be a crew down if it crews a vehicle that a need for its kind can't spare" {
@@ -29,5 +29,6 @@ test "a brigade may be a crew down if it crews a vehicle that a need for its kin
   add_need(edit group.towns[0], kind, vehicles)
   var assignments = assigned(group, [Duty.uncrewed; 3])
   assignments[0].duty = :home
-  expect keep_crews(group, Roster(group), assignments) == (kind == "tanker" and vehicles == 1)
+  expect bystanders_keep_crews(group, Roster(group), assignments)
+    == (kind == "tanker" and vehicles == 1)
 }
