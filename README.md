@@ -1,11 +1,16 @@
 # Lending Tankers, Keeping Cover
-A library, with a small command, for a fire brigade group officer who is asked to lend trucks. It builds complete teams for the requests in order of rank, moves the remaining trucks so that the home towns keep their cover, crews as many of those at home as it can, and says what stands behind each request that it can't meet. The result is a draft for the officer to approve.
+Before a bad fire weekend, the officer in charge of a group of volunteer fire brigades is asked to lend trucks to other districts. This library and its small command work out what he can send while his own towns stay covered. They build complete teams for the requests in order of rank, move the remaining trucks to where they're needed, and say what stands in the way of each request that can't be met. The result is a draft for the officer to approve.
+
+## Making a draft
+Build the command in this folder, and give it a group and its requests:
 
     stet build src/tankers/main.stet -o tmp/tankers
-    tmp/tankers examples/weekend.json          # prints examples/weekend.txt
-    tmp/tankers examples/weekend.json --json   # the same draft, for another program
+    tmp/tankers examples/weekend.json
 
-Part of that draft:
+It prints this draft:
+
+    DRAFT DEPLOYMENT, for the group officer's approval
+    1 of 3 requests met, 1 move, 1 town short of cover
 
     Loans
       Grampians
@@ -22,15 +27,67 @@ Part of that draft:
 
     Moves, to make before the teams leave
       Ironbark 1 to Wattle Flat
+        crew: Dee (leader), Eli (driver), Fay
+        needed by: Wattle Flat
 
-A team **leaves exposed** only a need that would be below the cover it must keep if the moves were struck out. The teams leave in order of rank, and then as their vehicles are listed. Each one that the need can't spare is held back, and lists it. It can spare a team if the brigades within its reach could still cover it from home, while every other need keeps what it has with the moves struck out, up to the cover it must keep. Other brigades' vehicles stay as drafted. If that can't be done even before any team leaves, the need is judged alone. If a search stops at its limit, the team is held back and lists the need.
+    At home
+      Ironbark 2
+        crew: Ava (leader), Ben (driver), Cam
+        needed by: Ironbark
+      Mallee Light
+        crew: Lou (leader), Mia (driver), Ned
+        needed by: Mallee Bend
 
-A lent vehicle goes with a driver from its own brigade, if one is rested, holds its licence and may leave the group. Other seats change hands to allow it, and a vehicle at home may lose its crew or be moved. But it never changes which requests are met or which vehicles go, and never leaves a town's need short, or shorter. If the teams can't all have one, they're taken in order of rank, and then as their vehicles are listed. A team with none, for whatever reason, has the line **no driver from its own brigade** after its crew, and its `lacks_own_driver` is true.
+    Without a crew
+      Stony Creek 1
+        missing skill: driver
 
-It exits with 0 when it prints a draft, even one with gaps or unmet requests, 1 for a mistake in the input, 2 for a bad option or an unreadable file, and 3 if output was lost. A closed pipe ends it with SIGPIPE.
+    Cover, in crewed vehicles within reach
+      Town         Required  Before  After
+      Ironbark            1       2      1
+      Wattle Flat         1       1      1
+      Mallee Bend         1       1      1
+      Stony Creek         1       0      0  EXISTING GAP
 
-## The input
-One JSON object, as in examples/weekend.json. Numbers are whole, and a field with a default in brackets may be left out.
+Add `--json` to get the same draft in a form that another program can read, or give `-` in place of the file to read standard input. The command exits with 0 when it prints a draft, even one with gaps or unmet requests. It exits with 1 for a mistake in the input, with 2 for a bad option or an unreadable file, and with 3 if output was lost. A closed pipe ends it with SIGPIPE.
+
+## Reading the draft
+### Cover
+Start with the table at the end. A **need** is a number of crewed vehicles that a town must have within so many minutes, and its **cover** is the number that it has. Every town has a basic need, which any kind of vehicle meets. It may have further needs too, such as one for a tanker, and each of those gets its own row with a label like "Ash (tanker)". A crewed vehicle counts for every need whose kinds and time it fits.
+
+When needs compete, some truck for every town comes before the right truck for one. So all the basic needs have priority, in the towns' order, and then the further needs, by town and as listed.
+
+- **Required** is what the need asks for.
+- **Before** is the most that it can get with nothing lent or moved, while each need ahead of it keeps its floor. A need's **floor** is the lesser of its Required and its Before.
+- **After** is what it has under the draft, which is never below its floor.
+
+A need that's still short is marked **EXISTING GAP**. Stony Creek has one, because its only driver isn't rested. The draft narrows a gap by moving vehicles if it can, but requests come first, and a gap doesn't stop a loan that leaves it no wider.
+
+### Requests and vehicles
+- **Loans** has the requests that are met. A request gets all of its vehicles or none, so to allow a part, enter it as several requests. A **team** is one lent vehicle and its crew, who may come from several brigades.
+- **Unmet requests** names the skills that are missing and the needs that would be left short. The request could be met if those seats were filled from elsewhere and those needs went without. The skill for an ordinary seat is "firefighter". If there would be too few suitable vehicles even then, the draft says that instead.
+- **Moves** has the vehicles that go to stand at another station, and **At home** has those that stay at their own. Both are crewed by their own brigades. A vehicle is **needed by** each need that it counts for and that has no cover to spare.
+- **Without a crew** has the remaining vehicles, each with the skills that it would take to get it on the road.
+
+### What a team leaves exposed
+A team **leaves exposed** a need that can't spare it, and that would be below its floor if the moves were struck out. In the example, Wattle Heavy can go only because Ironbark 1 moves to Wattle Flat.
+
+To find these, the teams are taken to leave in order of rank, and then as their vehicles are listed. Each team that the need can't spare is held back, and lists it. The need can spare a team if the brigades within its reach could still give it its floor from home, while every other need keeps what it has with the moves struck out, up to its own floor. Other brigades' vehicles stay as drafted, so one that's lent from beyond the need's reach is away throughout. If the needs can't all be kept so even before any team leaves, this one is **judged alone**, as if the others didn't matter.
+
+**Striking out the moves can leave a need short although no team lists it.** Suppose that Ash needs a tanker and a pumper, and has one of each but only one crew. Cove's pumper is near enough to count, and is lent. So Ash crews its own pumper, and a tanker moves in from Birch. The team doesn't list the need for a tanker, since Ash could meet that need if it were the only one. Yet without the move, Ash has no crewed tanker. Read a move's "needed by" line before you strike it out.
+
+### Own drivers
+A lent vehicle goes with a driver from its own brigade, if one is rested, holds its licence and may leave the group. Other seats change hands to allow it, and a vehicle at home may lose its crew or be moved. But that never changes which requests are met or which vehicles go, and never leaves a need short, or shorter. If the teams can't all have an own driver, they're taken in order of rank, and then as their vehicles are listed. A team with none, for whatever reason, has the line **no driver from its own brigade**.
+
+### Warnings
+A need may name a kind that no vehicle in the group has, since that vehicle may be under repair. But the kind may be misspelled, so a line like this follows the count of requests met:
+
+    WARNING: no vehicle is of kind "pumpers", named by: Ash (pumper), Birch (pumper)
+
+There's one for each such kind, in the order that the cover table's needs first name them, even if a need is for no vehicles. A request's kinds get no warning.
+
+## Writing the input
+The input is one JSON object, as in examples/weekend.json. Its numbers are whole, and a field with a default in brackets may be left out.
 
 | Part | Fields |
 |-|-|
@@ -42,24 +99,30 @@ One JSON object, as in examples/weekend.json. Numbers are whole, and a field wit
 | `volunteers` | `name`, `station`, `rest_hours` by the start, `skills` (none), of which "leader" lets them lead, `stays_in_group` (false). List only trained firefighters who are available |
 | `requests` | `name`, `rank`, where 1 is first, how many `vehicles`, and their `kinds` (any). For each vehicle: `min_crew` (2), `drivers` (2), and a skill for each of its `specialists` (none) |
 
-A town's own `vehicles` and `within_minutes` are its basic need, which any kind meets. Its further needs use the same travel times, and a crewed vehicle counts for every need whose kinds and time it fits. This is "something within 10 minutes, a tanker within 15, and two vehicles within 25":
+A town's own `vehicles` and `within_minutes` are its basic need. Its further needs go in `also_needs`, and use the same travel times. This town needs something within 10 minutes, a tanker within 15, and two vehicles within 25:
 
     {"name": "Ash", "vehicles": 1, "within_minutes": 10, "minutes_from": {"Ash": 5, "Birch": 22},
      "also_needs": [{"name": "tanker", "vehicles": 1, "within_minutes": 15, "kinds": ["tanker"]},
                     {"name": "backup", "vehicles": 2, "within_minutes": 25}]}
 
-The draft labels those needs "Ash", "Ash (tanker)" and "Ash (backup)", and gives each a row of cover. All basic needs have priority, in the towns' order, and then the further needs, by town and as listed. A need's Before is the most that it can get with nothing lent or moved, while each need ahead of it keeps the lesser of its Required and its Before.
+Two names or labels are refused as one that's listed twice if they differ only in case, spaces, invisible characters, or the kind of apostrophe or dash. So are two such spellings of a skill or a kind. That makes AnnLee the same as Ann Lee, and O'Brien the same as O’Brien. I, i and the Turkish ı and İ are one letter. Every name prints as it's written.
 
-A need may name a kind that no vehicle in the group has, since that vehicle may be under repair. But it may be misspelled, so a line like this follows the count of requests met:
+**Names that differ in any other way are two people,** such as J. Smith and J Smith, René and Rene, or OBrien and O'Brien. Someone who is listed under two such spellings can be given two seats.
 
-    WARNING: no vehicle is of kind "pumpers", named by: Ash (pumper), Birch (pumper)
+## Effort and time
+Each search stops after `--effort` dead ends, which is 2,000 by default. The draft has three marks for what that can leave in doubt:
+- A refusal is **not certain** if the request was neither met nor ruled out. That's common where crews are scarce, though more effort seldom meets such a request.
+- A refusal **may be overstated** if it stands, but might name a need, a skill or a shortage that isn't in the way.
+- A gap's row ends **more effort might narrow it** if a search gave up on narrowing it. Any other gap can only be narrowed by giving up a request that's met, taking a need below its floor, or widening the gap of a need ahead of it.
 
-There's one for each such kind, in the order that the cover table's needs first name them, even if a need is for no vehicles. Every row of cover has its own need's in `unknown_kinds`, as listed and without repeats. A request's kinds get no warning.
+**More effort might also change things that the draft doesn't mark,** even beyond the default. It might save a move or free an own driver. It might also shorten a "leaves exposed" line, since a team lists a need whenever the search to spare it stops.
 
-Two names or labels that differ only in case, spaces, invisible characters, or the kind of apostrophe or dash, such as O'Brien and O’Brien, are refused as one that's listed twice. So are two such spellings of a skill or a kind. Spaces don't count at all, so AnnLee is Ann Lee. I, i and the Turkish ı and İ are one letter. NOTES.md lists the characters. Names that differ by a full stop or another accent are two people, such as J. Smith and J Smith, or René and Rene. So are those that differ in any other way, such as OBrien and O'Brien. Every name prints as it's written.
+On made-up groups that were asked for more than they had, 20 brigades took a few seconds, and 40 took 10 to 40 seconds, with further needs at the slow end. For 100 brigades with 70 requests, use `--effort 0` and allow a minute or two, or twice that with further needs. At the default, such a group took over eight minutes.
 
-## The library
-Add it to a Stet project with `stet add DIR local/tankers`, where DIR is this folder. tankers.stet lists all that it offers. You can build a `Group` directly, from the types in src/group.stet. src/draft.stet describes the result, and `tankers.report(draft)` formats it. A row of cover has its `town`, and a further need's name in `need`, which `--json` leaves out of a basic row. A refusal's `towns`, and a vehicle's `exposes` and `needed_by`, hold labels.
+**`--effort` doesn't limit all of the work.** Each need's Before, and the last choice of which vehicles each brigade crews, are always exact. They usually take a fraction of a second, but grow steeply where a station has many different vehicles and crews for only some, or where many brigades each have to choose among kinds. Twenty brigades with two crews each for eight needed kinds took up to 35 seconds, and an unlucky group could take far longer.
+
+## Using the library
+Add it to a Stet project with `stet add DIR local/tankers`, where DIR is this folder.
 
     import local/tankers { Group }
 
@@ -68,53 +131,41 @@ Add it to a Stet project with `stet add DIR local/tankers`, where DIR is this fo
       draft.cover.filter(cover => cover.status is :gap).map(cover => "{cover.label()}")
     }
 
-## How hard it searches
-Each search stops after `--effort` dead ends (2,000). If that leaves a request neither met nor ruled out, the draft marks it **not certain**. If the refusal stands but might name a need, a skill or a shortage that isn't in the way, it's marked **may be overstated**. If it gives up on narrowing a need's gap, that row ends **more effort might narrow it**, and its `is_gap_certain` is false. Any other gap can only be narrowed by giving up a request that's met, taking a need below the cover that it has to keep, or widening the gap of a need ahead of it. More effort might also save a move or free an own driver, even beyond the default, and the draft doesn't say when. If a need depends on an own driver, it takes a search to free them, and if that stops, the team is marked like any other that has none. A search that stops can also make a team list a need that could have spared it. The rules that are checked on every call, below, hold at any effort.
+tankers.stet lists all that the library offers. You can also build a `Group` directly, from the types in src/group.stet. src/draft.stet describes the result, which is what `--json` prints, and `tankers.report(draft)` formats it as text.
 
-On made-up groups that were asked for more than they had, 20 brigades took 1 to 3 seconds, and 40 took about 10. For 100 brigades with 70 requests, allow a minute or two at `--effort 0`. At the default, that took over eight minutes. With up to 20 brigades, from 5% to 40% of refusals weren't certain, most where crews were scarce, though 15 times the effort met only one more request in 100 such groups. In 300 groups of 12 brigades, about one refusal in six was marked as perhaps overstated, and 20 times the effort changed which requests were met in two groups, and narrowed a gap in one.
+A row of cover has its `town`, and a further need's name in `need`, which `--json` leaves out of a basic row. The warnings come from each row's `unknown_kinds`, which are as the need lists them and without repeats. A refusal's `towns`, and a vehicle's `exposes` and `needed_by`, hold needs' labels. The draft's marks come from `is_certain`, `is_obstacle_certain`, `is_gap_certain` and `lacks_own_driver`.
 
-With two further needs for each town, 20 brigades took up to 6 seconds, or 11 where crews were very scarce, and 40 took about 40. Each need's Before, and the last choice of which vehicles each brigade crews, are exact, so `--effort` doesn't limit them. For 20 ordinary brigades, Before takes about a tenth of a second at most. But both grow steeply at a station with many different vehicles and crews for only some. One with 20 needed kinds took 4 seconds, and one with 40 vehicles of four kinds and three licences took 17.
-
-They also take longer when many brigades each have to choose among kinds, in whatever order the stations are listed. Sixty brigades, each with one crew for three kinds and a town that needs two of each, took up to 2 seconds, or 5 with four kinds. A hundred took up to 2 seconds, or 20 with four kinds. Twenty brigades, each with two crews for eight kinds that every town needs, took from 2 to 35. These are timings of made-up groups and not bounds, since an exact answer can take far longer for an unlucky one.
-
-## What's checked, proved and tested
-**Checked on every call,** at any effort. The planner panics rather than return a draft that breaks one of these:
+## What's proved, and what's only tested
+### Checked on every call, by checks that are proved
+The search itself isn't proved. Instead, the planner checks each draft, at any effort, and panics rather than return one that breaks a rule below. It's proved that the checks let no such draft through, and that `plan` returns none that hasn't passed them. src/promises.stet states the rules exactly.
 - Each need keeps its required cover, or the Before that its row shows if that's less. Only vehicles of the right kind, within the need's own time, count.
 - Every gap is reported, and only a gap is marked "more effort might narrow it".
 - A basic need's Before is the most that it can get with nothing lent or moved.
-- A brigade that lends no vehicle and no person, and has no vehicle moved, keeps as many crews as it could make before, unless a need for certain kinds can't spare one of its vehicles. That it then gives up no more than it has to is only tested.
-- No vehicle or volunteer has two assignments.
+- No vehicle or volunteer has two assignments. The checks know each by their exact name.
 - Every team, and every vehicle counted as cover, has its full count of rested crew, with a qualified leader and drivers, and any specialists that were asked for. Nothing that has to stay in the group is lent.
-- A vehicle's `lacks_own_driver` is true exactly when it's lent and none of its drivers is from its brigade. Finding it such a driver, without changing which vehicles are lent, is only tested.
 - No vehicle is moved, and no volunteer joins a team, from further away than the rules allow.
 - Every move is one that some need depends on. If that vehicle alone stayed home, the need would be short, or shorter.
+- A brigade that lends no vehicle and no person, and has no vehicle moved, keeps as many crews as it could make before, unless a need for certain kinds can't spare one of its vehicles.
+- A vehicle is marked as lacking an own driver exactly when it's lent and none of its drivers is from its brigade.
 - Each request is listed once, as met or as unmet, and each list is in order of rank. A met request gets all of its vehicles, and an unmet one gets none.
 - No request is refused while enough teams that would do for it, crewed as they are, go to requests ranked below it.
 - An unmet request names a need that has cover to lose, a skill that its crews could call for, or a shortage of vehicles.
-- If it names needs or skills, nothing else is in its way, even if it's marked "not certain". Were those needs left uncovered, and all its seats for those skills filled from elsewhere, it could be met along with the requests met above it. Loans ranked below it might have to go.
-- A shortage gives the right counts of vehicles wanted and suitable, and there are fewer suitable ones than this request and the loans above it add up to. If the refusal has neither warning, too few suitable ones are left after those loans.
+- If a refusal names needs or skills, nothing else is in the way, even if it's marked "not certain". Were those needs left uncovered, and all the seats for those skills filled from elsewhere, the request could be met along with those met above it. Loans ranked below it might have to go.
+- A shortage gives the right counts of vehicles wanted and suitable, and there are fewer suitable ones than this request and the loans above it add up to. If the refusal has neither mark, too few suitable ones are left after those loans.
 
-**Proved.** The checks let through no draft that breaks those rules, as src/promises.stet states them, and `plan` returns no draft that hasn't passed them. Three rules would take a search to check, so the planner supplies evidence, which is proved to be enough. They are a basic need's Before (src/checks/baseline.stet), the crews of a brigade that gave nothing up (src/checks/bystanders.stet), and what's in a request's way (src/checks/refusals.stet).
+### Proved outright
+Each row's `unknown_kinds` has exactly the kinds that its need names and no vehicle has.
 
-It's also proved that each row's `unknown_kinds` has exactly the kinds that its need names and no vehicle has. Their order, that none is repeated, and the warnings printed from them are only tested.
-
-**What the proofs leave out:**
-- The search. It's only tested that `plan` doesn't panic, meets the requests that it can, blames no more than it has to, and is right to call a refusal or a gap certain. A planner that refused every request could pass the checks.
-- A further need's Before. The checks trust that figure, so if it were too low, a loan could take real cover and the draft would show an existing gap.
-- The lines "leaves exposed" and "needed by", and an uncrewed vehicle's missing skills.
-- Reading the input and printing the draft. The proofs know each vehicle and person by their exact name, so someone who is accepted under two spellings counts as two people, and can get two seats.
-
-**Only tested:**
-- Against a model that tries every deployment of 1,000 tiny groups, with and without further needs: that each Before is right, that no request is refused needlessly or for one that's ranked below it, that a refusal names no more than it has to, and the last by priority of needs that would do, that a shortage couldn't be avoided by giving earlier requests other vehicles, that gaps are as few as they can be, and that so are moves, but for those that own drivers take. The same holds on 100 groups that are short of drivers.
-- Against the same model, on 400 groups of about ten brigades in separate valleys, asked for 5, 2 and 1 vehicles: that a certain refusal is right, and that at the default effort none names more than it has to, though at least 20 aren't certain. At low effort some do name more, and each of those is marked. The model is too slow for ten brigades that can all reach each other.
-- Against the model, on 1,000 tiny groups, 25 of ten connected brigades and some 1,300 with further needs: the needs that each team leaves exposed, and those that each vehicle is needed by. On the same groups, the report prints each of those, each uncrewed vehicle's skills, each team that lacks an own driver, each gap and each refusal's needs and skills, in its place, and counts each town that's short once. On those with further needs, it warns of just the unknown kinds, in order.
-- Against the model, on those groups and 500 whose needs share crews: that holding back the teams that list a need covers it from home, at no other need's cost unless it was judged alone, even at no effort.
-- On 16 groups of 60 small brigades, with their stations in three orders: that each draft takes under 10 seconds at no effort, and that the order changes no Before.
-- Against the model, on 3,000 tiny groups and 2,000 with further needs at no effort, and 300 in separate valleys at three efforts: that every gap that could be narrowed has a warning.
-- Against the model, on 1,000 tiny groups, 25 of ten connected brigades and 1,000 whose licences are scarce: that each brigade makes the most crews that the loans and moves allow, and of those the smallest, and that an uncrewed vehicle lacks just the skills that it lists, with the other crews as they're printed.
-- Against the model, on 300 groups whose brigades have to choose among kinds: each further need's Before. On 1,300 groups with further needs: that no brigade could make more crews, or smaller, except at a cost to a need or to another brigade.
-- Against the model, on 1,500 groups that are short of drivers, with and without further needs: that the teams get own drivers in turn, unless no crews and moves could keep the cover, and with the fewest moves. On 100 groups of ten connected brigades with no towns: that they get them in turn at no effort.
-- On 1,150 groups at low effort, against the draft as it stands before own drivers are seated: that no request is refused or sent another vehicle for want of one, and no need is left short, or shorter.
-- On 300 groups of ten connected brigades with eight requests, at low effort: that no request is refused while a harder one below it is met. On 600: that more effort narrows a gap that has no warning only at the cost of a request or an earlier town.
-- On names with spaces drawn at random, and on every letter that has a case: that two which differ only in spaces or capitals are refused.
-- By examples: the rest of reading and validating the input, the rest of the report, the command, and using the library from another project.
+### Only tested
+A planner that refused every request could pass the checks, so these rules rest on tests. Most are compared with a slow model that tries every deployment, which it can only do for small groups.
+- `plan` doesn't panic.
+- A request is met if it can be, along with those above it, unless its refusal is marked "not certain".
+- A refusal with neither mark names no more than it has to. If one of several needs would do, it names the last by priority.
+- A further need's Before is right. The checks trust that figure, so if it were too low, a loan could take real cover and the draft would show an existing gap.
+- A gap with no mark can't be narrowed, except at the cost of a request or another need.
+- Unless a search stops, the teams get own drivers in turn, and there are as few moves as the loans, the cover and those drivers allow. Own drivers change no loan and leave no need short, or shorter.
+- Each brigade makes the most crews that the loans, the moves and the needs allow, and of those the smallest.
+- The lines "leaves exposed" and "needed by" are right, and so are an uncrewed vehicle's missing skills.
+- Mistakes in the input are refused, including a name that's listed twice.
+- The printed draft says what the planner found, and its warnings are in order and without repeats.
+- The command exits as described, and the library works from another project.
